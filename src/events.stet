@@ -1,0 +1,44 @@
+// What scanners report, and how it's written.
+import ./syntax { Seconds, SyntaxError }
+
+const max_fields = 32
+
+pub data Field { name: Text, value: Text }
+
+// The fields are sorted by name, so two scans that say the same thing are written the same way.
+pub data Scan { time: Seconds, parcel: Text, kind: Text, fields: List<Field> }
+
+// A scan that the broker has accepted. Ids count up from 1 in order of arrival.
+pub data Event { id: Int, scan: Scan }
+
+// Reads words such as `100 P1 loaded depot=oslo`.
+pub fn parse_scan(words: [Str]) -> Scan {
+  [time, parcel, kind, ..] = words
+    else fail SyntaxError { reason: "an event needs a time, a parcel and a kind" }
+  if words.size - 3 > max_fields {
+    fail SyntaxError { reason: "an event has at most {max_fields} fields" }
+  }
+
+  fields = words[3..].map(parse_field).sorted_by(field => field.name[..])
+  for at in 1..fields.size {
+    if fields[at - 1].name == fields[at].name {
+      fail SyntaxError { reason: "the field {fields[at].name} is given twice" }
+    }
+  }
+
+  Scan { time: syntax.parse_time(time), parcel, kind: syntax.parse_name(kind), fields }
+}
+
+fn parse_field(word: Str) -> Field {
+  match word.cut('=') {
+    (name, some(value)) if not value.is_empty() => Field { name: syntax.parse_name(name), value }
+    else => fail SyntaxError { reason: "'{word}' isn't a field, such as depot=oslo" }
+  }
+}
+
+pub fn Scan.text(self) -> Text {
+  var text = "{@time} {@parcel} {@kind}"
+  for field in @fields { text.add(" {field.name}={field.value}") }
+
+  text
+}
