@@ -42,3 +42,7 @@ pub fn Scan.text(self) -> Text {
 
   text
 }
+
+pub fn Scan.field(self, name: Str) -> Str? {
+  (try @fields.first_where(field => field.name == name)).value
+}

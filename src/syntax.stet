@@ -18,6 +18,18 @@ fn bad_time() -> SyntaxError {
   SyntaxError { reason: "a time is a number of seconds from 0 to {max_time}" }
 }
 
+const seconds_in_unit: List<(Text, Int)> = [("s", 1), ("m", 60), ("h", 3600), ("d", 86_400)]
+
+pub fn parse_duration(word: Str) -> Seconds {
+  for (unit, seconds) in seconds_in_unit {
+    digits = word.strip_suffix(unit) else continue
+    count = Seconds.of(digits.parse_digits(10) else break) else break
+    return Seconds.of(count * seconds) else break
+  }
+
+  fail SyntaxError { reason: "'{word}' isn't a time limit, such as 90s, 5m, 2h or 7d" }
+}
+
 // Names have no capitals, so that a keyword is never taken for one.
 pub fn parse_name(word: Str) -> Text {
   if word.is_empty()
@@ -36,3 +48,9 @@ expect parse_time(
 
 expect parse_name("out-for_delivery.2") == "out-for_delivery.2"
 expect parse_name(each("", "THEN", "a=b", "é")) fails SyntaxError { .. }
+
+expect ["0s", "90s", "5m", "2h", "7d"].map(parse_duration) == [0, 90, 300, 7200, 604_800]
+
+expect parse_duration(
+  each("", "s", "5", "-5s", "1.5h", "5é", "999999999999999999d")
+) fails SyntaxError { .. }

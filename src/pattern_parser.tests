@@ -1,0 +1,32 @@
+fn parsed(text: Str) -> Pattern { parse(text.words().list()) }
+
+test "a pattern has steps, conditions and time limits" {
+  pattern = parsed("loaded depot=oslo size!=a=b THEN unloaded WITHIN 2h")
+  expect pattern.first.kind == "loaded"
+  expect pattern.first.conditions == [
+    Condition { field: "depot", is_equal: true, value: "oslo" },
+    Condition { field: "size", is_equal: false, value: "a=b" },
+  ]
+  expect pattern.later
+    == [Step { wanted: Filter { kind: "unloaded", conditions: [] }, limit: 7200 }]
+}
+
+test "a malformed pattern is refused with the reason" {
+  (text, reason) = each(
+    ("", "expected a kind of event"),
+    ("a THEN", "expected a kind of event"),
+    ("a b", "'b' is out of place"),
+    ("a WITHIN 5s", "'WITHIN' is out of place"),
+    ("a THEN b", "expected WITHIN after b"),
+    ("a THEN b WITHIN", "expected a time limit"),
+    ("a THEN b WITHIN 5", "'5' isn't a time limit, such as 90s, 5m, 2h or 7d"),
+    ("a x=", "'x=' has no value"),
+    ("a x!!=1", "'x!' isn't a name, which has only a-z, 0-9, _, - and ."),
+  )
+  expect parsed(text) fails SyntaxError { reason: given } and given == reason
+}
+
+test "a pattern has up to 16 steps" {
+  expect parsed("a" + " THEN a WITHIN 1s".repeat(15)).later.size == 15
+  expect parsed("a" + " THEN a WITHIN 1s".repeat(16)) fails SyntaxError { .. }
+}
