@@ -1,0 +1,65 @@
+import ./pattern_parser
+
+fn matcher_for(pattern: Str) -> Matcher { Matcher(pattern_parser.parse(pattern.words().list())) }
+
+// A line is an event, or just a time to move the clock to. An event's id is its line's number.
+fn Matcher.play(edit self, lines: [Str]) -> List<Notice> {
+  var notices = List<Notice>()
+  for index, line in lines {
+    words = line.words().list()
+    @expire(words[0].to_int() else panic("no time"))
+    if words.size > 1 {
+      notices.append(@observe(Frozen.of(Event { id: index + 1, scan: events.parse_scan(words) })))
+    }
+  }
+
+  notices
+}
+
+// Describes a match by its events' ids.
+fn Notice.summary(self) -> Text {
+  match self {
+    :matched(_, trail) => trail.events.map(event => "{event.id}").join(" ")
+  }
+}
+
+fn found(pattern: Str, lines: [Str]) -> List<Text> {
+  var matcher = matcher_for(pattern)
+  matcher.play(lines).map(notice => notice.summary())
+}
+
+const trip = "loaded THEN unloaded WITHIN 10s"
+
+test "a pattern of one step matches each event that fits" {
+  expect found("loaded", ["1 P1 loaded", "2 P1 unloaded", "3 P2 loaded"]) == ["1", "3"]
+}
+
+test "steps have to come in order, and other events may come between them" {
+  expect found(trip, ["1 P1 unloaded", "1 P1 loaded"]) == []
+  expect found(trip, ["1 P1 loaded", "1 P1 weighed", "1 P1 unloaded", "2 P1 unloaded"]) == ["1 3"]
+}
+
+test "each parcel is matched by itself" {
+  expect found(trip, ["1 P1 loaded", "2 P2 unloaded"]) == []
+  expect found(trip, ["1 P1 loaded", "2 P2 loaded", "3 P2 unloaded", "4 P1 unloaded"])
+    == ["2 3", "1 4"]
+}
+
+test "a step is in time up to its deadline, which counts from the step before" {
+  pattern = "a THEN b WITHIN 10s THEN c WITHIN 5s"
+  expect found(pattern, ["0 P1 a", "10 P1 b", "15 P1 c"]) == ["1 2 3"]
+  expect found(pattern, ["0 P1 a", "11 P1 b", "12 P1 c"]) == []
+  expect found(pattern, ["0 P1 a", "1 P1 b", "7 P1 c"]) == []
+}
+
+test "an event can end one match and start the next, but isn't two steps of one" {
+  expect found("a THEN a WITHIN 9s", ["1 P1 a", "2 P1 a", "3 P1 a"]) == ["1 2", "2 3"]
+}
+
+test "nothing is kept for a parcel once its partial matches have ended" {
+  var matcher = matcher_for(trip)
+  _ = matcher.play(["1 P1 loaded", "2 P2 loaded", "3 P2 loaded", "4 P1 unloaded", "14"])
+  expect matcher.partials.is_empty()
+    and matcher.by_parcel.is_empty()
+    and matcher.by_deadline.is_empty()
+}
