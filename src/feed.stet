@@ -1,31 +1,125 @@
-// The state that all connections share, which is the events that scanners have published.
-import shared_state { SharedState, Table, Visitor }
+// The state that all connections share. Events are held until the clock passes them, and then go
+// into a log in order of time. Each subscriber reads the log at its own pace, so the feed never
+// waits for one.
+import shared_state { PriorityQueue, Queue, SharedState, Table, Tx, Visitor }
+import tasks
 import ./events { Event, Scan }
+import ./syntax { Seconds }
+
+pub const clock_moved = tasks.Notify.new()
 
 pub shared port SharedFeed = SharedState<Feed>
 
+pub type ReaderId = distinct Int
+
 pub type Feed {
   max_held: Size = 250_000,
-  last_id: Int = 0,
+  // how many events a reader may still have to read when the clock moves
+  max_backlog: Size = 250_000,
 
-  // Each event is stored under its scan's text, so that a repeat can be recognized.
+  // Every event before this time is in the log, or has been. No other is.
+  pub readonly clock: Seconds = 0,
+  last_event_id: Int = 0,
+
+  // Each event is held under its scan's text, so that a repeat can be recognized.
   held: Table<Text, Frozen<Event>> = Table(),
+  held_order: PriorityQueue<(Seconds, Int, Text)> = PriorityQueue(),  // time, id and key
+
+  // A position counts all the events that have ever been in the log.
+  log: Queue<Frozen<Event>> = Queue(),
+  log_start: Int = 0,
+  positions: Table<ReaderId, Int> = Table(),
+  last_reader_id: Int = 0,
 }
 
-fn Feed.visit_tables(edit self, edit visitor: Visitor) { @held.visit(edit visitor) }
+fn Feed.visit_tables(edit self, edit visitor: Visitor) {
+  @held.visit(edit visitor)
+  @held_order.visit(edit visitor)
+  @log.visit(edit visitor)
+  @positions.visit(edit visitor)
+}
 
 pub fn new() -> SharedState<Feed> { shared_state.new(Feed {}, Feed.visit_tables) }
 
-pub data Full {}
+// ## Writing
+
+pub type Refusal = late(clock: Seconds) | full
 
 // Returns the event's id. A scanner that lost the reply can send its scan again, and gets the same
-// id.
+// id. Once the first copy is no longer held, the second is late, so it's never logged twice.
 pub fn Feed.publish(edit self, take scan: Scan) -> Int {
-  text = scan.text()
-  if @held.get(text) is some(event) { return event.id }
-  if @held.size() >= @max_held { fail Full {} }
+  if scan.time < @clock { fail Refusal.late(@clock) }
+  key = scan.text()
+  if @held.get(key) is some(event) { return event.id }
+  if @held.size() >= @max_held { fail Refusal.full }
 
-  @last_id += 1
-  @held.put(text, Frozen.of(Event { id: @last_id, scan }))
-  @last_id
+  @last_event_id += 1
+  @held_order.push((scan.time, @last_event_id, key))
+  @held.put(key, Frozen.of(Event { id: @last_event_id, scan }))
+  @last_event_id
+}
+
+pub fn Feed.move_clock(edit self, edit tx: Tx, time: Seconds) {
+  if time < @clock { fail Refusal.late(@clock) }
+
+  // This comes first, so that a reader who has kept up can't be left behind by one large move.
+  @trim_log()
+
+  @clock = time
+  while @held_order.first() is some((due, _, key)) and due < time {
+    @log.push_back(@held.at(key))
+    @held.remove(key)
+    _ = @held_order.pop()
+  }
+
+  tx.wake_all(clock_moved)
+}
+
+fn Feed.log_end(self) -> Int { @log_start + @log.size() }
+
+// Drops the events that only readers who are too far behind have yet to read.
+fn Feed.trim_log(edit self) {
+  end = @log_end()
+  var keep_from = end
+  @positions.each((_, position) => {
+    if end - position <= @max_backlog { keep_from = min(keep_from, position) }
+  })
+
+  while @log_start < keep_from {
+    @log.pop_front()
+    @log_start += 1
+  }
+}
+
+// ## Reading
+
+// The end of the log at some moment. All the events before `clock` are before `position`.
+pub data Mark { position: Int, clock: Seconds }
+
+pub data FellBehind {}
+
+pub fn Feed.mark(self) -> Mark { Mark { position: @log_end(), clock: @clock } }
+
+// The reader starts at the end of the log.
+pub fn Feed.add_reader(edit self) -> ReaderId {
+  @last_reader_id += 1
+  @positions.put(ReaderId(@last_reader_id), @log_end())
+  ReaderId(@last_reader_id)
+}
+
+pub fn Feed.remove_reader(edit self, reader: ReaderId) { @positions.remove(reader) }
+
+// Returns the reader's next `max_count` events, or as many as it has left before the mark.
+pub fn Feed.read(edit self, reader: ReaderId, mark: Mark, max_count: Size) -> List<Frozen<Event>> {
+  position = @positions.at(reader)
+  if position < @log_start { fail FellBehind {} }
+
+  end = min(mark.position, position + max_count)
+  var batch = List<Frozen<Event>>()
+  for at in position..end {
+    batch.push(@log.get(at - @log_start) else panic("the mark is in the log"))
+  }
+
+  @positions.put(reader, position + batch.size)
+  batch
 }

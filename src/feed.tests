@@ -1,9 +1,81 @@
-fn scan_at(time: Int) -> Scan { events.parse_scan(["{time}", "P1", "loaded"]) }
+fn scan_at(time: Int, parcel: Str = "P1") -> Scan {
+  events.parse_scan(["{time}", parcel, "loaded"])
+}
+
+fn Feed.move_to(edit self, time: Seconds) {
+  var tx = Tx.for_test()
+  @move_clock(edit tx, time)
+}
+
+fn Feed.read_ids(edit self, reader: ReaderId, max_count: Size = 100) -> List<Int> {
+  @read(reader, @mark(), max_count).map(event => event.id)
+}
 
 test "a full feed refuses a new scan, and still recognizes a repeat" {
   var feed = Feed { max_held: 2 }
   expect feed.publish(scan_at(1)) == 1
   expect feed.publish(scan_at(2)) == 2
-  expect feed.publish(scan_at(3)) fails Full {}
+  expect feed.publish(scan_at(3)) fails :full
   expect feed.publish(scan_at(1)) == 1
+
+  feed.move_to(2)
+  expect feed.publish(scan_at(3)) == 3
+}
+
+test "events are read once the clock has passed them, by time and then by arrival" {
+  var feed = Feed {}
+  reader = feed.add_reader()
+  for scan in [scan_at(7, "P2"), scan_at(9), scan_at(5), scan_at(7, "P1")] {
+    _ = feed.publish(scan)
+  }
+
+  expect feed.read_ids(reader) == []
+  feed.move_to(9)
+  expect feed.read_ids(reader, max_count: 2) == [3, 1]
+  expect feed.read_ids(reader) == [4]
+  feed.move_to(10)
+  expect feed.read_ids(reader) == [2]
+}
+
+test "nothing from before the clock is accepted" {
+  var feed = Feed {}
+  _ = feed.publish(scan_at(8))
+  feed.move_to(9)
+  expect feed.publish(scan_at(8)) fails :late(9)
+  expect feed.move_to(8) fails :late(9)
+  feed.move_to(9)
+  expect feed.publish(scan_at(9)) == 2
+}
+
+test "a read stops at its mark" {
+  var feed = Feed {}
+  reader = feed.add_reader()
+  for time in 0..2 { _ = feed.publish(scan_at(time)) }
+
+  feed.move_to(1)
+  mark = feed.mark()
+  feed.move_to(2)
+  expect feed.read(reader, mark, 100).size == 1
+}
+
+test "only a reader who was already too far behind is cut off" {
+  var feed = Feed { max_backlog: 2 }
+  (slow, quick) = (feed.add_reader(), feed.add_reader())
+  for time in 0..6 { _ = feed.publish(scan_at(time)) }
+
+  feed.move_to(3)
+  expect feed.read_ids(quick, max_count: 1) == [1]
+  feed.move_to(6)
+  expect feed.read_ids(quick) == [2, 3, 4, 5, 6]
+  expect feed.read_ids(slow) fails FellBehind {}
+}
+
+test "the log isn't kept for a reader who has left" {
+  var feed = Feed {}
+  reader = feed.add_reader()
+  _ = feed.publish(scan_at(1))
+  feed.move_to(2)
+  feed.remove_reader(reader)
+  feed.move_to(3)
+  expect feed.log.is_empty()
 }

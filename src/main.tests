@@ -31,6 +31,14 @@ test "scanners that publish at once each get a different id" {
   })
 }
 
+test "the clock never goes back, and an event from before it is late" {
+  with_server(() => {
+    expect send("a", "CLOCK 10\nCLOCK 10\nCLOCK 9\n") == "OK 10\nOK 10\nERR late 10\n"
+    expect send("b", "EVENT 9 P1 loaded\nEVENT 10 P1 loaded\n") == "ERR late 10\nOK 1\n"
+    expect send("a", "CLOCK\n") == "ERR syntax CLOCK takes one word\n"
+  })
+}
+
 test "a malformed command is explained, and any other line closes the connection" {
   with_server(() => {
     expect send("a", "EVENT 5 P1\n") == "ERR syntax an event needs a time, a parcel and a kind\n"

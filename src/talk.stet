@@ -3,8 +3,7 @@ import net
 import shared_state
 import server/config
 import server/listener
-import ./events { Scan }
-import ./feed { SharedFeed }
+import ./feed { Refusal, SharedFeed }
 import ./protocol { Command }
 
 pub const options: listener.Options = listener.Options {
@@ -23,24 +22,30 @@ pub fn handle_connection(edit connection: listener.Connection) {
 
     // This closes the connection, since the client may be speaking some other protocol.
     command = parsed else return connection.send("BYE not-a-command\n")
-    connection.send("{run(command)}\n")
+    reply = run(command) catch refusal { "ERR {describe(refusal)}" }
+    connection.send("{reply}\n")
   }
 }
 
 // Returns the reply.
 fn run(command: Command) -> Text {
   match command {
-    :publish(scan) => publish(scan)
+    :publish(scan) => {
+      if not config.has_memory_for_growth() { fail Refusal.full }
+      "OK {shared_state.change(SharedFeed, (state, _) => state.publish(scan))}"
+    }
+    :move_clock(time) => {
+      shared_state.change(SharedFeed, (state, tx) => state.move_clock(edit tx, time))
+      "OK {time}"
+    }
   }
 }
 
-fn publish(scan: Scan) -> Text {
-  if not config.has_memory_for_growth() { return "ERR full" }
-  id = shared_state.change(SharedFeed, (state, _) => state.publish(scan)) catch _ {
-    return "ERR full"
+fn describe(refusal: Refusal) -> Text {
+  match refusal {
+    :late(clock) => "late {clock}"
+    :full => "full"
   }
-
-  "OK {id}"
 }
 
 // The listener calls this whenever a connection ends, unless handle_connection returned normally.
