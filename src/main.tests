@@ -73,3 +73,58 @@ test "a shutdown doesn't wait for an idle client" {
     expect checkpoint().at - since.at < 1000
   })
 }
+
+// ## Subscriptions
+
+const subscribe_to_trips = "SUBSCRIBE trip loaded THEN unloaded WITHIN 1m\n"
+
+test "a subscriber is sent a match with its events, once the clock has passed them" {
+  with_server(() => {
+    expect send("team", subscribe_to_trips) == "OK 0\n"
+    _ = send("dock", "EVENT 30 P1 unloaded depot=bergen\n")
+    _ = send("truck", "EVENT 10 P1 loaded\nEVENT 10 P2 loaded\nCLOCK 30\n")
+    expect receive("team") == ""
+
+    _ = send("truck", "CLOCK 31\n")
+    expect receive("team")
+      == "MATCH trip P1 2\nSEEN 2 10 P1 loaded\nSEEN 1 30 P1 unloaded depot=bergen\n"
+    expect send("team", "SYNC\n") == "OK 31\n"
+  })
+}
+
+test "a subscription sees the events from the clock in its reply on, until it's ended" {
+  with_server(() => {
+    _ = send("feed", "EVENT 1 P1 loaded\nEVENT 2 P2 loaded\nEVENT 3 P3 loaded\nCLOCK 2\n")
+    expect send("team", "SUBSCRIBE all loaded\n{subscribe_to_trips}") == "OK 2\nOK 2\n"
+    expect send("team", "CLOCK 3\nUNSUBSCRIBE all\n")
+      == "OK 3\nMATCH all P2 1\nSEEN 2 2 P2 loaded\nOK 0\n"
+    expect send("team", "CLOCK 4\nUNSUBSCRIBE trip\n") == "OK 4\nOK 2\n"
+
+    _ = send("feed", "EVENT 4 P4 loaded\nEVENT 5 P5 loaded\nCLOCK 5\n")
+    expect send("team", "SUBSCRIBE all loaded\nCLOCK 6\n")
+      == "OK 5\nOK 6\nMATCH all P5 1\nSEEN 5 5 P5 loaded\n"
+  })
+}
+
+test "a connection has up to 32 subscriptions, whose names are its own" {
+  with_server(() => {
+    expect send("a", List.filled_by(32, i => "SUBSCRIBE s{i} loaded\n").join(""))
+      == "OK 0\n".repeat(32)
+    expect send("a", "SUBSCRIBE s0 lost\nSUBSCRIBE more lost\n") == "ERR name-taken\nERR too-many\n"
+    expect send("b", "UNSUBSCRIBE s0\nSUBSCRIBE s0 lost\n") == "ERR unknown-name\nOK 0\n"
+  })
+}
+
+test "a subscriber may stay silent, or stop partway through a line, and still gets matches" {
+  with_server(() => {
+    _ = send("team", "SUBSCRIBE all loaded\n")
+    wait(5m)
+    expect send("team", "SY") == ""
+    _ = send("feed", "EVENT 1 P1 loaded\nCLOCK 2\n")
+    expect receive("team") == "MATCH all P1 1\nSEEN 1 1 P1 loaded\n"
+    expect send("team", "NC\n") == "OK 2\n"
+
+    send_sigterm()
+    expect receive("team") == "BYE shutdown\n"
+  })
+}

@@ -1,10 +1,18 @@
-// The lines that clients send.
+// The lines that clients send, and the notices that subscribers receive.
 import ./events { Scan }
+import ./matcher { Notice }
+import ./pattern_parser
+import ./patterns { Pattern }
 import ./syntax { Seconds, SyntaxError }
 
 pub const max_line_size = 1024
 
-pub type Command = publish(Scan) | move_clock(Seconds)
+pub type Command =
+  | publish(Scan)
+  | move_clock(Seconds)
+  | subscribe(name: Text, pattern: Pattern)
+  | unsubscribe(name: Text)
+  | sync
 
 // Returns none if the line isn't a command at all, and fails if it's a malformed one.
 pub fn parse_command(line: [u8]) -> Command? {
@@ -17,13 +25,33 @@ pub fn parse_command(line: [u8]) -> Command? {
   match try words.first() {
     "EVENT" => :publish(events.parse_scan(words[1..]))
     "CLOCK" => :move_clock(syntax.parse_time(only_argument(words)))
+    "SUBSCRIBE" => parse_subscribe(words[1..])
+    "UNSUBSCRIBE" => :unsubscribe(syntax.parse_name(only_argument(words)))
+    "SYNC" if words.size == 1 => :sync
+    "SYNC" => fail SyntaxError { reason: "SYNC takes no words" }
     else => none
   }
+}
+
+fn parse_subscribe(words: [Str]) -> Command {
+  name = words.first() else fail SyntaxError { reason: "a subscription needs a name and a pattern" }
+  :subscribe(syntax.parse_name(name), pattern_parser.parse(words[1..]))
 }
 
 fn only_argument(words: [Str]) -> Str {
   [_, argument] = words else fail SyntaxError { reason: "{words[0]} takes one word" }
   argument
+}
+
+pub fn notice_text(subscription: Str, notice: Notice) -> Text {
+  match notice {
+    :matched(_, trail) => {
+      var text = "MATCH {subscription} {trail.parcel()} {trail.events.size}\n"
+      for event in trail.events { text.add("SEEN {event.id} {event.scan.text()}\n") }
+
+      text
+    }
+  }
 }
 
 expect parse_command(each("", "event 1 P1 a", "EVENT 1 P1\ra", "EVENT 1 P\u{2028}1 a")) is none

@@ -5,16 +5,23 @@ import server/config
 import server/listener
 import ./feed { Refusal, SharedFeed }
 import ./protocol { Command }
+import ./subscriber { Subscriber, SubscriptionError }
 
 pub const options: listener.Options = listener.Options {
   shutdown_timeout: 4s,
+  read_timeout: 60s,
   files_per_connection: 0,
 }
 
 pub fn handle_connection(edit connection: listener.Connection) {
+  converse(edit connection) catch feed.FellBehind(_) { connection.send("BYE behind\n") }
+}
+
+fn converse(edit connection: listener.Connection) {
+  var client = Subscriber()
   loop {
-    connection.mark_idle()
-    line = connection.read_line(protocol.max_line_size)
+    client.catch_up(edit connection)
+    line = next_line(edit connection, client) else continue
     parsed = protocol.parse_command(line) catch error {
       connection.send("ERR syntax {error.reason}\n")
       continue
@@ -22,26 +29,55 @@ pub fn handle_connection(edit connection: listener.Connection) {
 
     // This closes the connection, since the client may be speaking some other protocol.
     command = parsed else return connection.send("BYE not-a-command\n")
-    reply = run(command) catch refusal { "ERR {describe(refusal)}" }
+
+    // The clock may have moved while the line was arriving, and a reply comes after all earlier
+    // news.
+    client.catch_up(edit connection)
+    reply = ("OK {run(command, edit client)}") catch error {
+      match error {
+        Refusal(refusal) => "ERR {describe_refusal(refusal)}"
+        SubscriptionError(reason) => "ERR {reason.name.replace("_", "-")}"
+      }
+    }
+
     connection.send("{reply}\n")
   }
 }
 
-// Returns the reply.
-fn run(command: Command) -> Text {
+// Returns none if the client has to catch up with the clock first.
+fn next_line(edit connection: listener.Connection, client: Subscriber) -> List<u8>? {
+  connection.mark_idle()
+  if not client.is_active() {
+    connection.idle_timeout = options.idle_timeout
+    return connection.read_line(protocol.max_line_size)
+  }
+
+  // A subscriber may only listen. TCP keepalive drops a dead one.
+  connection.idle_timeout = forever
+  connection.read_line_or(protocol.max_line_size, feed.clock_moved, () => client.is_behind())
+}
+
+// Returns the number that follows OK.
+fn run(command: Command, edit client: Subscriber) -> Int {
   match command {
     :publish(scan) => {
       if not config.has_memory_for_growth() { fail Refusal.full }
-      "OK {shared_state.change(SharedFeed, (state, _) => state.publish(scan))}"
+      shared_state.change(SharedFeed, (state, _) => state.publish(scan))
     }
     :move_clock(time) => {
       shared_state.change(SharedFeed, (state, tx) => state.move_clock(edit tx, time))
-      "OK {time}"
+      time
     }
+    :subscribe(name, pattern) => {
+      client.subscribe(name, pattern)
+      client.clock
+    }
+    :unsubscribe(name) => client.unsubscribe(name)
+    :sync => client.clock
   }
 }
 
-fn describe(refusal: Refusal) -> Text {
+fn describe_refusal(refusal: Refusal) -> Text {
   match refusal {
     :late(clock) => "late {clock}"
     :full => "full"

@@ -1,0 +1,125 @@
+// One connection's subscriptions. Its own task does their matching as it reads the feed's log, so a
+// slow client just falls behind, and holds up nobody else.
+import shared_state
+import tasks
+import server/listener
+import ./events { Event }
+import ./feed { ReaderId, SharedFeed }
+import ./matcher { Matcher, Notice }
+import ./patterns { Pattern }
+import ./protocol
+
+const max_subscriptions = 32
+const batch_size = 512  // how many events are taken from the log at once
+const max_unsent_size = 16 << 10
+
+// How long matching may go on before other connections get a turn. A scanner's turn is much
+// shorter, so a subscriber can keep up with a feed that sends as fast as it's able to.
+const turn_length = 20ms
+
+// However the connection ends, the feed stops keeping the log for it.
+unique type Reader { id: ReaderId } cleanup remove_reader(id)
+
+fn remove_reader(id: ReaderId) {
+  shared_state.change(SharedFeed, (state, _) => state.remove_reader(id))
+}
+
+type Subscription { name: Text, matcher: Matcher }
+
+pub type Subscriber {
+  reader: Reader? = none,  // There's one while there are subscriptions.
+  subscriptions: List<Subscription> = [],
+
+  // The client has been sent everything that happened before this time.
+  pub readonly clock: Int = 0,
+}
+
+pub fn Subscriber.new() -> Subscriber { Subscriber {} }
+
+pub type SubscriptionError = name_taken | too_many | unknown_name
+
+pub fn Subscriber.is_active(self) -> Bool { not @subscriptions.is_empty() }
+
+// The subscription sees the events from this subscriber's `clock` on.
+pub fn Subscriber.subscribe(edit self, name: Str, take pattern: Pattern) {
+  if @subscriptions.any(each => each.name == name) { fail SubscriptionError.name_taken }
+  if @subscriptions.size >= max_subscriptions { fail SubscriptionError.too_many }
+
+  if @reader is none {
+    (id, clock) = shared_state.change(SharedFeed, (state, _) => (state.add_reader(), state.clock))
+    @reader = Reader { id }
+    @clock = clock
+  }
+
+  @subscriptions.push(Subscription { name, matcher: Matcher(pattern) })
+}
+
+// Returns how many partial matches ended with the subscription.
+pub fn Subscriber.unsubscribe(edit self, name: Str) -> Size {
+  index =
+    @subscriptions.find_where(each => each.name == name) else fail SubscriptionError.unknown_name
+  ended = @subscriptions.remove(index)
+  if @subscriptions.is_empty() { @reader = none }
+  ended.matcher.partial_count()
+}
+
+pub fn Subscriber.is_behind(self) -> Bool {
+  shared_state.read(SharedFeed, state => state.clock) > @clock
+}
+
+// Sends everything that has happened up to the feed's present clock. It stops there even if the
+// clock moves meanwhile, so a busy feed can't keep the client's commands waiting forever.
+pub fn Subscriber.catch_up(edit self, edit connection: listener.Connection) {
+  mark = shared_state.read(SharedFeed, state => state.mark())
+  if mark.clock > @clock and @reader?.id is some(reader) {
+    var output = Output { turn_began: Clock.monotonic() }
+    loop {
+      batch = shared_state.change(SharedFeed, (state, _) => state.read(reader, mark, batch_size))
+      for event in batch {
+        for edit each in @subscriptions { each.observe(event, edit output, edit connection) }
+      }
+
+      if batch.size < batch_size { break }
+    }
+
+    for edit each in @subscriptions { each.matcher.expire(mark.clock) }
+
+    output.send(edit connection)
+  }
+
+  @clock = mark.clock
+}
+
+fn Subscription.observe(
+  edit self,
+  event: Frozen<Event>,
+  edit output: Output,
+  edit connection: listener.Connection,
+) {
+  @matcher.expire(event.scan.time)
+  for notice in @matcher.observe(event) { output.add(@name, notice, edit connection) }
+
+  output.pause_if_due(edit connection)
+}
+
+// Collects notices into larger writes.
+type Output { unsent: Text = "", turn_began: MonotonicTime }
+
+fn Output.add(edit self, name: Str, notice: Notice, edit connection: listener.Connection) {
+  @unsent.add(protocol.notice_text(name, notice))
+  if @unsent.size >= max_unsent_size { @send(edit connection) }
+}
+
+fn Output.send(edit self, edit connection: listener.Connection) {
+  if @unsent.is_empty() { return }
+  connection.send(@unsent)
+  @unsent.clear()
+}
+
+fn Output.pause_if_due(edit self, edit connection: listener.Connection) {
+  if Clock.monotonic() - @turn_began < turn_length { return }
+  @send(edit connection)
+  connection.flush()
+  if not tasks.yield_now() { fail listener.EndReason.aborted }
+  @turn_began = Clock.monotonic()
+}
