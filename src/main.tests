@@ -128,3 +128,35 @@ test "a subscriber may stay silent, or stop partway through a line, and still ge
     expect receive("team") == "BYE shutdown\n"
   })
 }
+
+// ## Missing steps
+
+const subscribe_to_lost = "SUBSCRIBE lost loaded THEN NO unloaded WITHIN 1m\n"
+const p1_is_lost = "MATCH lost P1 2\nSEEN 1 10 P1 loaded\nMISSING unloaded 70\n"
+
+test "a step goes missing by the feed's clock, and is reported once" {
+  with_server(() => {
+    _ = send("team", subscribe_to_lost)
+    _ = send("feed", "EVENT 10 P1 loaded\nEVENT 10 P2 loaded\nEVENT 10 P1 loaded\nCLOCK 70\n")
+    wait(2m)
+    expect send("team", "SYNC\n") == "OK 70\n"
+
+    expect send("dock", "EVENT 70 P2 unloaded\nCLOCK 71\n") == "OK 3\nOK 71\n"
+    expect receive("team") == p1_is_lost
+    expect send("team", "CLOCK 71\nCLOCK 9999\nSYNC\n") == "OK 71\nOK 9999\nOK 9999\n"
+  })
+}
+
+test "when a scan races with the clock, its parcel is lost exactly if the scan was refused" {
+  with_server(() => {
+    for team in ["a", "b"] { _ = send(team, subscribe_to_lost) }
+
+    _ = send("feed", "EVENT 10 P1 loaded\n")
+    lines = ["EVENT 70 P1 unloaded\n", "CLOCK 71\n", "CLOCK 71\n", "EVENT 10 P1 loaded\n"]
+    replies = simulate(only: [], () => tasks.map_index(4, i => send("scanner-{i}", lines[i])))
+
+    expect replies[0] == "OK 2\n" or replies[0] == "ERR late 71\n"
+    news = if replies[0] == "OK 2\n" { "" } else { p1_is_lost }
+    for team in ["a", "b"] { expect send(team, "SYNC\n") == "{news}OK 71\n" }
+  })
+}

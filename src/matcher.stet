@@ -1,12 +1,14 @@
 // Tracks one subscription's partial matches. Give it events in order of time, and before each one,
-// call `expire` with that event's time.
+// call `expire_next` with that event's time until it returns none.
 import sorted { SortedSet }
 import ./events { Event }
 import ./patterns { Pattern }
 import ./trails { Trail }
 
 // What a subscriber is told. A match has the number that it was given when it started.
-pub type Notice = matched(number: Int, trail: Trail)
+pub type Notice =
+  | matched(number: Int, trail: Trail)  // Every step happened.
+  | missing(number: Int, trail: Trail)  // The last step didn't, as the pattern asked.
 
 pub type Matcher {
   pattern: Frozen<Pattern>,
@@ -42,15 +44,17 @@ pub fn Matcher.observe(edit self, event: Frozen<Event>) -> List<Notice> {
 fn Matcher.advance(edit self, number: Int, event: Frozen<Event>) -> Notice? {
   edit trail = @partials.get(number) else panic("by_parcel has a number that has ended")
   deadline = trail.deadline()
-  if trail.offer(event) is :ignored { return none }
+  effect = trail.offer(event)
+  if effect is :ignored { return none }
 
   _ = @by_deadline.remove((deadline, number))
-  if not trail.is_complete() {
+  if effect is :advanced and not trail.is_complete() {
     _ = @by_deadline.add((trail.deadline(), number))
     return none
   }
 
-  :matched(number, @partials.swap_remove(number) else panic("it was there a moment ago"))
+  ended = @partials.swap_remove(number) else panic("it was there a moment ago")
+  if effect is :ruled_out { none } else { :matched(number, ended) }
 }
 
 fn Matcher.start(edit self, event: Frozen<Event>) -> Notice? {
@@ -65,14 +69,21 @@ fn Matcher.start(edit self, event: Frozen<Event>) -> Notice? {
   none
 }
 
-// Ends the partial matches whose deadlines are before `now`.
-pub fn Matcher.expire(edit self, now: Int) {
-  while @by_deadline.first() is some((deadline, number)) and deadline < now {
+// Ends the partial matches whose deadlines are before `now`, earliest first, and stops after one
+// that makes a notice. The caller can then send each notice before the next is made, however many
+// deadlines have passed.
+pub fn Matcher.expire_next(edit self, now: Int) -> Notice? {
+  loop {
+    (deadline, number) = try @by_deadline.first()
+    if deadline >= now { return none }
+
     _ = @by_deadline.remove((deadline, number))
     trail = @partials.swap_remove(number) else panic("by_deadline has a number that has ended")
 
     edit numbers = @by_parcel.get(trail.parcel()) else panic("by_parcel lacks a parcel")
     numbers.retain(other => other != number)
     if numbers.is_empty() { @by_parcel.swap_remove(trail.parcel()) }
+
+    if trail.awaits_missing_step() { return :missing(number, trail) }
   }
 }

@@ -7,7 +7,9 @@ fn Matcher.play(edit self, lines: [Str]) -> List<Notice> {
   var notices = List<Notice>()
   for index, line in lines {
     words = line.words().list()
-    @expire(words[0].to_int() else panic("no time"))
+    time = words[0].to_int() else panic("no time")
+    while @expire_next(time) is some(notice) { notices.push(notice) }
+
     if words.size > 1 {
       notices.append(@observe(Frozen.of(Event { id: index + 1, scan: events.parse_scan(words) })))
     }
@@ -19,9 +21,12 @@ fn Matcher.play(edit self, lines: [Str]) -> List<Notice> {
 // Describes a match by its events' ids.
 fn Notice.summary(self) -> Text {
   match self {
-    :matched(_, trail) => trail.events.map(event => "{event.id}").join(" ")
+    :matched(_, trail) => ids(trail)
+    :missing(_, trail) => "{ids(trail)} missing at {trail.deadline()}"
   }
 }
+
+fn ids(trail: Trail) -> Text { trail.events.map(event => "{event.id}").join(" ") }
 
 fn found(pattern: Str, lines: [Str]) -> List<Text> {
   var matcher = matcher_for(pattern)
@@ -62,4 +67,29 @@ test "nothing is kept for a parcel once its partial matches have ended" {
   expect matcher.partials.is_empty()
     and matcher.by_parcel.is_empty()
     and matcher.by_deadline.is_empty()
+}
+
+// ## Missing steps
+
+const lost = "loaded THEN NO unloaded WITHIN 10s"
+
+test "a missing step is reported after its deadline, and only once" {
+  expect found(lost, ["1 P1 loaded", "11"]) == []
+  expect found(lost, ["1 P1 loaded", "12", "12", "13", "999"]) == ["1 missing at 11"]
+}
+
+test "a step isn't missing if it happens by its deadline, to the same parcel" {
+  expect found(lost, ["1 P1 loaded", "11 P1 unloaded", "99"]) == []
+  expect found(lost, ["1 P1 loaded", "12 P1 unloaded"]) == ["1 missing at 11"]
+  expect found(lost, ["1 P1 loaded", "2 P2 unloaded", "99"]) == ["1 missing at 11"]
+}
+
+test "only the last step is reported missing, in order of deadline" {
+  lines = ["0 P1 a", "0 P2 a", "0 P3 a", "1 P3 b", "2 P2 b", "99"]
+  expect found("a THEN b WITHIN 5s THEN NO c WITHIN 1s", lines)
+    == ["3 4 missing at 2", "2 5 missing at 3"]
+}
+
+test "a deadline beyond the last possible time never passes" {
+  expect found(lost, ["253402300798 P1 loaded", "253402300799"]) == []
 }

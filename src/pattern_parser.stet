@@ -1,6 +1,6 @@
 // Reads a pattern.
 //
-//     pattern   = filter { "THEN" step }
+//     pattern   = filter { "THEN" step } [ "THEN" "NO" step ]
 //     step      = filter "WITHIN" duration
 //     filter    = kind { condition }
 //     condition = field ( "=" | "!=" ) value
@@ -14,15 +14,22 @@ type Parser { words: [Str], at: Size = 0 }
 pub fn parse(words: [Str]) -> Pattern {
   var parser = Parser { words }
   first = parser.filter()
-  var later = List<Step>()
-  while parser.accept("THEN") { later.push(parser.step()) }
+  var later = List<Step>(), ends_missing = false
+  while parser.accept("THEN") {
+    if ends_missing {
+      fail SyntaxError { reason: "only the last step can have NO" }
+    }
+
+    ends_missing = parser.accept("NO")
+    later.push(parser.step())
+  }
 
   if words.get(parser.at) is some(word) { fail SyntaxError { reason: "'{word}' is out of place" } }
   if later.size >= max_steps {
     fail SyntaxError { reason: "a pattern has at most {max_steps} steps" }
   }
 
-  Pattern { first, later }
+  Pattern { first, later, ends_missing }
 }
 
 // Moves past the next word if it's this keyword.

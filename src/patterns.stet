@@ -11,7 +11,9 @@ pub data Filter { kind: Text, conditions: List<Condition> }
 // A step after the first. Its time limit counts from the event before it.
 pub data Step { wanted: Filter, limit: Seconds }
 
-pub data Pattern { first: Filter, later: List<Step> }
+// If `ends_missing` is set, the pattern matches when its last step doesn't happen in time.
+pub data Pattern { first: Filter, later: List<Step>, ends_missing: Bool }
+  where not (ends_missing and later.is_empty())
 
 pub fn Filter.fits(self, scan: Scan) -> Bool {
   scan.kind == @kind and @conditions.all(condition => condition.is_met(scan))

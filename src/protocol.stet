@@ -4,6 +4,7 @@ import ./matcher { Notice }
 import ./pattern_parser
 import ./patterns { Pattern }
 import ./syntax { Seconds, SyntaxError }
+import ./trails { Trail }
 
 pub const max_line_size = 1024
 
@@ -45,13 +46,19 @@ fn only_argument(words: [Str]) -> Str {
 
 pub fn notice_text(subscription: Str, notice: Notice) -> Text {
   match notice {
-    :matched(_, trail) => {
-      var text = "MATCH {subscription} {trail.parcel()} {trail.events.size}\n"
-      for event in trail.events { text.add("SEEN {event.id} {event.scan.text()}\n") }
-
-      text
+    :matched(_, trail) => match_text(subscription, trail, trail.events.size)
+    :missing(_, trail) => {
+      last_line = "MISSING {trail.next_step().wanted.kind} {trail.deadline()}\n"
+      match_text(subscription, trail, trail.events.size + 1) + last_line
     }
   }
+}
+
+fn match_text(subscription: Str, trail: Trail, line_count: Int) -> Text {
+  var text = "MATCH {subscription} {trail.parcel()} {line_count}\n"
+  for event in trail.events { text.add("SEEN {event.id} {event.scan.text()}\n") }
+
+  text
 }
 
 expect parse_command(each("", "event 1 P1 a", "EVENT 1 P1\ra", "EVENT 1 P\u{2028}1 a")) is none

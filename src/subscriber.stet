@@ -82,7 +82,7 @@ pub fn Subscriber.catch_up(edit self, edit connection: listener.Connection) {
       if batch.size < batch_size { break }
     }
 
-    for edit each in @subscriptions { each.matcher.expire(mark.clock) }
+    for edit each in @subscriptions { each.expire(mark.clock, edit output, edit connection) }
 
     output.send(edit connection)
   }
@@ -96,10 +96,22 @@ fn Subscription.observe(
   edit output: Output,
   edit connection: listener.Connection,
 ) {
-  @matcher.expire(event.scan.time)
+  @expire(event.scan.time, edit output, edit connection)
   for notice in @matcher.observe(event) { output.add(@name, notice, edit connection) }
 
   output.pause_if_due(edit connection)
+}
+
+fn Subscription.expire(
+  edit self,
+  now: Int,
+  edit output: Output,
+  edit connection: listener.Connection,
+) {
+  while @matcher.expire_next(now) is some(notice) {
+    output.add(@name, notice, edit connection)
+    output.pause_if_due(edit connection)
+  }
 }
 
 // Collects notices into larger writes.

@@ -6,7 +6,7 @@ import ./patterns { Pattern, Step }
 pub type Trail { pub readonly pattern: Frozen<Pattern>, pub readonly events: List<Frozen<Event>> }
   where 1 <= events.size <= pattern.later.size + 1
 
-pub type Effect = ignored | advanced
+pub type Effect = ignored | advanced | ruled_out
 
 // Returns none unless the event fits the pattern's first step.
 pub fn start(pattern: Frozen<Pattern>, event: Frozen<Event>) -> Trail? {
@@ -17,6 +17,11 @@ pub fn start(pattern: Frozen<Pattern>, event: Frozen<Event>) -> Trail? {
 pub fn Trail.parcel(self) -> Str { @events[0].scan.parcel }
 
 pub fn Trail.is_complete(self) -> Bool { @events.size > @pattern.later.size }
+
+// Whether all that's left is for the last step not to happen.
+pub fn Trail.awaits_missing_step(self) -> Bool {
+  @pattern.ends_missing and @events.size == @pattern.later.size
+}
 
 pub fn Trail.next_step(self) -> read Step {
   require not @is_complete()
@@ -33,13 +38,14 @@ pub fn Trail.deadline(self) -> Int {
   @last_time() + @next_step().limit
 }
 
-// Adds the event if it's the next step.
+// Adds the event if it's the next step. A trail that's ruled out can never match, so drop it.
 pub fn Trail.offer(edit self, event: Frozen<Event>) -> Effect {
   require not @is_complete()
 
   scan = event.scan
   if scan.parcel != @parcel() or not (@last_time() <= scan.time <= @deadline()) { return :ignored }
   if not @next_step().wanted.fits(scan) { return :ignored }
+  if @awaits_missing_step() { return :ruled_out }
 
   @events.push(event)
   :advanced
