@@ -93,3 +93,31 @@ test "only the last step is reported missing, in order of deadline" {
 test "a deadline beyond the last possible time never passes" {
   expect found(lost, ["253402300798 P1 loaded", "253402300799"]) == []
 }
+
+// ## Forbidden events
+
+test "a forbidden event ends its parcel's partial match, while that waits for its step" {
+  pattern = "a THEN b WITHIN 9s UNLESS x UNLESS y size=big THEN c WITHIN 9s"
+  expect found(pattern, ["1 P1 a", each("2 P1 x", "2 P1 y size=big"), "3 P1 b", "4 P1 c"]) == []
+  expect found(pattern, ["1 P1 a", each("2 P2 x", "2 P1 y size=small"), "3 P1 b", "4 P1 c"])
+    == ["1 3 4"]
+  expect found(pattern, ["1 P1 x", "1 P1 a", "2 P1 b", "3 P1 x", "4 P1 c"]) == ["2 3 5"]
+}
+
+test "a forbidden event excuses a missing step only up to the deadline" {
+  pattern = "{lost} UNLESS canceled"
+  expect found(pattern, ["1 P1 loaded", "11 P1 canceled", "99"]) == []
+  expect found(pattern, ["1 P1 loaded", "12 P1 canceled"]) == ["1 missing at 11"]
+}
+
+test "an event that's both the step and forbidden is forbidden" {
+  expect found("{trip} UNLESS unloaded wet=yes", [
+    "1 P1 loaded",
+    "2 P1 unloaded wet=yes",
+    "3 P1 unloaded",
+  ]) == []
+}
+
+test "an event that ends one partial match can start another" {
+  expect found("{trip} UNLESS loaded", ["1 P1 loaded", "2 P1 loaded", "3 P1 unloaded"]) == ["2 3"]
+}

@@ -1,7 +1,7 @@
 // Reads a pattern.
 //
 //     pattern   = filter { "THEN" step } [ "THEN" "NO" step ]
-//     step      = filter "WITHIN" duration
+//     step      = filter "WITHIN" duration { "UNLESS" filter }
 //     filter    = kind { condition }
 //     condition = field ( "=" | "!=" ) value
 import ./patterns { Condition, Filter, Pattern, Step }
@@ -51,7 +51,11 @@ fn Parser.step(edit self) -> Step {
     fail SyntaxError { reason: "expected WITHIN after {wanted.kind}" }
   }
 
-  Step { wanted, limit: syntax.parse_duration(@next("a time limit")) }
+  limit = syntax.parse_duration(@next("a time limit"))
+  var forbidden = List<Filter>()
+  while @accept("UNLESS") { forbidden.push(@filter()) }
+
+  Step { wanted, limit, forbidden }
 }
 
 fn Parser.filter(edit self) -> Filter {

@@ -22,6 +22,8 @@ test "a malformed pattern is refused with the reason" {
     ("a THEN b WITHIN 5", "'5' isn't a time limit, such as 90s, 5m, 2h or 7d"),
     ("a THEN NO b WITHIN 5s THEN c WITHIN 5s", "only the last step can have NO"),
     ("NO a", "'NO' isn't a name, which has only a-z, 0-9, _, - and ."),
+    ("a UNLESS b", "'UNLESS' is out of place"),
+    ("a THEN b WITHIN 5s UNLESS", "expected a kind of event"),
     ("a x=", "'x=' has no value"),
     ("a x!!=1", "'x!' isn't a name, which has only a-z, 0-9, _, - and ."),
   )

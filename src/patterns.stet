@@ -8,8 +8,9 @@ pub data Condition { field: Text, is_equal: Bool, value: Text }
 // Describes an event.
 pub data Filter { kind: Text, conditions: List<Condition> }
 
-// A step after the first. Its time limit counts from the event before it.
-pub data Step { wanted: Filter, limit: Seconds }
+// A step after the first. Its time limit counts from the event before it, and a forbidden event
+// ends a partial match that's waiting for this step.
+pub data Step { wanted: Filter, limit: Seconds, forbidden: List<Filter> = [] }
 
 // If `ends_missing` is set, the pattern matches when its last step doesn't happen in time.
 pub data Pattern { first: Filter, later: List<Step>, ends_missing: Bool }

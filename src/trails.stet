@@ -44,7 +44,10 @@ pub fn Trail.offer(edit self, event: Frozen<Event>) -> Effect {
 
   scan = event.scan
   if scan.parcel != @parcel() or not (@last_time() <= scan.time <= @deadline()) { return :ignored }
-  if not @next_step().wanted.fits(scan) { return :ignored }
+
+  step = @next_step()
+  if step.forbidden.any(filter => filter.fits(scan)) { return :ruled_out }
+  if not step.wanted.fits(scan) { return :ignored }
   if @awaits_missing_step() { return :ruled_out }
 
   @events.push(event)
