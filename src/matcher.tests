@@ -121,3 +121,38 @@ test "an event that's both the step and forbidden is forbidden" {
 test "an event that ends one partial match can start another" {
   expect found("{trip} UNLESS loaded", ["1 P1 loaded", "2 P1 loaded", "3 P1 unloaded"]) == ["2 3"]
 }
+
+// ## Fields that agree
+
+test "a parcel that returns to the same depot matches, and one that moves on doesn't" {
+  pattern = "arrived depot=$d THEN arrived depot=$d WITHIN 1d"
+  lines = [
+    "1 P1 arrived depot=oslo",
+    "2 P1 arrived depot=bergen",
+    "3 P2 arrived depot=bergen",
+    "4 P1 arrived depot=oslo",
+  ]
+  expect found(pattern, lines) == ["1 4"]
+}
+
+test "a variable can tie different fields of any two steps, or keep them apart" {
+  pattern = "a THEN b to=$d WITHIN 9s THEN c at!=$d WITHIN 9s THEN d at=$d WITHIN 9s"
+  lines = ["1 P1 a to=y", "2 P1 b to=x", "3 P1 c at=x", "4 P1 c at=y", "5 P1 d at=y", "6 P1 d at=x"]
+  expect found(pattern, lines) == ["1 2 4 6"]
+}
+
+test "missing steps and forbidden events can use variables" {
+  pattern = "loaded truck=$t THEN NO unloaded truck=$t WITHIN 10s UNLESS moved from=$t"
+  (line, matches) = each(
+    ("2 P1 unloaded truck=7", 0),
+    ("2 P1 unloaded truck=8", 1),
+    ("2 P1 unloaded", 1),
+    ("2 P1 moved from=7", 0),
+    ("2 P1 moved from=8", 1),
+  )
+  expect found(pattern, ["1 P1 loaded truck=7", line, "99"]).size == matches
+}
+
+test "an event that lacks a variable's field doesn't start a match" {
+  expect found("loaded truck=$t THEN NO unloaded truck=$t WITHIN 1s", ["1 P1 loaded", "99"]) == []
+}

@@ -4,8 +4,8 @@ test "a pattern has steps, conditions and time limits" {
   pattern = parsed("loaded depot=oslo size!=a=b THEN unloaded WITHIN 2h")
   expect pattern.first.kind == "loaded"
   expect pattern.first.conditions == [
-    Condition { field: "depot", is_equal: true, value: "oslo" },
-    Condition { field: "size", is_equal: false, value: "a=b" },
+    Condition { field: "depot", is_equal: true, operand: :literal("oslo") },
+    Condition { field: "size", is_equal: false, operand: :literal("a=b") },
   ]
   expect pattern.later
     == [Step { wanted: Filter { kind: "unloaded", conditions: [] }, limit: 7200 }]
@@ -24,6 +24,11 @@ test "a malformed pattern is refused with the reason" {
     ("NO a", "'NO' isn't a name, which has only a-z, 0-9, _, - and ."),
     ("a UNLESS b", "'UNLESS' is out of place"),
     ("a THEN b WITHIN 5s UNLESS", "expected a kind of event"),
+    ("a x=$depot THEN b x=$depto WITHIN 5s", "$depot appears only once"),
+    ("a x!=$d THEN b x=$d WITHIN 5s", "$d isn't set by an earlier step"),
+    ("a THEN NO b x=$d y=$d WITHIN 5s", "$d isn't set by an earlier step"),
+    ("a THEN b x=$d WITHIN 5s UNLESS c x=$d", "$d isn't set by an earlier step"),
+    ("a x=$ y=$", "'' isn't a name, which has only a-z, 0-9, _, - and ."),
     ("a x=", "'x=' has no value"),
     ("a x!!=1", "'x!' isn't a name, which has only a-z, 0-9, _, - and ."),
   )

@@ -1,9 +1,15 @@
 // The sequences that subscribers ask for, and what it means for an event to fit a step.
-import ./events { Scan }
+import ./events { Event, Scan }
 import ./syntax { Seconds }
 
+// What a field is compared with.
+pub type Operand =
+  | literal(Text)
+  | own_field(Text)  // a field of the same event
+  | earlier_field(step: Size, field: Text)
+
 // An event that lacks the field meets no condition on it, whichever the comparison is.
-pub data Condition { field: Text, is_equal: Bool, value: Text }
+pub data Condition { field: Text, is_equal: Bool, operand: Operand }
 
 // Describes an event.
 pub data Filter { kind: Text, conditions: List<Condition> }
@@ -16,11 +22,18 @@ pub data Step { wanted: Filter, limit: Seconds, forbidden: List<Filter> = [] }
 pub data Pattern { first: Filter, later: List<Step>, ends_missing: Bool }
   where not (ends_missing and later.is_empty())
 
-pub fn Filter.fits(self, scan: Scan) -> Bool {
-  scan.kind == @kind and @conditions.all(condition => condition.is_met(scan))
+// `earlier` has an event for each step before the one that this filter belongs to.
+pub fn Filter.fits(self, scan: Scan, earlier: [Frozen<Event>]) -> Bool {
+  scan.kind == @kind and @conditions.all(condition => condition.is_met(scan, earlier))
 }
 
-fn Condition.is_met(self, scan: Scan) -> Bool {
+fn Condition.is_met(self, scan: Scan, earlier: [Frozen<Event>]) -> Bool {
   actual = scan.field(@field) else return false
-  (actual == @value) == @is_equal
+  other: Str? = match @operand {
+    :literal(value) => value
+    :own_field(field) => scan.field(field)
+    :earlier_field(step, field) => earlier.get(step)?.scan.field(field)
+  }
+
+  other is some(value) and (actual == value) == @is_equal
 }

@@ -10,7 +10,7 @@ pub type Effect = ignored | advanced | ruled_out
 
 // Returns none unless the event fits the pattern's first step.
 pub fn start(pattern: Frozen<Pattern>, event: Frozen<Event>) -> Trail? {
-  if not pattern.first.fits(event.scan) { return none }
+  if not pattern.first.fits(event.scan, []) { return none }
   Trail { pattern, events: [event] }
 }
 
@@ -46,8 +46,8 @@ pub fn Trail.offer(edit self, event: Frozen<Event>) -> Effect {
   if scan.parcel != @parcel() or not (@last_time() <= scan.time <= @deadline()) { return :ignored }
 
   step = @next_step()
-  if step.forbidden.any(filter => filter.fits(scan)) { return :ruled_out }
-  if not step.wanted.fits(scan) { return :ignored }
+  if step.forbidden.any(filter => filter.fits(scan, @events)) { return :ruled_out }
+  if not step.wanted.fits(scan, @events) { return :ignored }
   if @awaits_missing_step() { return :ruled_out }
 
   @events.push(event)
