@@ -160,3 +160,26 @@ test "when a scan races with the clock, its parcel is lost exactly if the scan w
     for team in ["a", "b"] { expect send(team, "SYNC\n") == "{news}OK 71\n" }
   })
 }
+
+// ## The limit on partial matches
+
+test "a subscriber at its limit is told of each one that's abandoned, and others are unaffected" {
+  with_server(() => {
+    _ = send("small", "SUBSCRIBE lost LIMIT 1 loaded THEN NO unloaded WITHIN 1m\n")
+    _ = send("large", subscribe_to_lost)
+    _ = send("feed", "EVENT 10 P1 loaded\nEVENT 20 P2 loaded\nEVENT 30 P3 loaded\nCLOCK 71\n")
+    expect receive("small")
+      == "ABANDONED lost 1 2 20 P2 loaded\nABANDONED lost 2 3 30 P3 loaded\n{p1_is_lost}"
+    expect send("large", "UNSUBSCRIBE lost\n") == "{p1_is_lost}OK 2\n"
+  })
+}
+
+test "a limit has to be in range" {
+  with_server(() => {
+    expect send("a", "SUBSCRIBE s LIMIT 100000 loaded\n") == "OK 0\n"
+    for limit in ["0", "100001", "-1", "many"] {
+      expect send("a", "SUBSCRIBE t LIMIT {limit} loaded\n")
+        == "ERR syntax a limit is a number from 1 to 100000\n"
+    }
+  })
+}

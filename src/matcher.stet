@@ -7,11 +7,14 @@ import ./trails { Trail }
 
 // What a subscriber is told. A match has the number that it was given when it started.
 pub type Notice =
-  | matched(number: Int, trail: Trail)  // Every step happened.
-  | missing(number: Int, trail: Trail)  // The last step didn't, as the pattern asked.
+  | matched(number: Int, trail: Trail)           // Every step happened.
+  | missing(number: Int, trail: Trail)           // The last step didn't, as the pattern asked.
+  | abandoned(total: Int, event: Frozen<Event>)  // There was no room for what this event started.
 
 pub type Matcher {
   pattern: Frozen<Pattern>,
+  limit: Size,  // on the number of partial matches
+  abandoned: Int = 0,
   next_number: Int = 0,
   partials: Map<Int, Trail> = Map(),
 
@@ -20,7 +23,9 @@ pub type Matcher {
   by_deadline: SortedSet<(Int, Int)> = SortedSet(),
 }
 
-pub fn Matcher.new(take pattern: Pattern) -> Matcher { Matcher { pattern: Frozen.of(pattern) } }
+pub fn Matcher.new(take pattern: Pattern, limit: Size) -> Matcher {
+  Matcher { pattern: Frozen.of(pattern), limit }
+}
 
 pub fn Matcher.partial_count(self) -> Size { @partials.size }
 
@@ -62,6 +67,12 @@ fn Matcher.start(edit self, event: Frozen<Event>) -> Notice? {
   number = @next_number
   @next_number += 1
   if trail.is_complete() { return :matched(number, trail) }
+
+  // The new one goes, because the old ones are the likeliest to be lost parcels.
+  if @partials.size >= @limit {
+    @abandoned += 1
+    return :abandoned(@abandoned, event)
+  }
 
   @by_parcel.get_or_insert(trail.parcel(), []).push(number)
   _ = @by_deadline.add((trail.deadline(), number))

@@ -1,6 +1,8 @@
 import ./pattern_parser
 
-fn matcher_for(pattern: Str) -> Matcher { Matcher(pattern_parser.parse(pattern.words().list())) }
+fn matcher_for(pattern: Str, limit: Size = 100) -> Matcher {
+  Matcher(pattern_parser.parse(pattern.words().list()), limit)
+}
 
 // A line is an event, or just a time to move the clock to. An event's id is its line's number.
 fn Matcher.play(edit self, lines: [Str]) -> List<Notice> {
@@ -23,13 +25,14 @@ fn Notice.summary(self) -> Text {
   match self {
     :matched(_, trail) => ids(trail)
     :missing(_, trail) => "{ids(trail)} missing at {trail.deadline()}"
+    :abandoned(total, event) => "{event.id} abandoned, {total} in all"
   }
 }
 
 fn ids(trail: Trail) -> Text { trail.events.map(event => "{event.id}").join(" ") }
 
-fn found(pattern: Str, lines: [Str]) -> List<Text> {
-  var matcher = matcher_for(pattern)
+fn found(pattern: Str, lines: [Str], limit: Size = 100) -> List<Text> {
+  var matcher = matcher_for(pattern, limit)
   matcher.play(lines).map(notice => notice.summary())
 }
 
@@ -155,4 +158,17 @@ test "missing steps and forbidden events can use variables" {
 
 test "an event that lacks a variable's field doesn't start a match" {
   expect found("loaded truck=$t THEN NO unloaded truck=$t WITHIN 1s", ["1 P1 loaded", "99"]) == []
+}
+
+// ## The limit
+
+test "at the limit, each new partial match is abandoned and counted, and the old ones go on" {
+  lines = ["1 P1 loaded", "2 P2 loaded", "3 P3 loaded", "3 P3 weighed", "4 P1 loaded", "99"]
+  expect found(lost, lines, limit: 2)
+    == ["3 abandoned, 1 in all", "5 abandoned, 2 in all", "1 missing at 11", "2 missing at 12"]
+}
+
+test "a partial match that ends makes room, even for the event that ends it" {
+  expect found(trip, ["1 P1 loaded", "12 P2 loaded", "13 P2 unloaded"], limit: 1) == ["2 3"]
+  expect found("a THEN a WITHIN 9s", ["1 P1 a", "2 P1 a", "3 P1 a"], limit: 1) == ["1 2", "2 3"]
 }

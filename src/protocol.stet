@@ -7,11 +7,15 @@ import ./syntax { Seconds, SyntaxError }
 import ./trails { Trail }
 
 pub const max_line_size = 1024
+const max_partials = 100_000
+
+// How many partial matches one subscription may have.
+pub type PartialLimit = Int where 1 <= it <= max_partials
 
 pub type Command =
   | publish(Scan)
   | move_clock(Seconds)
-  | subscribe(name: Text, pattern: Pattern)
+  | subscribe(name: Text, pattern: Pattern, limit: PartialLimit)
   | unsubscribe(name: Text)
   | sync
 
@@ -36,7 +40,17 @@ pub fn parse_command(line: [u8]) -> Command? {
 
 fn parse_subscribe(words: [Str]) -> Command {
   name = words.first() else fail SyntaxError { reason: "a subscription needs a name and a pattern" }
-  :subscribe(syntax.parse_name(name), pattern_parser.parse(words[1..]))
+  (limit, pattern) = match words {
+    [_, "LIMIT", count, ..] => (parse_limit(count), words[3..])
+    else => (max_partials, words[1..])
+  }
+
+  :subscribe(syntax.parse_name(name), pattern_parser.parse(pattern), limit)
+}
+
+fn parse_limit(word: Str) -> PartialLimit {
+  if word.parse_digits(10) is some(count) and PartialLimit.of(count) is some(limit) { return limit }
+  fail SyntaxError { reason: "a limit is a number from 1 to {max_partials}" }
 }
 
 fn only_argument(words: [Str]) -> Str {
@@ -51,6 +65,7 @@ pub fn notice_text(subscription: Str, notice: Notice) -> Text {
       last_line = "MISSING {trail.next_step().wanted.kind} {trail.deadline()}\n"
       match_text(subscription, trail, trail.events.size + 1) + last_line
     }
+    :abandoned(total, event) => "ABANDONED {subscription} {total} {event.id} {event.scan.text()}\n"
   }
 }
 

@@ -41,7 +41,7 @@ pub type SubscriptionError = name_taken | too_many | unknown_name
 pub fn Subscriber.is_active(self) -> Bool { not @subscriptions.is_empty() }
 
 // The subscription sees the events from this subscriber's `clock` on.
-pub fn Subscriber.subscribe(edit self, name: Str, take pattern: Pattern) {
+pub fn Subscriber.subscribe(edit self, name: Str, take pattern: Pattern, limit: Size) {
   if @subscriptions.any(each => each.name == name) { fail SubscriptionError.name_taken }
   if @subscriptions.size >= max_subscriptions { fail SubscriptionError.too_many }
 
@@ -51,7 +51,7 @@ pub fn Subscriber.subscribe(edit self, name: Str, take pattern: Pattern) {
     @clock = clock
   }
 
-  @subscriptions.push(Subscription { name, matcher: Matcher(pattern) })
+  @subscriptions.push(Subscription { name, matcher: Matcher(pattern, limit) })
 }
 
 // Returns how many partial matches ended with the subscription.

@@ -68,8 +68,8 @@ fn run(command: Command, edit client: Subscriber) -> Int {
       shared_state.change(SharedFeed, (state, tx) => state.move_clock(edit tx, time))
       time
     }
-    :subscribe(name, pattern) => {
-      client.subscribe(name, pattern)
+    :subscribe(name, pattern, limit) => {
+      client.subscribe(name, pattern, limit)
       client.clock
     }
     :unsubscribe(name) => client.unsubscribe(name)
