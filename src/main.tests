@@ -1,7 +1,9 @@
 // These tests run the real main on a simulated network and clock, so a wait takes no time and a
 // race can be repeated.
+import random
 import tasks
 import server/scenarios { checkpoint, send_sigterm, wait, write_bytes }
+import ./model
 
 with scenarios
 
@@ -181,5 +183,24 @@ test "a limit has to be in range" {
       expect send("a", "SUBSCRIBE t LIMIT {limit} loaded\n")
         == "ERR syntax a limit is a number from 1 to 100000\n"
     }
+  })
+}
+
+// ## Everything together
+
+test "the broker agrees with a plain model, on random patterns and feeds" {
+  set_time_limit(120s)
+  var rng = random.new(each(0..300))
+  var expected = model.random_model(edit rng), lines = "", replies = ""
+  for _ in 0..150 {
+    (line, reply) = expected.random_command(edit rng)
+    lines.add("{line}\n")
+    replies.add("{reply}\n")
+  }
+
+  with_server(() => {
+    expect send("team", "{expected.subscription()}\n") == "OK 0\n"
+    expect send("feed", lines) == replies
+    expect send("team", "UNSUBSCRIBE s\n") == expected.transcript()
   })
 }

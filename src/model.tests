@@ -1,0 +1,168 @@
+// A slow, plain version of the broker for one subscription, which shares no code with it. It keeps
+// no partial matches. It looks ahead from each event through the whole history to see what becomes
+// of it.
+import random
+
+// A value of "$" is the pattern's one variable.
+type Test { field: Text, is_equal: Bool, value: Text }
+type Shape { kind: Text, tests: List<Test> }
+type Stage { shape: Shape, seconds: Int, is_missing: Bool, unless: List<Shape> }
+type Sighting { id: Int, time: Int, parcel: Text, kind: Text, fields: Map<Text, Text> }
+
+pub type Model { limit: Int, stages: List<Stage>, clock: Int = 0, accepted: List<Sighting> = [] }
+
+// ## Random patterns and events, from so few values that they often meet
+
+fn pick(edit rng: random.Rng, choices: [Str]) -> Text { choices[rng.below(choices.size)] }
+
+fn random_shape(edit rng: random.Rng, values: [Str]) -> Shape {
+  var tests = List<Test>()
+  for field in ["x", "y"] {
+    if rng.below(4) > 0 { continue }
+    tests.push(Test { field, is_equal: rng.below(3) > 0, value: pick(edit rng, values) })
+  }
+
+  Shape { kind: pick(edit rng, ["a", "b"]), tests }
+}
+
+pub fn random_model(edit rng: random.Rng) -> Model {
+  count = 1 + rng.below(4)
+  sets_variable = rng.below(count)  // If this is the last stage, there's no variable.
+  var stages = List<Stage>()
+  for at in 0..count {
+    values: List<Str> = if at > sets_variable { ["1", "$", "$"] } else { ["1", "2"] }
+    var shape = random_shape(edit rng, values)
+    if sets_variable < count - 1 and (at == sets_variable or at == count - 1) {
+      shape.tests = [Test { field: pick(edit rng, ["x", "y"]), is_equal: true, value: "$" }]
+    }
+
+    is_missing = at > 0 and at == count - 1 and rng.below(2) == 0
+    var unless = List<Shape>()
+    while at > 0 and rng.below(4) == 0 { unless.push(random_shape(edit rng, values)) }
+
+    stages.push(Stage { shape, seconds: rng.below(8), is_missing, unless })
+  }
+
+  Model { limit: [1, 2, 4, 100][rng.below(4)], stages }
+}
+
+fn Shape.text(self) -> Text {
+  var text = copy @kind
+  for each in @tests {
+    text.add(" {each.field}{if each.is_equal { "=" } else { "!=" }}{each.value.replace("$", "$v")}")
+  }
+
+  text
+}
+
+pub fn Model.subscription(self) -> Text {
+  var text = "SUBSCRIBE s LIMIT {@limit} {@stages[0].shape.text()}"
+  for stage in @stages[1..] {
+    text.add(if stage.is_missing { " THEN NO " } else { " THEN " })
+    text.add("{stage.shape.text()} WITHIN {stage.seconds}s")
+    for shape in stage.unless { text.add(" UNLESS {shape.text()}") }
+  }
+
+  text
+}
+
+fn Sighting.text(self) -> Text {
+  fields = @fields.map((name, value) => " {name}={value}").join("")
+  "{@time} {@parcel} {@kind}{fields}"
+}
+
+// Returns a line for the feed to send, and the reply that it should get.
+pub fn Model.random_command(edit self, edit rng: random.Rng) -> (Text, Text) {
+  time = max(@clock + rng.below(7) - 1, 0)
+  late = "ERR late {@clock}"
+  if rng.below(10) == 0 {
+    if time < @clock { return ("CLOCK {time}", late) }
+    @clock = time
+    return ("CLOCK {time}", "OK {time}")
+  }
+
+  var fields = Map<Text, Text>()
+  for name in ["x", "y"] {
+    if rng.below(5) > 0 { fields[name] = pick(edit rng, ["1", "2"]) }
+  }
+
+  (parcel, kind) = (pick(edit rng, ["P1", "P2"]), pick(edit rng, ["a", "b"]))
+  sighting = Sighting { id: @accepted.size + 1, time, parcel, kind, fields }
+  line = "EVENT {sighting.text()}"
+  if time < @clock { return (line, late) }
+  if @accepted.first_where(each => each.text() == sighting.text()) is some(original) {
+    return (line, "OK {original.id}")
+  }
+
+  @accepted.push(sighting)
+  (line, "OK {sighting.id}")
+}
+
+// ## What the subscriber should be sent
+
+fn Shape.describes(self, sighting: Sighting, variable: Text?) -> Bool {
+  sighting.kind == @kind and @tests.all(each => {
+    actual = sighting.fields.get(each.field) else return false
+    if each.value != "$" { return (actual == each.value) == each.is_equal }
+    variable is none or (variable == actual) == each.is_equal
+  })
+}
+
+// `order` is the time at which it's settled, the id of the event that settles it, or 0 if a
+// deadline does, and the time and id of the event that started it.
+type Fate { order: (Int, Int, Int, Int), news: Text }
+
+fn Model.fate(self, history: [Sighting], start: Size) -> Fate {
+  first = history[start]
+  var at = start, lines = List<Text>(), variable: Text? = none
+  for index, stage in @stages {
+    if index > 0 {
+      deadline = history[at].time + stage.seconds
+      found = history[at + 1..].find_where(
+        each => each.parcel == first.parcel
+          and each.time <= deadline
+          and (stage.unless + [stage.shape]).any(shape => shape.describes(each, variable))
+      )
+      distance = found else {
+        news = report(first.parcel, lines + ["MISSING {stage.shape.kind} {deadline}\n"])
+        order = (deadline + 1, 0, first.time, first.id)
+        return Fate { order, news: if stage.is_missing { news } else { "" } }
+      }
+
+      at += 1 + distance
+      if stage.is_missing or stage.unless.any(shape => shape.describes(history[at], variable)) {
+        return Fate { order: (history[at].time, history[at].id, first.time, first.id), news: "" }
+      }
+    }
+
+    lines.push("SEEN {history[at].id} {history[at].text()}\n")
+    if variable is none
+        and stage.shape.tests.first_where(each => each.value == "$") is some(setter) {
+      variable = history[at].fields[setter.field]
+    }
+  }
+
+  order = (history[at].time, history[at].id, first.time, first.id)
+  Fate { order, news: report(first.parcel, lines) }
+}
+
+fn report(parcel: Str, lines: [Text]) -> Text { "MATCH s {parcel} {lines.size}\n{lines.join("")}" }
+
+// All that the subscriber is sent, up to the reply to an UNSUBSCRIBE.
+pub fn Model.transcript(self) -> Text {
+  history = @accepted.filter(each => each.time < @clock).sorted_by(each => each.time)
+  var fates = List<Fate>(), abandoned = 0
+  for at, each in history {
+    if not @stages[0].shape.describes(each, none) { continue }
+    now = (each.time, each.id, each.time, each.id)
+    if fates.count(fate => fate.order > now) < @limit {
+      fates.push(@fate(history, at))
+    } else {
+      abandoned += 1
+      fates.push(Fate { order: now, news: "ABANDONED s {abandoned} {each.id} {each.text()}\n" })
+    }
+  }
+
+  settled = fates.filter(fate => fate.order.0 <= @clock).sorted_by(fate => fate.order)
+  "{settled.map(fate => fate.news).join("")}OK {fates.size - settled.size}\n"
+}
