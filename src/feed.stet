@@ -12,13 +12,18 @@ pub shared port SharedFeed = SharedState<Feed>
 
 pub type ReaderId = distinct Int
 
+// A place in the log. The events before `position` are exactly those from before `clock`.
+pub data Mark { position: Int, clock: Seconds }
+
 pub type Feed {
   max_held: Size = 250_000,
   // how many events a reader may still have to read when the clock moves
   max_backlog: Size = 250_000,
 
-  // Every event before this time is in the log, or has been. No other is.
-  pub readonly clock: Seconds = 0,
+  clock: Seconds = 0,  // No event from before this time is accepted.
+
+  // How far readers may go. It trails the clock only while a move's events are being released.
+  pub readonly mark: Mark = Mark { position: 0, clock: 0 },
   last_event_id: Int = 0,
 
   // Each event is held under its scan's text, so that a repeat can be recognized.
@@ -59,27 +64,34 @@ pub fn Feed.publish(edit self, take scan: Scan) -> Int {
   @last_event_id
 }
 
-pub fn Feed.move_clock(edit self, edit tx: Tx, time: Seconds) {
+// Follow this by calling `release` until it returns true.
+pub fn Feed.move_clock(edit self, time: Seconds) {
   if time < @clock { fail Refusal.late(@clock) }
-
-  // This comes first, so that a reader who has kept up can't be left behind by one large move.
-  @trim_log()
-
   @clock = time
-  while @held_order.first() is some((due, _, key)) and due < time {
+  @trim_log()
+}
+
+// Logs up to `max_count` of the events that the clock has passed. If that was all of them, it lets
+// the readers go on, and returns true.
+pub fn Feed.release(edit self, edit tx: Tx, max_count: Size) -> Bool {
+  var count = 0
+  while @held_order.first() is some((time, _, key)) and time < @clock {
+    if count == max_count { return false }
     @log.push_back(@held.at(key))
     @held.remove(key)
     _ = @held_order.pop()
+    count += 1
   }
 
+  @mark = Mark { position: @log_start + @log.size(), clock: @clock }
   tx.wake_all(clock_moved)
+  true
 }
 
-fn Feed.log_end(self) -> Int { @log_start + @log.size() }
-
-// Drops the events that only readers who are too far behind have yet to read.
+// Drops the events that only readers who are too far behind have yet to read. It measures from
+// the mark, so a reader who has kept up can't be left behind by one large move.
 fn Feed.trim_log(edit self) {
-  end = @log_end()
+  end = @mark.position
   var keep_from = end
   @positions.each((_, position) => {
     if end - position <= @max_backlog { keep_from = min(keep_from, position) }
@@ -93,17 +105,12 @@ fn Feed.trim_log(edit self) {
 
 // ## Reading
 
-// The end of the log at some moment. All the events before `clock` are before `position`.
-pub data Mark { position: Int, clock: Seconds }
-
 pub data FellBehind {}
 
-pub fn Feed.mark(self) -> Mark { Mark { position: @log_end(), clock: @clock } }
-
-// The reader starts at the end of the log.
+// The reader starts at the mark.
 pub fn Feed.add_reader(edit self) -> ReaderId {
   @last_reader_id += 1
-  @positions.put(ReaderId(@last_reader_id), @log_end())
+  @positions.put(ReaderId(@last_reader_id), @mark.position)
   ReaderId(@last_reader_id)
 }
 

@@ -4,11 +4,12 @@ fn scan_at(time: Int, parcel: Str = "P1") -> Scan {
 
 fn Feed.move_to(edit self, time: Seconds) {
   var tx = Tx.for_test()
-  @move_clock(edit tx, time)
+  @move_clock(time)
+  while not @release(edit tx, 2) {}
 }
 
 fn Feed.read_ids(edit self, reader: ReaderId, max_count: Size = 100) -> List<Int> {
-  @read(reader, @mark(), max_count).map(event => event.id)
+  @read(reader, @mark, max_count).map(event => event.id)
 }
 
 test "a full feed refuses a new scan, and still recognizes a repeat" {
@@ -53,9 +54,25 @@ test "a read stops at its mark" {
   for time in 0..2 { _ = feed.publish(scan_at(time)) }
 
   feed.move_to(1)
-  mark = feed.mark()
+  mark = feed.mark
   feed.move_to(2)
   expect feed.read(reader, mark, 100).size == 1
+}
+
+test "readers see nothing of a move until all of its events are released" {
+  var feed = Feed { max_backlog: 0 }, tx = Tx.for_test()
+  early = feed.add_reader()
+  for time in 0..3 { _ = feed.publish(scan_at(time)) }
+
+  feed.move_clock(5)
+  expect not feed.release(edit tx, 2)
+  expect feed.publish(scan_at(4)) fails :late(5)
+  expect feed.mark.clock == 0 and feed.read_ids(early) == []
+
+  // Another subscriber joins, and another scanner moves the clock and finishes the work.
+  late = feed.add_reader()
+  feed.move_to(6)
+  expect feed.read_ids(early) == [1, 2, 3] and feed.read_ids(late) == [1, 2, 3]
 }
 
 test "only a reader who was already too far behind is cut off" {

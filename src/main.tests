@@ -204,3 +204,24 @@ test "the broker agrees with a plain model, on random patterns and feeds" {
     expect send("team", "UNSUBSCRIBE s\n") == expected.transcript()
   })
 }
+
+test "a subscriber who stops reading holds up nobody, and later gets every match" {
+  with_server(() => {
+    for team in ["stalled", "reading"] { _ = send(team, subscribe_to_lost) }
+
+    // There are more events than one batch holds, and more news than a socket does.
+    var lines = "", news = ""
+    for id in 1..=2500 {
+      lines.add("EVENT 10 P{id} loaded\n")
+      news.add("MATCH lost P{id} 2\nSEEN {id} 10 P{id} loaded\nMISSING unloaded 70\n")
+    }
+
+    expect send("feed", "{lines}CLOCK 71\n").ends_with("OK 2500\nOK 71\n")
+    expect receive("reading") == news
+    expect send("feed", "EVENT 80 Q loaded\nCLOCK 141\n") == "OK 2501\nOK 141\n"
+
+    more = "MATCH lost Q 2\nSEEN 2501 80 Q loaded\nMISSING unloaded 140\n"
+    expect receive("reading") == more
+    expect receive("stalled") == news + more
+  })
+}

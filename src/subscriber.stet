@@ -46,7 +46,8 @@ pub fn Subscriber.subscribe(edit self, name: Str, take pattern: Pattern, limit: 
   if @subscriptions.size >= max_subscriptions { fail SubscriptionError.too_many }
 
   if @reader is none {
-    (id, clock) = shared_state.change(SharedFeed, (state, _) => (state.add_reader(), state.clock))
+    (id, clock) =
+      shared_state.change(SharedFeed, (state, _) => (state.add_reader(), state.mark.clock))
     @reader = Reader { id }
     @clock = clock
   }
@@ -64,13 +65,13 @@ pub fn Subscriber.unsubscribe(edit self, name: Str) -> Size {
 }
 
 pub fn Subscriber.is_behind(self) -> Bool {
-  shared_state.read(SharedFeed, state => state.clock) > @clock
+  shared_state.read(SharedFeed, state => state.mark.clock) > @clock
 }
 
 // Sends everything that has happened up to the feed's present clock. It stops there even if the
 // clock moves meanwhile, so a busy feed can't keep the client's commands waiting forever.
 pub fn Subscriber.catch_up(edit self, edit connection: listener.Connection) {
-  mark = shared_state.read(SharedFeed, state => state.mark())
+  mark = shared_state.read(SharedFeed, state => state.mark)
   if mark.clock > @clock and @reader?.id is some(reader) {
     var output = Output { turn_began: Clock.monotonic() }
     loop {

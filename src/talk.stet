@@ -1,11 +1,14 @@
 // Handles one connection: it reads each line, runs the command, and sends the reply.
 import net
 import shared_state
+import tasks
 import server/config
 import server/listener
 import ./feed { Refusal, SharedFeed }
 import ./protocol { Command }
 import ./subscriber { Subscriber, SubscriptionError }
+
+const release_batch_size = 1024
 
 pub const options: listener.Options = listener.Options {
   shutdown_timeout: 4s,
@@ -65,7 +68,8 @@ fn run(command: Command, edit client: Subscriber) -> Int {
       shared_state.change(SharedFeed, (state, _) => state.publish(scan))
     }
     :move_clock(time) => {
-      shared_state.change(SharedFeed, (state, tx) => state.move_clock(edit tx, time))
+      shared_state.change(SharedFeed, (state, _) => state.move_clock(time))
+      release_events()
       time
     }
     :subscribe(name, pattern, limit) => {
@@ -74,6 +78,17 @@ fn run(command: Command, edit client: Subscriber) -> Int {
     }
     :unsubscribe(name) => client.unsubscribe(name)
     :sync => client.clock
+  }
+}
+
+// A large move of the clock takes seconds, so other connections get turns during it. It goes on
+// even if this one is canceled, because the subscribers are waiting for it.
+fn release_events() {
+  while not shared_state.change(
+    SharedFeed,
+    (state, tx) => state.release(edit tx, release_batch_size),
+  ) {
+    _ = tasks.yield_now()
   }
 }
 
