@@ -32,7 +32,8 @@ pub fn Matcher.partial_count(self) -> Size { @partials.size }
 // Offers the event to its parcel's partial matches, oldest first, and then lets it start another.
 pub fn Matcher.observe(edit self, event: Frozen<Event>) -> List<Notice> {
   var notices = List<Notice>()
-  if @by_parcel.swap_remove(event.scan.parcel) is some(numbers) {
+  if @pattern.watches(event.scan.kind)
+      and @by_parcel.swap_remove(event.scan.parcel) is some(numbers) {
     var waiting = List<Int>()
     for number in numbers {
       if @advance(number, event) is some(notice) { notices.push(notice) }
@@ -92,7 +93,7 @@ pub fn Matcher.expire_next(edit self, now: Int) -> Notice? {
     trail = @partials.swap_remove(number) else panic("by_deadline has a number that has ended")
 
     edit numbers = @by_parcel.get(trail.parcel()) else panic("by_parcel lacks a parcel")
-    numbers.retain(other => other != number)
+    _ = numbers.remove(numbers.find(number) else panic("by_parcel lacks a number"))
     if numbers.is_empty() { @by_parcel.swap_remove(trail.parcel()) }
 
     if trail.awaits_missing_step() { return :missing(number, trail) }

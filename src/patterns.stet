@@ -22,6 +22,11 @@ pub data Step { wanted: Filter, limit: Seconds, forbidden: List<Filter> = [] }
 pub data Pattern { first: Filter, later: List<Step>, ends_missing: Bool }
   where not (ends_missing and later.is_empty())
 
+// Whether an event of this kind could make any difference to a partial match.
+pub fn Pattern.watches(self, kind: Str) -> Bool {
+  @later.any(step => step.wanted.kind == kind or step.forbidden.any(filter => filter.kind == kind))
+}
+
 // `earlier` has an event for each step before the one that this filter belongs to.
 pub fn Filter.fits(self, scan: Scan, earlier: [Frozen<Event>]) -> Bool {
   scan.kind == @kind and @conditions.all(condition => condition.is_met(scan, earlier))

@@ -14,6 +14,7 @@ pub const options: listener.Options = listener.Options {
   shutdown_timeout: 4s,
   read_timeout: 60s,
   files_per_connection: 0,
+  limits: tasks.Limits { cpu: :per_slice(10s), memory: 2 << 30 },  // for its partial matches
 }
 
 pub fn handle_connection(edit connection: listener.Connection) {
