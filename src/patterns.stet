@@ -29,6 +29,10 @@ pub fn Pattern.watches(self, kind: Str) -> Bool {
 
 // `earlier` has an event for each step before the one that this filter belongs to.
 pub fn Filter.fits(self, scan: Scan, earlier: [Frozen<Event>]) -> Bool {
+  claim if result {
+    scan.kind == @kind and every condition in @conditions { is_shown_by(condition, scan, earlier) }
+  }
+
   scan.kind == @kind and @conditions.all(condition => condition.is_met(scan, earlier))
 }
 
@@ -41,4 +45,20 @@ fn Condition.is_met(self, scan: Scan, earlier: [Frozen<Event>]) -> Bool {
   }
 
   other is some(value) and (actual == value) == @is_equal
+}
+
+// **Fields agree.** The events really have the values that the condition compares.
+spec fn is_shown_by(condition: Condition, scan: Scan, earlier: [Frozen<Event>]) -> Bool {
+  any field in scan.fields {
+    field.name == condition.field and match condition.operand {
+      :literal(value) => (field.value == value) == condition.is_equal
+      :own_field(name) => compares(field.value, condition.is_equal, scan, name)
+      :earlier_field(step, name) =>
+        step < earlier.size and compares(field.value, condition.is_equal, earlier[step].scan, name)
+    }
+  }
+}
+
+spec fn compares(value: Str, is_equal: Bool, scan: Scan, name: Str) -> Bool {
+  any other in scan.fields { other.name == name and (value == other.value) == is_equal }
 }
