@@ -26,6 +26,7 @@ pub type Matcher {
   reported: ProofOnly<List<Int>> = proof_only([]),
 }
   claim @partials.size <= @limit
+  claim every _, trail in @partials { identical(trail.pattern, @pattern) }
 
   // **Only once.** No match is reported twice, and none that has been is still waiting.
   claim every number in @reported { @reported.count(each => each == number) == 1 }
@@ -45,8 +46,10 @@ spec fn deadline_of(trail: Trail) -> Int {
 }
 
 // An event can complete a match, but only the clock can show that a step is missing.
-spec fn is_whole_match(notice: Notice) -> Bool {
-  notice is :matched(_, trail) and trail.events.size == trail.pattern.later.size + 1
+spec fn is_whole_match(notice: Notice, pattern: Frozen<Pattern>) -> Bool {
+  notice is :matched(_, trail)
+    and identical(trail.pattern, pattern)
+    and trail.events.size == trail.pattern.later.size + 1
 }
 
 pub fn Matcher.new(take pattern: Pattern, limit: Size) -> Matcher {
@@ -58,7 +61,9 @@ pub fn Matcher.partial_count(self) -> Size { @partials.size }
 // Offers the event to its parcel's partial matches, oldest first, and then lets it start another.
 pub fn Matcher.observe(edit self, event: Frozen<Event>) -> List<Notice> {
   claim @reported == old @reported + result.flat_map(notice => numbers_in(notice))
-  claim every notice in result { is_whole_match(notice) or notice is :abandoned(_, _) }
+  claim every notice in result {
+    is_whole_match(notice, old @pattern) or notice is :abandoned(_, _)
+  }
 
   // **Abandoning.** A partial match that this event starts is kept, unless there's no room. Exactly
   // then the total goes up by one, and there's one notice, which has that total.
@@ -81,7 +86,7 @@ pub fn Matcher.observe(edit self, event: Frozen<Event>) -> List<Notice> {
     var waiting = List<Int>()
     for number in numbers {
       invariant @reported == old @reported + notices.flat_map(notice => numbers_in(notice))
-      invariant every notice in notices { is_whole_match(notice) }
+      invariant every notice in notices { is_whole_match(notice, old @pattern) }
 
       if @advance(number, event) is some(notice) { notices.push(notice) }
       if @partials.has(number) { waiting.push(number) }
@@ -141,6 +146,7 @@ pub fn Matcher.expire_next(edit self, now: Int) -> Notice? {
   claim if result is some(notice) {
     notice is :missing(_, trail)
       and deadline_of(trail) < now
+      and identical(trail.pattern, old @pattern)
       and trail.pattern.ends_missing
       and trail.events.size == trail.pattern.later.size
   }
