@@ -3,6 +3,7 @@
 ## Open questions about the spec
 - **What advances the clock?** Scanners don't report in step, so an event's time doesn't move it. The feed does, with a command of its own, and events are held and put in order until then. An event from before the clock is refused, so a feed that runs the clock too early can make a step look missing.
 - **What does "only once" count?** Each event that fits the first step leads to one match at most. A parcel that's loaded at two different times and never unloaded is reported once for each loading.
+- **Which event does a step take?** The first that fits. So `a THEN b WITHIN 10s THEN c WITHIN 10s` doesn't match a at 0, b at 1, b at 9 and c at 15. Trying every choice would report one journey many times.
 - **Which partial matches go at the limit?** The new ones. The old ones are nearest their deadlines, so they're the likeliest to be lost parcels. The limit applies to each subscription.
 - **Must anything survive a disconnection or a restart?** The spec doesn't ask for it, so nothing does.
 - **Who may publish, or move the clock?** The spec has no sign-in, so anyone who can connect.
@@ -13,4 +14,16 @@
 3. I'm never told of the same match twice.
 4. The events sent with a match prove it: they fit my steps, in order and in time, their fields agree, and nothing that I forbade came between them.
 5. I never have more partial matches than my limit, and I'm told exactly how many were abandoned.
-6. I never miss a match without being told, however slowly I or anyone else reads.
+6. My matches have no silent gaps. If I read too slowly my connection ends, and nobody else is held up.
+
+## Other rules
+- Two events are the same if their time, parcel, kind and fields are, in any order of fields. A retry that comes after the clock has passed its time gets `ERR late`, even if the first copy was accepted.
+- A time is at most the last second of the year 9999, so one in milliseconds is refused. An event that's dated far ahead stays held and takes up room, and a clock that's moved too far can only be reset by a restart.
+- An event also gets `ERR full` when the process is short of memory.
+- An event's fields come back sorted by name. A field can't be empty or be given twice.
+- A pattern is refused if a variable appears only once, since that's usually a misspelling. A value in a pattern can't begin with `$`.
+- An event acts on existing partial matches before it starts a new one, so it can use the room that it frees.
+- Notices of different subscriptions may be interleaved in any order, but a match's lines stay together.
+- A blank line, an unknown verb, invalid UTF-8 or a control character (even a tab) closes the connection.
+- A connection with no subscriptions is closed after a minute of silence. Any connection is closed if it stops for a minute partway through a line, or closes its sending side.
+- A connection that reads nothing for a minute while output is waiting, or goes over its memory limit, is reset with no `BYE`.

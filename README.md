@@ -1,2 +1,102 @@
 # Shipment sequence subscriptions
-A broker where subscribers ask for sequences of shipment events, including an expected step that never happens in time.
+A broker where subscribers ask for sequences of shipment events, including an expected step that never happens in time. Scanners publish over TCP, the broker tracks partial matches for each parcel on a clock that the feed advances, and each match comes with the events that prove it.
+
+    stet build
+    tmp/main --listen 127.0.0.1:7000
+
+It keeps everything in memory and has no sign-in, so listen only where the clients are trusted.
+
+## An example
+This asks for parcels that were loaded and never unloaded, and for those that came back to a depot. One connection plays both subscriber and scanner here, in bash:
+
+    exec 3<>/dev/tcp/127.0.0.1/7000
+    cat >&3 <<'END'
+    SUBSCRIBE lost loaded truck=$t THEN NO unloaded truck=$t WITHIN 2h UNLESS canceled
+    SUBSCRIBE loop arrived depot=$d THEN arrived depot=$d WITHIN 7d
+    EVENT 100 P1 loaded truck=7
+    EVENT 900 P2 arrived depot=oslo
+    EVENT 200 P2 arrived depot=oslo
+    CLOCK 8000
+    END
+    head -12 <&3
+
+After an `OK` for each of the six commands, it prints:
+
+    MATCH loop P2 2
+    SEEN 3 200 P2 arrived depot=oslo
+    SEEN 2 900 P2 arrived depot=oslo
+    MATCH lost P1 2
+    SEEN 1 100 P1 loaded truck=7
+    MISSING unloaded 7300
+
+## Commands
+A command is a line of words, in UTF-8, and gets one line in reply. Times are whole seconds, such as Unix times. Kinds, fields, variables and subscriptions are named with `a-z 0-9 _ - .`, and a parcel or a value is any word.
+
+| Command | Reply | What it does |
+|-|-|-|
+| `EVENT time parcel kind [field=value …]` | `OK id` | Publishes an event. Sending the same one again gives the same id, so a retry is safe. |
+| `CLOCK time` | `OK time` | Says that all the events before this time have been published. |
+| `SUBSCRIBE name [LIMIT n] pattern` | `OK clock` | Matches the events from that time on, until the connection ends. |
+| `UNSUBSCRIBE name` | `OK n` | Ends a subscription, and the n partial matches that it had. |
+| `SYNC` | `OK clock` | Replies after all of this connection's notices from before that time. |
+
+**Only `CLOCK` moves the clock,** which starts at 0. Events are held until it has passed them, and are then matched in order of time, with ties in order of arrival. So scanners needn't be in step. Have one client send `CLOCK` regularly, trailing real time by as long as a scanner may lag.
+
+A refused command changes nothing. Its reply is `ERR` and one of these:
+- `late clock`: the time is before the clock.
+- `full`: no more events can be held until the clock moves.
+- `syntax reason`, `name-taken`, `unknown-name` or `too-many` (subscriptions).
+
+## Patterns
+
+    pattern   = filter { THEN step } [ THEN NO step ]
+    step      = filter WITHIN duration { UNLESS filter }
+    filter    = kind { field=value | field!=value | field=$variable | field!=$variable }
+    duration  = a whole number and s, m, h or d
+
+- Each event that fits the first filter starts a partial match. That takes the first event of the same parcel that fits its next step, and never reconsiders. Other events may come between.
+- `WITHIN` counts from the previous step's event. An event exactly at the deadline is in time.
+- `NO` makes the last step one that has to be missing. It matches once the clock is past the deadline.
+- `UNLESS` forbids an event while that step is awaited. One that fits ends the partial match, even if it fits the step too.
+- A variable is set by its first `field=$variable`, and compared everywhere else. `NO` and `UNLESS` can only use variables from earlier steps.
+- An event that lacks a field meets no condition on it, not even `!=`.
+
+## Notices
+These arrive between replies. Each subscription's notices are in order of time.
+
+| Notice | Meaning |
+|-|-|
+| `MATCH name parcel n` | A match. The next n lines are its proof: a `SEEN id event` for each step that happened, and then `MISSING kind deadline` if the pattern ends with `NO`. |
+| `ABANDONED name total id event` | The subscription was at its limit, so the partial match that this event started was abandoned. `total` is how many have been since it began. |
+| `BYE reason` | The connection is closing: `behind`, `idle`, `too-long`, `not-a-command`, `full` or `shutdown`. |
+
+## Limits
+| What | At most |
+|-|-|
+| A subscription's partial matches | Its `LIMIT`, which is 100,000 unless it asks for fewer |
+| Events that are held for the clock | 250,000 |
+| Events that a subscriber still has to get through when the clock moves | 250,000. Beyond that it's sent `BYE behind`, and the feed never waits for it |
+| A line, an event, a pattern | 1,024 bytes, 32 fields, 16 steps |
+| A connection | 32 subscriptions, and 2 GiB of memory |
+
+On one core it took about 130,000 events a second with one subscription. Holding 250,000 of the longest events took 1.3 GB. An event is tried against each of its parcel's partial matches, so thousands of them under one parcel id slow that subscriber down.
+
+## What's proved
+These hold for every pattern and every event that a subscription's matcher is given:
+- A match's events all belong to one parcel.
+- They are of the steps' kinds, in order and within the time limits, and have the field values that the steps require.
+- A step is reported missing only when the time given to the matcher is past its deadline, and all the earlier steps happened. Time passing never drops a partial match before its deadline.
+- No partial match is reported twice.
+- A subscription never has more partial matches than its limit. A new one is abandoned only when there's no room, and each that is gets one notice with the exact total.
+
+## What's only tested
+- That each event reaches each subscription once and in order, and is recognized by all the partial matches that it affects. So it's only tested that no match is overlooked, that nothing forbidden happened during one, and that a missing step really didn't happen.
+- Reading commands and patterns, writing notices, the feed's clock, retries, slow subscribers and shutdown.
+
+The tests compare the whole server with a plain model on random patterns and feeds, race scanners against the clock, and run the built program with the most events and partial matches that it allows.
+
+## The code
+- **main** starts the listener, **talk** runs each connection, and **protocol** reads commands and writes notices.
+- **feed** is the only shared state: the clock, the held events, and a log of those that the clock has passed.
+- **subscriber** reads that log in the connection's own task, with a **matcher** for each subscription. A partial match is a trail, in **trails**.
+- **events**, **patterns**, **pattern_parser** and **syntax** have the data and how it's written.
