@@ -3,7 +3,7 @@
 // of it.
 import random
 
-// A value of "$" is the pattern's one variable.
+// A value that begins with "$" is a variable.
 type Test { field: Text, is_equal: Bool, value: Text }
 type Shape { kind: Text, tests: List<Test> }
 type Stage { shape: Shape, seconds: Int, is_missing: Bool, unless: List<Shape> }
@@ -15,41 +15,57 @@ pub type Model { limit: Int, stages: List<Stage>, clock: Int = 0, accepted: List
 
 fn pick(edit rng: random.Rng, choices: [Str]) -> Text { choices[rng.below(choices.size)] }
 
-fn random_shape(edit rng: random.Rng, values: [Str]) -> Shape {
+// It may compare fields with the `known` variables. If it `can_set` others, they're added.
+fn random_shape(edit rng: random.Rng, edit known: List<Text>, can_set: Bool) -> Shape {
   var tests = List<Test>()
-  for field in ["x", "y"] {
-    if rng.below(4) > 0 { continue }
-    tests.push(Test { field, is_equal: rng.below(3) > 0, value: pick(edit rng, values) })
+  for _ in 0..[0, 0, 1, 1, 1, 2][rng.below(6)] {
+    field = pick(edit rng, ["x", "y"])
+    value = pick(edit rng, ["1", "2", "$u", "$u", "$v", "$v"])
+    if not value.starts_with("$") or known.has(value) {
+      tests.push(Test { field, is_equal: rng.below(3) > 0, value })
+    } else if can_set {
+      known.push(value)
+      tests.push(Test { field, is_equal: true, value })
+    }
   }
 
   Shape { kind: pick(edit rng, ["a", "b"]), tests }
 }
 
-pub fn random_model(edit rng: random.Rng) -> Model {
-  count = 1 + rng.below(4)
-  sets_variable = rng.below(count)  // If this is the last stage, there's no variable.
-  var stages = List<Stage>()
+fn random_stages(edit rng: random.Rng, count: Int) -> List<Stage> {
+  var stages = List<Stage>(), known = List<Text>()
   for at in 0..count {
-    values: List<Str> = if at > sets_variable { ["1", "$", "$"] } else { ["1", "2"] }
-    var shape = random_shape(edit rng, values)
-    if sets_variable < count - 1 and (at == sets_variable or at == count - 1) {
-      shape.tests = [Test { field: pick(edit rng, ["x", "y"]), is_equal: true, value: "$" }]
+    var unless = List<Shape>()
+    while at > 0 and rng.below(4) == 0 {
+      unless.push(random_shape(edit rng, edit known, can_set: false))
     }
 
     is_missing = at > 0 and at == count - 1 and rng.below(2) == 0
-    var unless = List<Shape>()
-    while at > 0 and rng.below(4) == 0 { unless.push(random_shape(edit rng, values)) }
-
+    shape = random_shape(edit rng, edit known, can_set: not is_missing)
     stages.push(Stage { shape, seconds: rng.below(8), is_missing, unless })
   }
 
-  Model { limit: [1, 2, 4, 100][rng.below(4)], stages }
+  stages
+}
+
+// No variable appears just once, since the broker refuses such a pattern.
+pub fn random_model(edit rng: random.Rng) -> Model {
+  count = 1 + rng.below(4)
+  variable_count = min(rng.below(3), count)
+  loop {
+    stages = random_stages(edit rng, count)
+    tests = stages.flat_map(stage => stage.unless + [stage.shape]).flat_map(shape => shape.tests)
+    appearances = ["$u", "$v"].map(name => tests.count(each => each.value == name))
+    if not appearances.has(1) and appearances.count(each => each > 1) == variable_count {
+      return Model { limit: [1, 2, 4, 100][rng.below(4)], stages }
+    }
+  }
 }
 
 fn Shape.text(self) -> Text {
   var text = copy @kind
   for each in @tests {
-    text.add(" {each.field}{if each.is_equal { "=" } else { "!=" }}{each.value.replace("$", "$v")}")
+    text.add(" {each.field}{if each.is_equal { "=" } else { "!=" }}{each.value}")
   }
 
   text
@@ -100,12 +116,23 @@ pub fn Model.random_command(edit self, edit rng: random.Rng) -> (Text, Text) {
 
 // ## What the subscriber should be sent
 
-fn Shape.describes(self, sighting: Sighting, variable: Text?) -> Bool {
-  sighting.kind == @kind and @tests.all(each => {
-    actual = sighting.fields.get(each.field) else return false
-    if each.value != "$" { return (actual == each.value) == each.is_equal }
-    variable is none or (variable == actual) == each.is_equal
-  })
+// Returns the variables with any that the sighting sets, or none if it doesn't have this shape.
+fn Shape.bind(self, sighting: Sighting, take variables: Map<Text, Text>) -> Map<Text, Text>? {
+  if sighting.kind != @kind { return none }
+  for each in @tests {
+    actual = try sighting.fields.get(each.field)
+    if each.value.starts_with("$") and not variables.has(each.value) {
+      variables[each.value] = actual
+    }
+
+    if (actual == (variables.get(each.value) else each.value)) != each.is_equal { return none }
+  }
+
+  variables
+}
+
+fn Shape.describes(self, sighting: Sighting, variables: Map<Text, Text>) -> Bool {
+  @bind(sighting, variables) is not none
 }
 
 // `order` is the time at which it's settled, the id of the event that settles it, or 0 if a
@@ -114,14 +141,14 @@ type Fate { order: (Int, Int, Int, Int), news: Text }
 
 fn Model.fate(self, history: [Sighting], start: Size) -> Fate {
   first = history[start]
-  var at = start, lines = List<Text>(), variable: Text? = none
+  var at = start, lines = List<Text>(), variables = Map<Text, Text>()
   for index, stage in @stages {
     if index > 0 {
       deadline = history[at].time + stage.seconds
       found = history[at + 1..].find_where(
         each => each.parcel == first.parcel
           and each.time <= deadline
-          and (stage.unless + [stage.shape]).any(shape => shape.describes(each, variable))
+          and (stage.unless + [stage.shape]).any(shape => shape.describes(each, variables))
       )
       distance = found else {
         news = report(first.parcel, lines + ["MISSING {stage.shape.kind} {deadline}\n"])
@@ -130,16 +157,13 @@ fn Model.fate(self, history: [Sighting], start: Size) -> Fate {
       }
 
       at += 1 + distance
-      if stage.is_missing or stage.unless.any(shape => shape.describes(history[at], variable)) {
+      if stage.is_missing or stage.unless.any(shape => shape.describes(history[at], variables)) {
         return Fate { order: (history[at].time, history[at].id, first.time, first.id), news: "" }
       }
     }
 
     lines.push("SEEN {history[at].id} {history[at].text()}\n")
-    if variable is none
-        and stage.shape.tests.first_where(each => each.value == "$") is some(setter) {
-      variable = history[at].fields[setter.field]
-    }
+    variables = stage.shape.bind(history[at], variables) else panic("it was found to fit")
   }
 
   order = (history[at].time, history[at].id, first.time, first.id)
@@ -153,7 +177,7 @@ pub fn Model.transcript(self) -> Text {
   history = @accepted.filter(each => each.time < @clock).sorted_by(each => each.time)
   var fates = List<Fate>(), abandoned = 0
   for at, each in history {
-    if not @stages[0].shape.describes(each, none) { continue }
+    if not @stages[0].shape.describes(each, Map()) { continue }
     now = (each.time, each.id, each.time, each.id)
     if fates.count(fate => fate.order > now) < @limit {
       fates.push(@fate(history, at))
