@@ -2,7 +2,7 @@
 // race can be repeated.
 import random
 import tasks
-import server/scenarios { checkpoint, send_sigterm, wait, write_bytes }
+import server/scenarios { checkpoint, close, send_sigterm, wait, write_bytes }
 import ./model
 
 with scenarios
@@ -188,21 +188,67 @@ test "a limit has to be in range" {
 
 // ## Everything together
 
+// Sends the lines, and expects what the model does.
+fn check_exchange(connection: Str, exchange: (Text, Text)) {
+  (lines, expected) = exchange
+  expect model.grouped_by_subscription(send(connection, lines)) == expected
+}
+
+// Each connection publishes, moves the clock, and begins and ends subscriptions among held events.
 test "the broker agrees with a plain model, on random patterns and feeds" {
   set_time_limit(120s)
   var rng = random.new(each(0..300))
-  var expected = model.random_model(edit rng), lines = "", replies = ""
-  for _ in 0..150 {
-    (line, reply) = expected.random_command(edit rng)
-    lines.add("{line}\n")
-    replies.add("{reply}\n")
+  connections = ["a", "b", "c"]
+  with_server(() => {
+    var expected = model.Model.new()
+    for _ in 0..12 {
+      connection = connections[rng.below(connections.size)]
+      var turn = List<(Text, Text)>()
+      for _ in 0..20 { turn.push(expected.random_command(connection, edit rng)) }
+
+      turn.push(expected.sync(connection))
+      lines = turn.map(each => each.0).join("")
+      check_exchange(connection, (lines, turn.map(each => each.1).join("")))
+      if rng.below(10) == 0 {
+        close(connection)
+        expected.disconnect(connection)
+      }
+    }
+
+    for connection in connections { check_exchange(connection, expected.leave(connection)) }
+  })
+}
+
+// There are more events than are released at once, so a subscription may begin partway through.
+test "a subscription that races with two moves of the clock gets just the events from its reply on" {
+  set_time_limit(120s)
+  count = 1100
+  with_server(() => {
+    _ = send("early", "SUBSCRIBE all a\n")
+    _ = send(
+      "feed",
+      List.filled_by(count, i => "EVENT {i} P1 {if i % 50 == 0 { "a" } else { "b" }}\n").join(""),
+    )
+    lines = ["CLOCK 1040\n", "CLOCK {count}\n", "SUBSCRIBE all a\n"]
+    replies = simulate(only: [], () => tasks.map_index(3, i => send("racer-{i}", lines[i])))
+    expect replies[0] == "OK 1040\n" or replies[0] == "ERR late {count}\n"
+    expect replies[1] == "OK {count}\n"
+
+    received = replies[2] + send("racer-2", "SYNC\n")
+    began_at = [0, 1040, count].first_where(time => received.starts_with("OK {time}\n"))
+      else panic("{received}")
+    expect received == "OK {began_at}\n{every_fiftieth(began_at, count)}OK {count}\n"
+    expect send("early", "SYNC\n") == "{every_fiftieth(0, count)}OK {count}\n"
+  })
+}
+
+fn every_fiftieth(from: Int, to: Int) -> Text {
+  var news = ""
+  for time in from.round_up(50)..to by 50 {
+    news.add("MATCH all P1 1\nSEEN {time + 1} {time} P1 a\n")
   }
 
-  with_server(() => {
-    expect send("team", "{expected.subscription()}\n") == "OK 0\n"
-    expect send("feed", lines) == replies
-    expect send("team", "UNSUBSCRIBE s\n") == expected.transcript()
-  })
+  news
 }
 
 test "a subscriber who stops reading holds up nobody, and later gets every match" {

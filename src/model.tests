@@ -1,6 +1,5 @@
-// A slow, plain version of the broker for one subscription, which shares no code with it. It keeps
-// no partial matches. It looks ahead from each event through the whole history to see what becomes
-// of it.
+// A slow, plain version of the broker, which shares no code with it. It keeps no partial matches.
+// It looks ahead from each event through the whole history to see what becomes of it.
 import random
 
 // A value that begins with "$" is a variable.
@@ -9,7 +8,22 @@ type Shape { kind: Text, tests: List<Test> }
 type Stage { shape: Shape, seconds: Int, is_missing: Bool, unless: List<Shape> }
 type Sighting { id: Int, time: Int, parcel: Text, kind: Text, fields: Map<Text, Text> }
 
-pub type Model { limit: Int, stages: List<Stage>, clock: Int = 0, accepted: List<Sighting> = [] }
+type Subscription {
+  connection: Text,
+  name: Text,
+  limit: Int,
+  stages: List<Stage>,
+  began_at: Int,
+  told_at: Int,  // It has been sent the news from before this time.
+}
+
+pub type Model {
+  clock: Int = 0,
+  accepted: List<Sighting> = [],
+  subscriptions: List<Subscription> = [],
+}
+
+pub fn Model.new() -> Model { Model {} }
 
 // ## Random patterns and events, from so few values that they often meet
 
@@ -32,7 +46,7 @@ fn random_shape(edit rng: random.Rng, edit known: List<Text>, can_set: Bool) -> 
   Shape { kind: pick(edit rng, ["a", "b"]), tests }
 }
 
-fn random_stages(edit rng: random.Rng, count: Int) -> List<Stage> {
+fn draw_stages(edit rng: random.Rng, count: Int) -> List<Stage> {
   var stages = List<Stage>(), known = List<Text>()
   for at in 0..count {
     var unless = List<Shape>()
@@ -49,15 +63,15 @@ fn random_stages(edit rng: random.Rng, count: Int) -> List<Stage> {
 }
 
 // No variable appears just once, since the broker refuses such a pattern.
-pub fn random_model(edit rng: random.Rng) -> Model {
+fn random_stages(edit rng: random.Rng) -> List<Stage> {
   count = 1 + rng.below(4)
   variable_count = min(rng.below(3), count)
   loop {
-    stages = random_stages(edit rng, count)
+    stages = draw_stages(edit rng, count)
     tests = stages.flat_map(stage => stage.unless + [stage.shape]).flat_map(shape => shape.tests)
     appearances = ["$u", "$v"].map(name => tests.count(each => each.value == name))
     if not appearances.has(1) and appearances.count(each => each > 1) == variable_count {
-      return Model { limit: [1, 2, 4, 100][rng.below(4)], stages }
+      return stages
     }
   }
 }
@@ -71,8 +85,8 @@ fn Shape.text(self) -> Text {
   text
 }
 
-pub fn Model.subscription(self) -> Text {
-  var text = "SUBSCRIBE s LIMIT {@limit} {@stages[0].shape.text()}"
+fn Subscription.command(self) -> Text {
+  var text = "SUBSCRIBE {@name} LIMIT {@limit} {@stages[0].shape.text()}"
   for stage in @stages[1..] {
     text.add(if stage.is_missing { " THEN NO " } else { " THEN " })
     text.add("{stage.shape.text()} WITHIN {stage.seconds}s")
@@ -87,8 +101,62 @@ fn Sighting.text(self) -> Text {
   "{@time} {@parcel} {@kind}{fields}"
 }
 
-// Returns a line for the feed to send, and the reply that it should get.
-pub fn Model.random_command(edit self, edit rng: random.Rng) -> (Text, Text) {
+// ## Commands
+
+// Returns a line for the connection to send, and its reply with all the news that comes first.
+pub fn Model.random_command(edit self, connection: Str, edit rng: random.Rng) -> (Text, Text) {
+  news = @take_news(connection)
+  name = pick(edit rng, ["r", "s", "t"])
+  (line, reply) = match rng.below(30) {
+    0..=2 => @subscribe(connection, name, edit rng)
+    3 => ("UNSUBSCRIBE {name}", @unsubscribe(connection, name))
+    else => @random_feed_command(edit rng)
+  }
+
+  ("{line}\n", "{news}{reply}\n")
+}
+
+pub fn Model.sync(edit self, connection: Str) -> (Text, Text) {
+  ("SYNC\n", "{@take_news(connection)}OK {@clock}\n")
+}
+
+// Ends the connection's subscriptions, which shows how many partial matches each had.
+pub fn Model.leave(edit self, connection: Str) -> (Text, Text) {
+  var lines = "", replies = @take_news(connection)
+  for name in ["r", "s", "t"] {
+    lines.add("UNSUBSCRIBE {name}\n")
+    replies.add("{@unsubscribe(connection, name)}\n")
+  }
+
+  (lines, replies)
+}
+
+// The connection closes without a word.
+pub fn Model.disconnect(edit self, connection: Str) {
+  @subscriptions.retain(each => each.connection != connection)
+}
+
+fn Model.find(self, connection: Str, name: Str) -> Size? {
+  @subscriptions.find_where(each => each.connection == connection and each.name == name)
+}
+
+fn Model.subscribe(edit self, connection: Str, name: Str, edit rng: random.Rng) -> (Text, Text) {
+  limit = [1, 2, 4, 100][rng.below(4)]
+  stages = random_stages(edit rng)
+  added = Subscription { connection, name, limit, stages, began_at: @clock, told_at: @clock }
+  if @find(connection, name) is not none { return (added.command(), "ERR name-taken") }
+
+  @subscriptions.push(added)
+  @subscriptions.sort_by(each => each.name[..])
+  (added.command(), "OK {@clock}")
+}
+
+fn Model.unsubscribe(edit self, connection: Str, name: Str) -> Text {
+  ended = @subscriptions.remove(@find(connection, name) else return "ERR unknown-name")
+  "OK {ended.fates(@accepted, @clock).count(fate => fate.order.0 > @clock)}"
+}
+
+fn Model.random_feed_command(edit self, edit rng: random.Rng) -> (Text, Text) {
   time = max(@clock + rng.below(7) - 1, 0)
   late = "ERR late {@clock}"
   if rng.below(10) == 0 {
@@ -114,7 +182,7 @@ pub fn Model.random_command(edit self, edit rng: random.Rng) -> (Text, Text) {
   (line, "OK {sighting.id}")
 }
 
-// ## What the subscriber should be sent
+// ## What a subscriber should be sent
 
 // Returns the variables with any that the sighting sets, or none if it doesn't have this shape.
 fn Shape.bind(self, sighting: Sighting, take variables: Map<Text, Text>) -> Map<Text, Text>? {
@@ -139,7 +207,7 @@ fn Shape.describes(self, sighting: Sighting, variables: Map<Text, Text>) -> Bool
 // deadline does, and the time and id of the event that started it.
 type Fate { order: (Int, Int, Int, Int), news: Text }
 
-fn Model.fate(self, history: [Sighting], start: Size) -> Fate {
+fn Subscription.fate(self, history: [Sighting], start: Size) -> Fate {
   first = history[start]
   var at = start, lines = List<Text>(), variables = Map<Text, Text>()
   for index, stage in @stages {
@@ -151,7 +219,7 @@ fn Model.fate(self, history: [Sighting], start: Size) -> Fate {
           and (stage.unless + [stage.shape]).any(shape => shape.describes(each, variables))
       )
       distance = found else {
-        news = report(first.parcel, lines + ["MISSING {stage.shape.kind} {deadline}\n"])
+        news = @report(first.parcel, lines + ["MISSING {stage.shape.kind} {deadline}\n"])
         order = (deadline + 1, 0, first.time, first.id)
         return Fate { order, news: if stage.is_missing { news } else { "" } }
       }
@@ -167,14 +235,17 @@ fn Model.fate(self, history: [Sighting], start: Size) -> Fate {
   }
 
   order = (history[at].time, history[at].id, first.time, first.id)
-  Fate { order, news: report(first.parcel, lines) }
+  Fate { order, news: @report(first.parcel, lines) }
 }
 
-fn report(parcel: Str, lines: [Text]) -> Text { "MATCH s {parcel} {lines.size}\n{lines.join("")}" }
+fn Subscription.report(self, parcel: Str, lines: [Text]) -> Text {
+  "MATCH {@name} {parcel} {lines.size}\n{lines.join("")}"
+}
 
-// All that the subscriber is sent, up to the reply to an UNSUBSCRIBE.
-pub fn Model.transcript(self) -> Text {
-  history = @accepted.filter(each => each.time < @clock).sorted_by(each => each.time)
+// What becomes of each event that fits the first step. A fate that's due after `clock` isn't
+// settled, so it's a partial match.
+fn Subscription.fates(self, accepted: [Sighting], clock: Int) -> List<Fate> {
+  history = accepted.filter(each => @began_at <= each.time < clock).sorted_by(each => each.time)
   var fates = List<Fate>(), abandoned = 0
   for at, each in history {
     if not @stages[0].shape.describes(each, Map()) { continue }
@@ -183,10 +254,47 @@ pub fn Model.transcript(self) -> Text {
       fates.push(@fate(history, at))
     } else {
       abandoned += 1
-      fates.push(Fate { order: now, news: "ABANDONED s {abandoned} {each.id} {each.text()}\n" })
+      news = "ABANDONED {@name} {abandoned} {each.id} {each.text()}\n"
+      fates.push(Fate { order: now, news })
     }
   }
 
-  settled = fates.filter(fate => fate.order.0 <= @clock).sorted_by(fate => fate.order)
-  "{settled.map(fate => fate.news).join("")}OK {fates.size - settled.size}\n"
+  fates.sorted_by(fate => fate.order)
+}
+
+// The notices that the connection hasn't had yet, one subscription after another.
+fn Model.take_news(edit self, connection: Str) -> Text {
+  var news = ""
+  for edit each in @subscriptions {
+    if each.connection != connection or each.told_at == @clock { continue }
+    told = each.fates(@accepted, each.told_at).count(fate => fate.order.0 <= each.told_at)
+    settled = each.fates(@accepted, @clock).filter(fate => fate.order.0 <= @clock)
+    for fate in settled[told..] { news.add(fate.news) }
+
+    each.told_at = @clock
+  }
+
+  news
+}
+
+// Different subscriptions' notices may be interleaved in any order. This puts those between two
+// replies in the model's order, and leaves each subscription's own order as it was.
+pub fn grouped_by_subscription(received: Str) -> Text {
+  var notices = List<(Text, Text)>(), grouped = ""
+  for line in received.lines() {
+    words = line.words().list()
+    match words[0] {
+      "MATCH" | "ABANDONED" => notices.push((words[1], "{line}\n"))
+      "SEEN" | "MISSING" => notices[notices.size - 1].1.add("{line}\n")
+      else => {
+        for (_, text) in notices.sorted_by(notice => notice.0[..]) { grouped.add(text) }
+
+        notices.clear()
+        grouped.add("{line}\n")
+      }
+    }
+  }
+
+  expect notices == []
+  grouped
 }
