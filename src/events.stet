@@ -9,7 +9,7 @@ pub data Field { name: Text, value: Text }
 pub data Scan { time: Seconds, parcel: Text, kind: Text, fields: List<Field> }
 
 // A scan that the broker has accepted. Ids count up from 1 in order of arrival.
-pub data Event { id: Int, scan: Scan }
+pub data Event { id: Int, scan: Frozen<Scan> }
 
 // Reads words such as `100 P1 loaded depot=oslo`.
 pub fn parse_scan(words: [Str]) -> Scan {

@@ -1,10 +1,11 @@
 // The state that all connections share. Events are held until the clock passes them, and then go
 // into a log in order of time. Each subscriber reads the log at its own pace, so the feed never
 // waits for one.
-import shared_state { PriorityQueue, Queue, SharedState, Table, Tx, Visitor }
+import shared_state { Queue, SharedState, Table, Tx, Visitor }
 import tasks
 import ./events { Event, Scan }
 import ./syntax { Seconds }
+import ./turns { Turns }
 
 pub const clock_moved = tasks.Notify.new()
 
@@ -26,9 +27,9 @@ pub type Feed {
   pub readonly mark: Mark = Mark { position: 0, clock: 0 },
   last_event_id: Int = 0,
 
-  // Each event is held under its scan's text, so that a repeat can be recognized.
-  held: Table<Text, Frozen<Event>> = Table(),
-  held_order: PriorityQueue<(Seconds, Int, Text)> = PriorityQueue(),  // time, id and key
+  held: Table<Int, Frozen<Event>> = Table(),  // by id
+  held_order: Turns = Turns(),
+  held_ids: Table<Frozen<Scan>, Int> = Table(),  // to recognize a repeat
 
   // A position counts all the events that have ever been in the log.
   log: Queue<Frozen<Event>> = Queue(),
@@ -40,6 +41,7 @@ pub type Feed {
 fn Feed.visit_tables(edit self, edit visitor: Visitor) {
   @held.visit(edit visitor)
   @held_order.visit(edit visitor)
+  @held_ids.visit(edit visitor)
   @log.visit(edit visitor)
   @positions.visit(edit visitor)
 }
@@ -52,15 +54,15 @@ pub type Refusal = late(clock: Seconds) | full
 
 // Returns the event's id. A scanner that lost the reply can send its scan again, and gets the same
 // id. Once the first copy is no longer held, the second is late, so it's never logged twice.
-pub fn Feed.publish(edit self, take scan: Scan) -> Int {
+pub fn Feed.publish(edit self, scan: Frozen<Scan>) -> Int {
   if scan.time < @clock { fail Refusal.late(@clock) }
-  key = scan.text()
-  if @held.get(key) is some(event) { return event.id }
-  if @held.size() >= @max_held { fail Refusal.full }
+  if @held_ids.get(scan) is some(id) { return id }
+  if @held_order.size >= @max_held { fail Refusal.full }
 
   @last_event_id += 1
-  @held_order.push((scan.time, @last_event_id, key))
-  @held.put(key, Frozen.of(Event { id: @last_event_id, scan }))
+  @held_order.push((scan.time, @last_event_id))
+  @held.put(@last_event_id, Frozen.of(Event { id: @last_event_id, scan }))
+  @held_ids.put(scan, @last_event_id)
   @last_event_id
 }
 
@@ -75,11 +77,13 @@ pub fn Feed.move_clock(edit self, time: Seconds) {
 // the readers go on, and returns true.
 pub fn Feed.release(edit self, edit tx: Tx, max_count: Size) -> Bool {
   var count = 0
-  while @held_order.first() is some((time, _, key)) and time < @clock {
+  while @held_order.first() is some((time, id)) and time < @clock {
     if count == max_count { return false }
-    @log.push_back(@held.at(key))
-    @held.remove(key)
-    _ = @held_order.pop()
+    event = copy @held.at(id)
+    @held_order.remove_first()
+    @held.remove(id)
+    @held_ids.remove(event.scan)
+    @log.push_back(event)
     count += 1
   }
 

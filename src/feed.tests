@@ -1,5 +1,5 @@
-fn scan_at(time: Int, parcel: Str = "P1") -> Scan {
-  events.parse_scan(["{time}", parcel, "loaded"])
+fn scan_at(time: Int, parcel: Str = "P1") -> Frozen<Scan> {
+  Frozen.of(events.parse_scan(["{time}", parcel, "loaded"]))
 }
 
 fn Feed.move_to(edit self, time: Seconds) {

@@ -13,7 +13,10 @@ fn Matcher.play(edit self, lines: [Str]) -> List<Notice> {
     while @expire_next(time) is some(notice) { notices.push(notice) }
 
     if words.size > 1 {
-      notices.append(@observe(Frozen.of(Event { id: index + 1, scan: events.parse_scan(words) })))
+      notices.append(@observe(Frozen.of(Event {
+        id: index + 1,
+        scan: Frozen.of(events.parse_scan(words)),
+      })))
     }
   }
 

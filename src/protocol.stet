@@ -13,7 +13,7 @@ const max_partials = 100_000
 pub type PartialLimit = Int where 1 <= it <= max_partials
 
 pub type Command =
-  | publish(Scan)
+  | publish(Frozen<Scan>)
   | move_clock(Seconds)
   | subscribe(name: Text, pattern: Pattern, limit: PartialLimit)
   | unsubscribe(name: Text)
@@ -28,7 +28,7 @@ pub fn parse_command(line: [u8]) -> Command? {
 
   words = text.words().list()
   match try words.first() {
-    "EVENT" => :publish(events.parse_scan(words[1..]))
+    "EVENT" => :publish(Frozen.of(events.parse_scan(words[1..])))
     "CLOCK" => :move_clock(syntax.parse_time(only_argument(words)))
     "SUBSCRIBE" => parse_subscribe(words[1..])
     "UNSUBSCRIBE" => :unsubscribe(syntax.parse_name(only_argument(words)))
