@@ -19,7 +19,7 @@
 ## Other rules
 - Two events are the same if their time, parcel, kind and fields are, in any order of fields. A retry that comes after the clock has passed its time gets `ERR late`, even if the first copy was accepted.
 - A time is at most the last second of the year 9999, so one in milliseconds is refused. An event that's dated far ahead stays held and takes up room, and a clock that's moved too far can only be reset by a restart.
-- An event also gets `ERR full` when the process is short of memory.
+- A new event also gets `ERR full` when the process is short of memory, but a retry still gets its id, and a late one `ERR late`. An event's memory is freed by the first `CLOCK` after every subscriber has read it, unless a partial match has it.
 - An event's fields come back sorted by name. A field can't be empty or be given twice.
 - A pattern is refused if a variable appears only once, since that's usually a misspelling. A value in a pattern can't begin with `$`.
 - An event acts on existing partial matches before it starts a new one, so it can use the room that it frees.

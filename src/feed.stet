@@ -54,10 +54,10 @@ pub type Refusal = late(clock: Seconds) | full
 
 // Returns the event's id. A scanner that lost the reply can send its scan again, and gets the same
 // id. Once the first copy is no longer held, the second is late, so it's never logged twice.
-pub fn Feed.publish(edit self, scan: Frozen<Scan>) -> Int {
+pub fn Feed.publish(edit self, scan: Frozen<Scan>, has_memory: Bool = true) -> Int {
   if scan.time < @clock { fail Refusal.late(@clock) }
   if @held_ids.get(scan) is some(id) { return id }
-  if @held_order.size >= @max_held { fail Refusal.full }
+  if @held_order.size >= @max_held or not has_memory { fail Refusal.full }
 
   @last_event_id += 1
   @held_order.push((scan.time, @last_event_id))

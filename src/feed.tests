@@ -23,6 +23,15 @@ test "a full feed refuses a new scan, and still recognizes a repeat" {
   expect feed.publish(scan_at(3)) == 3
 }
 
+test "want of memory refuses only a scan that would have been added" {
+  var feed = Feed {}
+  feed.move_to(1)
+  expect feed.publish(scan_at(1)) == 1
+  expect feed.publish(scan_at(2), has_memory: false) fails :full
+  expect feed.publish(scan_at(1), has_memory: false) == 1
+  expect feed.publish(scan_at(0), has_memory: false) fails :late(1)
+}
+
 test "events are read once the clock has passed them, by time and then by arrival" {
   var feed = Feed {}
   reader = feed.add_reader()

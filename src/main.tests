@@ -222,20 +222,20 @@ test "the broker agrees with a plain model, on random patterns and feeds" {
 // There are more events than are released at once, so a subscription may begin partway through.
 test "a subscription that races with two moves of the clock gets just the events from its reply on" {
   set_time_limit(120s)
-  count = 1100
+  count = 300
   with_server(() => {
     _ = send("early", "SUBSCRIBE all a\n")
     _ = send(
       "feed",
       List.filled_by(count, i => "EVENT {i} P1 {if i % 50 == 0 { "a" } else { "b" }}\n").join(""),
     )
-    lines = ["CLOCK 1040\n", "CLOCK {count}\n", "SUBSCRIBE all a\n"]
+    lines = ["CLOCK 140\n", "CLOCK {count}\n", "SUBSCRIBE all a\n"]
     replies = simulate(only: [], () => tasks.map_index(3, i => send("racer-{i}", lines[i])))
-    expect replies[0] == "OK 1040\n" or replies[0] == "ERR late {count}\n"
+    expect replies[0] == "OK 140\n" or replies[0] == "ERR late {count}\n"
     expect replies[1] == "OK {count}\n"
 
     received = replies[2] + send("racer-2", "SYNC\n")
-    began_at = [0, 1040, count].first_where(time => received.starts_with("OK {time}\n"))
+    began_at = [0, 140, count].first_where(time => received.starts_with("OK {time}\n"))
       else panic("{received}")
     expect received == "OK {began_at}\n{every_fiftieth(began_at, count)}OK {count}\n"
     expect send("early", "SYNC\n") == "{every_fiftieth(0, count)}OK {count}\n"

@@ -8,7 +8,9 @@ import ./feed { Refusal, SharedFeed }
 import ./protocol { Command }
 import ./subscriber { Subscriber, SubscriptionError }
 
-const release_batch_size = 1024
+// A batch has to fit in the little memory that a connection is allowed once the process is short of
+// it.
+const release_batch_size = 128
 
 pub const options: listener.Options = listener.Options {
   shutdown_timeout: 4s,
@@ -65,8 +67,8 @@ fn next_line(edit connection: listener.Connection, client: Subscriber) -> List<u
 fn run(command: Command, edit client: Subscriber) -> Int {
   match command {
     :publish(scan) => {
-      if not config.has_memory_for_growth() { fail Refusal.full }
-      shared_state.change(SharedFeed, (state, _) => state.publish(scan))
+      has_memory = config.has_memory_for_growth()
+      shared_state.change(SharedFeed, (state, _) => state.publish(scan, has_memory))
     }
     :move_clock(time) => {
       shared_state.change(SharedFeed, (state, _) => state.move_clock(time))

@@ -1,39 +1,12 @@
 // Runs the built server at its limits: as many of the longest events as it holds, one move of the
 // clock past all of them, a subscription with the most partial matches, and a subscriber who
-// stalls. The program's path is in PROGRAM, and a free port is in PORT.
-import exec
+// stalls.
 import net
-import settings
 import server/listener { Connection }
+import ./broker { ask, expect_line, largest_scan, max_line_size, publish }
 
 const max_held = 250_000
 const max_partials = 100_000
-const max_line_size = 1024
-const batch_size = 500
-
-fn expect_line(edit connection: Connection, expected: Str) {
-  line = connection.read_line(2 * max_line_size).utf8_lossy()
-  if line != expected { panic("expected {expected}, and got {line}") }
-}
-
-fn ask(edit connection: Connection, command: Str, reply: Str) {
-  connection.send("{command}\n")
-  expect_line(edit connection, reply)
-}
-
-const long_fields = List.filled_by(32, i => " f{i.zero_pad(2)}={"x".repeat(26)}").join("")
-
-// With its verb, this is the longest line that's allowed, and has the most fields.
-fn largest_scan(id: Int) -> Text {
-  "10 P{id} loaded{long_fields}".pad_end(max_line_size - "EVENT ".size, 'x')
-}
-
-fn publish(edit feed: Connection, first_id: Int, count: Int, scan: fn(Int) -> Text) {
-  for start in first_id..first_id + count by batch_size {
-    feed.send(List.filled_by(batch_size, i => "EVENT {scan(start + i)}\n").join(""))
-    for id in start..start + batch_size { expect_line(edit feed, "OK {id}") }
-  }
-}
 
 fn check_limit_and_matches(edit team: Connection) {
   for total in 1..=max_held - max_partials {
@@ -63,19 +36,10 @@ fn check_cut_off(edit stalled: Connection) {
 }
 
 fn main() {
-  program = Env.get("PROGRAM") else panic("PROGRAM isn't set")
-  port = settings.port("PORT") else panic("PORT isn't set")
-  command = exec.any_program(program, ["--listen", "127.0.0.1:{port}"])
-  :started(server) = exec.start(command, exec.Start { output: :pipe, error: :inherit })
-    else panic("the server didn't start")
-  if Exec.stream(server, :output)?.next() is none { panic("the server didn't start") }
-
+  server = broker.start()
   var sockets = List<net.Conn>()
-  for _ in 0..3 { sockets.push(net.connect("127.0.0.1", port)) }
-
-  var feed = listener.wrap_outgoing(sockets[0].id(), 60s)
-  var team = listener.wrap_outgoing(sockets[1].id(), 60s)
-  var stalled = listener.wrap_outgoing(sockets[2].id(), 60s)
+  var feed = broker.connect(edit sockets)
+  var team = broker.connect(edit sockets), stalled = broker.connect(edit sockets)
   ask(edit team, "SUBSCRIBE lost loaded THEN NO unloaded WITHIN 1m", "OK 0")
   ask(edit stalled, "SUBSCRIBE all loaded", "OK 0")
 
@@ -89,5 +53,5 @@ fn main() {
   ask(edit feed, "CLOCK 82", "OK 82")
   check_cut_off(edit stalled)
 
-  if exec.stop(server, :term, 10s) is not :exited(0) { panic("the server didn't stop cleanly") }
+  broker.stop(server)
 }

@@ -1,0 +1,61 @@
+// What the scripts share. The program's path is in PROGRAM, and a free port is in PORT.
+import exec
+import net
+import settings
+import server/listener { Connection }
+
+pub const max_line_size = 1024
+pub const batch_size = 500
+
+fn port() -> net.Port { settings.port("PORT") else panic("PORT isn't set") }
+
+pub fn start(variables: List<exec.EnvVar> = []) -> exec.Child {
+  program = Env.get("PROGRAM") else panic("PROGRAM isn't set")
+  command = exec.any_program(program, ["--listen", "127.0.0.1:{port()}"])
+  :started(server) = exec.start(command, exec.Start {
+    output: :pipe,
+    error: :inherit,
+    settings: variables,
+  }) else panic("the server didn't start")
+
+  if Exec.stream(server, :output)?.next() is none { panic("the server didn't start") }
+  server
+}
+
+pub fn stop(server: exec.Child) {
+  if exec.stop(server, :term, 10s) is not :exited(0) { panic("the server didn't stop cleanly") }
+}
+
+// The connection stays open for as long as its socket is in `sockets`.
+pub fn connect(edit sockets: List<net.Conn>) -> Connection {
+  sockets.push(net.connect("127.0.0.1", port()))
+  listener.wrap_outgoing(sockets[sockets.size - 1].id(), 60s)
+}
+
+pub fn next_line(edit connection: Connection) -> Text {
+  connection.read_line(2 * max_line_size).utf8_lossy()
+}
+
+pub fn expect_line(edit connection: Connection, expected: Str) {
+  line = next_line(edit connection)
+  if line != expected { panic("expected {expected}, and got {line}") }
+}
+
+pub fn ask(edit connection: Connection, command: Str, reply: Str) {
+  connection.send("{command}\n")
+  expect_line(edit connection, reply)
+}
+
+const long_fields = List.filled_by(32, i => " f{i.zero_pad(2)}={"x".repeat(26)}").join("")
+
+// With its verb, this is the longest line that's allowed, and has the most fields.
+pub fn largest_scan(id: Int) -> Text {
+  "10 P{id} loaded{long_fields}".pad_end(max_line_size - "EVENT ".size, 'x')
+}
+
+pub fn publish(edit feed: Connection, first_id: Int, count: Int, scan: fn(Int) -> Text) {
+  for first in first_id..first_id + count by batch_size {
+    feed.send(List.filled_by(batch_size, i => "EVENT {scan(first + i)}\n").join(""))
+    for id in first..first + batch_size { expect_line(edit feed, "OK {id}") }
+  }
+}
