@@ -6,7 +6,16 @@ const max_fields = 32
 pub data Field { name: Text, value: Text }
 
 // The fields are sorted by name, so two scans that say the same thing are written the same way.
-pub data Scan { time: Seconds, parcel: Text, kind: Text, fields: List<Field> }
+pub type Scan {
+  pub readonly time: Seconds,
+  pub readonly parcel: Text,
+  pub readonly kind: Text,
+  pub readonly fields: List<Field>,
+}
+  // A field has only one value.
+  claim every later in 0..@fields.size {
+    every at in 0..later { @fields[at].name != @fields[later].name }
+  }
 
 // A scan that the broker has accepted. Ids count up from 1 in order of arrival.
 pub data Event { id: Int, scan: Frozen<Scan> }
@@ -44,5 +53,13 @@ pub fn Scan.text(self) -> Text {
 }
 
 pub fn Scan.field(self, name: Str) -> Str? {
+  claim every field in @fields {
+    if field.name == name { result == field.value }
+  }
+
+  claim if result is some(value) {
+    any field in @fields { field.name == name and field.value == value }
+  }
+
   (try @fields.first_where(field => field.name == name)).value
 }

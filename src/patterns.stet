@@ -29,14 +29,16 @@ pub fn Pattern.watches(self, kind: Str) -> Bool {
 
 // `earlier` has an event for each step before the one that this filter belongs to.
 pub fn Filter.fits(self, scan: Scan, earlier: [Frozen<Event>]) -> Bool {
-  claim if result {
-    scan.kind == @kind and every condition in @conditions { is_shown_by(condition, scan, earlier) }
-  }
+  claim result
+    == (scan.kind == @kind
+      and every condition in @conditions { is_shown_by(condition, scan, earlier) })
 
   scan.kind == @kind and @conditions.all(condition => condition.is_met(scan, earlier))
 }
 
 fn Condition.is_met(self, scan: Scan, earlier: [Frozen<Event>]) -> Bool {
+  claim result == is_shown_by(self, scan, earlier)
+
   actual = scan.field(@field) else return false
   other: Str? = match @operand {
     :literal(value) => value
