@@ -1,9 +1,9 @@
 // Tracks one subscription's partial matches. Give it events in order of time, and before each one,
 // call `expire_next` with that event's time until it returns none.
-import sorted { SortedSet }
 import ./events { Event }
+import ./partials { Partials }
 import ./patterns { Pattern }
-import ./trails { Trail }
+import ./trails { Trail, deadline_of, effect_of, is_extended_by }
 
 // What a subscriber is told. A match has the number that it was given when it started.
 pub type Notice =
@@ -16,33 +16,50 @@ pub type Matcher {
   limit: Size,  // on the number of partial matches
   abandoned: Int = 0,
   next_number: Int = 0,
-  partials: Map<Int, Trail> = Map(),
-
-  // These are indexes of `partials`, which hold each one's number once.
-  by_parcel: Map<Text, List<Int>> = Map(),
-  by_deadline: SortedSet<(Int, Int)> = SortedSet(),
+  partials: Partials = Partials(),
+  by_parcel: Map<Text, List<Int>> = Map(),  // the partial matches' numbers, oldest first
 
   // the numbers of all the matches returned so far
   reported: ProofOnly<List<Int>> = proof_only([]),
 }
-  claim @partials.size <= @limit
-  claim every _, trail in @partials { identical(trail.pattern, @pattern) }
+  claim @partials.trails.size <= @limit
+  claim every _, trail in @partials.trails { identical(trail.pattern, @pattern) }
+
+  // The index has each partial match once, under its parcel, and nothing else.
+  claim every number, trail in @partials.trails { is_listed(@by_parcel, parcel_of(trail), number) }
+  claim is_tidy(@by_parcel)
+  claim every parcel, numbers in @by_parcel {
+    every number in numbers {
+      @partials.trails.get(number) is some(trail) and parcel_of(trail) == parcel
+    }
+  }
 
   // **Only once.** No match is reported twice, and none that has been is still waiting.
   claim every number in @reported { @reported.count(each => each == number) == 1 }
-  claim every number in @reported { number < @next_number and not @partials.has(number) }
-  claim every number, _ in @partials { number < @next_number }
+  claim every number in @reported { number < @next_number and not @partials.trails.has(number) }
+  claim every number, _ in @partials.trails { number < @next_number }
+
+spec fn parcel_of(trail: Trail) -> Text { trail.events[0].scan.parcel }
+
+spec fn is_listed(index: Map<Text, List<Int>>, parcel: Str, number: Int) -> Bool {
+  index.get(parcel) is some(numbers) and numbers.has(number)
+}
+
+spec fn is_tidy(index: Map<Text, List<Int>>) -> Bool {
+  every _, numbers in index { numbers.size > 0 and is_ascending(numbers) }
+}
+
+spec fn is_ascending(numbers: [Int]) -> Bool {
+  every later in 0..numbers.size {
+    every at in 0..later { numbers[at] < numbers[later] }
+  }
+}
 
 spec fn numbers_in(notice: Notice?) -> [Int] {
   match notice {
     some(:matched(number, _)) | some(:missing(number, _)) => [number]
     else => []
   }
-}
-
-spec fn deadline_of(trail: Trail) -> Int {
-  last = trail.events.size - 1
-  trail.events[last].scan.time + (trail.pattern.later.get(last)?.limit else 0)
 }
 
 // An event can complete a match, but only the clock can show that a step is missing.
@@ -56,7 +73,30 @@ pub fn Matcher.new(take pattern: Pattern, limit: Size) -> Matcher {
   Matcher { pattern: Frozen.of(pattern), limit }
 }
 
-pub fn Matcher.partial_count(self) -> Size { @partials.size }
+pub fn Matcher.partial_count(self) -> Size { @partials.trails.size }
+
+// Whether partial match `number`, which was `before`, has been dealt with as the event demands.
+spec fn has_met(
+  number: Int,
+  before: Trail,
+  event: Frozen<Event>,
+  after: Trail?,
+  notices: [Notice],
+) -> Bool {
+  match effect_of(before, event) {
+    :ignored => identical(after, some(before))
+    :ruled_out => after is none
+    :advanced => if after is some(longer) {
+      is_extended_by(before, event, longer)
+    } else {
+      any notice in notices {
+        notice is :matched(matched, whole)
+          and matched == number
+          and is_extended_by(before, event, whole)
+      }
+    }
+  }
+}
 
 // Offers the event to its parcel's partial matches, oldest first, and then lets it start another.
 pub fn Matcher.observe(edit self, event: Frozen<Event>) -> List<Notice> {
@@ -65,56 +105,90 @@ pub fn Matcher.observe(edit self, event: Frozen<Event>) -> List<Notice> {
     is_whole_match(notice, old @pattern) or notice is :abandoned(_, _)
   }
 
+  // **Nothing is overlooked.** Every partial match takes the event if it's the next step, and is
+  // reported if that's the last. Otherwise it stays as it was, unless the event rules it out.
+  claim every number, trail in old @partials.trails {
+    has_met(number, trail, event, @partials.trails.get(number), result)
+  }
+
+  // An event that fits the first step starts a partial match, or is a whole match if that's the
+  // only step.
+  spec fits_first = (old @pattern).first.fits(event.scan, [])
+  spec starts_partial = fits_first and (old @pattern).later.size > 0
+  claim if fits_first and not starts_partial {
+    result.last() is some(:matched(_, trail)) and identical(trail.events, [event])
+  }
+
+  claim every number, trail in @partials.trails {
+    (old @partials.trails).has(number)
+      or (number == old @next_number and identical(trail.events, [event]))
+  }
+
   // **Abandoning.** A partial match that this event starts is kept, unless there's no room. Exactly
   // then the total goes up by one, and there's one notice, which has that total.
-  spec starts_partial = (old @pattern).first.fits(event.scan, []) and (old @pattern).later.size > 0
-
-  claim if starts_partial and not @partials.has(old @next_number) {
-    @partials.size == @limit
+  claim if starts_partial and not @partials.trails.has(old @next_number) {
+    @partials.trails.size == old @limit
       and @abandoned == old @abandoned + 1
-      and result.last() is some(:abandoned(total, _))
+      and result.last() is some(:abandoned(total, cause))
       and total == @abandoned
+      and identical(cause, event)
   } else {
     @abandoned == old @abandoned
   }
 
   claim result.count(notice => notice is :abandoned(_, _)) == @abandoned - old @abandoned
 
-  var notices = List<Notice>()
-  if @pattern.watches(event.scan.kind)
-      and @by_parcel.swap_remove(event.scan.parcel) is some(numbers) {
-    var waiting = List<Int>()
-    for number in numbers {
-      invariant @reported == old @reported + notices.flat_map(notice => numbers_in(notice))
-      invariant every notice in notices { is_whole_match(notice, old @pattern) }
-
-      if @advance(number, event) is some(notice) { notices.push(notice) }
-      if @partials.has(number) { waiting.push(number) }
-    }
-
-    if not waiting.is_empty() { @by_parcel[event.scan.parcel] = waiting }
-  }
-
+  var notices = @advance_all(event)
   if @start(event) is some(notice) { notices.push(notice) }
   notices
 }
 
-fn Matcher.advance(edit self, number: Int, event: Frozen<Event>) -> Notice? {
-  edit trail = @partials.get(number) else panic("by_parcel has a number that has ended")
-  deadline = trail.deadline()
-  effect = trail.offer(event)
-  if effect is :ignored { return none }
-
-  _ = @by_deadline.remove((deadline, number))
-  if effect is :advanced and not trail.is_complete() {
-    _ = @by_deadline.add((trail.deadline(), number))
-    return none
+fn Matcher.advance_all(edit self, event: Frozen<Event>) -> List<Notice> {
+  claim @reported == old @reported + result.flat_map(notice => numbers_in(notice))
+  claim every notice in result { is_whole_match(notice, old @pattern) }
+  claim every number, trail in old @partials.trails {
+    has_met(number, trail, event, @partials.trails.get(number), result)
   }
 
-  ended = @partials.swap_remove(number) else panic("it was there a moment ago")
-  if effect is :ruled_out { return none }
-  @reported = proof_only(@reported + [number])
-  :matched(number, ended)
+  claim every number, _ in @partials.trails { (old @partials.trails).has(number) }
+
+  if not @pattern.watches(event.scan.kind) { return [] }
+  numbers = @by_parcel.swap_remove(event.scan.parcel) else return []
+  var notices = List<Notice>(), waiting = List<Int>()
+  for at, number in numbers {
+    invariant @reported == old @reported + notices.flat_map(notice => numbers_in(notice))
+    invariant every notice in notices { is_whole_match(notice, old @pattern) }
+    invariant @partials.trails.size <= @limit
+    invariant every each, trail in old @partials.trails {
+      if numbers[..at].has(each) {
+        has_met(each, trail, event, @partials.trails.get(each), notices)
+      } else {
+        identical(@partials.trails.get(each), some(trail))
+      }
+    }
+
+    invariant every each, trail in @partials.trails {
+      (old @partials.trails).get(each) is some(before)
+        and identical(trail.pattern, @pattern)
+        and parcel_of(trail) == parcel_of(before)
+    }
+
+    invariant is_ascending(waiting)
+    invariant every each in waiting { numbers[..at].has(each) and @partials.trails.has(each) }
+    invariant every each in numbers[..at] { waiting.has(each) or not @partials.trails.has(each) }
+    invariant every each in @reported { @reported.count(other => other == each) == 1 }
+    invariant every each in @reported { each < @next_number and not @partials.trails.has(each) }
+
+    if @partials.offer(number, event) is some(trail) {
+      @reported = proof_only(@reported + [number])
+      notices.push(:matched(number, trail))
+    }
+
+    if @partials.trails.has(number) { waiting.push(number) }
+  }
+
+  if not waiting.is_empty() { @by_parcel[event.scan.parcel] = waiting }
+  notices
 }
 
 fn Matcher.start(edit self, event: Frozen<Event>) -> Notice? {
@@ -127,15 +201,19 @@ fn Matcher.start(edit self, event: Frozen<Event>) -> Notice? {
   }
 
   // The new one goes, because the old ones are the likeliest to be lost parcels.
-  if @partials.size >= @limit {
+  if @partials.trails.size >= @limit {
     @abandoned += 1
     return :abandoned(@abandoned, event)
   }
 
   @by_parcel.get_or_insert(trail.parcel(), []).push(number)
-  _ = @by_deadline.add((trail.deadline(), number))
-  @partials[number] = trail
+  @partials.add(number, trail)
   none
+}
+
+// Whether all that's left is for the last step not to happen.
+spec fn lacks_only_missing_step(trail: Trail) -> Bool {
+  trail.pattern.ends_missing and trail.events.size == trail.pattern.later.size
 }
 
 // Ends the partial matches whose deadlines are before `now`, earliest first, and stops after one
@@ -144,37 +222,74 @@ fn Matcher.start(edit self, event: Frozen<Event>) -> Notice? {
 pub fn Matcher.expire_next(edit self, now: Int) -> Notice? {
   // **Not early.** A step is missing only after its deadline, and only if all the others happened.
   claim if result is some(notice) {
-    notice is :missing(_, trail)
+    notice is :missing(number, trail)
+      and identical((old @partials.trails).get(number), some(trail))
       and deadline_of(trail) < now
       and identical(trail.pattern, old @pattern)
-      and trail.pattern.ends_missing
-      and trail.events.size == trail.pattern.later.size
+      and lacks_only_missing_step(trail)
   }
 
-  // Nothing that's still in time is dropped.
-  claim every number, trail in old @partials { deadline_of(trail) < now or @partials.has(number) }
+  // **A lost parcel is reported.** A partial match stays as it was unless it's overdue, and one
+  // that lacks only its missing step can leave only as the result. None is overdue once that's
+  // none, and each notice before then leaves fewer.
+  claim every number, trail in old @partials.trails {
+    identical(@partials.trails.get(number), some(trail))
+      or (deadline_of(trail) < now and not lacks_only_missing_step(trail))
+      or (result is some(:missing(reported, _)) and reported == number)
+  }
+
+  claim every number, trail in @partials.trails {
+    identical((old @partials.trails).get(number), some(trail))
+  }
+
+  claim if result is none {
+    every _, trail in @partials.trails { now <= deadline_of(trail) }
+  } else {
+    @partials.trails.size < old @partials.trails.size
+  }
+
+  claim terminates
+
   claim @reported == old @reported + numbers_in(result)
   claim @abandoned == old @abandoned
 
-  loop {
-    invariant every kept, trail in old @partials {
-      deadline_of(trail) < now or (@partials.has(kept) and identical(@partials[kept], trail))
+  while @pop_overdue(now) is some((number, trail)) {
+    decreases @partials.trails.size
+    invariant @partials.trails.size <= old @partials.trails.size
+    invariant every kept, each in @partials.trails {
+      identical((old @partials.trails).get(kept), some(each))
     }
 
-    (_, number) = try @by_deadline.first()
-    deadline = @partials[number].deadline()
-    if deadline >= now { return none }
-
-    _ = @by_deadline.remove((deadline, number))
-    trail = @partials.swap_remove(number) else panic("by_deadline has a number that has ended")
-
-    edit numbers = @by_parcel.get(trail.parcel()) else panic("by_parcel lacks a parcel")
-    _ = numbers.remove(numbers.find(number) else panic("by_parcel lacks a number"))
-    if numbers.is_empty() { @by_parcel.swap_remove(trail.parcel()) }
+    invariant every kept, each in old @partials.trails {
+      @partials.trails.has(kept) or (deadline_of(each) < now and not lacks_only_missing_step(each))
+    }
 
     if trail.awaits_missing_step() {
       @reported = proof_only(@reported + [number])
       return :missing(number, trail)
     }
   }
+
+  none
+}
+
+fn Matcher.pop_overdue(edit self, now: Int) -> (Int, Trail)? {
+  (number, trail) = try @partials.pop_overdue(now)
+  unlist(edit @by_parcel, trail.parcel(), number)
+  (number, trail)
+}
+
+fn unlist(edit index: Map<Text, List<Int>>, parcel: Str, number: Int) {
+  proved require is_listed(index, parcel, number) and is_tidy(index)
+  claim is_tidy(index)
+  claim every other: Text {
+    every each: Int {
+      is_listed(index, other, each)
+        == (is_listed(old index, other, each) and not (other == parcel and each == number))
+    }
+  }
+
+  edit numbers = index[parcel]
+  _ = numbers.remove(numbers.find(number) else panic("it's listed"))
+  if numbers.is_empty() { index.swap_remove(parcel) }
 }

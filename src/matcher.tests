@@ -70,9 +70,7 @@ test "an event can end one match and start the next, but isn't two steps of one"
 test "nothing is kept for a parcel once its partial matches have ended" {
   var matcher = matcher_for(trip)
   _ = matcher.play(["1 P1 loaded", "2 P2 loaded", "3 P2 loaded", "4 P1 unloaded", "14"])
-  expect matcher.partials.is_empty()
-    and matcher.by_parcel.is_empty()
-    and matcher.by_deadline.is_empty()
+  expect matcher.partial_count() == 0 and matcher.by_parcel.is_empty()
 }
 
 // ## Missing steps

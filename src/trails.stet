@@ -24,9 +24,41 @@ pub type Trail { pub readonly pattern: Frozen<Pattern>, pub readonly events: Lis
 
 pub type Effect = ignored | advanced | ruled_out
 
+pub spec fn deadline_of(trail: Trail) -> Int {
+  last = trail.events.size - 1
+  trail.events[last].scan.time + (trail.pattern.later.get(last)?.limit else 0)
+}
+
+pub spec fn is_forbidden(step: Step, event: Frozen<Event>, earlier: [Frozen<Event>]) -> Bool {
+  any filter in step.forbidden { filter.fits(event.scan, earlier) }
+}
+
+// What an event has to do to a partial match.
+pub spec fn effect_of(trail: Trail, event: Frozen<Event>) -> Effect {
+  taken = trail.events
+  awaited = trail.pattern.later.get(taken.size - 1) else return :ignored
+  is_relevant = event.scan.parcel == taken[0].scan.parcel
+    and 0 <= event.scan.time - taken[taken.size - 1].scan.time <= awaited.limit
+  if not is_relevant { return :ignored }
+  if is_forbidden(awaited, event, taken) { return :ruled_out }
+  if not awaited.wanted.fits(event.scan, taken) { return :ignored }
+  if trail.pattern.ends_missing and taken.size == trail.pattern.later.size {
+    :ruled_out
+  } else {
+    :advanced
+  }
+}
+
+pub spec fn is_extended_by(before: Trail, event: Frozen<Event>, after: Trail) -> Bool {
+  identical(after.pattern, before.pattern) and identical(after.events, before.events + [event])
+}
+
 // Returns none unless the event fits the pattern's first step.
 pub fn start(pattern: Frozen<Pattern>, event: Frozen<Event>) -> Trail? {
   claim (result is not none) == pattern.first.fits(event.scan, [])
+  claim if result is some(trail) {
+    identical(trail.pattern, pattern) and identical(trail.events, [event])
+  }
 
   if not pattern.first.fits(event.scan, []) { return none }
   Trail { pattern, events: [event] }
@@ -60,19 +92,12 @@ pub fn Trail.deadline(self) -> Int {
 pub fn Trail.offer(edit self, event: Frozen<Event>) -> Effect {
   require not @is_complete()
 
-  spec before = old @events
-  spec pattern = old @pattern
-  spec awaited = pattern.later[before.size - 1]
-  spec is_relevant = event.scan.parcel == before[0].scan.parcel
-    and 0 <= event.scan.time - before[before.size - 1].scan.time <= awaited.limit
-  spec is_wanted = awaited.wanted.fits(event.scan, before)
-  spec is_forbidden = (any filter in awaited.forbidden { filter.fits(event.scan, before) })
-    or (is_wanted and pattern.ends_missing and before.size == pattern.later.size)
-
-  claim (result is :ruled_out) == (is_relevant and is_forbidden)
-  claim (result is :advanced) == (is_relevant and is_wanted and not is_forbidden)
-  claim @events == if result is :advanced { before + [event] } else { before }
-  claim identical(@pattern, pattern)
+  claim result == effect_of(old self, event)
+  claim if result is :advanced {
+    is_extended_by(old self, event, self)
+  } else {
+    identical(self, old self)
+  }
 
   scan = event.scan
   if scan.parcel != @parcel() or not (@last_time() <= scan.time <= @deadline()) { return :ignored }
