@@ -1,5 +1,6 @@
 // What scanners report, and how it's written.
 import ./syntax { Seconds, SyntaxError }
+import ./turns { Turn }
 
 const max_fields = 32
 
@@ -19,6 +20,8 @@ pub type Scan {
 
 // A scan that the broker has accepted. Ids count up from 1 in order of arrival.
 pub data Event { id: Int, scan: Frozen<Scan> }
+
+pub fn Event.turn(self) -> Turn { (@scan.time, @id) }
 
 // Reads words such as `100 P1 loaded depot=oslo`.
 pub fn parse_scan(words: [Str]) -> Scan {

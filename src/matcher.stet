@@ -3,7 +3,7 @@
 import ./events { Event }
 import ./partials { Partials }
 import ./patterns { Pattern }
-import ./trails { Trail, deadline_of, effect_of, is_extended_by }
+import ./trails { Trail, deadline_of, effect_of, follows, is_extended_by }
 
 // What a subscriber is told. A match has the number that it was given when it started.
 pub type Notice =
@@ -16,7 +16,7 @@ pub type Matcher {
   limit: Size,  // on the number of partial matches
   abandoned: Int = 0,
   next_number: Int = 0,
-  partials: Partials = Partials(),
+  pub readonly partials: Partials = Partials(),
   by_parcel: Map<Text, List<Int>> = Map(),  // the partial matches' numbers, oldest first
 
   // the numbers of all the matches returned so far
@@ -119,9 +119,15 @@ pub fn Matcher.observe(edit self, event: Frozen<Event>) -> List<Notice> {
     result.last() is some(:matched(_, trail)) and identical(trail.events, [event])
   }
 
+  // Nothing else is made up.
   claim every number, trail in @partials.trails {
-    (old @partials.trails).has(number)
-      or (number == old @next_number and identical(trail.events, [event]))
+    follows((old @partials.trails).get(number), event, trail)
+  }
+
+  claim every notice in result {
+    if notice is :matched(number, trail) {
+      follows((old @partials.trails).get(number), event, trail)
+    }
   }
 
   // **Abandoning.** A partial match that this event starts is kept, unless there's no room. Exactly
@@ -143,6 +149,12 @@ pub fn Matcher.observe(edit self, event: Frozen<Event>) -> List<Notice> {
   notices
 }
 
+spec fn completes(before: Map<Int, Trail>, event: Frozen<Event>, notice: Notice) -> Bool {
+  notice is :matched(number, trail)
+    and before.has(number)
+    and follows(before.get(number), event, trail)
+}
+
 fn Matcher.advance_all(edit self, event: Frozen<Event>) -> List<Notice> {
   claim @reported == old @reported + result.flat_map(notice => numbers_in(notice))
   claim every notice in result { is_whole_match(notice, old @pattern) }
@@ -151,6 +163,7 @@ fn Matcher.advance_all(edit self, event: Frozen<Event>) -> List<Notice> {
   }
 
   claim every number, _ in @partials.trails { (old @partials.trails).has(number) }
+  claim every notice in result { completes(old @partials.trails, event, notice) }
 
   if not @pattern.watches(event.scan.kind) { return [] }
   numbers = @by_parcel.swap_remove(event.scan.parcel) else return []
@@ -158,6 +171,7 @@ fn Matcher.advance_all(edit self, event: Frozen<Event>) -> List<Notice> {
   for at, number in numbers {
     invariant @reported == old @reported + notices.flat_map(notice => numbers_in(notice))
     invariant every notice in notices { is_whole_match(notice, old @pattern) }
+    invariant every notice in notices { completes(old @partials.trails, event, notice) }
     invariant @partials.trails.size <= @limit
     invariant every each, trail in old @partials.trails {
       if numbers[..at].has(each) {

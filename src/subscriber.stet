@@ -5,9 +5,10 @@ import tasks
 import server/listener
 import ./events { Event }
 import ./feed { ReaderId, SharedFeed }
-import ./matcher { Matcher, Notice }
+import ./matcher { Notice }
 import ./patterns { Pattern }
 import ./protocol
+import ./timeline { Timeline }
 
 const max_subscriptions = 32
 const batch_size = 512  // how many events are taken from the log at once
@@ -24,7 +25,7 @@ fn remove_reader(id: ReaderId) {
   shared_state.change(SharedFeed, (state, _) => state.remove_reader(id))
 }
 
-type Subscription { name: Text, matcher: Matcher }
+type Subscription { name: Text, timeline: Timeline }
 
 pub type Subscriber {
   reader: Reader? = none,  // There's one while there are subscriptions.
@@ -52,7 +53,7 @@ pub fn Subscriber.subscribe(edit self, name: Str, take pattern: Pattern, limit: 
     @clock = clock
   }
 
-  @subscriptions.push(Subscription { name, matcher: Matcher(pattern, limit) })
+  @subscriptions.push(Subscription { name, timeline: Timeline(pattern, limit) })
 }
 
 // Returns how many partial matches ended with the subscription.
@@ -61,7 +62,7 @@ pub fn Subscriber.unsubscribe(edit self, name: Str) -> Size {
     @subscriptions.find_where(each => each.name == name) else fail SubscriptionError.unknown_name
   ended = @subscriptions.remove(index)
   if @subscriptions.is_empty() { @reader = none }
-  ended.matcher.partial_count()
+  ended.timeline.matcher.partial_count()
 }
 
 pub fn Subscriber.is_behind(self) -> Bool {
@@ -98,7 +99,7 @@ fn Subscription.observe(
   edit connection: listener.Connection,
 ) {
   @expire(event.scan.time, edit output, edit connection)
-  for notice in @matcher.observe(event) { output.add(@name, notice, edit connection) }
+  for notice in @timeline.observe(event) { output.add(@name, notice, edit connection) }
 
   output.pause_if_due(edit connection)
 }
@@ -109,7 +110,7 @@ fn Subscription.expire(
   edit output: Output,
   edit connection: listener.Connection,
 ) {
-  while @matcher.expire_next(now) is some(notice) {
+  while @timeline.expire_next(now) is some(notice) {
     output.add(@name, notice, edit connection)
     output.pause_if_due(edit connection)
   }

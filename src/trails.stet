@@ -19,6 +19,11 @@ pub type Trail { pub readonly pattern: Frozen<Pattern>, pub readonly events: Lis
     @pattern.later[at - 1].wanted.fits(@events[at].scan, @events[..at])
   }
 
+  // Nor is it forbidden there.
+  claim every at in 1..@events.size {
+    not is_forbidden(@pattern.later[at - 1], @events[at], @events[..at])
+  }
+
   // A step that has to be missing never has an event.
   claim if @pattern.ends_missing { @events.size <= @pattern.later.size }
 
@@ -51,6 +56,16 @@ pub spec fn effect_of(trail: Trail, event: Frozen<Event>) -> Effect {
 
 pub spec fn is_extended_by(before: Trail, event: Frozen<Event>, after: Trail) -> Bool {
   identical(after.pattern, before.pattern) and identical(after.events, before.events + [event])
+}
+
+// Whether the event leaves `after` of a partial match, or starts it if there was none before.
+pub spec fn follows(before: Trail?, event: Frozen<Event>, after: Trail) -> Bool {
+  trail = before else return identical(after.events, [event])
+  match effect_of(trail, event) {
+    :ignored => identical(after, trail)
+    :advanced => is_extended_by(trail, event, after)
+    :ruled_out => false
+  }
 }
 
 // Returns none unless the event fits the pattern's first step.
