@@ -4,8 +4,8 @@
 import shared_state { Queue, SharedState, Table, Tx, Visitor }
 import tasks
 import ./events { Event, Scan }
+import ./held { Held }
 import ./syntax { Seconds }
-import ./turns { Turns }
 
 pub const clock_moved = tasks.Notify.new()
 
@@ -27,9 +27,7 @@ pub type Feed {
   pub readonly mark: Mark = Mark { position: 0, clock: 0 },
   last_event_id: Int = 0,
 
-  held: Table<Int, Frozen<Event>> = Table(),  // by id
-  held_order: Turns = Turns(),
-  held_ids: Table<Frozen<Scan>, Int> = Table(),  // to recognize a repeat
+  held: Held = Held(),
 
   // A position counts all the events that have ever been in the log.
   log: Queue<Frozen<Event>> = Queue(),
@@ -37,11 +35,12 @@ pub type Feed {
   positions: Table<ReaderId, Int> = Table(),
   last_reader_id: Int = 0,
 }
+  claim every id: Int {
+    if @held.by_id.has(id) { id <= @last_event_id }
+  }
 
 fn Feed.visit_tables(edit self, edit visitor: Visitor) {
   @held.visit(edit visitor)
-  @held_order.visit(edit visitor)
-  @held_ids.visit(edit visitor)
   @log.visit(edit visitor)
   @positions.visit(edit visitor)
 }
@@ -56,13 +55,11 @@ pub type Refusal = late(clock: Seconds) | full
 // id. Once the first copy is no longer held, the second is late, so it's never logged twice.
 pub fn Feed.publish(edit self, scan: Frozen<Scan>, has_memory: Bool = true) -> Int {
   if scan.time < @clock { fail Refusal.late(@clock) }
-  if @held_ids.get(scan) is some(id) { return id }
-  if @held_order.size >= @max_held or not has_memory { fail Refusal.full }
+  if @held.id_of(scan) is some(id) { return id }
+  if @held.size() >= @max_held or not has_memory { fail Refusal.full }
 
   @last_event_id += 1
-  @held_order.push((scan.time, @last_event_id))
-  @held.put(@last_event_id, Frozen.of(Event { id: @last_event_id, scan }))
-  @held_ids.put(scan, @last_event_id)
+  @held.add(Frozen.of(Event { id: @last_event_id, scan }))
   @last_event_id
 }
 
@@ -73,23 +70,20 @@ pub fn Feed.move_clock(edit self, time: Seconds) {
   @trim_log()
 }
 
-// Logs up to `max_count` of the events that the clock has passed. If that was all of them, it lets
+// Logs up to `max_count` of the events that the clock has passed. If it runs out of them, it lets
 // the readers go on, and returns true.
 pub fn Feed.release(edit self, edit tx: Tx, max_count: Size) -> Bool {
-  var count = 0
-  while @held_order.first() is some((time, id)) and time < @clock {
-    if count == max_count { return false }
-    event = copy @held.at(id)
-    @held_order.remove_first()
-    @held.remove(id)
-    @held_ids.remove(event.scan)
+  for _ in 0..max_count {
+    event = @held.pop_before(@clock) else {
+      @mark = Mark { position: @log_start + @log.size(), clock: @clock }
+      tx.wake_all(clock_moved)
+      return true
+    }
+
     @log.push_back(event)
-    count += 1
   }
 
-  @mark = Mark { position: @log_start + @log.size(), clock: @clock }
-  tx.wake_all(clock_moved)
-  true
+  false
 }
 
 // Drops the events that only readers who are too far behind have yet to read. It measures from
