@@ -7,7 +7,13 @@ import net
 import tasks
 import server/listener
 import ./feed { SharedFeed }
+import ./matcher { Matcher }
+import ./subscriber { Subscriber }
 import ./talk
+
+// So what `catch_up` claims about the events and times that a matcher is given covers all of them.
+claim never uses Matcher.observe except [Subscriber.catch_up]
+claim never uses Matcher.expire_next except [Subscriber.catch_up]
 
 data Options is cli.Cli {
   listen: net.Address,  // where scanners and subscribers connect

@@ -4,8 +4,8 @@ import shared_state
 import tasks
 import server/listener
 import ./events { Event }
-import ./feed { ReaderId, SharedFeed }
-import ./matcher { Notice }
+import ./feed { Feed, Mark, ReaderId, SharedFeed }
+import ./matcher { Matcher, Notice }
 import ./patterns { Pattern }
 import ./protocol
 import ./timeline { Timeline }
@@ -72,15 +72,38 @@ pub fn Subscriber.is_behind(self) -> Bool {
 // Sends everything that has happened up to the feed's present clock. It stops there even if the
 // clock moves meanwhile, so a busy feed can't keep the client's commands waiting forever.
 pub fn Subscriber.catch_up(edit self, edit connection: listener.Connection) {
+  // **Never beyond the feed's clock.**
+  claim before Matcher.expire_next(_, now) {
+    any Feed.read(state, _, _, _) returned _ { now <= state.clock }
+  }
+
+  // Every subscription is given all that's read from the log, in that order, and nothing else.
+  claim if succeeds {
+    have_seen(
+      next_batch.calls.flat_map(call => call.result else []),
+      old @subscriptions,
+      @subscriptions,
+    )
+  }
+
+  // It reads up to the new time, and no partial match is left overdue then.
+  claim if succeeds and @clock > old @clock and @reader is not none {
+    (last next_batch(_, mark) returned batch and mark.clock == @clock and batch.size < batch_size)
+      and every each in @subscriptions { each.timeline.has_none_overdue(@clock) }
+  }
+
   mark = shared_state.read(SharedFeed, state => state.mark)
   if mark.clock > @clock and @reader?.id is some(reader) {
     var output = Output { turn_began: Clock.monotonic() }
     loop {
-      batch = shared_state.change(SharedFeed, (state, _) => state.read(reader, mark, batch_size))
-      for event in batch {
-        for edit each in @subscriptions { each.observe(event, edit output, edit connection) }
-      }
+      invariant have_seen(
+        next_batch.calls.flat_map(call => call.result else []),
+        old @subscriptions,
+        @subscriptions,
+      )
 
+      batch = next_batch(reader, mark)
+      observe_all(edit @subscriptions, batch, edit output, edit connection)
       if batch.size < batch_size { break }
     }
 
@@ -92,12 +115,53 @@ pub fn Subscriber.catch_up(edit self, edit connection: listener.Connection) {
   @clock = mark.clock
 }
 
+spec fn have_seen(batch: [Frozen<Event>], before: [Subscription], after: [Subscription]) -> Bool {
+  after.size == before.size and every at, each in after {
+    identical(each.timeline.seen, before[at].timeline.seen + batch)
+  }
+}
+
+fn next_batch(reader: ReaderId, mark: Mark) -> List<Frozen<Event>> {
+  claim if succeeds {
+    any Feed.read(state, _, _, _) returned batch {
+      identical(batch, result) and mark.clock <= state.clock
+    }
+  }
+
+  claim if succeeds {
+    every event in result { event.scan.time < mark.clock }
+  }
+
+  shared_state.change(SharedFeed, (state, _) => state.read(reader, mark, batch_size))
+}
+
+fn observe_all(
+  edit subscriptions: List<Subscription>,
+  batch: [Frozen<Event>],
+  edit output: Output,
+  edit connection: listener.Connection,
+) {
+  claim before Matcher.expire_next(_, now) {
+    any event in batch { now == event.scan.time }
+  }
+
+  claim if succeeds { have_seen(batch, old subscriptions, subscriptions) }
+
+  for at, event in batch {
+    invariant have_seen(batch[..at], old subscriptions, subscriptions)
+
+    for edit each in subscriptions { each.observe(event, edit output, edit connection) }
+  }
+}
+
 fn Subscription.observe(
   edit self,
   event: Frozen<Event>,
   edit output: Output,
   edit connection: listener.Connection,
 ) {
+  claim if succeeds { identical(@timeline.seen, old @timeline.seen + [event]) }
+
   @expire(event.scan.time, edit output, edit connection)
   for notice in @timeline.observe(event) { output.add(@name, notice, edit connection) }
 
@@ -110,6 +174,9 @@ fn Subscription.expire(
   edit output: Output,
   edit connection: listener.Connection,
 ) {
+  claim identical(@timeline.seen, old @timeline.seen)
+  claim if succeeds { @timeline.has_none_overdue(now) }
+
   while @timeline.expire_next(now) is some(notice) {
     output.add(@name, notice, edit connection)
     output.pause_if_due(edit connection)
