@@ -32,6 +32,7 @@ pub type Feed {
   // A position counts all the events that have ever been in the log.
   log: Table<Int, Frozen<Event>> = Table(),  // by position
   log_start: Int = 0,
+  keep_from: Int = 0,  // The events before this are only waiting to be freed.
   log_end: Int = 0,
   positions: Table<ReaderId, Int> = Table(),
   last_reader_id: Int = 0,
@@ -77,7 +78,7 @@ pub type Feed {
   claim every at, event in @released { (event.scan.time < @mark.clock) == (at < @mark.position) }
 
   // The log has the latest of the released events.
-  claim 0 <= @log_start <= @mark.position <= @released.size
+  claim 0 <= @log_start <= @keep_from <= @mark.position <= @released.size
   claim @log_end == @released.size and is_tail_of(@released, @log, @log_start)
 
   claim every reader: ReaderId {
@@ -149,19 +150,23 @@ pub fn Feed.move_clock(edit self, time: Seconds) {
 
   if time < @clock { fail Refusal.late(@clock) }
   @clock = time
-  @trim_log()
+  @keep_from = max(@keep_from, @first_needed())
 }
 
-// Logs up to `max_count` of the events that the clock has passed. If it runs out of them, it lets
-// the readers go on, and returns true.
+// Frees the events that are no longer kept, and logs those that the clock has passed, `max_count`
+// in all. If it runs out of them, it lets the readers go on, and returns true.
 pub fn Feed.release(edit self, edit tx: Tx, max_count: Size) -> Bool {
   claim @clock == old @clock
-  claim if result { @mark.clock == @clock } else { @held.size() == (old @held).size() - max_count }
+  claim if result {
+    @mark.clock == @clock
+  } else {
+    @work_left() == (old self).work_left() - max_count
+  }
 
   for count in 0..max_count {
-    invariant @held.size() == (old @held).size() - count
+    invariant @work_left() == (old self).work_left() - count
 
-    if not @release_next() {
+    if not (@free_next() or @release_next()) {
       @mark = Mark { position: @log_end, clock: @clock }
       tx.wake_all(clock_moved)
       return true
@@ -169,6 +174,15 @@ pub fn Feed.release(edit self, edit tx: Tx, max_count: Size) -> Bool {
   }
 
   false
+}
+
+spec fn Feed.work_left(self) -> Int { @keep_from - @log_start + @held.size() }
+
+fn Feed.free_next(edit self) -> Bool {
+  if @log_start == @keep_from { return false }
+  @log.remove(@log_start)
+  @log_start += 1
+  true
 }
 
 // Returns false if no held event is from before the clock.
@@ -180,23 +194,18 @@ fn Feed.release_next(edit self) -> Bool {
   true
 }
 
-// Drops the events that only readers who are too far behind have yet to read. It measures from
-// the mark, so a reader who has kept up can't be left behind by one large move.
-fn Feed.trim_log(edit self) {
+// The first position that's needed by a reader who isn't too far behind. It measures from the mark,
+// so a reader who has kept up can't be left behind by one large move.
+fn Feed.first_needed(self) -> Int {
   end = @mark.position
-  var keep_from = end
+  var first = end
   @positions.each((_, position) => {
-    invariant keep_from <= end
+    invariant first <= end
 
-    if end - position <= @max_backlog { keep_from = min(keep_from, position) }
+    if end - position <= @max_backlog { first = min(first, position) }
   })
 
-  while @log_start < keep_from {
-    invariant 0 <= @log_start <= @mark.position and is_tail_of(@released, @log, @log_start)
-
-    @log.remove(@log_start)
-    @log_start += 1
-  }
+  first
 }
 
 // ## Reading
@@ -220,7 +229,7 @@ pub fn Feed.read(edit self, reader: ReaderId, mark: Mark, max_count: Size) -> Li
 
   // **No gaps.** A reader gets the released events from just where it left off, or else is cut off.
   spec start = (old @positions).get(reader) else 0
-  claim fails == (start < old @log_start)
+  claim fails == (start < old @keep_from)
   claim if succeeds {
     @positions.get(reader) == start + result.size
       and start + result.size <= @released.size
@@ -244,7 +253,7 @@ pub fn Feed.read(edit self, reader: ReaderId, mark: Mark, max_count: Size) -> Li
   }
 
   position = @positions.at(reader)
-  if position < @log_start { fail FellBehind {} }
+  if position < @keep_from { fail FellBehind {} }
 
   var batch = List<Frozen<Event>>()
   while batch.size < max_count

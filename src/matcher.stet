@@ -22,6 +22,7 @@ pub type Matcher {
   // the numbers of all the matches returned so far
   reported: ProofOnly<List<Int>> = proof_only([]),
 }
+  claim every method { identical(@pattern, old @pattern) and @limit == old @limit }
   claim @partials.trails.size <= @limit
   claim every _, trail in @partials.trails { identical(trail.pattern, @pattern) }
 
@@ -70,6 +71,10 @@ spec fn is_whole_match(notice: Notice, pattern: Frozen<Pattern>) -> Bool {
 }
 
 pub fn Matcher.new(take pattern: Pattern, limit: Size) -> Matcher {
+  claim identical(result.pattern.value, old pattern)
+    and result.limit == limit
+    and result.abandoned == 0
+
   Matcher { pattern: Frozen.of(pattern), limit }
 }
 
@@ -128,6 +133,15 @@ pub fn Matcher.observe(edit self, event: Frozen<Event>) -> List<Notice> {
     if notice is :matched(number, trail) {
       follows((old @partials.trails).get(number), event, trail)
     }
+  }
+
+  // The event starts one at most.
+  claim every number, _ in @partials.trails {
+    (old @partials.trails).has(number) or number == old @next_number
+  }
+
+  claim every number in result.flat_map(notice => numbers_in(notice)) {
+    (old @partials.trails).has(number) or number == old @next_number
   }
 
   // **Abandoning.** A partial match that this event starts is kept, unless there's no room. Exactly

@@ -34,6 +34,7 @@ pub type Subscriber {
   // The client has been sent everything that happened before this time.
   pub readonly clock: Int = 0,
 }
+  claim (@reader is none) == @subscriptions.is_empty()
 
 pub fn Subscriber.new() -> Subscriber { Subscriber {} }
 
@@ -65,9 +66,9 @@ pub fn Subscriber.unsubscribe(edit self, name: Str) -> Size {
   ended.timeline.matcher.partial_count()
 }
 
-pub fn Subscriber.is_behind(self) -> Bool {
-  shared_state.read(SharedFeed, state => state.mark.clock) > @clock
-}
+fn current_mark() -> Mark { shared_state.read(SharedFeed, state => state.mark) }
+
+pub fn Subscriber.is_behind(self) -> Bool { current_mark().clock > @clock }
 
 // Sends everything that has happened up to the feed's present clock. It stops there even if the
 // clock moves meanwhile, so a busy feed can't keep the client's commands waiting forever.
@@ -86,13 +87,14 @@ pub fn Subscriber.catch_up(edit self, edit connection: listener.Connection) {
     )
   }
 
-  // It reads up to the new time, and no partial match is left overdue then.
-  claim if succeeds and @clock > old @clock and @reader is not none {
+  // It reads up to the feed's mark, and no partial match is left overdue then.
+  claim if succeeds { last current_mark returned mark and @clock == mark.clock }
+  claim if succeeds and @clock > old @clock and @is_active() {
     (last next_batch(_, mark) returned batch and mark.clock == @clock and batch.size < batch_size)
       and every each in @subscriptions { each.timeline.has_none_overdue(@clock) }
   }
 
-  mark = shared_state.read(SharedFeed, state => state.mark)
+  mark = current_mark()
   if mark.clock > @clock and @reader?.id is some(reader) {
     var output = Output { turn_began: Clock.monotonic() }
     loop {

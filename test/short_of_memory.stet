@@ -2,13 +2,13 @@
 // that it accepted, and has room again once the clock has moved.
 import exec
 import net
-import server/listener { Connection }
+import server/listener { Connection, EndReason }
 import ./broker { ask, expect_line, largest_scan }
 
-// Returns how many events were accepted. Far fewer fit than may be held.
-fn fill(edit feed: Connection) -> Int {
-  for id in 1..100_000 {
-    feed.send("EVENT {largest_scan(id)}\n")
+// Returns the last id that was given. Far fewer events fit than may be held.
+fn fill(edit feed: Connection, first_id: Int, scan: fn(Int) -> Text) -> Int {
+  for id in first_id..100_000 {
+    feed.send("EVENT {scan(id)}\n")
     reply = broker.next_line(edit feed)
     if reply == "ERR full" { return id - 1 }
     if reply != "OK {id}" { panic("event {id} got {reply}") }
@@ -17,14 +17,9 @@ fn fill(edit feed: Connection) -> Int {
   panic("the server never ran short")
 }
 
-fn main() {
-  server = broker.start([exec.EnvVar { name: "STET_MEMORY", value: "16M" }])
-  var sockets = List<net.Conn>()
-  var feed = broker.connect(edit sockets), team = broker.connect(edit sockets)
-  ask(edit team, "SUBSCRIBE all loaded", "OK 0")
+fn check_held_events(edit feed: Connection, edit team: Connection) {
   ask(edit feed, "CLOCK 5", "OK 5")
-
-  accepted = fill(edit feed)
+  accepted = fill(edit feed, 1, largest_scan)
   if accepted < 2000 { panic("only {accepted} events were accepted") }
 
   // These need no room, so they get their usual replies.
@@ -42,5 +37,45 @@ fn main() {
   // This move frees the events that have been read.
   ask(edit feed, "CLOCK 12", "OK 12")
   broker.publish(edit feed, accepted + 1, 2000, id => "12{largest_scan(id)[2..]}")
+}
+
+// Here memory is full of small events that the subscriber hasn't read, and one move frees them all.
+fn check_unread_events(edit feed: Connection, edit team: Connection) {
+  // Their matches are more than a socket holds, so the subscriber gets no further.
+  for i in 0..31 { ask(edit team, "SUBSCRIBE s{i} loaded", "OK 0") }
+
+  var last_ids: List<Int> = [0]
+  for time in 0..8 {
+    last_ids.push(fill(edit feed, last_ids[time] + 1, id => "{time} P{id} loaded"))
+    ask(edit feed, "CLOCK {time + 1}", "OK {time + 1}")
+  }
+
+  team.send("SYNC\n")
+  var last_matched = Map<Text, Int>()  // by subscription
+  for _ in 0..32 * last_ids[8] {
+    line = broker.next_line(edit team)
+    name = line.words().get(1) else ""
+    id = (last_matched.get(name) else 0) + 1
+    if line != "MATCH {name} P{id} 1" { panic("expected match {id}, and got {line}") }
+    _ = broker.next_line(edit team)
+    last_matched[name] = id
+  }
+
+  expect_line(edit team, "OK 8")
+  ask(edit feed, "CLOCK 9", "OK 9")
+  broker.publish(edit feed, last_ids[8] + 1, 20_000, id => "9 P{id} weighed")
+}
+
+fn with_small_server(check: fn(edit Connection, edit Connection) fails EndReason) {
+  server = broker.start([exec.EnvVar { name: "STET_MEMORY", value: "16M" }])
+  var sockets = List<net.Conn>()
+  var feed = broker.connect(edit sockets), team = broker.connect(edit sockets)
+  ask(edit team, "SUBSCRIBE all loaded", "OK 0")
+  check(edit feed, edit team)
   broker.stop(server)
+}
+
+fn main() {
+  with_small_server(check_held_events)
+  with_small_server(check_unread_events)
 }
