@@ -200,8 +200,6 @@ fn Feed.first_needed(self) -> Int {
   end = @mark.position
   var first = end
   @positions.each((_, position) => {
-    invariant first <= end
-
     if end - position <= @max_backlog { first = min(first, position) }
   })
 

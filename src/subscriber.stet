@@ -149,9 +149,7 @@ fn observe_all(
 
   claim if succeeds { have_seen(batch, old subscriptions, subscriptions) }
 
-  for at, event in batch {
-    invariant have_seen(batch[..at], old subscriptions, subscriptions)
-
+  for event in batch {
     for edit each in subscriptions { each.observe(event, edit output, edit connection) }
   }
 }

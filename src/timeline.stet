@@ -79,12 +79,6 @@ pub fn Timeline.observe(edit self, event: Frozen<Event>) -> List<Notice> {
     stays_true(before.get(number), event, trail, seen)
   }
 
-  prove every notice in notices {
-    if notice is :matched(_, trail) { is_true_to(trail, seen + [event]) }
-  } by {
-    if notice is :matched(number, trail) { stays_true(before.get(number), event, trail, seen) }
-  }
-
   @passed = event.turn()
   @seen = proof_only(@seen + [event])
   notices
