@@ -271,3 +271,33 @@ test "a subscriber who stops reading holds up nobody, and later gets every match
     expect receive("stalled") == news + more
   })
 }
+
+// Returns lines that load this many parcels, and what a subscription to all loadings is then sent.
+fn loadings(count: Int) -> (Text, Text) {
+  var lines = "", news = ""
+  for id in 1..=count {
+    lines.add("EVENT 10 P{id} loaded\n")
+    news.add("MATCH all P{id} 1\nSEEN {id} 10 P{id} loaded\n")
+  }
+
+  (lines, news)
+}
+
+test "a silent subscriber is woken by a move that ends at the edge of a batch" {
+  (lines, news) = loadings(each(127, 128, 129, 511, 512, 513))
+  with_server(() => {
+    _ = send("team", "SUBSCRIBE all loaded\n")
+    _ = send("feed", "{lines}CLOCK 11\n")
+    expect receive("team") == news
+  })
+}
+
+test "a command that waits behind unread news is answered after the news that came meanwhile" {
+  (lines, news) = loadings(2500)
+  with_server(() => {
+    _ = send("team", "SUBSCRIBE all loaded\n")
+    _ = send("feed", "{lines}EVENT 11 Q loaded\nCLOCK 11\n")
+    _ = send("feed", "CLOCK 12\n")
+    expect send("team", "SYNC\n") == "{news}MATCH all Q 1\nSEEN 2501 11 Q loaded\nOK 12\n"
+  })
+}

@@ -44,6 +44,11 @@ pub fn Subscriber.is_active(self) -> Bool { not @subscriptions.is_empty() }
 
 // The subscription sees the events from this subscriber's `clock` on.
 pub fn Subscriber.subscribe(edit self, name: Str, take pattern: Pattern, limit: Size) {
+  // The others carry on from where they were, even if the clock has moved since.
+  claim if (old self).is_active() {
+    @reader?.id == (old self).reader?.id and @clock == old @clock
+  }
+
   if @subscriptions.any(each => each.name == name) { fail SubscriptionError.name_taken }
   if @subscriptions.size >= max_subscriptions { fail SubscriptionError.too_many }
 

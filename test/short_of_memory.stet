@@ -2,7 +2,7 @@
 // that it accepted, and has room again once the clock has moved.
 import exec
 import net
-import server/listener { Connection, EndReason }
+import server/listener { Connection }
 import ./broker { ask, expect_line, largest_scan }
 
 // Returns the last id that was given. Far fewer events fit than may be held.
@@ -17,7 +17,15 @@ fn fill(edit feed: Connection, first_id: Int, scan: fn(Int) -> Text) -> Int {
   panic("the server never ran short")
 }
 
+// Nothing should be kept for this subscriber once its connection has closed.
+fn visit_and_leave() {
+  var sockets = List<net.Conn>()
+  var visitor = broker.connect(edit sockets)
+  ask(edit visitor, "SUBSCRIBE all loaded", "OK 0")
+}
+
 fn check_held_events(edit feed: Connection, edit team: Connection) {
+  visit_and_leave()
   ask(edit feed, "CLOCK 5", "OK 5")
   accepted = fill(edit feed, 1, largest_scan)
   if accepted < 2000 { panic("only {accepted} events were accepted") }
@@ -66,7 +74,7 @@ fn check_unread_events(edit feed: Connection, edit team: Connection) {
   broker.publish(edit feed, last_ids[8] + 1, 20_000, id => "9 P{id} weighed")
 }
 
-fn with_small_server(check: fn(edit Connection, edit Connection) fails EndReason) {
+fn with_small_server<E>(check: fn(edit Connection, edit Connection) fails E) {
   server = broker.start([exec.EnvVar { name: "STET_MEMORY", value: "16M" }])
   var sockets = List<net.Conn>()
   var feed = broker.connect(edit sockets), team = broker.connect(edit sockets)
