@@ -129,9 +129,14 @@ spec fn have_seen(batch: [Frozen<Event>], before: [Subscription], after: [Subscr
 }
 
 fn next_batch(reader: ReaderId, mark: Mark) -> List<Frozen<Event>> {
+  claim shared_state.change.calls.size == 1
   claim if succeeds {
-    any Feed.read(state, _, _, _) returned batch {
-      identical(batch, result) and mark.clock <= state.clock
+    any Feed.read(state, asker, until, count) returned batch {
+      identical(batch, result)
+        and asker == reader
+        and until.clock == mark.clock
+        and count == batch_size
+        and mark.clock <= state.clock
     }
   }
 
