@@ -1,6 +1,7 @@
 # Notes
 
 ## Open questions about the spec
+- **Who gives way when memory is short?** Today, the scanners. A subscriber's unread events, and those in its partial matches, use the process's memory and not its connection's 2 GiB. So on a machine that's too small for the limits, one subscriber can get everyone's new events `ERR full`, which falls short of rule 6. A stalled one is reset after a minute, but one that's slow or has many partial matches stays. Cutting it off sooner would lose its partial matches, even if it was only busy with one large move of the clock.
 - **What advances the clock?** Scanners don't report in step, so an event's time doesn't move it. The feed does, with a command of its own, and events are held and put in order until then. An event from before the clock is refused, so a feed that runs the clock too early can make a step look missing.
 - **What does "only once" count?** Each event that fits the first step leads to one match at most. A parcel that's loaded at two different times and never unloaded is reported once for each loading.
 - **Which event does a step take?** The first that fits. So `a THEN b WITHIN 10s THEN c WITHIN 10s` doesn't match a at 0, b at 1, b at 9 and c at 15. Trying every choice would report one journey many times.
@@ -15,6 +16,8 @@
 4. The events sent with a match prove it: they fit my steps, in order and in time, their fields agree, and nothing that I forbade came between them.
 5. I never have more partial matches than my limit, and I'm told exactly how many were abandoned.
 6. My matches have no silent gaps. If I read too slowly my connection ends, and nobody else is held up.
+7. Every match is reported, unless I'm told that it was abandoned or my subscription ends first.
+8. The clock never goes back, and each accepted event is matched once, in order of time.
 
 ## Other rules
 - Two events are the same if their time, parcel, kind and fields are, in any order of fields. A retry that comes after the clock has passed its time gets `ERR late`, even if the first copy was accepted.

@@ -77,26 +77,48 @@ These arrive between replies. Each subscription's notices are in order of time.
 | Events that are held for the clock | 250,000 |
 | Events that a subscriber still has to get through when the clock moves | 250,000. Beyond that it's sent `BYE behind`, and the feed never waits for it |
 | A line, an event, a pattern | 1,024 bytes, 32 fields, 16 steps |
-| A connection | 32 subscriptions, and 2 GiB of memory |
+| A connection | 32 subscriptions, and 2 GiB of memory, not counting the events in its partial matches |
 
-On one core it took about 130,000 events a second with one subscription. Holding 250,000 of the longest events took 1.3 GB. An event is tried against each of its parcel's partial matches, so thousands of them under one parcel id slow that subscriber down.
+On one core it took about 130,000 events a second with one subscription. Holding 250,000 of the longest events took 0.8 GB. A slow subscriber's unread events, and those in partial matches, take memory too, and new events get `ERR full` once they all come to 70% of the process's limit (`STET_MEMORY`, or else the machine's). An event is tried against each of its parcel's partial matches, so thousands of them under one parcel id slow that subscriber down.
 
 ## What's proved
-These hold for every pattern and every event that a subscription's matcher is given:
-- A match's events all belong to one parcel.
-- They are of the steps' kinds, in order and within the time limits, and have the field values that the steps require.
-- A step is reported missing only when the time given to the matcher is past its deadline, and all the earlier steps happened. Time passing never drops a partial match before its deadline.
-- No partial match is reported twice.
-- A subscription never has more partial matches than its limit. A new one is abandoned only when there's no room, and each that is gets one notice with the exact total.
+**The feed,** for any commands in any order:
+- The clock never goes back.
+- An event is refused as late exactly when it's from before the clock, and as full only when it's new and there's no room. A repeat is never accepted as a new event, and gets the first copy's id unless it's late.
+- No accepted event is lost. It's held until the clock has passed it, and released once, in order of time and then of arrival. Subscribers see a move of the clock only when all the events from before it have been released.
+- A subscriber reads the released events with no gaps or repeats, or else is cut off.
+
+**A connection,** each time it catches up with the feed:
+- Every one of its subscriptions is given all the events that it reads, in order, and no others.
+- No subscription is told a time that's beyond the feed's clock.
+- If the clock has moved, it reads all the events from before the new time, and leaves no partial match overdue.
+
+**A subscription,** for every pattern and all the events that it's given:
+- An event fits a filter exactly when it's of that kind and its fields meet every condition.
+- A match's events all belong to one parcel. They fit the steps, in order and within the time limits. Each is the first that fitted its step, and nothing forbidden came between them.
+- A step is reported missing only after its deadline, and only if the earlier steps happened and neither it nor a forbidden event came in time.
+- No match is overlooked. An event that fits the first step starts a partial match, unless that's abandoned. Each later event advances all those that await it, and ends only those that it completes or rules out. One that's complete is reported.
+- A lost parcel is reported. A partial match that lacks only its missing step can't expire without a notice, and none expires before its deadline.
+- An event starts one match at most, and none is reported twice.
+- It never has more partial matches than its limit. A new one is abandoned only when there's no room, which overdue ones never take up, and each that is gets one notice with the exact total.
+
+The proofs stop where a command has been parsed, and where a notice is handed over to be written. They're about calls that return, so they don't rule out a panic, which would end that one connection. They assume the claims of Stet's libraries.
+
+## What's checked as it runs
+The feed and a connection are proved separately, since other connections act between one's calls to the feed. Two checks join them, and a failure of either would end the connection:
+- An event never reaches a subscription twice, out of order, or after it was told that the event's time had passed.
+- A connection never reads up to a time that the feed hasn't finished releasing.
 
 ## What's only tested
-- That each event reaches each subscription once and in order, and is recognized by all the partial matches that it affects. So it's only tested that no match is overlooked, that nothing forbidden happened during one, and that a missing step really didn't happen.
-- Reading commands and patterns, writing notices, the feed's clock, retries, slow subscribers and shutdown.
+- That a command or a pattern is read as it was meant, including its variables, and that each reply and notice is written correctly, sent once and sent in order.
+- That `CLOCK` finishes releasing its events and wakes the subscribers, and that a subscription begins at the time in its reply.
+- That only a subscriber who is too far behind is cut off, and that it holds up nobody.
+- The limits on sizes and memory, timeouts and shutdown.
 
-The tests compare the whole server with a plain model on random patterns and feeds, race scanners against the clock, and run the built program with the most events and partial matches that it allows.
+The tests compare the whole server with a plain model, on random patterns with up to two variables. There, several connections each have several subscriptions, which begin and end while events are held. Other tests race scanners and subscribers against the clock. Scripts run the built program with the most events and partial matches that it allows, until it's short of memory, and with a connection that goes over its cap, which takes 2.3 GB.
 
 ## The code
 - **main** starts the listener, **talk** runs each connection, and **protocol** reads commands and writes notices.
-- **feed** is the only shared state: the clock, the held events, and a log of those that the clock has passed.
-- **subscriber** reads that log in the connection's own task, with a **matcher** for each subscription. A partial match is a trail, in **trails**.
+- **feed** is the only shared state: the clock, the **held** events with the order of their **turns**, and a log of those that the clock has passed.
+- **subscriber** reads that log in the connection's own task. Each subscription has a **timeline**, which keeps events in order for its **matcher**. That has its **partials**, each of which is a trail, in **trails**.
 - **events**, **patterns**, **pattern_parser** and **syntax** have the data and how it's written.
