@@ -276,6 +276,9 @@ pub fn Matcher.expire_next(edit self, now: Int) -> Notice? {
     @partials.trails.size < old @partials.trails.size
   }
 
+  // One goes at most, so the caller can let others run however many deadlines have passed.
+  claim @partials.trails.size >= old @partials.trails.size - 1
+
   claim terminates
 
   claim @reported == old @reported + numbers_in(result)

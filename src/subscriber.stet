@@ -99,6 +99,10 @@ pub fn Subscriber.catch_up(edit self, edit connection: listener.Connection) {
       and every each in @subscriptions { each.timeline.has_none_overdue(@clock) }
   }
 
+  // **Others get turns.** They're offered one between any two pieces of matching.
+  claim before Matcher.observe(_, _) { has_offered_turn() }
+  claim before Matcher.expire_next(_, _) { has_offered_turn() }
+
   mark = current_mark()
   if mark.clock > @clock and @reader?.id is some(reader) {
     var output = Output { turn_began: Clock.monotonic() }
@@ -120,6 +124,11 @@ pub fn Subscriber.catch_up(edit self, edit connection: listener.Connection) {
   }
 
   @clock = mark.clock
+}
+
+spec fn has_offered_turn() -> Bool {
+  (after Matcher.observe(_, _) returned _ { Output.pause_if_due called })
+    and after Matcher.expire_next(_, _) returned some(_) { Output.pause_if_due called }
 }
 
 spec fn have_seen(batch: [Frozen<Event>], before: [Subscription], after: [Subscription]) -> Bool {
