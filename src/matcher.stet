@@ -11,6 +11,9 @@ pub type Notice =
   | missing(number: Int, trail: Trail)           // The last step didn't, as the pattern asked.
   | abandoned(total: Int, event: Frozen<Event>)  // There was no room for what this event started.
 
+// What becomes of a partial match once its deadline has passed.
+pub type Expiry = reported(Notice) | dropped
+
 pub type Matcher {
   pattern: Frozen<Pattern>,
   limit: Size,  // on the number of partial matches
@@ -56,10 +59,10 @@ spec fn is_ascending(numbers: [Int]) -> Bool {
   }
 }
 
-spec fn numbers_in(notice: Notice?) -> [Int] {
+spec fn numbers_in(notice: Notice) -> [Int] {
   match notice {
-    some(:matched(number, _)) | some(:missing(number, _)) => [number]
-    else => []
+    :matched(number, _) | :missing(number, _) => [number]
+    :abandoned(_, _) => []
   }
 }
 
@@ -244,26 +247,26 @@ spec fn lacks_only_missing_step(trail: Trail) -> Bool {
   trail.pattern.ends_missing and trail.events.size == trail.pattern.later.size
 }
 
-// Ends the partial matches whose deadlines are before `now`, earliest first, and stops after one
-// that makes a notice. The caller can then send each notice before the next is made, however many
-// deadlines have passed.
-pub fn Matcher.expire_next(edit self, now: Int) -> Notice? {
+// Ends the partial match with the earliest deadline, or returns none if that isn't before `now`.
+pub fn Matcher.expire_next(edit self, now: Int) -> Expiry? {
   // **Not early.** A step is missing only after its deadline, and only if all the others happened.
-  claim if result is some(notice) {
+  claim if result is some(:reported(notice)) {
     notice is :missing(number, trail)
       and identical((old @partials.trails).get(number), some(trail))
       and deadline_of(trail) < now
       and identical(trail.pattern, old @pattern)
       and lacks_only_missing_step(trail)
+      and @reported == old @reported + [number]
+  } else {
+    @reported == old @reported
   }
 
   // **A lost parcel is reported.** A partial match stays as it was unless it's overdue, and one
-  // that lacks only its missing step can leave only as the result. None is overdue once that's
-  // none, and each notice before then leaves fewer.
+  // that lacks only its missing step can leave only as the result.
   claim every number, trail in old @partials.trails {
     identical(@partials.trails.get(number), some(trail))
       or (deadline_of(trail) < now and not lacks_only_missing_step(trail))
-      or (result is some(:missing(reported, _)) and reported == number)
+      or (result is some(:reported(:missing(reported, _))) and reported == number)
   }
 
   claim every number, trail in @partials.trails {
@@ -280,34 +283,14 @@ pub fn Matcher.expire_next(edit self, now: Int) -> Notice? {
   claim @partials.trails.size >= old @partials.trails.size - 1
 
   claim terminates
-
-  claim @reported == old @reported + numbers_in(result)
   claim @abandoned == old @abandoned
 
-  while @pop_overdue(now) is some((number, trail)) {
-    decreases @partials.trails.size
-    invariant @partials.trails.size <= old @partials.trails.size
-    invariant every kept, each in @partials.trails {
-      identical((old @partials.trails).get(kept), some(each))
-    }
-
-    invariant every kept, each in old @partials.trails {
-      @partials.trails.has(kept) or (deadline_of(each) < now and not lacks_only_missing_step(each))
-    }
-
-    if trail.awaits_missing_step() {
-      @reported = proof_only(@reported + [number])
-      return :missing(number, trail)
-    }
-  }
-
-  none
-}
-
-fn Matcher.pop_overdue(edit self, now: Int) -> (Int, Trail)? {
   (number, trail) = try @partials.pop_overdue(now)
   unlist(edit @by_parcel, trail.parcel(), number)
-  (number, trail)
+  if not trail.awaits_missing_step() { return :dropped }
+
+  @reported = proof_only(@reported + [number])
+  :reported(:missing(number, trail))
 }
 
 fn unlist(edit index: Map<Text, List<Int>>, parcel: Str, number: Int) {

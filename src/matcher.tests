@@ -10,7 +10,9 @@ fn Matcher.play(edit self, lines: [Str]) -> List<Notice> {
   for index, line in lines {
     words = line.words().list()
     time = words[0].to_int() else panic("no time")
-    while @expire_next(time) is some(notice) { notices.push(notice) }
+    while @expire_next(time) is some(expiry) {
+      if expiry is :reported(notice) { notices.push(notice) }
+    }
 
     if words.size > 1 {
       notices.append(@observe(Frozen.of(Event {

@@ -196,8 +196,8 @@ fn Subscription.expire(
   claim identical(@timeline.seen, old @timeline.seen)
   claim if succeeds { @timeline.has_none_overdue(now) }
 
-  while @timeline.expire_next(now) is some(notice) {
-    output.add(@name, notice, edit connection)
+  while @timeline.expire_next(now) is some(expiry) {
+    if expiry is :reported(notice) { output.add(@name, notice, edit connection) }
     output.pause_if_due(edit connection)
   }
 }

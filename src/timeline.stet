@@ -1,6 +1,6 @@
 // Keeps a matcher's time from going back, so that its notices are true of all that it's ever given.
 import ./events { Event }
-import ./matcher { Matcher, Notice }
+import ./matcher { Expiry, Matcher, Notice }
 import ./patterns { Pattern, Step }
 import ./trails { Trail, deadline_of, is_forbidden }
 import ./turns { Turn }
@@ -85,16 +85,16 @@ pub fn Timeline.observe(edit self, event: Frozen<Event>) -> List<Notice> {
 }
 
 // Says that every event from before `now` has been observed.
-pub fn Timeline.expire_next(edit self, now: Int) -> Notice? {
+pub fn Timeline.expire_next(edit self, now: Int) -> Expiry? {
   claim Matcher.expire_next.calls.size == 1
-  claim any Matcher.expire_next(_, given) returned notice {
-    given == now and identical(notice, result)
+  claim any Matcher.expire_next(_, given) returned expiry {
+    given == now and identical(expiry, result)
   }
 
   claim identical(@seen, old @seen)
 
   // No event so far has been the missing step, and any later one is past the deadline.
-  claim if result is some(:missing(_, trail)) {
+  claim if result is some(:reported(:missing(_, trail))) {
     is_true_to(trail, @seen) and deadline_of(trail) < @passed.0
   }
 
