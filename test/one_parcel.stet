@@ -5,16 +5,26 @@ import ./broker { ask }
 
 const max_partials = 100_000
 const subscription_count = 8
+const truck_count = 10
+const pattern = "loaded truck=$t THEN departed truck=$t WITHIN 1m THEN unloaded WITHIN 1m"
 
-fn time_to_expire(parcel: fn(Int) -> Text) -> Duration {
+// NOREAD's partial matches expire in the order of their trucks, since those depart in turn.
+fn time_to_expire(parcel: fn(Int) -> Text, truck: fn(Int) -> Int) -> Duration {
   server = broker.start()
   var sockets = List<net.Conn>()
   var client = broker.connect(edit sockets)
-  for i in 0..subscription_count {
-    ask(edit client, "SUBSCRIBE s{i} loaded THEN unloaded WITHIN 1m", "OK 0")
+  for i in 0..subscription_count { ask(edit client, "SUBSCRIBE s{i} {pattern}", "OK 0") }
+
+  broker.publish(
+    edit client,
+    1,
+    max_partials,
+    id => "0 {parcel(id)} loaded scan={id} truck={truck(id)}",
+  )
+  for at in 0..truck_count {
+    ask(edit client, "EVENT {at} NOREAD departed truck={at}", "OK {max_partials + 1 + at}")
   }
 
-  broker.publish(edit client, 1, max_partials, id => "0 {parcel(id)} loaded scan={id}")
   ask(edit client, "CLOCK 10", "OK 10")
   ask(edit client, "SYNC", "OK 10")
 
@@ -30,9 +40,15 @@ fn time_to_expire(parcel: fn(Int) -> Text) -> Duration {
 }
 
 fn main() {
-  apart = time_to_expire(id => "P{id}")
-  together = time_to_expire(_ => "NOREAD")
-  if together > apart * 4 {
-    panic("it took {together} for one parcel, and {apart} for many")
+  apart = time_to_expire(id => "P{id}", _ => 0)
+  truckload = max_partials / truck_count
+  for (order, together) in [
+    ("oldest first", time_to_expire(_ => "NOREAD", id => (id - 1) / truckload)),
+    ("newest first", time_to_expire(_ => "NOREAD", id => (max_partials - id) / truckload)),
+    ("mixed", time_to_expire(_ => "NOREAD", id => id % truck_count)),
+  ] {
+    if together > apart * 4 {
+      panic("{order}, it took {together} for one parcel, and {apart} for many")
+    }
   }
 }
