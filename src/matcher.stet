@@ -20,7 +20,7 @@ pub type Matcher {
   abandoned: Int = 0,
   next_number: Int = 0,
   pub readonly partials: Partials = Partials(),
-  by_parcel: Map<Text, List<Int>> = Map(),  // the partial matches' numbers, oldest first
+  by_parcel: Map<Text, Set<Int>> = Map(),  // the partial matches' numbers
 
   // the numbers of all the matches returned so far
   reported: ProofOnly<List<Int>> = proof_only([]),
@@ -45,12 +45,12 @@ pub type Matcher {
 
 spec fn parcel_of(trail: Trail) -> Text { trail.events[0].scan.parcel }
 
-spec fn is_listed(index: Map<Text, List<Int>>, parcel: Str, number: Int) -> Bool {
+spec fn is_listed(index: Map<Text, Set<Int>>, parcel: Str, number: Int) -> Bool {
   index.get(parcel) is some(numbers) and numbers.has(number)
 }
 
-spec fn is_tidy(index: Map<Text, List<Int>>) -> Bool {
-  every _, numbers in index { numbers.size > 0 and is_ascending(numbers) }
+spec fn is_tidy(index: Map<Text, Set<Int>>) -> Bool {
+  every _, numbers in index { numbers.size > 0 }
 }
 
 spec fn is_ascending(numbers: [Int]) -> Bool {
@@ -183,8 +183,8 @@ fn Matcher.advance_all(edit self, event: Frozen<Event>) -> List<Notice> {
   claim every notice in result { completes(old @partials.trails, event, notice) }
 
   if not @pattern.watches(event.scan.kind) { return [] }
-  numbers = @by_parcel.swap_remove(event.scan.parcel) else return []
-  var notices = List<Notice>(), waiting = List<Int>()
+  numbers = oldest_first(@by_parcel.get(event.scan.parcel) else return [])
+  var notices = List<Notice>()
   for at, number in numbers {
     invariant @reported == old @reported + notices.flat_map(notice => numbers_in(notice))
     invariant every notice in notices { is_whole_match(notice, old @pattern) }
@@ -204,9 +204,14 @@ fn Matcher.advance_all(edit self, event: Frozen<Event>) -> List<Notice> {
         and parcel_of(trail) == parcel_of(before)
     }
 
-    invariant is_ascending(waiting)
-    invariant every each in waiting { numbers[..at].has(each) and @partials.trails.has(each) }
-    invariant every each in numbers[..at] { waiting.has(each) or not @partials.trails.has(each) }
+    invariant is_tidy(@by_parcel)
+    invariant every parcel: Text {
+      every each: Int {
+        is_listed(@by_parcel, parcel, each)
+          == (is_listed(old @by_parcel, parcel, each) and @partials.trails.has(each))
+      }
+    }
+
     invariant every each in @reported { @reported.count(other => other == each) == 1 }
     invariant every each in @reported { each < @next_number and not @partials.trails.has(each) }
 
@@ -215,11 +220,17 @@ fn Matcher.advance_all(edit self, event: Frozen<Event>) -> List<Notice> {
       notices.push(:matched(number, trail))
     }
 
-    if @partials.trails.has(number) { waiting.push(number) }
+    if not @partials.trails.has(number) { unlist(edit @by_parcel, event.scan.parcel, number) }
   }
 
-  if not waiting.is_empty() { @by_parcel[event.scan.parcel] = waiting }
   notices
+}
+
+fn oldest_first(numbers: Set<Int>) -> List<Int> {
+  claim is_ascending(result)
+  claim every number: Int { result.has(number) == numbers.has(number) }
+
+  numbers.keys().sorted()
 }
 
 fn Matcher.start(edit self, event: Frozen<Event>) -> Notice? {
@@ -237,7 +248,7 @@ fn Matcher.start(edit self, event: Frozen<Event>) -> Notice? {
     return :abandoned(@abandoned, event)
   }
 
-  @by_parcel.get_or_insert(trail.parcel(), []).push(number)
+  @by_parcel.get_or_insert(trail.parcel(), Set()).add(number)
   @partials.add(number, trail)
   none
 }
@@ -293,7 +304,7 @@ pub fn Matcher.expire_next(edit self, now: Int) -> Expiry? {
   :reported(:missing(number, trail))
 }
 
-fn unlist(edit index: Map<Text, List<Int>>, parcel: Str, number: Int) {
+fn unlist(edit index: Map<Text, Set<Int>>, parcel: Str, number: Int) {
   proved require is_listed(index, parcel, number) and is_tidy(index)
   claim is_tidy(index)
   claim every other: Text {
@@ -304,6 +315,6 @@ fn unlist(edit index: Map<Text, List<Int>>, parcel: Str, number: Int) {
   }
 
   edit numbers = index[parcel]
-  _ = numbers.remove(numbers.find(number) else panic("it's listed"))
+  numbers.swap_remove(number)
   if numbers.is_empty() { index.swap_remove(parcel) }
 }
