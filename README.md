@@ -58,7 +58,7 @@ A refused command changes nothing. Its reply is `ERR` and one of these:
 - `WITHIN` counts from the previous step's event. An event exactly at the deadline is in time.
 - `NO` makes the last step one that has to be missing. It matches once the clock is past the deadline.
 - `UNLESS` forbids an event while that step is awaited. One that fits ends the partial match, even if it fits the step too.
-- A variable is set by its first `field=$variable`, and compared everywhere else. `NO` and `UNLESS` can only use variables from earlier steps.
+- A variable is set by its first `field=$variable`, and compared wherever it comes after that. `NO` and `UNLESS` can only use variables from earlier steps.
 - An event that lacks a field meets no condition on it, not even `!=`.
 
 ## Notices
@@ -79,7 +79,7 @@ These arrive between replies. Each subscription's notices are in order of time.
 | A line, an event, a pattern | 1,024 bytes, 32 fields, 16 steps |
 | A connection | 32 subscriptions, and 2 GiB of memory, not counting the events in its partial matches |
 
-On one core it took about 130,000 events a second with one subscription. Holding 250,000 of the longest events took 0.8 GB. A slow subscriber's unread events, and those in partial matches, take memory too, and new events get `ERR full` once they all come to 70% of the process's limit (`STET_MEMORY`, or else the machine's). An event is tried against each of its parcel's partial matches, so thousands of them under one parcel id slow that subscriber down.
+On one core it took about 130,000 events a second with one subscription. Holding 250,000 of the longest events took 0.8 GB. A slow subscriber's unread events, and those in partial matches, take memory too, and new events get `ERR full` once they all come to 70% of the process's limit (`STET_MEMORY`, or else the machine's). A subscriber whose partial matches use up the rest is reset, with no `BYE`. An event is tried against each of its parcel's partial matches, so thousands of them under one parcel id slow that subscriber down, and the other clients too.
 
 ## What's proved
 **The feed,** for any commands in any order:
@@ -92,6 +92,7 @@ On one core it took about 130,000 events a second with one subscription. Holding
 - Every one of its subscriptions is given all the events that it reads, in order, and no others.
 - No subscription is told a time that's beyond the feed's clock.
 - If the clock has moved, it reads all the events from before the new time, and leaves no partial match overdue.
+- After each event that it gives a subscription, and each partial match that expires, it checks whether other connections are due a turn.
 
 **A subscription,** for every pattern and all the events that it's given:
 - An event fits a filter exactly when it's of that kind and its fields meet every condition.
@@ -102,7 +103,7 @@ On one core it took about 130,000 events a second with one subscription. Holding
 - An event starts one match at most, and none is reported twice.
 - It never has more partial matches than its limit. A new one is abandoned only when there's no room, which overdue ones never take up, and each that is gets one notice with the exact total.
 
-The proofs stop where a command has been parsed, and where a notice is handed over to be written. They're about calls that return, so they don't rule out a panic, which would end that one connection. They assume the claims of Stet's libraries.
+The proofs don't cover the way from a command's line to the feed or a subscription, or from a subscription's notice to the socket. They don't limit time or memory, or rule out a panic, which would end that one connection. They assume the claims of Stet's libraries.
 
 ## What's checked as it runs
 The feed and a connection are proved separately, since other connections act between one's calls to the feed. Two checks join them, and a failure of either would end the connection:
@@ -111,11 +112,13 @@ The feed and a connection are proved separately, since other connections act bet
 
 ## What's only tested
 - That a command or a pattern is read as it was meant, including its variables, and that each reply and notice is written correctly, sent once and sent in order.
+- That an event with its fields in another order counts as a repeat.
+- That `SUBSCRIBE` starts a subscription with the pattern and the limit that were asked for, and that `UNSUBSCRIBE` ends the right one.
 - That `CLOCK` finishes releasing its events and wakes the subscribers, and that a subscription begins at the time in its reply.
-- That only a subscriber who is too far behind is cut off, and that it holds up nobody.
+- That only a subscriber who is too far behind is cut off, and that others get their turns while one is busy or has stopped reading.
 - The limits on sizes and memory, timeouts and shutdown.
 
-The tests compare the whole server with a plain model, on random patterns with up to two variables. There, several connections each have several subscriptions, which begin and end while events are held. Other tests race scanners and subscribers against the clock. Scripts run the built program with the most events and partial matches that it allows, until it's short of memory, and with a connection that goes over its cap, which takes 2.3 GB.
+The tests compare the whole server with a plain model, on random patterns with up to two variables. There, several connections each have several subscriptions, which begin and end while events are held. Other tests race scanners and subscribers against the clock. Scripts run the built program with the most events and partial matches that it allows, until it's short of memory, and with a connection that goes over its cap, which takes 2.3 GB. Others expire millions of partial matches at once, and time those that share a parcel id.
 
 ## The code
 - **main** starts the listener, **talk** runs each connection, and **protocol** reads commands and writes notices.
