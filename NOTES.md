@@ -2,16 +2,8 @@
 
 ## Open questions about the spec
 - **Who gives way when memory is short?** Today, the scanners. A subscriber's unread events, and those in its partial matches, use the process's memory and not its connection's 2 GiB. So on a machine that's too small for the limits, one subscriber can get everyone's new events `ERR full`, which falls short of rule 6. A stalled one is reset after a minute, but one that's slow or has many partial matches stays. Cutting it off sooner would lose its partial matches, even if it was only busy with one large move of the clock.
-- **Should partial matches that don't fit in memory be abandoned?** Today, if they use up the process's memory, their connection is reset with no count and no `BYE`, even below its own limits. With `STET_MEMORY=64M`, one subscription gets to about 84,000. Abandoning the new ones would keep the old, but `ABANDONED` would no longer mean that it was at its `LIMIT`.
 - **Should one parcel's partial matches have a limit?** They don't, and each of its events is tried against them all. So 50,000 scans under one id, such as `NOREAD`, take a minute if none ends another. Meanwhile other clients wait 20 ms for each reply, and the feed runs at about a fifteenth of its speed. With the longest pattern, one such event stops everyone for 2 s. A limit would abandon partial matches that the subscription has room for.
 - **Should a time that's far ahead be refused?** It isn't, since the spec doesn't tie the feed's clock to real time. An event that's dated far ahead stays held, so 250,000 from a scanner with the wrong year get everyone `ERR full`, and a refused unloading then looks like a lost parcel. A `CLOCK` with a digit too many passes every deadline, and makes every later event late. Only a restart cures either.
-- **What advances the clock?** Scanners don't report in step, so an event's time doesn't move it. The feed does, with a command of its own, and events are held and put in order until then. An event from before the clock is refused, so a feed that runs the clock too early can make a step look missing.
-- **Which of two events in the same second came first?** The one that arrived first. So if a loading arrives after an unloading with the same time, the parcel is reported lost.
-- **What does "only once" count?** Each event that fits the first step leads to one match at most. A parcel that's loaded at two different times and never unloaded is reported once for each loading.
-- **Which event does a step take?** The first that fits. So `a THEN b WITHIN 10s THEN c WITHIN 10s` doesn't match a at 0, b at 1, b at 9 and c at 15. Nor does `loaded THEN arrived depot=$d … THEN arrived depot=$d …` match a parcel that arrives at oslo, bergen and bergen. Trying every choice would report one journey many times.
-- **Which partial matches go at the limit?** The new ones. The old ones are nearest their deadlines, so they're the likeliest to be lost parcels. The limit applies to each subscription.
-- **Must anything survive a disconnection or a restart?** The spec doesn't ask for it, so nothing does.
-- **Who may publish, or move the clock?** The spec has no sign-in, so anyone who can connect.
 
 ## Rules that must always hold
 1. A match never mixes events from different parcels.
@@ -24,6 +16,14 @@
 8. The clock never goes back, and each accepted event is matched once, in order of time.
 
 ## Other rules
+- There's no sign-in, so anyone who can connect may publish, subscribe or move the clock.
+- Nothing survives a restart, and no subscription survives a disconnection.
+- Only `CLOCK` moves the clock. An event from before it is refused, so a feed that runs the clock too early can make a step look missing.
+- Events in the same second go by arrival. So if a loading arrives after an unloading with the same time, the parcel is reported lost.
+- A step takes the first event that fits. So `a THEN b WITHIN 10s THEN c WITHIN 10s` doesn't match a at 0, b at 1, b at 9 and c at 15. Nor does `loaded THEN arrived depot=$d … THEN arrived depot=$d …` match a parcel that arrives at oslo, bergen and bergen.
+- Each event that fits the first step leads to one match at most. A parcel that's loaded at two different times and never unloaded is reported once for each loading.
+- At a limit, the new partial matches are the ones abandoned.
+- A connection whose own partial matches use up the process's memory may be reset with no `BYE` and no count, even below its own limits.
 - Two events are the same if their time, parcel, kind and fields are, in any order of fields. A retry that comes after the clock has passed its time gets `ERR late`, even if the first copy was accepted.
 - A time is at most the last second of the year 9999, so one in milliseconds is refused.
 - A new event also gets `ERR full` when the process is short of memory, but a retry still gets its id, and a late one `ERR late`. An event's memory is freed by the first `CLOCK` after every subscriber has read it, unless a partial match has it. So it takes two to make room: one that releases the events, and one that frees them.
