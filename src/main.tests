@@ -163,6 +163,35 @@ test "when a scan races with the clock, its parcel is lost exactly if the scan w
   })
 }
 
+// ## Times that are far ahead
+
+test "a time may be up to 30 days after the clock" {
+  with_server(() => {
+    expect send("a", "CLOCK 100\nEVENT 2592100 P1 loaded\n") == "OK 100\nOK 1\n"
+    expect send("a", "EVENT 2592101 P2 loaded\nCLOCK 2592101\nSYNC\n")
+      == "ERR ahead 100\nERR ahead 100\nOK 100\n"
+    expect send("a", "CLOCK 2592100\nEVENT 2592101 P2 loaded\n") == "OK 2592100\nOK 2\n"
+  })
+}
+
+test "no time is too far ahead while the clock is 0, and a repeat of it still gets its id" {
+  with_server(() => {
+    expect send("a", "EVENT 1831536000 P1 loaded\nCLOCK 1800000000\n") == "OK 1\nOK 1800000000\n"
+    expect send("a", "EVENT 1831536000 P1 loaded\nEVENT 1831536000 P2 loaded\n")
+      == "OK 1\nERR ahead 1800000000\n"
+  })
+}
+
+test "a CLOCK with a digit too many loses no parcel" {
+  with_server(() => {
+    _ = send("a", "CLOCK 1800000000\nSUBSCRIBE lost loaded THEN NO unloaded WITHIN 2h\n")
+    expect send("a", "EVENT 1800000000 P1 loaded\nCLOCK 18000000000\n")
+      == "OK 1\nERR ahead 1800000000\n"
+    expect send("a", "EVENT 1800000600 P1 unloaded\nCLOCK 1800008000\nSYNC\n")
+      == "OK 2\nOK 1800008000\nOK 1800008000\n"
+  })
+}
+
 // ## The limit on partial matches
 
 test "a subscriber at its limit is told of each one that's abandoned, and others are unaffected" {
