@@ -45,6 +45,16 @@ pub type Feed {
   claim every method { old @clock <= @clock and old @mark.clock <= @mark.clock }
   claim @mark.clock <= @clock
 
+  // **Never far ahead.** Once the clock has left 0, nothing moves it, or adds an event, more than
+  // 30 days ahead.
+  claim every method {
+    if old @clock > 0 {
+      is_within_30_days(@clock, old @clock) and every at, event in @accepted {
+        at < old @accepted.size or is_within_30_days(event.scan.time, old @clock)
+      }
+    }
+  }
+
   // Nothing is taken back.
   claim every method {
     (old @accepted).is_prefix_of(@accepted) and (old @released).is_prefix_of(@released)
@@ -95,6 +105,8 @@ pub type Feed {
       }
     }
   }
+
+spec fn is_within_30_days(time: Int, clock: Int) -> Bool { time - clock <= 30 * 24 * 60 * 60 }
 
 spec fn is_tail_of(released: [Frozen<Event>], log: Table<Int, Frozen<Event>>, start: Int) -> Bool {
   every at: Int {

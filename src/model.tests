@@ -157,10 +157,14 @@ fn Model.unsubscribe(edit self, connection: Str, name: Str) -> Text {
 }
 
 fn Model.random_feed_command(edit self, edit rng: random.Rng) -> (Text, Text) {
-  time = max(@clock + rng.below(7) - 1, 0)
-  late = "ERR late {@clock}"
+  thirty_days = 2_592_000
+  distance = if rng.below(20) == 0 { thirty_days + rng.below(3) } else { rng.below(7) }
+  time = max(@clock + distance - 1, 0)
+  is_ahead = @clock != 0 and time - @clock > thirty_days
+  (late, ahead) = ("ERR late {@clock}", "ERR ahead {@clock}")
   if rng.below(10) == 0 {
     if time < @clock { return ("CLOCK {time}", late) }
+    if is_ahead { return ("CLOCK {time}", ahead) }
     @clock = time
     return ("CLOCK {time}", "OK {time}")
   }
@@ -178,6 +182,7 @@ fn Model.random_feed_command(edit self, edit rng: random.Rng) -> (Text, Text) {
     return (line, "OK {original.id}")
   }
 
+  if is_ahead { return (line, ahead) }
   @accepted.push(sighting)
   (line, "OK {sighting.id}")
 }
