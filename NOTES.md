@@ -3,7 +3,6 @@
 ## Open questions about the spec
 - **Who gives way when memory is short?** Today, the scanners. A subscriber's unread events, and those in its partial matches, use the process's memory and not its connection's 2 GiB. So on a machine that's too small for the limits, one subscriber can get everyone's new events `ERR full`, which falls short of rule 6. A stalled one is reset after a minute, but one that's slow or has many partial matches stays. Cutting it off sooner would lose its partial matches, even if it was only busy with one large move of the clock.
 - **Should one parcel's partial matches have a limit?** They don't, and each of its events is tried against them all. So 50,000 scans under one id, such as `NOREAD`, take a minute if none ends another. Meanwhile other clients wait 20 ms for each reply, and the feed runs at about a fifteenth of its speed. With the longest pattern, one such event stops everyone for 2 s. A limit would abandon partial matches that the subscription has room for.
-- **Should a time that's far ahead be refused?** It isn't, since the spec doesn't tie the feed's clock to real time. An event that's dated far ahead stays held, so 250,000 from a scanner with the wrong year get everyone `ERR full`, and a refused unloading then looks like a lost parcel. A `CLOCK` with a digit too many passes every deadline, and makes every later event late. Only a restart cures either.
 
 ## Rules that must always hold
 1. A match never mixes events from different parcels.
@@ -14,6 +13,7 @@
 6. My matches have no silent gaps. If I read too slowly my connection ends, and nobody else is held up.
 7. Every match is reported, unless I'm told that it was abandoned or my subscription ends first.
 8. The clock never goes back, and each accepted event is matched once, in order of time.
+9. Once the clock has left 0, no command moves it, or adds an event, more than 30 days ahead.
 
 ## Other rules
 - There's no sign-in, so anyone who can connect may publish, subscribe or move the clock.

@@ -42,8 +42,11 @@ A command is a line of words, in UTF-8, and gets one line in reply. Times are wh
 
 **Only `CLOCK` moves the clock,** which starts at 0. Events are held until it has passed them, and are then matched in order of time, with ties in order of arrival. So scanners needn't be in step. Have one client send `CLOCK` regularly, trailing real time by as long as a scanner may lag.
 
+**Set the clock before the scanners start.** A time that's more than 30 days after the clock is refused as a mistake, but while the clock is still 0, none is. To cross a longer gap, move the clock several times.
+
 A refused command changes nothing. Its reply is `ERR` and one of these:
 - `late clock`: the time is before the clock.
+- `ahead clock`: the time is more than 30 days after the clock. This comes before `full`, and a repeat of a held event still gets its id.
 - `full`: no more events can be held until the clock moves.
 - `syntax reason`, `name-taken`, `unknown-name` or `too-many` (subscriptions).
 
@@ -74,6 +77,7 @@ These arrive between replies. Each subscription's notices are in order of time.
 | What | At most |
 |-|-|
 | A subscription's partial matches | Its `LIMIT`, which is 100,000 unless it asks for fewer |
+| How far a time is after the clock, once that has left 0 | 30 days (2,592,000 seconds) |
 | Events that are held for the clock | 250,000 |
 | Events that a subscriber still has to get through when the clock moves | 250,000. Beyond that it's sent `BYE behind`, and the feed never waits for it |
 | A line, an event, a pattern | 1,024 bytes, 32 fields, 16 steps |
@@ -84,6 +88,7 @@ On one core it took about 130,000 events a second with one subscription. Holding
 ## What's proved
 **The feed,** for any commands in any order:
 - The clock never goes back.
+- Once the clock has left 0, nothing moves it, or adds an event, more than 30 days ahead. Nothing nearer is refused as ahead, and a refusal changes nothing.
 - An event is refused as late exactly when it's from before the clock, and as full only when it's new and there's no room. A repeat is never accepted as a new event, and gets the first copy's id unless it's late.
 - No accepted event is lost. It's held until the clock has passed it, and released once, in order of time and then of arrival. Subscribers see a move of the clock only when all the events from before it have been released.
 - A subscriber reads the released events with no gaps or repeats, or else is cut off.

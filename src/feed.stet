@@ -7,6 +7,8 @@ import ./events { Event, Scan }
 import ./held { Held }
 import ./syntax { Seconds }
 
+const max_seconds_ahead = 2_592_000
+
 pub const clock_moved = tasks.Notify.new()
 
 pub shared port SharedFeed = SharedState<Feed>
@@ -128,15 +130,23 @@ pub fn new() -> SharedState<Feed> { shared_state.new(Feed {}, Feed.visit_tables)
 
 // ## Writing
 
-pub type Refusal = late(clock: Seconds) | full
+pub type Refusal = late(clock: Seconds) | ahead(clock: Seconds) | full
+
+// A clock that's still at 0 hasn't been set, so there's nothing to measure from.
+fn Feed.is_too_far_ahead(self, time: Seconds) -> Bool {
+  @clock > 0 and time > @clock + max_seconds_ahead
+}
 
 // Returns the event's id. A scanner that lost the reply can send its scan again, and gets the same
 // id. Once the first copy is no longer held, the second is late, so it's never logged twice.
 pub fn Feed.publish(edit self, scan: Frozen<Scan>, has_memory: Bool = true) -> Int {
   spec is_new = every event in old @accepted { event.scan != scan }
   spec has_room = has_memory and (old @held).size() < old @max_held
+  spec is_near = old @clock == 0 or is_within_30_days(scan.time, old @clock)
   claim (fails :late(_)) == (scan.time < old @clock)
-  claim (fails :full) == (scan.time >= old @clock and is_new and not has_room)
+  claim (fails :ahead(_)) == (is_new and not is_near)
+  claim (fails :full) == (scan.time >= old @clock and is_new and is_near and not has_room)
+  claim if fails { identical(self, old self) }
   claim if succeeds {
     @accepted.get(result - 1) is some(event) and event.scan == scan
   }
@@ -146,6 +156,7 @@ pub fn Feed.publish(edit self, scan: Frozen<Scan>, has_memory: Bool = true) -> I
 
   if scan.time < @clock { fail Refusal.late(@clock) }
   if @held.id_of(scan) is some(id) { return id }
+  if @is_too_far_ahead(scan.time) { fail Refusal.ahead(@clock) }
   if @held.size() >= @max_held or not has_memory { fail Refusal.full }
 
   @last_event_id += 1
@@ -157,10 +168,13 @@ pub fn Feed.publish(edit self, scan: Frozen<Scan>, has_memory: Bool = true) -> I
 
 // Follow this by calling `release` until it returns true.
 pub fn Feed.move_clock(edit self, time: Seconds) {
-  claim fails == (time < old @clock)
-  claim @clock == max(time, old @clock)
+  spec is_near = old @clock == 0 or is_within_30_days(time, old @clock)
+  claim fails == (time < old @clock or not is_near)
+  claim (fails :ahead(_)) == not is_near
+  claim if succeeds { @clock == time } else { identical(self, old self) }
 
   if time < @clock { fail Refusal.late(@clock) }
+  if @is_too_far_ahead(time) { fail Refusal.ahead(@clock) }
   @clock = time
   @keep_from = max(@keep_from, @first_needed())
 }

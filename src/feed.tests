@@ -32,6 +32,12 @@ test "want of memory refuses only a scan that would have been added" {
   expect feed.publish(scan_at(0), has_memory: false) fails :late(1)
 }
 
+test "a scan that's too far ahead is refused as that, even if there's no room for it" {
+  var feed = Feed { max_held: each(0, 1) }
+  feed.move_to(1)
+  expect feed.publish(scan_at(2_592_002), has_memory: each(false, true)) fails :ahead(1)
+}
+
 test "events are read once the clock has passed them, by time and then by arrival" {
   var feed = Feed {}
   reader = feed.add_reader()

@@ -98,6 +98,7 @@ fn release_events() {
 fn describe_refusal(refusal: Refusal) -> Text {
   match refusal {
     :late(clock) => "late {clock}"
+    :ahead(clock) => "ahead {clock}"
     :full => "full"
   }
 }
