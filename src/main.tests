@@ -205,6 +205,21 @@ test "a subscriber at its limit is told of each one that's abandoned, and others
   })
 }
 
+test "one parcel has at most 100 partial matches, and can use the room that its event frees" {
+  with_server(() => {
+    _ = send("team", "SUBSCRIBE loop arrived depot=$d THEN arrived depot=$d WITHIN 7d\n")
+    _ = send("feed", List.filled_by(101, i => "EVENT 10 NOREAD arrived depot={i + 1}\n").join(""))
+    _ = send("feed", "EVENT 11 P1 arrived depot=1\nEVENT 12 NOREAD arrived depot=1\nCLOCK 13\n")
+    expect receive("team").lines() == [
+      "ABANDONED loop 1 101 10 NOREAD arrived depot=101",
+      "MATCH loop NOREAD 2",
+      "SEEN 1 10 NOREAD arrived depot=1",
+      "SEEN 103 12 NOREAD arrived depot=1",
+    ]
+    expect send("team", "UNSUBSCRIBE loop\n") == "OK 101\n"
+  })
+}
+
 test "a limit has to be in range" {
   with_server(() => {
     expect send("a", "SUBSCRIBE s LIMIT 100000 loaded\n") == "OK 0\n"
