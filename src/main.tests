@@ -263,6 +263,17 @@ test "the broker agrees with a plain model, on random patterns and feeds" {
   })
 }
 
+test "the broker agrees with the model when a few parcels have a great many events" {
+  set_time_limit(120s)
+  var rng = random.new(each(0..40))
+  with_server(() => {
+    var expected = model.Model.new()
+    (lines, replies) = expected.random_crowd("a", edit rng)
+    (last_lines, last_replies) = expected.leave("a")
+    check_exchange("a", (lines + last_lines, replies + last_replies))
+  })
+}
+
 // There are more events than are released at once, so a subscription may begin partway through.
 test "a subscription that races with two moves of the clock gets just the events from its reply on" {
   set_time_limit(120s)

@@ -38,6 +38,9 @@ pub type Matcher {
     }
   }
 
+  // **No parcel has more than 100,** so no event is tried against more than that.
+  claim every parcel: Text { count_for(@by_parcel, parcel) <= 100 }
+
   // **Only once.** No match is reported twice, and none that has been is still waiting.
   claim every number in @reported { @reported.count(each => each == number) == 1 }
   claim every number in @reported { number < @next_number and not @partials.trails.has(number) }
@@ -48,6 +51,8 @@ spec fn parcel_of(trail: Trail) -> Text { trail.events[0].scan.parcel }
 spec fn is_listed(index: Map<Text, Set<Int>>, parcel: Str, number: Int) -> Bool {
   index.get(parcel) is some(numbers) and numbers.has(number)
 }
+
+spec fn count_for(index: Map<Text, Set<Int>>, parcel: Str) -> Int { index.get(parcel)?.size else 0 }
 
 spec fn is_tidy(index: Map<Text, Set<Int>>) -> Bool {
   every _, numbers in index { numbers.size > 0 }

@@ -108,12 +108,38 @@ pub fn Model.random_command(edit self, connection: Str, edit rng: random.Rng) ->
   news = @take_news(connection)
   name = pick(edit rng, ["r", "s", "t"])
   (line, reply) = match rng.below(30) {
-    0..=2 => @subscribe(connection, name, edit rng)
+    0..=2 => @subscribe(connection, name, [1, 2, 4, 100][rng.below(4)], edit rng)
     3 => ("UNSUBSCRIBE {name}", @unsubscribe(connection, name))
     else => @random_feed_command(edit rng)
   }
 
   ("{line}\n", "{news}{reply}\n")
+}
+
+// Subscribes, and then publishes so many events in a few seconds that a parcel often reaches its
+// limit. Call it on a new model.
+pub fn Model.random_crowd(edit self, connection: Str, edit rng: random.Rng) -> (Text, Text) {
+  var exchanges = List<(Text, Text)>()
+  for (name, limit) in [("r", 100), ("s", 150), ("t", 1000)] {
+    exchanges.push(@subscribe(connection, name, limit, edit rng))
+  }
+
+  usual_kind = pick(edit rng, ["a", "b"])
+  for id in 1..=400 {
+    kind = if rng.below(50) == 0 { pick(edit rng, ["a", "b"]) } else { usual_kind }
+    var fields = Map<Text, Text>()
+    for name in ["x", "y"] { fields[name] = pick(edit rng, ["1", "2"]) }
+
+    fields["z"] = "{id}"
+    parcel = pick(edit rng, ["P1", "P1", "P2"])
+    sighting = Sighting { id, time: rng.below(4), parcel, kind, fields }
+    exchanges.push(("EVENT {sighting.text()}", "OK {id}"))
+    @accepted.push(sighting)
+  }
+
+  @clock = 4
+  exchanges.push(("CLOCK 4", "OK 4"))
+  (exchanges.map(each => "{each.0}\n").join(""), exchanges.map(each => "{each.1}\n").join(""))
 }
 
 pub fn Model.sync(edit self, connection: Str) -> (Text, Text) {
@@ -140,8 +166,13 @@ fn Model.find(self, connection: Str, name: Str) -> Size? {
   @subscriptions.find_where(each => each.connection == connection and each.name == name)
 }
 
-fn Model.subscribe(edit self, connection: Str, name: Str, edit rng: random.Rng) -> (Text, Text) {
-  limit = [1, 2, 4, 100][rng.below(4)]
+fn Model.subscribe(
+  edit self,
+  connection: Str,
+  name: Str,
+  limit: Int,
+  edit rng: random.Rng,
+) -> (Text, Text) {
   stages = random_stages(edit rng)
   added = Subscription { connection, name, limit, stages, began_at: @clock, told_at: @clock }
   if @find(connection, name) is not none { return (added.command(), "ERR name-taken") }
@@ -210,28 +241,30 @@ fn Shape.describes(self, sighting: Sighting, variables: Map<Text, Text>) -> Bool
 
 // `order` is the time at which it's settled, the id of the event that settles it, or 0 if a
 // deadline does, and the time and id of the event that started it.
-type Fate { order: (Int, Int, Int, Int), news: Text }
+type Fate { parcel: Text, order: (Int, Int, Int, Int), news: Text }
 
 fn Subscription.fate(self, history: [Sighting], start: Size) -> Fate {
   first = history[start]
+  parcel = first.parcel
   var at = start, lines = List<Text>(), variables = Map<Text, Text>()
   for index, stage in @stages {
     if index > 0 {
       deadline = history[at].time + stage.seconds
       found = history[at + 1..].find_where(
-        each => each.parcel == first.parcel
+        each => each.parcel == parcel
           and each.time <= deadline
           and (stage.unless + [stage.shape]).any(shape => shape.describes(each, variables))
       )
       distance = found else {
-        news = @report(first.parcel, lines + ["MISSING {stage.shape.kind} {deadline}\n"])
+        news = @report(parcel, lines + ["MISSING {stage.shape.kind} {deadline}\n"])
         order = (deadline + 1, 0, first.time, first.id)
-        return Fate { order, news: if stage.is_missing { news } else { "" } }
+        return Fate { parcel, order, news: if stage.is_missing { news } else { "" } }
       }
 
       at += 1 + distance
       if stage.is_missing or stage.unless.any(shape => shape.describes(history[at], variables)) {
-        return Fate { order: (history[at].time, history[at].id, first.time, first.id), news: "" }
+        order = (history[at].time, history[at].id, first.time, first.id)
+        return Fate { parcel, order, news: "" }
       }
     }
 
@@ -240,7 +273,7 @@ fn Subscription.fate(self, history: [Sighting], start: Size) -> Fate {
   }
 
   order = (history[at].time, history[at].id, first.time, first.id)
-  Fate { order, news: @report(first.parcel, lines) }
+  Fate { parcel, order, news: @report(parcel, lines) }
 }
 
 fn Subscription.report(self, parcel: Str, lines: [Text]) -> Text {
@@ -255,12 +288,14 @@ fn Subscription.fates(self, accepted: [Sighting], clock: Int) -> List<Fate> {
   for at, each in history {
     if not @stages[0].shape.describes(each, Map()) { continue }
     now = (each.time, each.id, each.time, each.id)
-    if fates.count(fate => fate.order > now) < @limit {
+    waiting = fates.count(fate => fate.order > now)
+    waiting_for_parcel = fates.count(fate => fate.order > now and fate.parcel == each.parcel)
+    if waiting < @limit and waiting_for_parcel < 100 {
       fates.push(@fate(history, at))
     } else {
       abandoned += 1
       news = "ABANDONED {@name} {abandoned} {each.id} {each.text()}\n"
-      fates.push(Fate { order: now, news })
+      fates.push(Fate { parcel: each.parcel, order: now, news })
     }
   }
 
