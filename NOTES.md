@@ -2,14 +2,13 @@
 
 ## Open questions about the spec
 - **Who gives way when memory is short?** Today, the scanners. A subscriber's unread events, and those in its partial matches, use the process's memory and not its connection's 2 GiB. So on a machine that's too small for the limits, one subscriber can get everyone's new events `ERR full`, which falls short of rule 6. A stalled one is reset after a minute, but one that's slow or has many partial matches stays. Cutting it off sooner would lose its partial matches, even if it was only busy with one large move of the clock.
-- **Should one parcel's partial matches have a limit?** They don't, and each of its events is tried against them all. So 50,000 scans under one id, such as `NOREAD`, take a minute if none ends another. Meanwhile other clients wait 20 ms for each reply, and the feed runs at about a fifteenth of its speed. With the longest pattern, one such event stops everyone for 2 s. A limit would abandon partial matches that the subscription has room for.
 
 ## Rules that must always hold
 1. A match never mixes events from different parcels.
 2. I'm told that a step is missing only after its deadline has passed.
 3. I'm never told of the same match twice.
 4. The events sent with a match prove it: they fit my steps, in order and in time, their fields agree, and nothing that I forbade came between them.
-5. I never have more partial matches than my limit, and I'm told exactly how many were abandoned.
+5. I never have more partial matches than my limit, nor more than 100 for one parcel in a subscription, and I'm told exactly how many were abandoned.
 6. My matches have no silent gaps. If I read too slowly my connection ends, and nobody else is held up.
 7. Every match is reported, unless I'm told that it was abandoned or my subscription ends first.
 8. The clock never goes back, and each accepted event is matched once, in order of time.
@@ -29,7 +28,7 @@
 - A new event also gets `ERR full` when the process is short of memory, but a retry still gets its id, and a late one `ERR late`. An event's memory is freed by the first `CLOCK` after every subscriber has read it, unless a partial match has it. So it takes two to make room: one that releases the events, and one that frees them.
 - An event's fields come back sorted by name. A field can't be empty or be given twice.
 - A pattern is refused if a variable appears only once, since that's usually a misspelling. A value in a pattern can't begin with `$`.
-- An event acts on existing partial matches before it starts a new one, so it can use the room that it frees.
+- An event acts on existing partial matches before it starts a new one, so it can use the room that it frees, under either limit.
 - Notices of different subscriptions may be interleaved in any order, but a match's lines stay together.
 - A blank line, an unknown verb, invalid UTF-8, a control character (even a tab) or a mark that sets the direction of text closes the connection.
 - A connection with no subscriptions is closed after a minute of silence. Any connection is closed if it stops for a minute partway through a line, or closes its sending side.

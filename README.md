@@ -70,20 +70,21 @@ These arrive between replies. Each subscription's notices are in order of time.
 | Notice | Meaning |
 |-|-|
 | `MATCH name parcel n` | A match. The next n lines are its proof: a `SEEN id event` for each step that happened, and then `MISSING kind deadline` if the pattern ends with `NO`. |
-| `ABANDONED name total id event` | The subscription was at its limit, so the partial match that this event started was abandoned. `total` is how many have been since it began. |
+| `ABANDONED name total id event` | The subscription was at its `LIMIT`, or had 100 partial matches for this parcel, so the partial match that this event started was abandoned. `total` is how many have been since it began. |
 | `BYE reason` | The connection is closing: `behind`, `idle`, `too-long`, `not-a-command`, `full` or `shutdown`. |
 
 ## Limits
 | What | At most |
 |-|-|
 | A subscription's partial matches | Its `LIMIT`, which is 100,000 unless it asks for fewer |
+| A subscription's partial matches for one parcel | 100 |
 | How far a time is after the clock, once that has left 0 | 30 days (2,592,000 seconds) |
 | Events that are held for the clock | 250,000 |
 | Events that a subscriber still has to get through when the clock moves | 250,000. Beyond that it's sent `BYE behind`, and the feed never waits for it |
 | A line, an event, a pattern | 1,024 bytes, 32 fields, 16 steps |
 | A connection | 32 subscriptions, and 2 GiB of memory, not counting the events in its partial matches |
 
-On one core it took about 130,000 events a second with one subscription. Holding 250,000 of the longest events took 0.8 GB. A slow subscriber's unread events, and those in partial matches, take memory too, and new events get `ERR full` once they all come to 70% of the process's limit (`STET_MEMORY`, or else the machine's). A subscriber whose partial matches use up the rest is reset, with no `BYE`. An event is tried against each of its parcel's partial matches, so thousands of them under one parcel id slow that subscriber down, and the other clients too.
+On one core it took about 130,000 events a second with one subscription. Holding 250,000 of the longest events took 0.8 GB. A slow subscriber's unread events, and those in partial matches, take memory too, and new events get `ERR full` once they all come to 70% of the process's limit (`STET_MEMORY`, or else the machine's). A subscriber whose partial matches use up the rest is reset, with no `BYE`.
 
 ## What's proved
 **The feed,** for any commands in any order:
@@ -106,7 +107,7 @@ On one core it took about 130,000 events a second with one subscription. Holding
 - No match is overlooked. An event that fits the first step starts a partial match, unless that's abandoned. Each later event advances all those that await it, and ends only those that it completes or rules out. One that's complete is reported.
 - A lost parcel is reported. A partial match that lacks only its missing step can't expire without a notice, and none expires before its deadline.
 - An event starts one match at most, and none is reported twice.
-- It never has more partial matches than its limit. A new one is abandoned only when there's no room, which overdue ones never take up, and each that is gets one notice with the exact total.
+- It never has more partial matches than its limit, nor more than 100 for one parcel. A new one is abandoned only when one of those leaves no room, which overdue ones never take up, and each that is gets one notice with the exact total.
 
 The proofs don't cover the way from a command's line to the feed or a subscription, or from a subscription's notice to the socket. They don't limit time or memory, or rule out a panic, which would end that one connection. They assume the claims of Stet's libraries.
 

@@ -5,6 +5,8 @@ import ./partials { Partials }
 import ./patterns { Pattern }
 import ./trails { Trail, deadline_of, effect_of, follows, is_extended_by }
 
+const max_per_parcel = 100  // on the number of partial matches
+
 // What a subscriber is told. A match has the number that it was given when it started.
 pub type Notice =
   | matched(number: Int, trail: Trail)           // Every step happened.
@@ -155,7 +157,7 @@ pub fn Matcher.observe(edit self, event: Frozen<Event>) -> List<Notice> {
   // **Abandoning.** A partial match that this event starts is kept, unless there's no room. Exactly
   // then the total goes up by one, and there's one notice, which has that total.
   claim if starts_partial and not @partials.trails.has(old @next_number) {
-    @partials.trails.size == old @limit
+    (@partials.trails.size == old @limit or count_for(@by_parcel, event.scan.parcel) == 100)
       and @abandoned == old @abandoned + 1
       and result.last() is some(:abandoned(total, cause))
       and total == @abandoned
@@ -210,6 +212,7 @@ fn Matcher.advance_all(edit self, event: Frozen<Event>) -> List<Notice> {
     }
 
     invariant is_tidy(@by_parcel)
+    invariant every parcel: Text { count_for(@by_parcel, parcel) <= 100 }
     invariant every parcel: Text {
       every each: Int {
         is_listed(@by_parcel, parcel, each)
@@ -248,7 +251,7 @@ fn Matcher.start(edit self, event: Frozen<Event>) -> Notice? {
   }
 
   // The new one goes, because the old ones are the likeliest to be lost parcels.
-  if @partials.trails.size >= @limit {
+  if not @has_room_for(trail.parcel()) {
     @abandoned += 1
     return :abandoned(@abandoned, event)
   }
@@ -256,6 +259,10 @@ fn Matcher.start(edit self, event: Frozen<Event>) -> Notice? {
   @by_parcel.get_or_insert(trail.parcel(), Set()).add(number)
   @partials.add(number, trail)
   none
+}
+
+fn Matcher.has_room_for(self, parcel: Str) -> Bool {
+  @partials.trails.size < @limit and (@by_parcel.get(parcel)?.size else 0) < max_per_parcel
 }
 
 // Whether all that's left is for the last step not to happen.
@@ -312,6 +319,7 @@ pub fn Matcher.expire_next(edit self, now: Int) -> Expiry? {
 fn unlist(edit index: Map<Text, Set<Int>>, parcel: Str, number: Int) {
   proved require is_listed(index, parcel, number) and is_tidy(index)
   claim is_tidy(index)
+  claim every other: Text { count_for(index, other) <= count_for(old index, other) }
   claim every other: Text {
     every each: Int {
       is_listed(index, other, each)

@@ -1,14 +1,18 @@
-// Partial matches expire about as quickly when they share a parcel id as when each has its own. A
-// scanner that reports every unreadable label as NOREAD puts thousands under one.
+// Partial matches expire about as quickly when as many as possible share each parcel id as when
+// each has its own.
 import net
 import ./broker { ask }
 
 const max_partials = 100_000
+const max_per_parcel = 100
+const crowd_count = max_partials / max_per_parcel
 const subscription_count = 8
 const truck_count = 10
 const pattern = "loaded truck=$t THEN departed truck=$t WITHIN 1m THEN unloaded WITHIN 1m"
 
-// NOREAD's partial matches expire in the order of their trucks, since those depart in turn.
+fn crowded_parcel(id: Int) -> Text { "NOREAD{id % crowd_count}" }
+
+// A crowd's partial matches expire in the order of their trucks, since those depart in turn.
 fn time_to_expire(parcel: fn(Int) -> Text, truck: fn(Int) -> Int) -> Duration {
   server = broker.start()
   var sockets = List<net.Conn>()
@@ -22,7 +26,13 @@ fn time_to_expire(parcel: fn(Int) -> Text, truck: fn(Int) -> Int) -> Duration {
     id => "0 {parcel(id)} loaded scan={id} truck={truck(id)}",
   )
   for at in 0..truck_count {
-    ask(edit client, "EVENT {at} NOREAD departed truck={at}", "OK {max_partials + 1 + at}")
+    first_id = max_partials + 1 + at * crowd_count
+    broker.publish(
+      edit client,
+      first_id,
+      crowd_count,
+      id => "{at} {crowded_parcel(id)} departed truck={at}",
+    )
   }
 
   ask(edit client, "CLOCK 10", "OK 10")
@@ -43,12 +53,12 @@ fn main() {
   apart = time_to_expire(id => "P{id}", _ => 0)
   truckload = max_partials / truck_count
   for (order, together) in [
-    ("oldest first", time_to_expire(_ => "NOREAD", id => (id - 1) / truckload)),
-    ("newest first", time_to_expire(_ => "NOREAD", id => (max_partials - id) / truckload)),
-    ("mixed", time_to_expire(_ => "NOREAD", id => id % truck_count)),
+    ("oldest first", time_to_expire(crowded_parcel, id => (id - 1) / truckload)),
+    ("newest first", time_to_expire(crowded_parcel, id => (max_partials - id) / truckload)),
+    ("mixed", time_to_expire(crowded_parcel, id => id / crowd_count % truck_count)),
   ] {
     if together > apart * 4 {
-      panic("{order}, it took {together} for one parcel, and {apart} for many")
+      panic("{order}, it took {together} for crowded parcels, and {apart} for separate ones")
     }
   }
 }
