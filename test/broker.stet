@@ -59,3 +59,24 @@ pub fn publish(edit feed: Connection, first_id: Int, count: Int, scan: fn(Int) -
     for id in first..first + batch_size { expect_line(edit feed, "OK {id}") }
   }
 }
+
+// Returns the last id that was given. Far fewer events fit than may be held.
+pub fn fill(edit feed: Connection, first_id: Int, scan: fn(Int) -> Text) -> Int {
+  for id in first_id..100_000 {
+    feed.send("EVENT {scan(id)}\n")
+    reply = next_line(edit feed)
+    if reply == "ERR full" { return id - 1 }
+    if reply != "OK {id}" { panic("event {id} got {reply}") }
+  }
+
+  panic("the server never ran short")
+}
+
+// Runs the check on a new server that has this much memory, with two connections to it.
+pub fn with_memory<E>(limit: Setting, check: fn(edit Connection, edit Connection) fails E) {
+  server = start([exec.EnvVar { name: "STET_MEMORY", value: limit }])
+  var sockets = List<net.Conn>()
+  var feed = connect(edit sockets), team = connect(edit sockets)
+  check(edit feed, edit team)
+  stop(server)
+}

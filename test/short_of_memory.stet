@@ -1,21 +1,8 @@
 // Fills a server that has the least memory that it can be given. It refuses new events, loses none
 // that it accepted, and has room again once the clock has moved.
-import exec
 import net
 import server/listener { Connection }
 import ./broker { ask, expect_line, largest_scan }
-
-// Returns the last id that was given. Far fewer events fit than may be held.
-fn fill(edit feed: Connection, first_id: Int, scan: fn(Int) -> Text) -> Int {
-  for id in first_id..100_000 {
-    feed.send("EVENT {scan(id)}\n")
-    reply = broker.next_line(edit feed)
-    if reply == "ERR full" { return id - 1 }
-    if reply != "OK {id}" { panic("event {id} got {reply}") }
-  }
-
-  panic("the server never ran short")
-}
 
 // Nothing should be kept for this subscriber once its connection has closed.
 fn visit_and_leave() {
@@ -25,9 +12,10 @@ fn visit_and_leave() {
 }
 
 fn check_held_events(edit feed: Connection, edit team: Connection) {
+  ask(edit team, "SUBSCRIBE all loaded", "OK 0")
   visit_and_leave()
   ask(edit feed, "CLOCK 5", "OK 5")
-  accepted = fill(edit feed, 1, largest_scan)
+  accepted = broker.fill(edit feed, 1, largest_scan)
   if accepted < 2000 { panic("only {accepted} events were accepted") }
 
   // These need no room, so they get their usual replies.
@@ -49,12 +37,14 @@ fn check_held_events(edit feed: Connection, edit team: Connection) {
 
 // Here memory is full of small events that the subscriber hasn't read, and one move frees them all.
 fn check_unread_events(edit feed: Connection, edit team: Connection) {
+  ask(edit team, "SUBSCRIBE all loaded", "OK 0")
+
   // Their matches are more than a socket holds, so the subscriber gets no further.
   for i in 0..31 { ask(edit team, "SUBSCRIBE s{i} loaded", "OK 0") }
 
   var last_ids: List<Int> = [0]
   for time in 0..8 {
-    last_ids.push(fill(edit feed, last_ids[time] + 1, id => "{time} P{id} loaded"))
+    last_ids.push(broker.fill(edit feed, last_ids[time] + 1, id => "{time} P{id} loaded"))
     ask(edit feed, "CLOCK {time + 1}", "OK {time + 1}")
   }
 
@@ -74,16 +64,7 @@ fn check_unread_events(edit feed: Connection, edit team: Connection) {
   broker.publish(edit feed, last_ids[8] + 1, 20_000, id => "9 P{id} weighed")
 }
 
-fn with_small_server<E>(check: fn(edit Connection, edit Connection) fails E) {
-  server = broker.start([exec.EnvVar { name: "STET_MEMORY", value: "16M" }])
-  var sockets = List<net.Conn>()
-  var feed = broker.connect(edit sockets), team = broker.connect(edit sockets)
-  ask(edit team, "SUBSCRIBE all loaded", "OK 0")
-  check(edit feed, edit team)
-  broker.stop(server)
-}
-
 fn main() {
-  with_small_server(check_held_events)
-  with_small_server(check_unread_events)
+  broker.with_memory("16M", check_held_events)
+  broker.with_memory("16M", check_unread_events)
 }

@@ -1,0 +1,101 @@
+// When memory is short, a subscriber who filled it gives way, and one who didn't stays.
+import net
+import server/listener { Connection, EndReason }
+import ./broker { ask, batch_size, expect_line, next_line }
+
+const events_per_move = 1000
+const subscribe_to_lost = "SUBSCRIBE lost loaded THEN NO unloaded WITHIN 2h"
+const padding = "note={"x".repeat(900)}"
+
+fn scan(number: Int, kind: Str) -> Text { "{number / events_per_move} P{number} {kind} {padding}" }
+
+// Publishes events, and moves the clock a second after each thousand. Returns the numbers of those
+// that were refused.
+fn flood(edit feed: Connection, count: Int, kind: fn(Int) -> Text) -> List<Int> {
+  var refused = List<Int>()
+  for first in 0..count by batch_size {
+    end = first + batch_size
+    feed.send(
+      List.filled_by(batch_size, i => "EVENT {scan(first + i, kind(first + i))}\n").join("")
+    )
+    for number in first..end {
+      reply = next_line(edit feed)
+      if reply == "ERR full" {
+        refused.push(number)
+      } else if reply != "OK {number + 1 - refused.size}" {
+        panic("event {number} got {reply}")
+      }
+    }
+
+    time = end / events_per_move
+    if end % events_per_move == 0 { ask(edit feed, "CLOCK {time}", "OK {time}") }
+  }
+
+  refused
+}
+
+// The scanners are hardly refused, and a subscriber who keeps nothing is unaffected.
+fn check_others_carry_on(edit feed: Connection) {
+  var sockets = List<net.Conn>()
+  var bystander = broker.connect(edit sockets)
+  ask(edit bystander, "SUBSCRIBE harm damaged", "OK 0")
+
+  refused = flood(edit feed, 240_000, _ => "loaded")
+  if refused.size >= 10_000 or refused.any(number => number >= 140_000) {
+    panic("{refused.size} events were refused")
+  }
+
+  id = 240_001 - refused.size
+  ask(edit feed, "EVENT 240 Q damaged", "OK {id}")
+  ask(edit feed, "CLOCK 241", "OK 241")
+  expect_line(edit bystander, "MATCH harm Q 1")
+  expect_line(edit bystander, "SEEN {id} 240 Q damaged")
+}
+
+fn check_partial_matches(edit feed: Connection, edit team: Connection) {
+  ask(edit team, subscribe_to_lost, "OK 0")
+  check_others_carry_on(edit feed)
+  expect_line(edit team, "BYE memory")
+  expect_closed(edit team)
+}
+
+fn check_unread_events(edit feed: Connection, edit team: Connection) {
+  ask(edit team, "SUBSCRIBE all loaded", "OK 0")
+  check_others_carry_on(edit feed)
+  for number in 0..240_000 {
+    line = next_line(edit team)
+    if line == "BYE memory" { break }
+    if line != "MATCH all P{number} 1" { panic("expected match {number}, and got {line}") }
+    expect_line(edit team, "SEEN {number + 1} {scan(number, "loaded")}")
+  }
+
+  expect_closed(edit team)
+}
+
+fn expect_closed(edit connection: Connection) {
+  line = next_line(edit connection) catch EndReason.closed { return }
+  panic("expected the end, and got {line}")
+}
+
+fn check_held_events(edit feed: Connection, edit team: Connection) {
+  ask(edit team, subscribe_to_lost, "OK 0")
+  ask(edit team, "EVENT 0 P1 loaded", "OK 1")
+  ask(edit team, "CLOCK 1", "OK 1")
+  last_id = broker.fill(edit feed, 2, id => "1 P{id} weighed {padding}")
+
+  ask(edit feed, "CLOCK 2", "OK 2")
+  ask(edit team, "SYNC", "OK 2")
+  ask(edit feed, "CLOCK 3", "OK 3")
+  broker.publish(edit feed, last_id + 1, 1000, id => "3 P{id} weighed {padding}")
+
+  ask(edit feed, "CLOCK 7201", "OK 7201")
+  for line in ["MATCH lost P1 2", "SEEN 1 0 P1 loaded", "MISSING unloaded 7200"] {
+    expect_line(edit team, line)
+  }
+}
+
+fn main() {
+  broker.with_memory("64M", check_held_events)
+  broker.with_memory("64M", check_partial_matches)
+  broker.with_memory("64M", check_unread_events)
+}
