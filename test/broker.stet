@@ -6,6 +6,7 @@ import server/listener { Connection }
 
 pub const max_line_size = 1024
 pub const batch_size = 500
+pub const events_per_move = 1000
 
 fn port() -> net.Port { settings.port("PORT") else panic("PORT isn't set") }
 
@@ -70,6 +71,28 @@ pub fn fill(edit feed: Connection, first_id: Int, scan: fn(Int) -> Text) -> Int 
   }
 
   panic("the server never ran short")
+}
+
+// Publishes events at the clock's time, which starts at 0 and is moved a second after each
+// thousand. Returns the numbers of those that were refused.
+pub fn flood(edit feed: Connection, count: Int, after_time: fn(Int) -> Text) -> List<Int> {
+  var refused = List<Int>()
+  for first in 0..count by batch_size {
+    (time, end) = (first / events_per_move, first + batch_size)
+    feed.send(List.filled_by(batch_size, i => "EVENT {time} {after_time(first + i)}\n").join(""))
+    for number in first..end {
+      reply = next_line(edit feed)
+      if reply == "ERR full" {
+        refused.push(number)
+      } else if reply != "OK {number + 1 - refused.size}" {
+        panic("event {number} got {reply}")
+      }
+    }
+
+    if end % events_per_move == 0 { ask(edit feed, "CLOCK {time + 1}", "OK {time + 1}") }
+  }
+
+  refused
 }
 
 // Runs the check on a new server that has this much memory, with two connections to it.

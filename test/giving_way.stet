@@ -1,38 +1,12 @@
 // When memory is short, a subscriber who filled it gives way, and one who didn't stays.
 import net
 import server/listener { Connection, EndReason }
-import ./broker { ask, batch_size, expect_line, next_line }
+import ./broker { ask, events_per_move, expect_line, next_line }
 
-const events_per_move = 1000
 const subscribe_to_lost = "SUBSCRIBE lost loaded THEN NO unloaded WITHIN 2h"
 const padding = "note={"x".repeat(900)}"
 
-fn scan(number: Int, kind: Str) -> Text { "{number / events_per_move} P{number} {kind} {padding}" }
-
-// Publishes events, and moves the clock a second after each thousand. Returns the numbers of those
-// that were refused.
-fn flood(edit feed: Connection, count: Int, kind: fn(Int) -> Text) -> List<Int> {
-  var refused = List<Int>()
-  for first in 0..count by batch_size {
-    end = first + batch_size
-    feed.send(
-      List.filled_by(batch_size, i => "EVENT {scan(first + i, kind(first + i))}\n").join("")
-    )
-    for number in first..end {
-      reply = next_line(edit feed)
-      if reply == "ERR full" {
-        refused.push(number)
-      } else if reply != "OK {number + 1 - refused.size}" {
-        panic("event {number} got {reply}")
-      }
-    }
-
-    time = end / events_per_move
-    if end % events_per_move == 0 { ask(edit feed, "CLOCK {time}", "OK {time}") }
-  }
-
-  refused
-}
+fn loading(number: Int) -> Text { "P{number} loaded {padding}" }
 
 // The scanners are hardly refused, and a subscriber who keeps nothing is unaffected.
 fn check_others_carry_on(edit feed: Connection) {
@@ -40,7 +14,7 @@ fn check_others_carry_on(edit feed: Connection) {
   var bystander = broker.connect(edit sockets)
   ask(edit bystander, "SUBSCRIBE harm damaged", "OK 0")
 
-  refused = flood(edit feed, 240_000, _ => "loaded")
+  refused = broker.flood(edit feed, 240_000, loading)
   if refused.size >= 10_000 or refused.any(number => number >= 140_000) {
     panic("{refused.size} events were refused")
   }
@@ -66,7 +40,7 @@ fn check_unread_events(edit feed: Connection, edit team: Connection) {
     line = next_line(edit team)
     if line == "BYE memory" { break }
     if line != "MATCH all P{number} 1" { panic("expected match {number}, and got {line}") }
-    expect_line(edit team, "SEEN {number + 1} {scan(number, "loaded")}")
+    expect_line(edit team, "SEEN {number + 1} {number / events_per_move} {loading(number)}")
   }
 
   expect_closed(edit team)
