@@ -8,9 +8,9 @@ import ./feed { Refusal, SharedFeed }
 import ./protocol { Command }
 import ./subscriber { Subscriber, SubscriptionError }
 
-// A batch has to fit in the little memory that a connection is allowed once the process is short of
-// it.
-const release_batch_size = 128
+// A batch and the connection's buffers have to fit in the 64 KB that it's allowed once the process
+// is short of memory.
+const release_batch_size = 32
 
 pub const options: listener.Options = listener.Options {
   shutdown_timeout: 4s,
