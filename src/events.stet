@@ -4,6 +4,10 @@ import ./turns { Turn }
 
 const max_fields = 32
 
+// Roughly how many bytes of memory these take, apart from their text.
+const scan_overhead = 200
+const field_overhead = 64
+
 pub data Field { name: Text, value: Text }
 
 // The fields are sorted by name, so two scans that say the same thing are written the same way.
@@ -12,6 +16,7 @@ pub type Scan {
   pub readonly parcel: Text,
   pub readonly kind: Text,
   pub readonly fields: List<Field>,
+  pub readonly size: Size,  // in memory, roughly
 }
   // A field has only one value.
   claim every later in 0..@fields.size {
@@ -38,7 +43,9 @@ pub fn parse_scan(words: [Str]) -> Scan {
     }
   }
 
-  Scan { time: syntax.parse_time(time), parcel, kind: syntax.parse_name(kind), fields }
+  fields_size = fields.sum(field => field_overhead + field.name.size + field.value.size)
+  size = scan_overhead + parcel.size + kind.size + fields_size
+  Scan { time: syntax.parse_time(time), parcel, kind: syntax.parse_name(kind), fields, size }
 }
 
 fn parse_field(word: Str) -> Field {

@@ -15,8 +15,16 @@ pub shared port SharedFeed = SharedState<Feed>
 
 pub type ReaderId = distinct Int
 
-// A place in the log. The events before `position` are exactly those from before `clock`.
-pub type Mark { position: Int, pub readonly clock: Seconds }
+// A place in the log. The events before `position` are exactly those from before `clock`, and
+// `size` is their total size.
+pub type Mark { position: Int, size: Int, pub readonly clock: Seconds }
+
+// A connection that has subscriptions.
+type Reader {
+  position: Int,
+  size_before: Int,            // of the events before its position
+  is_dismissed: Bool = false,  // It has to give way for memory, and hasn't left yet.
+}
 
 pub type Feed {
   max_held: Size = 250_000,
@@ -26,17 +34,21 @@ pub type Feed {
   pub readonly clock: Seconds = 0,  // No event from before this time is accepted.
 
   // How far readers may go. It trails the clock only while a move's events are being released.
-  pub readonly mark: Mark = Mark { position: 0, clock: 0 },
+  pub readonly mark: Mark = Mark { position: 0, size: 0, clock: 0 },
   last_event_id: Int = 0,
 
   held: Held = Held(),
+
+  // These count every event so far, so the size of any run of them is a difference.
+  accepted_size: Int = 0,
+  released_size: Int = 0,
 
   // A position counts all the events that have ever been in the log.
   log: Table<Int, Frozen<Event>> = Table(),  // by position
   log_start: Int = 0,
   keep_from: Int = 0,  // The events before this are only waiting to be freed.
   log_end: Int = 0,
-  positions: Table<ReaderId, Int> = Table(),
+  readers: Table<ReaderId, Reader> = Table(),
   last_reader_id: Int = 0,
 
   // every event that has been given an id, and every one that has been in the log
@@ -93,22 +105,33 @@ pub type Feed {
   claim 0 <= @log_start <= @keep_from <= @mark.position <= @released.size
   claim @log_end == @released.size and is_tail_of(@released, @log, @log_start)
 
-  claim every reader: ReaderId {
-    if @positions.get(reader) is some(position) {
-      Int(reader) <= @last_reader_id and 0 <= position <= @mark.position
+  claim every id: ReaderId {
+    if @readers.get(id) is some(reader) {
+      Int(id) <= @last_reader_id and 0 <= reader.position <= @mark.position
+    }
+  }
+
+  // The sizes add up.
+  claim @accepted_size == size_of(@accepted) and @released_size == size_of(@released)
+  claim @mark.size == size_of(@released[..@mark.position])
+  claim every id: ReaderId {
+    if @readers.get(id) is some(reader) {
+      reader.size_before == size_of(@released[..reader.position])
     }
   }
 
   // A reader's position moves only when it reads.
   claim every method except [read] {
-    every reader: ReaderId {
-      if (old @positions).get(reader) is some(position) and @positions.has(reader) {
-        @positions.get(reader) == position
+    every id: ReaderId {
+      if (old @readers).get(id) is some(before) and @readers.get(id) is some(after) {
+        after.position == before.position
       }
     }
   }
 
 spec fn is_within_30_days(time: Int, clock: Int) -> Bool { time - clock <= 30 * 24 * 60 * 60 }
+
+spec fn size_of(run: [Frozen<Event>]) -> Int { run.sum(event => event.scan.size) }
 
 spec fn is_tail_of(released: [Frozen<Event>], log: Table<Int, Frozen<Event>>, start: Int) -> Bool {
   every at: Int {
@@ -123,7 +146,7 @@ spec fn is_among(event: Frozen<Event>, accepted: [Frozen<Event>]) -> Bool {
 fn Feed.visit_tables(edit self, edit visitor: Visitor) {
   @held.visit(edit visitor)
   @log.visit(edit visitor)
-  @positions.visit(edit visitor)
+  @readers.visit(edit visitor)
 }
 
 pub fn new() -> SharedState<Feed> { shared_state.new(Feed {}, Feed.visit_tables) }
@@ -162,12 +185,14 @@ pub fn Feed.publish(edit self, scan: Frozen<Scan>, has_memory: Bool = true) -> I
   @last_event_id += 1
   event = Frozen.of(Event { id: @last_event_id, scan })
   @held.add(event)
+  @accepted_size += scan.size
   @accepted = proof_only(@accepted + [event])
   @last_event_id
 }
 
-// Follow this by calling `release` until it returns true.
-pub fn Feed.move_clock(edit self, time: Seconds) {
+// Returns the mark that the move begins from. Follow this by calling `release` until it returns
+// true.
+pub fn Feed.move_clock(edit self, time: Seconds) -> Mark {
   spec is_near = old @clock == 0 or is_within_30_days(time, old @clock)
   claim fails == (time < old @clock or not is_near)
   claim (fails :ahead(_)) == not is_near
@@ -176,7 +201,11 @@ pub fn Feed.move_clock(edit self, time: Seconds) {
   if time < @clock { fail Refusal.late(@clock) }
   if @is_too_far_ahead(time) { fail Refusal.ahead(@clock) }
   @clock = time
-  @keep_from = max(@keep_from, @first_needed())
+
+  // This measures from the mark, so a reader who has kept up can't be left behind by one large
+  // move.
+  @keep_from = max(@keep_from, @first_needed(@mark.position - @max_backlog))
+  @mark
 }
 
 // Frees the events that are no longer kept, and logs those that the clock has passed, `max_count`
@@ -193,7 +222,7 @@ pub fn Feed.release(edit self, edit tx: Tx, max_count: Size) -> Bool {
     invariant @work_left() == (old self).work_left() - count
 
     if not (@free_next() or @release_next()) {
-      @mark = Mark { position: @log_end, clock: @clock }
+      @mark = Mark { position: @log_end, size: @released_size, clock: @clock }
       tx.wake_all(clock_moved)
       return true
     }
@@ -217,51 +246,166 @@ fn Feed.release_next(edit self) -> Bool {
   @released = proof_only(@released + [event])
   @log.put(@log_end, event)
   @log_end += 1
+  @released_size += event.scan.size
   true
 }
 
-// The first position that's needed by a reader who isn't too far behind. It measures from the mark,
-// so a reader who has kept up can't be left behind by one large move.
-fn Feed.first_needed(self) -> Int {
-  end = @mark.position
-  var first = end
-  @positions.each((_, position) => {
-    if end - position <= @max_backlog { first = min(first, position) }
-  })
+// The first position that a reader needs, leaving out those who are dismissed or are further behind
+// than `oldest`.
+fn Feed.first_needed(self, oldest: Int) -> Int {
+  claim every id: ReaderId { @leaves_enough(result, id, oldest) }
+
+  var first = @mark.position
+  ids = ids_of(@readers)
+  for at, id in ids {
+    invariant every each in ids[..at] { @leaves_enough(first, each, oldest) }
+
+    reader = @readers.at(id)
+    if reader.position >= oldest and not reader.is_dismissed { first = min(first, reader.position) }
+  }
 
   first
 }
 
+fn ids_of(readers: Table<ReaderId, Reader>) -> List<ReaderId> {
+  claim every id: ReaderId {
+    if readers.has(id) { result.has(id) }
+  }
+
+  readers.keys()
+}
+
+spec fn Feed.leaves_enough(self, first: Int, id: ReaderId, oldest: Int) -> Bool {
+  reader = @readers.get(id) else return true
+  reader.is_dismissed or reader.position < oldest or first <= reader.position
+}
+
+// ## Making room
+
+// Stops keeping the events that no reader needs. Returns true if `release` has any to free.
+pub fn Feed.trim_log(edit self) -> Bool {
+  // It cuts nobody off who wasn't already.
+  claim every id: ReaderId { @leaves_enough(@keep_from, id, old @keep_from) }
+
+  @keep_from = @first_needed(@keep_from)
+  @log_start < @keep_from
+}
+
+// Dismisses the reader who keeps the most, unless the scanners have filled the memory. `began` is
+// the mark that this move of the clock began from.
+pub fn Feed.dismiss_largest(edit self, edit tx: Tx, began: Mark) {
+  // **Who gives way.** It keeps something, and no less than any other reader or the held events.
+  spec held = size_of(old @accepted) - began.size
+  claim every id: ReaderId {
+    if is_leaving(@readers, id) and not is_leaving(old @readers, id) {
+      (old self).has_too_much(id, held, began) and every other: ReaderId {
+        (old self).share_of(other, began) <= (old self).share_of(id, began)
+      }
+    }
+  }
+
+  // If any reader keeps that much, one does give way.
+  claim every id: ReaderId {
+    if (old self).has_too_much(id, held, began) {
+      any other: ReaderId { is_leaving(@readers, other) }
+    }
+  }
+
+  // Memory may only look short because one who was dismissed hasn't left yet.
+  if has_any_leaving(@readers) { return }
+
+  // This includes the events that came during the move, and any that an overlapping move had begun
+  // to release.
+  held_size = @accepted_size - began.size
+  prove held == held_size
+
+  (id, kept) = @largest_reader(began) else return
+  if held_size > kept { return }
+
+  prove @has_too_much(id, held, began)
+  @readers.at_to_edit(id).is_dismissed = true
+  prove is_leaving(@readers, id)
+  tx.wake_all(clock_moved)
+}
+
+fn has_any_leaving(readers: Table<ReaderId, Reader>) -> Bool {
+  claim result == any id: ReaderId { is_leaving(readers, id) }
+
+  readers.any((_, reader) => reader.is_dismissed)
+}
+
+// Returns the reader who keeps the most, and how much, or none if nobody keeps anything.
+fn Feed.largest_reader(self, mark: Mark) -> (ReaderId, Int)? {
+  claim if result is some((id, kept)) { kept > 0 and kept == @share_of(id, mark) }
+  claim every id: ReaderId { @share_of(id, mark) <= (result?.1 else 0) }
+
+  var largest: (ReaderId, Int)? = none
+  ids = ids_of(@readers)
+  for at, id in ids {
+    invariant if largest is some((each, most)) { most > 0 and most == @share_of(each, mark) }
+    invariant every each in ids[..at] { @share_of(each, mark) <= (largest?.1 else 0) }
+
+    kept = @kept_by(@readers.at(id), mark)
+    if kept > (largest?.1 else 0) { largest = (id, kept) }
+  }
+
+  largest
+}
+
+spec fn is_leaving(readers: Table<ReaderId, Reader>, id: ReaderId) -> Bool {
+  readers.get(id) is some(reader) and reader.is_dismissed
+}
+
+spec fn Feed.share_of(self, id: ReaderId, mark: Mark) -> Int {
+  reader = @readers.get(id) else return 0
+  @kept_by(reader, mark)
+}
+
+spec fn Feed.has_too_much(self, id: ReaderId, held: Int, mark: Mark) -> Bool {
+  @share_of(id, mark) >= max(held, 1)
+}
+
+// The size of the events from before the mark that are being kept for the reader.
+fn Feed.kept_by(self, reader: Reader, mark: Mark) -> Int {
+  if @keep_from <= reader.position < mark.position { mark.size - reader.size_before } else { 0 }
+}
+
 // ## Reading
 
-pub data FellBehind {}
+// Why a reader can't go on.
+pub type Cutoff = behind | memory
 
 // The reader starts at the mark.
 pub fn Feed.add_reader(edit self) -> ReaderId {
-  claim not (old @positions).has(result) and @positions.get(result) == @mark.position
+  claim not (old @readers).has(result) and @readers.get(result)?.position == @mark.position
 
   @last_reader_id += 1
-  @positions.put(ReaderId(@last_reader_id), @mark.position)
-  ReaderId(@last_reader_id)
+  id = ReaderId(@last_reader_id)
+  @readers.put(id, Reader { position: @mark.position, size_before: @mark.size })
+  id
 }
 
-pub fn Feed.remove_reader(edit self, reader: ReaderId) { @positions.remove(reader) }
+pub fn Feed.remove_reader(edit self, reader: ReaderId) { @readers.remove(reader) }
+
+pub fn Feed.is_dismissed(self, reader: ReaderId) -> Bool { @readers.at(reader).is_dismissed }
 
 // Returns the reader's next `max_count` events, or as many as it has left before the mark.
 pub fn Feed.read(edit self, reader: ReaderId, mark: Mark, max_count: Size) -> List<Frozen<Event>> {
   require mark.clock <= @mark.clock
 
   // **No gaps.** A reader gets the released events from just where it left off, or else is cut off.
-  spec start = (old @positions).get(reader) else 0
-  claim fails == (start < old @keep_from)
+  spec start = (old @readers).get(reader)?.position else 0
+  spec was_dismissed = is_leaving(old @readers, reader)
+  claim (fails :memory) == was_dismissed
+  claim (fails :behind) == (start < old @keep_from and not was_dismissed)
   claim if succeeds {
-    @positions.get(reader) == start + result.size
+    @readers.get(reader)?.position == start + result.size
       and start + result.size <= @released.size
       and identical(result, @released[start..start + result.size])
   }
 
   claim every other: ReaderId {
-    other == reader or @positions.get(other) == (old @positions).get(other)
+    other == reader or @readers.get(other) == (old @readers).get(other)
   }
 
   // They're from before the mark, and if there are fewer than it asked for, no such event is still
@@ -276,8 +420,9 @@ pub fn Feed.read(edit self, reader: ReaderId, mark: Mark, max_count: Size) -> Li
     }
   }
 
-  position = @positions.at(reader)
-  if position < @keep_from { fail FellBehind {} }
+  if @is_dismissed(reader) { fail Cutoff.memory }
+  position = @readers.at(reader).position
+  if position < @keep_from { fail Cutoff.behind }
 
   var batch = List<Frozen<Event>>()
   while batch.size < max_count
@@ -292,6 +437,8 @@ pub fn Feed.read(edit self, reader: ReaderId, mark: Mark, max_count: Size) -> Li
     batch.push(event)
   }
 
-  @positions.put(reader, position + batch.size)
+  edit row = @readers.at_to_edit(reader)
+  row.position += batch.size
+  row.size_before += batch.sum(event => event.scan.size)
   batch
 }

@@ -4,7 +4,7 @@ fn scan_at(time: Int, parcel: Str = "P1") -> Frozen<Scan> {
 
 fn Feed.move_to(edit self, time: Seconds) {
   var tx = Tx.for_test()
-  @move_clock(time)
+  _ = @move_clock(time)
   while not @release(edit tx, 2) {}
 }
 
@@ -79,7 +79,7 @@ test "readers see nothing of a move until all of its events are released" {
   early = feed.add_reader()
   for time in 0..3 { _ = feed.publish(scan_at(time)) }
 
-  feed.move_clock(5)
+  _ = feed.move_clock(5)
   expect not feed.release(edit tx, 2)
   expect feed.publish(scan_at(4)) fails :late(5)
   expect feed.mark.clock == 0 and feed.read_ids(early) == []
@@ -99,7 +99,7 @@ test "only a reader who was already too far behind is cut off" {
   expect feed.read_ids(quick, max_count: 1) == [1]
   feed.move_to(6)
   expect feed.read_ids(quick) == [2, 3, 4, 5, 6]
-  expect feed.read_ids(slow) fails FellBehind {}
+  expect feed.read_ids(slow) fails :behind
 }
 
 test "the log isn't kept for a reader who has left" {
@@ -110,4 +110,66 @@ test "the log isn't kept for a reader who has left" {
   feed.remove_reader(reader)
   feed.move_to(3)
   expect feed.log.is_empty()
+}
+
+// ## Making room
+
+// These are all the same size.
+fn Feed.publish_now(edit self, count: Size) {
+  for i in 0..count { _ = @publish(scan_at(@clock, "P{i}")) }
+}
+
+// Moves the clock a second while memory is short, and returns the readers who are dismissed.
+fn Feed.move_when_short(edit self) -> List<ReaderId> {
+  var tx = Tx.for_test()
+  began = @mark
+  @move_to(@clock + 1)
+  @dismiss_largest(edit tx, began)
+  while @trim_log() { _ = @release(edit tx, 2) }
+
+  @readers.keys_where((_, reader) => reader.is_dismissed)
+}
+
+test "the reader with the most unread is dismissed, and only its events are freed" {
+  var feed = Feed {}
+  (quick, slow) = (feed.add_reader(), feed.add_reader())
+  feed.publish_now(3)
+  expect feed.move_when_short() == []
+  expect feed.read_ids(quick, max_count: 2) == [1, 2]
+  expect feed.move_when_short() == [slow]
+  expect feed.log.size() == 1
+  expect feed.read_ids(slow) fails :memory
+
+  // Nobody else is dismissed until it has left.
+  expect feed.move_when_short() == [slow]
+  expect feed.read_ids(quick) == [3]
+}
+
+test "a reader stays if it keeps less than the held events, or nothing" {
+  (unread, held, is_dismissed) = each((2, 3, false), (2, 2, true), (1, 0, true), (0, 0, false))
+  var feed = Feed {}
+  reader = feed.add_reader()
+  feed.publish_now(unread)
+  feed.move_to(1)
+  feed.publish_now(held)
+  expect feed.move_when_short().has(reader) == is_dismissed
+}
+
+test "events that an overlapping move has begun to release still count as held" {
+  var feed = Feed {}, tx = Tx.for_test()
+  _ = feed.add_reader()
+  feed.publish_now(2)
+  feed.move_to(1)
+  feed.publish_now(3)
+  _ = feed.move_clock(2)
+  expect not feed.release(edit tx, 2)
+  expect feed.move_when_short() == []
+}
+
+test "a reader who was cut off for being behind keeps no unread events" {
+  var feed = Feed { max_backlog: 2 }
+  _ = feed.add_reader()
+  feed.publish_now(3)
+  feed.move_to(1)
+  expect feed.move_when_short() == []
 }

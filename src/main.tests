@@ -1,6 +1,7 @@
 // These tests run the real main on a simulated network and clock, so a wait takes no time and a
 // race can be repeated.
 import random
+import runtime
 import tasks
 import server/scenarios { checkpoint, close, send_sigterm, wait, write_bytes }
 import ./model
@@ -354,5 +355,24 @@ test "a command that waits behind unread news is answered after the news that ca
     _ = send("feed", "{lines}EVENT 11 Q loaded\nCLOCK 11\n")
     _ = send("feed", "CLOCK 12\n")
     expect send("team", "SYNC\n") == "{news}MATCH all Q 1\nSEEN 2501 11 Q loaded\nOK 12\n"
+  })
+}
+
+// ## Giving way when memory is short
+
+test "a subscriber who gives way for its unread events gets whole matches, and then the reason" {
+  (lines, news) = loadings(2500)
+  with_server(() => {
+    for team in ["stalled", "reading"] { _ = send(team, "SUBSCRIBE all loaded\n") }
+
+    _ = send("feed", "{lines}{lines.replace("loaded", "sorted")}CLOCK 11\n")
+    expect receive("reading") == news
+
+    runtime.simulate_memory_shortage(true)
+    expect send("feed", "EVENT 11 Q loaded\nCLOCK 12\n") == "ERR full\nOK 12\n"
+    expect send("reading", "SYNC\n") == "OK 12\n"
+
+    matches = receive("stalled").strip_suffix("BYE memory\n") else panic("no goodbye")
+    expect news.starts_with(matches) and matches.ends_with("loaded\n")
   })
 }

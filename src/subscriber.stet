@@ -4,7 +4,7 @@ import shared_state
 import tasks
 import server/listener
 import ./events { Event }
-import ./feed { Feed, Mark, ReaderId, SharedFeed }
+import ./feed { Cutoff, Feed, Mark, ReaderId, SharedFeed }
 import ./matcher { Matcher, Notice }
 import ./patterns { Pattern }
 import ./protocol
@@ -73,7 +73,12 @@ pub fn Subscriber.unsubscribe(edit self, name: Str) -> Size {
 
 fn current_mark() -> Mark { shared_state.read(SharedFeed, state => state.mark) }
 
-pub fn Subscriber.is_behind(self) -> Bool { current_mark().clock > @clock }
+// Whether `catch_up` has anything to do.
+pub fn Subscriber.has_news(self) -> Bool { current_mark().clock > @clock or @is_dismissed() }
+
+fn Subscriber.is_dismissed(self) -> Bool {
+  @reader?.id is some(id) and shared_state.read(SharedFeed, state => state.is_dismissed(id))
+}
 
 // Sends everything that has happened up to the feed's present clock. It stops there even if the
 // clock moves meanwhile, so a busy feed can't keep the client's commands waiting forever.
@@ -102,6 +107,8 @@ pub fn Subscriber.catch_up(edit self, edit connection: listener.Connection) {
   // **Others get turns.** They're offered one between any two pieces of matching.
   claim before Matcher.observe(_, _) { has_offered_turn() }
   claim before Matcher.expire_next(_, _) { has_offered_turn() }
+
+  if @is_dismissed() { fail Cutoff.memory }
 
   mark = current_mark()
   if mark.clock > @clock and @reader?.id is some(reader) {

@@ -4,7 +4,7 @@ import shared_state
 import tasks
 import server/config
 import server/listener
-import ./feed { Refusal, SharedFeed }
+import ./feed { Cutoff, Mark, Refusal, SharedFeed }
 import ./protocol { Command }
 import ./subscriber { Subscriber, SubscriptionError }
 
@@ -20,7 +20,7 @@ pub const options: listener.Options = listener.Options {
 }
 
 pub fn handle_connection(edit connection: listener.Connection) {
-  converse(edit connection) catch feed.FellBehind(_) { connection.send("BYE behind\n") }
+  converse(edit connection) catch Cutoff(reason) { connection.send("BYE {reason.name}\n") }
 }
 
 fn converse(edit connection: listener.Connection) {
@@ -60,7 +60,7 @@ fn next_line(edit connection: listener.Connection, client: Subscriber) -> List<u
 
   // A subscriber may only listen. TCP keepalive drops a dead one.
   connection.idle_timeout = forever
-  connection.read_line_or(protocol.max_line_size, feed.clock_moved, () => client.is_behind())
+  connection.read_line_or(protocol.max_line_size, feed.clock_moved, () => client.has_news())
 }
 
 // Returns the number that follows OK.
@@ -71,8 +71,9 @@ fn run(command: Command, edit client: Subscriber) -> Int {
       shared_state.change(SharedFeed, (state, _) => state.publish(scan, has_memory))
     }
     :move_clock(time) => {
-      shared_state.change(SharedFeed, (state, _) => state.move_clock(time))
+      began = shared_state.change(SharedFeed, (state, _) => state.move_clock(time))
       release_events()
+      make_room(began)
       time
     }
     :subscribe(name, pattern, limit) => {
@@ -93,6 +94,22 @@ fn release_events() {
   ) {
     _ = tasks.yield_now()
   }
+}
+
+// If memory is still short once the move has freed all that it can, a subscriber may have to give
+// way.
+fn make_room(began: Mark) {
+  if config.has_memory_for_growth() { return }
+  free_unneeded_events()
+  if config.has_memory_for_growth() { return }
+  shared_state.change(SharedFeed, (state, tx) => state.dismiss_largest(edit tx, began))
+  free_unneeded_events()
+}
+
+// Subscribers read on during a release, so this asks again after each. A change's removed rows are
+// only freed by the next change, so that last call is needed before memory is measured, too.
+fn free_unneeded_events() {
+  while shared_state.change(SharedFeed, (state, _) => state.trim_log()) { release_events() }
 }
 
 fn describe_refusal(refusal: Refusal) -> Text {

@@ -63,7 +63,7 @@ pub fn publish(edit feed: Connection, first_id: Int, count: Int, scan: fn(Int) -
 
 // Returns the last id that was given. Far fewer events fit than may be held.
 pub fn fill(edit feed: Connection, first_id: Int, scan: fn(Int) -> Text) -> Int {
-  for id in first_id..100_000 {
+  for id in first_id..first_id + 100_000 {
     feed.send("EVENT {scan(id)}\n")
     reply = next_line(edit feed)
     if reply == "ERR full" { return id - 1 }

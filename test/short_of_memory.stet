@@ -35,23 +35,25 @@ fn check_held_events(edit feed: Connection, edit team: Connection) {
   broker.publish(edit feed, accepted + 1, 2000, id => "12{largest_scan(id)[2..]}")
 }
 
-// Here memory is full of small events that the subscriber hasn't read, and one move frees them all.
+// Here memory is full of small events that the subscriber hasn't read. It has to give way, and
+// one move frees them all.
 fn check_unread_events(edit feed: Connection, edit team: Connection) {
   ask(edit team, "SUBSCRIBE all loaded", "OK 0")
 
   // Their matches are more than a socket holds, so the subscriber gets no further.
   for i in 0..31 { ask(edit team, "SUBSCRIBE s{i} loaded", "OK 0") }
 
-  var last_ids: List<Int> = [0]
-  for time in 0..8 {
-    last_ids.push(broker.fill(edit feed, last_ids[time] + 1, id => "{time} P{id} loaded"))
+  // An event takes less room in the log than while it's held, so it takes several moves to fill.
+  var last_id = 0
+  for time in 0..12 {
+    last_id = broker.fill(edit feed, last_id + 1, id => "{time} P{id} loaded")
     ask(edit feed, "CLOCK {time + 1}", "OK {time + 1}")
   }
 
-  team.send("SYNC\n")
   var last_matched = Map<Text, Int>()  // by subscription
-  for _ in 0..32 * last_ids[8] {
+  loop {
     line = broker.next_line(edit team)
+    if line == "BYE memory" { break }
     name = line.words().get(1) else ""
     id = (last_matched.get(name) else 0) + 1
     if line != "MATCH {name} P{id} 1" { panic("expected match {id}, and got {line}") }
@@ -59,9 +61,8 @@ fn check_unread_events(edit feed: Connection, edit team: Connection) {
     last_matched[name] = id
   }
 
-  expect_line(edit team, "OK 8")
-  ask(edit feed, "CLOCK 9", "OK 9")
-  broker.publish(edit feed, last_ids[8] + 1, 20_000, id => "9 P{id} weighed")
+  ask(edit feed, "CLOCK 13", "OK 13")
+  broker.publish(edit feed, last_id + 1, 20_000, id => "13 P{id} weighed")
 }
 
 fn main() {
