@@ -23,6 +23,7 @@ pub type Mark { position: Int, size: Int, pub readonly clock: Seconds }
 type Reader {
   position: Int,
   size_before: Int,            // of the events before its position
+  partials_size: Int = 0,      // what its partial matches keep
   is_dismissed: Bool = false,  // It has to give way for memory, and hasn't left yet.
 }
 
@@ -358,16 +359,23 @@ spec fn is_leaving(readers: Table<ReaderId, Reader>, id: ReaderId) -> Bool {
 
 spec fn Feed.share_of(self, id: ReaderId, mark: Mark) -> Int {
   reader = @readers.get(id) else return 0
-  @kept_by(reader, mark)
+  has_unread = @keep_from <= reader.position < mark.position
+  reader.partials_size
+    + if has_unread { mark.size - size_of(@released[..reader.position]) } else { 0 }
 }
 
 spec fn Feed.has_too_much(self, id: ReaderId, held: Int, mark: Mark) -> Bool {
   @share_of(id, mark) >= max(held, 1)
 }
 
-// The size of the events from before the mark that are being kept for the reader.
+// The size of the reader's partial matches, and of the events from before the mark that the log is
+// keeping for it.
 fn Feed.kept_by(self, reader: Reader, mark: Mark) -> Int {
-  if @keep_from <= reader.position < mark.position { mark.size - reader.size_before } else { 0 }
+  if reader.position < @keep_from or reader.position >= mark.position {
+    return reader.partials_size
+  }
+
+  reader.partials_size + mark.size - reader.size_before
 }
 
 // ## Reading
@@ -388,6 +396,11 @@ pub fn Feed.add_reader(edit self) -> ReaderId {
 pub fn Feed.remove_reader(edit self, reader: ReaderId) { @readers.remove(reader) }
 
 pub fn Feed.is_dismissed(self, reader: ReaderId) -> Bool { @readers.at(reader).is_dismissed }
+
+pub fn Feed.set_partials_size(edit self, reader: ReaderId, size: Int) {
+  if @is_dismissed(reader) { fail Cutoff.memory }
+  @readers.at_to_edit(reader).partials_size = size
+}
 
 // Returns the reader's next `max_count` events, or as many as it has left before the mark.
 pub fn Feed.read(edit self, reader: ReaderId, mark: Mark, max_count: Size) -> List<Frozen<Event>> {

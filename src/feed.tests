@@ -173,3 +173,17 @@ test "a reader who was cut off for being behind keeps no unread events" {
   feed.move_to(1)
   expect feed.move_when_short() == []
 }
+
+test "a reader's partial matches and unread events count together" {
+  size = scan_at(0).size
+  var feed = Feed {}
+  (both, other) = (feed.add_reader(), feed.add_reader())
+  feed.publish_now(2)
+  feed.move_to(1)
+  _ = feed.read_ids(other)
+  feed.set_partials_size(both, 2 * size)
+
+  (count, largest) = each((3, both), (5, other))
+  feed.set_partials_size(other, count * size)
+  expect feed.move_when_short() == [largest]
+}

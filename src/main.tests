@@ -376,3 +376,46 @@ test "a subscriber who gives way for its unread events gets whole matches, and t
     expect news.starts_with(matches) and matches.ends_with("loaded\n")
   })
 }
+
+fn subscribe_to_keep(connection: Str, kind: Str, name: Str = "s") {
+  expect send(connection, "SUBSCRIBE {name} {kind} THEN NO unloaded WITHIN 2h\n") == "OK 0\n"
+}
+
+// Publishes a large event of each kind, moves the clock to 1, and then makes memory short.
+fn run_short_after(kinds: [Str]) {
+  for at, kind in kinds {
+    _ = send("feed", "EVENT 0 P{at} {kind} note={"x".repeat(900)}\n")
+  }
+
+  _ = send("feed", "CLOCK 1\n")
+  runtime.simulate_memory_shortage(true)
+}
+
+test "the connection that keeps the most gives way, and a shared event counts once" {
+  with_server(() => {
+    for name in ["r", "s", "t", "u"] { subscribe_to_keep("small", "weighed", name) }
+
+    subscribe_to_keep("large", "loaded")
+    run_short_after(["weighed", "loaded", "loaded"])
+    expect send("feed", "CLOCK 0\nCLOCK 9999999\n") == "ERR late 1\nERR ahead 1\n"
+    expect receive("large") == ""
+
+    time = each(1, 2)
+    expect send("feed", "CLOCK {time}\n") == "OK {time}\n"
+    reply = write_bytes("large", "", 1s)
+    expect reply.bytes() == "BYE memory\n" and reply.is_closed()
+    expect send("small", "UNSUBSCRIBE s\n") == "OK 1\n"
+  })
+}
+
+test "a subscription that has ended doesn't count, and a CLOCK can end its own connection" {
+  with_server(() => {
+    subscribe_to_keep("a", "damaged")
+    subscribe_to_keep("a", "loaded", "t")
+    subscribe_to_keep("b", "weighed")
+    run_short_after(["weighed", "loaded", "loaded"])
+    expect send("a", "UNSUBSCRIBE t\n") == "OK 2\n"
+    expect send("b", "CLOCK 2\nSYNC\n") == "OK 2\nBYE memory\n"
+    expect send("a", "CLOCK 3\nSYNC\n") == "OK 3\nOK 3\n"
+  })
+}

@@ -3,6 +3,7 @@
 import ./events { Event }
 import ./partials { Partials }
 import ./patterns { Pattern }
+import ./tally { Tally }
 import ./trails { Trail, deadline_of, effect_of, follows, is_extended_by }
 
 const max_per_parcel = 100  // on the number of partial matches
@@ -114,7 +115,7 @@ spec fn has_met(
 }
 
 // Offers the event to its parcel's partial matches, oldest first, and then lets it start another.
-pub fn Matcher.observe(edit self, event: Frozen<Event>) -> List<Notice> {
+pub fn Matcher.observe(edit self, event: Frozen<Event>, edit kept: Tally) -> List<Notice> {
   claim @reported == old @reported + result.flat_map(notice => numbers_in(notice))
   claim every notice in result {
     is_whole_match(notice, old @pattern) or notice is :abandoned(_, _)
@@ -168,8 +169,8 @@ pub fn Matcher.observe(edit self, event: Frozen<Event>) -> List<Notice> {
 
   claim result.count(notice => notice is :abandoned(_, _)) == @abandoned - old @abandoned
 
-  var notices = @advance_all(event)
-  if @start(event) is some(notice) { notices.push(notice) }
+  var notices = @advance_all(event, edit kept)
+  if @start(event, edit kept) is some(notice) { notices.push(notice) }
   notices
 }
 
@@ -179,7 +180,7 @@ spec fn completes(before: Map<Int, Trail>, event: Frozen<Event>, notice: Notice)
     and follows(before.get(number), event, trail)
 }
 
-fn Matcher.advance_all(edit self, event: Frozen<Event>) -> List<Notice> {
+fn Matcher.advance_all(edit self, event: Frozen<Event>, edit kept: Tally) -> List<Notice> {
   claim @reported == old @reported + result.flat_map(notice => numbers_in(notice))
   claim every notice in result { is_whole_match(notice, old @pattern) }
   claim every number, trail in old @partials.trails {
@@ -223,7 +224,7 @@ fn Matcher.advance_all(edit self, event: Frozen<Event>) -> List<Notice> {
     invariant every each in @reported { @reported.count(other => other == each) == 1 }
     invariant every each in @reported { each < @next_number and not @partials.trails.has(each) }
 
-    if @partials.offer(number, event) is some(trail) {
+    if @partials.offer(number, event, edit kept) is some(trail) {
       @reported = proof_only(@reported + [number])
       notices.push(:matched(number, trail))
     }
@@ -241,7 +242,7 @@ fn oldest_first(numbers: Set<Int>) -> List<Int> {
   numbers.keys().sorted()
 }
 
-fn Matcher.start(edit self, event: Frozen<Event>) -> Notice? {
+fn Matcher.start(edit self, event: Frozen<Event>, edit kept: Tally) -> Notice? {
   trail = try trails.start(@pattern, event)
   number = @next_number
   @next_number += 1
@@ -257,7 +258,7 @@ fn Matcher.start(edit self, event: Frozen<Event>) -> Notice? {
   }
 
   @by_parcel.get_or_insert(trail.parcel(), Set()).add(number)
-  @partials.add(number, trail)
+  @partials.add(number, trail, edit kept)
   none
 }
 
@@ -271,7 +272,7 @@ spec fn lacks_only_missing_step(trail: Trail) -> Bool {
 }
 
 // Ends the partial match with the earliest deadline, or returns none if that isn't before `now`.
-pub fn Matcher.expire_next(edit self, now: Int) -> Expiry? {
+pub fn Matcher.expire_next(edit self, now: Int, edit kept: Tally) -> Expiry? {
   // **Not early.** A step is missing only after its deadline, and only if all the others happened.
   claim if result is some(:reported(notice)) {
     notice is :missing(number, trail)
@@ -308,7 +309,7 @@ pub fn Matcher.expire_next(edit self, now: Int) -> Expiry? {
   claim terminates
   claim @abandoned == old @abandoned
 
-  (number, trail) = try @partials.pop_overdue(now)
+  (number, trail) = try @partials.pop_overdue(now, edit kept)
   unlist(edit @by_parcel, trail.parcel(), number)
   if not trail.awaits_missing_step() { return :dropped }
 

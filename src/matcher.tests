@@ -5,20 +5,18 @@ fn matcher_for(pattern: Str, limit: Size = 100) -> Matcher {
 }
 
 // A line is an event, or just a time to move the clock to. An event's id is its line's number.
-fn Matcher.play(edit self, lines: [Str]) -> List<Notice> {
+fn Matcher.play(edit self, lines: [Str], edit kept: Tally) -> List<Notice> {
   var notices = List<Notice>()
   for index, line in lines {
     words = line.words().list()
     time = words[0].to_int() else panic("no time")
-    while @expire_next(time) is some(expiry) {
+    while @expire_next(time, edit kept) is some(expiry) {
       if expiry is :reported(notice) { notices.push(notice) }
     }
 
     if words.size > 1 {
-      notices.append(@observe(Frozen.of(Event {
-        id: index + 1,
-        scan: Frozen.of(events.parse_scan(words)),
-      })))
+      event = Frozen.of(Event { id: index + 1, scan: Frozen.of(events.parse_scan(words)) })
+      notices.append(@observe(event, edit kept))
     }
   }
 
@@ -37,8 +35,8 @@ fn Notice.summary(self) -> Text {
 fn ids(trail: Trail) -> Text { trail.events.map(event => "{event.id}").join(" ") }
 
 fn found(pattern: Str, lines: [Str], limit: Size = 100) -> List<Text> {
-  var matcher = matcher_for(pattern, limit)
-  matcher.play(lines).map(notice => notice.summary())
+  var matcher = matcher_for(pattern, limit), kept = Tally()
+  matcher.play(lines, edit kept).map(notice => notice.summary())
 }
 
 const trip = "loaded THEN unloaded WITHIN 10s"
@@ -70,8 +68,8 @@ test "an event can end one match and start the next, but isn't two steps of one"
 }
 
 test "nothing is kept for a parcel once its partial matches have ended" {
-  var matcher = matcher_for(trip)
-  _ = matcher.play(["1 P1 loaded", "2 P2 loaded", "3 P2 loaded", "4 P1 unloaded", "14"])
+  var matcher = matcher_for(trip), kept = Tally()
+  _ = matcher.play(["1 P1 loaded", "2 P2 loaded", "3 P2 loaded", "4 P1 unloaded", "14"], edit kept)
   expect matcher.partial_count() == 0 and matcher.by_parcel.is_empty()
 }
 
@@ -174,4 +172,31 @@ test "at the limit, each new partial match is abandoned and counted, and the old
 test "a partial match that ends makes room, even for the event that ends it" {
   expect found(trip, ["1 P1 loaded", "12 P2 loaded", "13 P2 unloaded"], limit: 1) == ["2 3"]
   expect found("a THEN a WITHIN 9s", ["1 P1 a", "2 P1 a", "3 P1 a"], limit: 1) == ["1 2", "2 3"]
+}
+
+// ## What's kept
+
+type Kind = a | b | c | x
+data Sighting { kind: Kind, is_later: Bool, is_first_parcel: Bool }
+
+test "a tally has just the partial matches that remain, and each of their events once" (
+  sightings: List<Sighting>,
+) {
+  var lines = List<Text>(), time = 0
+  for at, each in sightings {
+    time += Int(each.is_later)
+    lines.push("{time} P{Int(each.is_first_parcel)} {each.kind.name} note={"x".repeat(at + 1)}")
+  }
+
+  var kept = Tally(), partial_count = 0, sizes = Map<Int, Int>()
+  for pattern in ["a THEN b WITHIN 3s UNLESS x THEN c WITHIN 2s", "a THEN NO c WITHIN 1s", "b"] {
+    var matcher = matcher_for(pattern, limit: 3)
+    _ = matcher.play(lines.map(line => line[..]), edit kept)
+    partial_count += matcher.partial_count()
+    for _, trail in matcher.partials.trails {
+      for event in trail.events { sizes[event.id] = event.scan.size }
+    }
+
+    expect kept.size == 300 * partial_count + sizes.values().sum()
+  }
 }

@@ -1,6 +1,8 @@
-// One subscription's partial matches, by number and in order of deadline.
+// One subscription's partial matches, by number and in order of deadline. Each change to them goes
+// in the connection's tally.
 import sorted { SortedMap }
 import ./events { Event }
+import ./tally { Tally }
 import ./trails { Trail, deadline_of, effect_of, is_extended_by }
 
 pub type Partials {
@@ -18,12 +20,13 @@ pub type Partials {
 
 pub fn Partials.new() -> Partials { Partials {} }
 
-pub fn Partials.add(edit self, number: Int, take trail: Trail) {
+pub fn Partials.add(edit self, number: Int, take trail: Trail, edit kept: Tally) {
   proved require not @trails.has(number) and not trail.is_complete()
   claim identical(@trails.get(number), some(old trail))
   claim keeps_others(number, old self, self) and @trails.size == old @trails.size + 1
 
   _ = @by_deadline.put((trail.deadline(), number), ())
+  kept.add_partial(trail)
   @trails[number] = trail
 }
 
@@ -34,7 +37,7 @@ spec fn keeps_others(number: Int, before: Partials, after: Partials) -> Bool {
 }
 
 // Offers the event to one partial match, and returns its trail if that completes it.
-pub fn Partials.offer(edit self, number: Int, event: Frozen<Event>) -> Trail? {
+pub fn Partials.offer(edit self, number: Int, event: Frozen<Event>, edit kept: Tally) -> Trail? {
   proved require @trails.has(number)
   spec before = (old @trails)[number]
   claim match effect_of(before, event) {
@@ -53,6 +56,7 @@ pub fn Partials.offer(edit self, number: Int, event: Frozen<Event>) -> Trail? {
   deadline = trail.deadline()
   effect = trail.offer(event)
   if effect is :ignored { return none }
+  if effect is :advanced { kept.add_event(event) }
 
   _ = @by_deadline.remove((deadline, number))
   if effect is :advanced and not trail.is_complete() {
@@ -60,12 +64,13 @@ pub fn Partials.offer(edit self, number: Int, event: Frozen<Event>) -> Trail? {
     return none
   }
 
+  kept.remove_partial(trail)
   ended = @trails.swap_remove(number)
   if effect is :advanced { ended } else { none }
 }
 
 // Removes the partial match with the earliest deadline, if that's before `now`.
-pub fn Partials.pop_overdue(edit self, now: Int) -> (Int, Trail)? {
+pub fn Partials.pop_overdue(edit self, now: Int, edit kept: Tally) -> (Int, Trail)? {
   claim if result is some((number, trail)) {
     identical((old @trails).get(number), some(trail))
       and deadline_of(trail) < now
@@ -80,5 +85,7 @@ pub fn Partials.pop_overdue(edit self, now: Int) -> (Int, Trail)? {
   (deadline, number) = (try @by_deadline.first()).key
   if deadline >= now { return none }
   _ = @by_deadline.remove((deadline, number))
-  (number, @trails.swap_remove(number) else panic("the index has only partial matches"))
+  ended = @trails.swap_remove(number) else panic("the index has only partial matches")
+  kept.remove_partial(ended)
+  (number, ended)
 }

@@ -8,6 +8,7 @@ import ./feed { Cutoff, Feed, Mark, ReaderId, SharedFeed }
 import ./matcher { Matcher, Notice }
 import ./patterns { Pattern }
 import ./protocol
+import ./tally { Tally }
 import ./timeline { Timeline }
 
 const max_subscriptions = 32
@@ -25,11 +26,18 @@ fn remove_reader(id: ReaderId) {
   shared_state.change(SharedFeed, (state, _) => state.remove_reader(id))
 }
 
+// Do this before any wait, so that the feed knows the present size whenever the clock moves. It
+// fails if the reader has been dismissed.
+fn report(id: ReaderId, kept: Tally) {
+  shared_state.change(SharedFeed, (state, _) => state.set_partials_size(id, kept.size))
+}
+
 type Subscription { name: Text, timeline: Timeline }
 
 pub type Subscriber {
   reader: Reader? = none,  // There's one while there are subscriptions.
   subscriptions: List<Subscription> = [],
+  kept: Tally = Tally(),
 
   // The client has been sent everything that happened before this time.
   pub readonly clock: Int = 0,
@@ -67,7 +75,10 @@ pub fn Subscriber.unsubscribe(edit self, name: Str) -> Size {
   index =
     @subscriptions.find_where(each => each.name == name) else fail SubscriptionError.unknown_name
   ended = @subscriptions.remove(index)
+  for _, trail in ended.timeline.matcher.partials.trails { @kept.remove_partial(trail) }
+
   if @subscriptions.is_empty() { @reader = none }
+  if @reader?.id is some(reader) { report(reader, @kept) }
   ended.timeline.matcher.partial_count()
 }
 
@@ -84,7 +95,7 @@ fn Subscriber.is_dismissed(self) -> Bool {
 // clock moves meanwhile, so a busy feed can't keep the client's commands waiting forever.
 pub fn Subscriber.catch_up(edit self, edit connection: listener.Connection) {
   // **Never beyond the feed's clock.**
-  claim before Matcher.expire_next(_, now) {
+  claim before Matcher.expire_next(_, now, _) {
     any Feed.read(state, _, _, _) returned _ { now <= state.clock }
   }
 
@@ -105,14 +116,14 @@ pub fn Subscriber.catch_up(edit self, edit connection: listener.Connection) {
   }
 
   // **Others get turns.** They're offered one between any two pieces of matching.
-  claim before Matcher.observe(_, _) { has_offered_turn() }
-  claim before Matcher.expire_next(_, _) { has_offered_turn() }
+  claim before Matcher.observe(_, _, _) { has_offered_turn() }
+  claim before Matcher.expire_next(_, _, _) { has_offered_turn() }
 
   if @is_dismissed() { fail Cutoff.memory }
 
   mark = current_mark()
   if mark.clock > @clock and @reader?.id is some(reader) {
-    var output = Output { turn_began: Clock.monotonic() }
+    var output = Output { reader, turn_began: Clock.monotonic() }
     loop {
       invariant have_seen(
         next_batch.calls.flat_map(call => call.result else []),
@@ -121,21 +132,23 @@ pub fn Subscriber.catch_up(edit self, edit connection: listener.Connection) {
       )
 
       batch = next_batch(reader, mark)
-      observe_all(edit @subscriptions, batch, edit output, edit connection)
+      observe_all(edit @subscriptions, batch, edit @kept, edit output, edit connection)
       if batch.size < batch_size { break }
     }
 
-    for edit each in @subscriptions { each.expire(mark.clock, edit output, edit connection) }
+    for edit each in @subscriptions {
+      each.expire(mark.clock, edit @kept, edit output, edit connection)
+    }
 
-    output.send(edit connection)
+    output.send(@kept, edit connection)
   }
 
   @clock = mark.clock
 }
 
 spec fn has_offered_turn() -> Bool {
-  (after Matcher.observe(_, _) returned _ { Output.pause_if_due called })
-    and after Matcher.expire_next(_, _) returned some(_) { Output.pause_if_due called }
+  (after Matcher.observe(_, _, _) returned _ { Output.pause_if_due called })
+    and after Matcher.expire_next(_, _, _) returned some(_) { Output.pause_if_due called }
 }
 
 spec fn have_seen(batch: [Frozen<Event>], before: [Subscription], after: [Subscription]) -> Bool {
@@ -166,66 +179,78 @@ fn next_batch(reader: ReaderId, mark: Mark) -> List<Frozen<Event>> {
 fn observe_all(
   edit subscriptions: List<Subscription>,
   batch: [Frozen<Event>],
+  edit kept: Tally,
   edit output: Output,
   edit connection: listener.Connection,
 ) {
-  claim before Matcher.expire_next(_, now) {
+  claim before Matcher.expire_next(_, now, _) {
     any event in batch { now == event.scan.time }
   }
 
   claim if succeeds { have_seen(batch, old subscriptions, subscriptions) }
 
   for event in batch {
-    for edit each in subscriptions { each.observe(event, edit output, edit connection) }
+    for edit each in subscriptions { each.observe(event, edit kept, edit output, edit connection) }
   }
 }
 
 fn Subscription.observe(
   edit self,
   event: Frozen<Event>,
+  edit kept: Tally,
   edit output: Output,
   edit connection: listener.Connection,
 ) {
   claim if succeeds { identical(@timeline.seen, old @timeline.seen + [event]) }
 
-  @expire(event.scan.time, edit output, edit connection)
-  for notice in @timeline.observe(event) { output.add(@name, notice, edit connection) }
+  @expire(event.scan.time, edit kept, edit output, edit connection)
+  for notice in @timeline.observe(event, edit kept) {
+    output.add(@name, notice, kept, edit connection)
+  }
 
-  output.pause_if_due(edit connection)
+  output.pause_if_due(kept, edit connection)
 }
 
 fn Subscription.expire(
   edit self,
   now: Int,
+  edit kept: Tally,
   edit output: Output,
   edit connection: listener.Connection,
 ) {
   claim identical(@timeline.seen, old @timeline.seen)
   claim if succeeds { @timeline.has_none_overdue(now) }
 
-  while @timeline.expire_next(now) is some(expiry) {
-    if expiry is :reported(notice) { output.add(@name, notice, edit connection) }
-    output.pause_if_due(edit connection)
+  while @timeline.expire_next(now, edit kept) is some(expiry) {
+    if expiry is :reported(notice) { output.add(@name, notice, kept, edit connection) }
+    output.pause_if_due(kept, edit connection)
   }
 }
 
 // Collects notices into larger writes.
-type Output { unsent: Text = "", turn_began: MonotonicTime }
+type Output { reader: ReaderId, unsent: Text = "", turn_began: MonotonicTime }
 
-fn Output.add(edit self, name: Str, notice: Notice, edit connection: listener.Connection) {
+fn Output.add(
+  edit self,
+  name: Str,
+  notice: Notice,
+  kept: Tally,
+  edit connection: listener.Connection,
+) {
   @unsent.add(protocol.notice_text(name, notice))
-  if @unsent.size >= max_unsent_size { @send(edit connection) }
+  if @unsent.size >= max_unsent_size { @send(kept, edit connection) }
 }
 
-fn Output.send(edit self, edit connection: listener.Connection) {
+fn Output.send(edit self, kept: Tally, edit connection: listener.Connection) {
+  report(@reader, kept)
   if @unsent.is_empty() { return }
   connection.send(@unsent)
   @unsent.clear()
 }
 
-fn Output.pause_if_due(edit self, edit connection: listener.Connection) {
+fn Output.pause_if_due(edit self, kept: Tally, edit connection: listener.Connection) {
   if Clock.monotonic() - @turn_began < turn_length { return }
-  @send(edit connection)
+  @send(kept, edit connection)
   connection.flush()
   if not tasks.yield_now() { fail listener.EndReason.aborted }
   @turn_began = Clock.monotonic()

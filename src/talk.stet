@@ -43,6 +43,7 @@ fn converse(edit connection: listener.Connection) {
       match error {
         Refusal(refusal) => "ERR {describe_refusal(refusal)}"
         SubscriptionError(reason) => "ERR {reason.name.replace("_", "-")}"
+        Cutoff(reason) => fail reason
       }
     }
 

@@ -2,6 +2,7 @@
 import ./events { Event }
 import ./matcher { Expiry, Matcher, Notice }
 import ./patterns { Pattern, Step }
+import ./tally { Tally }
 import ./trails { Trail, deadline_of, is_forbidden }
 import ./turns { Turn }
 
@@ -59,11 +60,11 @@ pub spec fn Timeline.has_none_overdue(self, now: Int) -> Bool {
 }
 
 // Call `expire_next` with the event's time first, so that nothing overdue is taking up room.
-pub fn Timeline.observe(edit self, event: Frozen<Event>) -> List<Notice> {
+pub fn Timeline.observe(edit self, event: Frozen<Event>, edit kept: Tally) -> List<Notice> {
   require @passed < event.turn()
   proved require @has_none_overdue(event.scan.time)
   claim Matcher.observe.calls.size == 1
-  claim any Matcher.observe(_, given) returned notices {
+  claim any Matcher.observe(_, given, _) returned notices {
     identical(given, event) and identical(notices, result)
   }
 
@@ -74,7 +75,7 @@ pub fn Timeline.observe(edit self, event: Frozen<Event>) -> List<Notice> {
 
   spec before = @matcher.partials.trails
   spec seen = @seen
-  notices = @matcher.observe(event)
+  notices = @matcher.observe(event, edit kept)
   prove every number, trail in @matcher.partials.trails { is_true_to(trail, seen + [event]) } by {
     stays_true(before.get(number), event, trail, seen)
   }
@@ -85,9 +86,9 @@ pub fn Timeline.observe(edit self, event: Frozen<Event>) -> List<Notice> {
 }
 
 // Says that every event from before `now` has been observed.
-pub fn Timeline.expire_next(edit self, now: Int) -> Expiry? {
+pub fn Timeline.expire_next(edit self, now: Int, edit kept: Tally) -> Expiry? {
   claim Matcher.expire_next.calls.size == 1
-  claim any Matcher.expire_next(_, given) returned expiry {
+  claim any Matcher.expire_next(_, given, _) returned expiry {
     given == now and identical(expiry, result)
   }
 
@@ -101,7 +102,7 @@ pub fn Timeline.expire_next(edit self, now: Int) -> Expiry? {
   claim if result is none { @has_none_overdue(now) }
 
   if @passed.0 < now { @passed = (now, 0) }
-  @matcher.expire_next(now)
+  @matcher.expire_next(now, edit kept)
 }
 
 proof fn stays_true(before: Trail?, event: Frozen<Event>, after: Trail, seen: [Frozen<Event>]) {

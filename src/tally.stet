@@ -1,0 +1,37 @@
+// Roughly how much memory a connection's partial matches keep. They share their events, so one
+// that's in several of them counts once.
+import ./events { Event }
+import ./trails { Trail }
+
+const partial_overhead = 300  // in bytes, with its places in the indexes
+
+pub type Tally {
+  pub readonly size: Int = 0,
+  use_counts: Map<Int, Int> = Map(),  // by the event's id
+}
+
+pub fn Tally.new() -> Tally { Tally {} }
+
+pub fn Tally.add_partial(edit self, trail: Trail) {
+  @size += partial_overhead
+  for event in trail.events { @add_event(event) }
+}
+
+// Call this when a partial match takes another event.
+pub fn Tally.add_event(edit self, event: Event) {
+  edit count = @use_counts.get_or_insert(event.id, 0)
+  count += 1
+  if count == 1 { @size += event.scan.size }
+}
+
+pub fn Tally.remove_partial(edit self, trail: Trail) {
+  @size -= partial_overhead
+  for event in trail.events {
+    edit count = @use_counts[event.id]
+    count -= 1
+    if count == 0 {
+      @use_counts.swap_remove(event.id)
+      @size -= event.scan.size
+    }
+  }
+}
