@@ -33,6 +33,24 @@ fn check_partial_matches(edit feed: Connection, edit team: Connection) {
   expect_closed(edit team)
 }
 
+// These partial matches have few events, but take most of the memory, and then stop growing.
+fn check_many_subscriptions(edit feed: Connection, edit team: Connection) {
+  for i in 0..32 {
+    ask(edit team, "SUBSCRIBE s{i} loaded THEN NO unloaded WITHIN 2h", "OK 0")
+  }
+
+  broker.publish(edit feed, 1, 3500, id => "0 P{id} loaded")
+  ask(edit team, "CLOCK 1", "OK 1")
+  ask(edit team, "SYNC", "OK 1")
+
+  // The scanner is refused, and not reset.
+  var last_id = 3500
+  for time in 1..=2 {
+    last_id = broker.fill(edit feed, last_id + 1, id => "{time} P{id} weighed {padding}")
+    ask(edit feed, "CLOCK {time + 1}", "OK {time + 1}")
+  }
+}
+
 fn check_unread_events(edit feed: Connection, edit team: Connection) {
   ask(edit team, "SUBSCRIBE all loaded", "OK 0")
   check_others_carry_on(edit feed)
@@ -70,6 +88,7 @@ fn check_held_events(edit feed: Connection, edit team: Connection) {
 
 fn main() {
   broker.with_memory("64M", check_held_events)
+  broker.with_memory("64M", check_many_subscriptions)
   broker.with_memory("64M", check_partial_matches)
   broker.with_memory("64M", check_unread_events)
 }
