@@ -1,5 +1,6 @@
 // Handles one connection: it reads each line, runs the command, and sends the reply.
 import net
+import runtime
 import shared_state
 import tasks
 import server/config
@@ -68,7 +69,7 @@ fn next_line(edit connection: listener.Connection, client: Subscriber) -> List<u
 fn run(command: Command, edit client: Subscriber) -> Int {
   match command {
     :publish(scan) => {
-      has_memory = config.has_memory_for_growth()
+      has_memory = has_spare_memory()
       shared_state.change(SharedFeed, (state, _) => state.publish(scan, has_memory))
     }
     :move_clock(time) => {
@@ -97,12 +98,20 @@ fn release_events() {
   }
 }
 
+// The first test counts only events and the feed. Partial matches are in their connections' own
+// memory, so the second counts everything, and stays a tenth of the limit below the point at which
+// the runtime would reset any connection that changed the feed.
+fn has_spare_memory() -> Bool {
+  margin = (runtime.read(:memory_limit) else 0) / 10
+  config.has_memory_for_growth() and runtime.reserve(margin, is_lasting: false) is not none
+}
+
 // If memory is still short once the move has freed all that it can, a subscriber may have to give
 // way.
 fn make_room(began: Mark) {
-  if config.has_memory_for_growth() { return }
+  if has_spare_memory() { return }
   free_unneeded_events()
-  if config.has_memory_for_growth() { return }
+  if has_spare_memory() { return }
   shared_state.change(SharedFeed, (state, tx) => state.dismiss_largest(edit tx, began))
   free_unneeded_events()
 }
