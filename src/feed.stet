@@ -8,6 +8,7 @@ import ./held { Held }
 import ./syntax { Seconds }
 
 const max_seconds_ahead = 2_592_000
+const max_short_moves = 2
 
 pub const clock_moved = tasks.Notify.new()
 
@@ -37,6 +38,7 @@ pub type Feed {
   // How far readers may go. It trails the clock only while a move's events are being released.
   pub readonly mark: Mark = Mark { position: 0, size: 0, clock: 0 },
   last_event_id: Int = 0,
+  short_moves: Int = 0,  // how many moves of the clock in a row have begun short of memory
 
   held: Held = Held(),
 
@@ -193,7 +195,7 @@ pub fn Feed.publish(edit self, scan: Frozen<Scan>, has_memory: Bool = true) -> I
 
 // Returns the mark that the move begins from. Follow this by calling `release` until it returns
 // true.
-pub fn Feed.move_clock(edit self, time: Seconds) -> Mark {
+pub fn Feed.move_clock(edit self, time: Seconds, has_memory: Bool = true) -> Mark {
   spec is_near = old @clock == 0 or is_within_30_days(time, old @clock)
   claim fails == (time < old @clock or not is_near)
   claim (fails :ahead(_)) == not is_near
@@ -202,6 +204,7 @@ pub fn Feed.move_clock(edit self, time: Seconds) -> Mark {
   if time < @clock { fail Refusal.late(@clock) }
   if @is_too_far_ahead(time) { fail Refusal.ahead(@clock) }
   @clock = time
+  @short_moves = if has_memory { 0 } else { @short_moves + 1 }
 
   // This measures from the mark, so a reader who has kept up can't be left behind by one large
   // move.
@@ -283,6 +286,17 @@ spec fn Feed.leaves_enough(self, first: Int, id: ReaderId, oldest: Int) -> Bool 
 
 // ## Making room
 
+// The size of the events that were held for the move that began from this mark. It includes those
+// that came during the move, and any that an overlapping move had begun to release.
+fn Feed.held_size(self, began: Mark) -> Int { @accepted_size - began.size }
+
+// How many bytes a move has to leave spare, or memory is still short. If each move frees a little,
+// the scanners could be partly refused forever. So once that has gone on, they need room for more
+// than they had.
+pub fn Feed.room_wanted(self, began: Mark) -> Size {
+  if @short_moves > max_short_moves { 2 * @held_size(began) } else { 0 }
+}
+
 // Stops keeping the events that no reader needs. Returns true if `release` has any to free.
 pub fn Feed.trim_log(edit self) -> Bool {
   // It cuts nobody off who wasn't already.
@@ -292,8 +306,7 @@ pub fn Feed.trim_log(edit self) -> Bool {
   @log_start < @keep_from
 }
 
-// Dismisses the reader who keeps the most, unless the scanners have filled the memory. `began` is
-// the mark that this move of the clock began from.
+// Dismisses the reader who keeps the most, unless the scanners have filled the memory.
 pub fn Feed.dismiss_largest(edit self, edit tx: Tx, began: Mark) {
   // **Who gives way.** It keeps something, and no less than any other reader or the held events.
   spec held = size_of(old @accepted) - began.size
@@ -315,9 +328,7 @@ pub fn Feed.dismiss_largest(edit self, edit tx: Tx, began: Mark) {
   // Memory may only look short because one who was dismissed hasn't left yet.
   if has_any_leaving(@readers) { return }
 
-  // This includes the events that came during the move, and any that an overlapping move had begun
-  // to release.
-  held_size = @accepted_size - began.size
+  held_size = @held_size(began)
   prove held == held_size
 
   (id, kept) = @largest_reader(began) else return

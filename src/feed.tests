@@ -187,3 +187,15 @@ test "a reader's partial matches and unread events count together" {
   feed.set_partials_size(other, count * size)
   expect feed.move_when_short() == [largest]
 }
+
+test "more room is wanted once three moves in a row have begun short of memory" {
+  var feed = Feed {}
+  feed.move_to(1)
+  feed.publish_now(1)
+  wanted = [false, false, true, false, false, false, true].map(has_memory => {
+    began = feed.move_clock(1, has_memory)
+    feed.room_wanted(began)
+  })
+
+  expect wanted == [0, 0, 0, 0, 0, 2 * scan_at(1).size, 0]
+}

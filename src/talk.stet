@@ -73,7 +73,8 @@ fn run(command: Command, edit client: Subscriber) -> Int {
       shared_state.change(SharedFeed, (state, _) => state.publish(scan, has_memory))
     }
     :move_clock(time) => {
-      began = shared_state.change(SharedFeed, (state, _) => state.move_clock(time))
+      has_memory = has_spare_memory()
+      began = shared_state.change(SharedFeed, (state, _) => state.move_clock(time, has_memory))
       release_events()
       make_room(began)
       time
@@ -101,17 +102,19 @@ fn release_events() {
 // The first test counts only events and the feed. Partial matches are in their connections' own
 // memory, so the second counts everything, and stays a tenth of the limit below the point at which
 // the runtime would reset any connection that changed the feed.
-fn has_spare_memory() -> Bool {
+fn has_spare_memory(bytes: Size = 0) -> Bool {
   margin = (runtime.read(:memory_limit) else 0) / 10
-  config.has_memory_for_growth() and runtime.reserve(margin, is_lasting: false) is not none
+  config.has_memory_for_growth(bytes)
+    and runtime.reserve(bytes + margin, is_lasting: false) is not none
 }
 
 // If memory is still short once the move has freed all that it can, a subscriber may have to give
 // way.
 fn make_room(began: Mark) {
-  if has_spare_memory() { return }
+  wanted = shared_state.read(SharedFeed, state => state.room_wanted(began))
+  if has_spare_memory(wanted) { return }
   free_unneeded_events()
-  if has_spare_memory() { return }
+  if has_spare_memory(wanted) { return }
   shared_state.change(SharedFeed, (state, tx) => state.dismiss_largest(edit tx, began))
   free_unneeded_events()
 }

@@ -43,12 +43,14 @@ fn check_many_subscriptions(edit feed: Connection, edit team: Connection) {
   ask(edit team, "CLOCK 1", "OK 1")
   ask(edit team, "SYNC", "OK 1")
 
-  // The scanner is refused, and not reset.
+  // The scanner is refused, and not reset. Each move frees some room, but never enough.
   var last_id = 3500
-  for time in 1..=2 {
+  for time in 1..=3 {
     last_id = broker.fill(edit feed, last_id + 1, id => "{time} P{id} weighed {padding}")
     ask(edit feed, "CLOCK {time + 1}", "OK {time + 1}")
   }
+
+  expect_line(edit team, "BYE memory")
 }
 
 fn check_unread_events(edit feed: Connection, edit team: Connection) {
