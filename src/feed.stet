@@ -22,6 +22,7 @@ pub type Mark { position: Int, size: Int, pub readonly clock: Seconds }
 
 // A connection that has subscriptions.
 type Reader {
+  interrupt: tasks.Notify,  // Waking this cancels whatever the connection is waiting for.
   position: Int,
   size_before: Int,            // of the events before its position
   partials_size: Int = 0,      // what its partial matches keep
@@ -325,8 +326,15 @@ pub fn Feed.dismiss_largest(edit self, edit tx: Tx, began: Mark) {
     }
   }
 
-  // Memory may only look short because one who was dismissed hasn't left yet.
-  if has_any_leaving(@readers) { return }
+  // One who was dismissed earlier has to go first. It may be stuck in a write, and its partial
+  // matches are only freed when it leaves.
+  if has_any_leaving(@readers) {
+    @readers.each((_, reader) => {
+      if reader.is_dismissed { tx.wake_all(reader.interrupt) }
+    })
+
+    return
+  }
 
   held_size = @held_size(began)
   prove held == held_size
@@ -395,12 +403,12 @@ fn Feed.kept_by(self, reader: Reader, mark: Mark) -> Int {
 pub type Cutoff = behind | memory
 
 // The reader starts at the mark.
-pub fn Feed.add_reader(edit self) -> ReaderId {
+pub fn Feed.add_reader(edit self, interrupt: tasks.Notify) -> ReaderId {
   claim not (old @readers).has(result) and @readers.get(result)?.position == @mark.position
 
   @last_reader_id += 1
   id = ReaderId(@last_reader_id)
-  @readers.put(id, Reader { position: @mark.position, size_before: @mark.size })
+  @readers.put(id, Reader { interrupt, position: @mark.position, size_before: @mark.size })
   id
 }
 

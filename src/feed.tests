@@ -8,6 +8,8 @@ fn Feed.move_to(edit self, time: Seconds) {
   while not @release(edit tx, 2) {}
 }
 
+fn Feed.join(edit self) -> ReaderId { @add_reader(tasks.Notify.new()) }
+
 fn Feed.read_ids(edit self, reader: ReaderId, max_count: Size = 100) -> List<Int> {
   @read(reader, @mark, max_count).map(event => event.id)
 }
@@ -40,7 +42,7 @@ test "a scan that's too far ahead is refused as that, even if there's no room fo
 
 test "events are read once the clock has passed them, by time and then by arrival" {
   var feed = Feed {}
-  reader = feed.add_reader()
+  reader = feed.join()
   for scan in [scan_at(7, "P2"), scan_at(9), scan_at(5), scan_at(7, "P1")] {
     _ = feed.publish(scan)
   }
@@ -65,7 +67,7 @@ test "nothing from before the clock is accepted" {
 
 test "a read stops at its mark" {
   var feed = Feed {}
-  reader = feed.add_reader()
+  reader = feed.join()
   for time in 0..2 { _ = feed.publish(scan_at(time)) }
 
   feed.move_to(1)
@@ -76,7 +78,7 @@ test "a read stops at its mark" {
 
 test "readers see nothing of a move until all of its events are released" {
   var feed = Feed { max_backlog: 0 }, tx = Tx.for_test()
-  early = feed.add_reader()
+  early = feed.join()
   for time in 0..3 { _ = feed.publish(scan_at(time)) }
 
   _ = feed.move_clock(5)
@@ -85,14 +87,14 @@ test "readers see nothing of a move until all of its events are released" {
   expect feed.mark.clock == 0 and feed.read_ids(early) == []
 
   // Another subscriber joins, and another scanner moves the clock and finishes the work.
-  late = feed.add_reader()
+  late = feed.join()
   feed.move_to(6)
   expect feed.read_ids(early) == [1, 2, 3] and feed.read_ids(late) == [1, 2, 3]
 }
 
 test "only a reader who was already too far behind is cut off" {
   var feed = Feed { max_backlog: 2 }
-  (slow, quick) = (feed.add_reader(), feed.add_reader())
+  (slow, quick) = (feed.join(), feed.join())
   for time in 0..6 { _ = feed.publish(scan_at(time)) }
 
   feed.move_to(3)
@@ -104,7 +106,7 @@ test "only a reader who was already too far behind is cut off" {
 
 test "the log isn't kept for a reader who has left" {
   var feed = Feed {}
-  reader = feed.add_reader()
+  reader = feed.join()
   _ = feed.publish(scan_at(1))
   feed.move_to(2)
   feed.remove_reader(reader)
@@ -132,7 +134,7 @@ fn Feed.move_when_short(edit self) -> List<ReaderId> {
 
 test "the reader with the most unread is dismissed, and only its events are freed" {
   var feed = Feed {}
-  (quick, slow) = (feed.add_reader(), feed.add_reader())
+  (quick, slow) = (feed.join(), feed.join())
   feed.publish_now(3)
   expect feed.move_when_short() == []
   expect feed.read_ids(quick, max_count: 2) == [1, 2]
@@ -148,7 +150,7 @@ test "the reader with the most unread is dismissed, and only its events are free
 test "a reader stays if it keeps less than the held events, or nothing" {
   (unread, held, is_dismissed) = each((2, 3, false), (2, 2, true), (1, 0, true), (0, 0, false))
   var feed = Feed {}
-  reader = feed.add_reader()
+  reader = feed.join()
   feed.publish_now(unread)
   feed.move_to(1)
   feed.publish_now(held)
@@ -157,7 +159,7 @@ test "a reader stays if it keeps less than the held events, or nothing" {
 
 test "events that an overlapping move has begun to release still count as held" {
   var feed = Feed {}, tx = Tx.for_test()
-  _ = feed.add_reader()
+  _ = feed.join()
   feed.publish_now(2)
   feed.move_to(1)
   feed.publish_now(3)
@@ -168,7 +170,7 @@ test "events that an overlapping move has begun to release still count as held" 
 
 test "a reader who was cut off for being behind keeps no unread events" {
   var feed = Feed { max_backlog: 2 }
-  _ = feed.add_reader()
+  _ = feed.join()
   feed.publish_now(3)
   feed.move_to(1)
   expect feed.move_when_short() == []
@@ -177,7 +179,7 @@ test "a reader who was cut off for being behind keeps no unread events" {
 test "a reader's partial matches and unread events count together" {
   size = scan_at(0).size
   var feed = Feed {}
-  (both, other) = (feed.add_reader(), feed.add_reader())
+  (both, other) = (feed.join(), feed.join())
   feed.publish_now(2)
   feed.move_to(1)
   _ = feed.read_ids(other)

@@ -329,11 +329,11 @@ test "a subscriber who stops reading holds up nobody, and later gets every match
 }
 
 // Returns lines that load this many parcels, and what a subscription to all loadings is then sent.
-fn loadings(count: Int) -> (Text, Text) {
+fn loadings(count: Int, time: Int = 10) -> (Text, Text) {
   var lines = "", news = ""
   for id in 1..=count {
-    lines.add("EVENT 10 P{id} loaded\n")
-    news.add("MATCH all P{id} 1\nSEEN {id} 10 P{id} loaded\n")
+    lines.add("EVENT {time} P{id} loaded\n")
+    news.add("MATCH all P{id} 1\nSEEN {id} {time} P{id} loaded\n")
   }
 
   (lines, news)
@@ -417,5 +417,36 @@ test "a subscription that has ended doesn't count, and a CLOCK can end its own c
     expect send("a", "UNSUBSCRIBE t\n") == "OK 2\n"
     expect send("b", "CLOCK 2\nSYNC\n") == "OK 2\nBYE memory\n"
     expect send("a", "CLOCK 3\nSYNC\n") == "OK 3\nOK 3\n"
+  })
+}
+
+test "a subscriber who is stuck in a write is reset by the next CLOCK, before another is ended" {
+  (lines, news) = loadings(2500, time: 0)
+  with_server(() => {
+    subscribe_to_keep("stalled", "loaded")
+    subscribe_to_keep("small", "weighed")
+    _ = send("stalled", "SUBSCRIBE all loaded\n")
+    _ = send("feed", lines)
+    run_short_after(["weighed"])
+    for time in 2..=3 { _ = send("feed", "CLOCK {time}\n") }
+
+    expect send("small", "SYNC\n") == "OK 3\n"
+
+    // It has left without reading, so the other is now the largest.
+    _ = send("feed", "CLOCK 4\n")
+    expect receive("small") == "BYE memory\n"
+    expect news.starts_with(receive("stalled"))
+  })
+}
+
+test "a subscriber is told why it gave way, however many CLOCKs come at once" {
+  with_server(() => {
+    subscribe_to_keep("large", "loaded")
+    subscribe_to_keep("empty", "damaged")
+    run_short_after(["loaded"])
+    replies = simulate(only: [], () => tasks.map_index(3, i => send("{i}", "CLOCK 2\nCLOCK 2\n")))
+    expect replies.all(reply => reply == "OK 2\nOK 2\n")
+    expect receive("large") == "BYE memory\n"
+    expect send("empty", "SYNC\n") == "OK 2\n"
   })
 }

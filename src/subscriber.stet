@@ -26,6 +26,10 @@ fn remove_reader(id: ReaderId) {
   shared_state.change(SharedFeed, (state, _) => state.remove_reader(id))
 }
 
+fn is_dismissed(id: ReaderId) -> Bool {
+  shared_state.read(SharedFeed, state => state.is_dismissed(id))
+}
+
 // Do this before any wait, so that the feed knows the present size whenever the clock moves. It
 // fails if the reader has been dismissed.
 fn report(id: ReaderId, kept: Tally) {
@@ -35,6 +39,7 @@ fn report(id: ReaderId, kept: Tally) {
 type Subscription { name: Text, timeline: Timeline }
 
 pub type Subscriber {
+  interrupt: tasks.Notify,
   reader: Reader? = none,  // There's one while there are subscriptions.
   subscriptions: List<Subscription> = [],
   kept: Tally = Tally(),
@@ -44,7 +49,7 @@ pub type Subscriber {
 }
   claim (@reader is none) == @subscriptions.is_empty()
 
-pub fn Subscriber.new() -> Subscriber { Subscriber {} }
+pub fn Subscriber.new(interrupt: tasks.Notify) -> Subscriber { Subscriber { interrupt } }
 
 pub type SubscriptionError = name_taken | too_many | unknown_name
 
@@ -61,8 +66,10 @@ pub fn Subscriber.subscribe(edit self, name: Str, take pattern: Pattern, limit: 
   if @subscriptions.size >= max_subscriptions { fail SubscriptionError.too_many }
 
   if @reader is none {
-    (id, clock) =
-      shared_state.change(SharedFeed, (state, _) => (state.add_reader(), state.mark.clock))
+    (id, clock) = shared_state.change(
+      SharedFeed,
+      (state, _) => (state.add_reader(@interrupt), state.mark.clock),
+    )
     @reader = Reader { id }
     @clock = clock
   }
@@ -87,9 +94,7 @@ fn current_mark() -> Mark { shared_state.read(SharedFeed, state => state.mark) }
 // Whether `catch_up` has anything to do.
 pub fn Subscriber.has_news(self) -> Bool { current_mark().clock > @clock or @is_dismissed() }
 
-fn Subscriber.is_dismissed(self) -> Bool {
-  @reader?.id is some(id) and shared_state.read(SharedFeed, state => state.is_dismissed(id))
-}
+fn Subscriber.is_dismissed(self) -> Bool { @reader?.id is some(id) and is_dismissed(id) }
 
 // Sends everything that has happened up to the feed's present clock. It stops there even if the
 // clock moves meanwhile, so a busy feed can't keep the client's commands waiting forever.
@@ -252,6 +257,10 @@ fn Output.pause_if_due(edit self, kept: Tally, edit connection: listener.Connect
   if Clock.monotonic() - @turn_began < turn_length { return }
   @send(kept, edit connection)
   connection.flush()
-  if not tasks.yield_now() { fail listener.EndReason.aborted }
+  if not tasks.yield_now() {
+    if is_dismissed(@reader) { fail Cutoff.memory }
+    fail listener.EndReason.aborted
+  }
+
   @turn_began = Clock.monotonic()
 }

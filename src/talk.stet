@@ -21,11 +21,14 @@ pub const options: listener.Options = listener.Options {
 }
 
 pub fn handle_connection(edit connection: listener.Connection) {
-  converse(edit connection) catch Cutoff(reason) { connection.send("BYE {reason.name}\n") }
+  interrupt = tasks.Notify.new().core_local()
+  tasks.cancel_on_wake(interrupt, () => converse(edit connection, interrupt)) catch Cutoff(reason) {
+    connection.send("BYE {reason.name}\n")
+  }
 }
 
-fn converse(edit connection: listener.Connection) {
-  var client = Subscriber()
+fn converse(edit connection: listener.Connection, interrupt: tasks.Notify) {
+  var client = Subscriber(interrupt)
   loop {
     client.catch_up(edit connection)
     line = next_line(edit connection, client) else continue
