@@ -224,7 +224,10 @@ fn Matcher.advance_all(edit self, event: Frozen<Event>, edit kept: Tally) -> Lis
     invariant every each in @reported { @reported.count(other => other == each) == 1 }
     invariant every each in @reported { each < @next_number and not @partials.trails.has(each) }
 
+    prove not numbers[..at].has(number)
+    prove identical(@partials.trails.get(number), (old @partials.trails).get(number))
     if @partials.offer(number, event, edit kept) is some(trail) {
+      prove completes(old @partials.trails, event, :matched(number, trail))
       @reported = proof_only(@reported + [number])
       notices.push(:matched(number, trail))
     }
