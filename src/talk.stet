@@ -9,9 +9,13 @@ import ./feed { Cutoff, Mark, Refusal, SharedFeed }
 import ./protocol { Command }
 import ./subscriber { Subscriber, SubscriptionError }
 
-// A batch and the connection's buffers have to fit in the 64 KB that it's allowed once the process
-// is short of memory.
-const release_batch_size = 32
+const release_batch_size = 128
+
+// Once the process is short of memory, a batch and the connection's buffers have to fit in 64 KB.
+const small_batch_size = 32
+
+// The runtime's sample of the memory in use is up to 10 ms old.
+const max_sample_error = 16 << 20
 
 pub const options: listener.Options = listener.Options {
   shutdown_timeout: 4s,
@@ -94,21 +98,30 @@ fn run(command: Command, edit client: Subscriber) -> Int {
 // A large move of the clock takes seconds, so other connections get turns during it. It goes on
 // even if this one is canceled, because the subscribers are waiting for it.
 fn release_events() {
-  while not shared_state.change(
-    SharedFeed,
-    (state, tx) => state.release(edit tx, release_batch_size),
-  ) {
+  loop {
+    count = if has_spare_memory() { release_batch_size } else { small_batch_size }
+    if shared_state.change(SharedFeed, (state, tx) => state.release(edit tx, count)) { return }
     _ = tasks.yield_now()
   }
 }
 
-// The first test counts only events and the feed. Partial matches are in their connections' own
-// memory, so the second counts everything, and stays a tenth of the limit below the point at which
-// the runtime would reset any connection that changed the feed.
+// The first test counts only events and the feed, and partial matches are in their connections' own
+// memory.
 fn has_spare_memory(bytes: Size = 0) -> Bool {
-  margin = (runtime.read(:memory_limit) else 0) / 10
-  config.has_memory_for_growth(bytes)
-    and runtime.reserve(bytes + margin, is_lasting: false) is not none
+  config.has_memory_for_growth(bytes) and fits_in_process(bytes)
+}
+
+// At about 90% of its limit, the runtime resets any connection that changes the feed. This stays a
+// tenth of the limit below that.
+fn fits_in_process(bytes: Size) -> Bool {
+  limit = runtime.read(:memory_limit) else return true
+
+  // The exact test would slow every EVENT by a tenth, so it's skipped while there's plenty of room.
+  if runtime.read(:memory) is some(sample) and sample + max_sample_error + bytes < limit / 2 {
+    return true
+  }
+
+  runtime.reserve(bytes + limit / 10, is_lasting: false) is not none
 }
 
 // If memory is still short once the move has freed all that it can, a subscriber may have to give
