@@ -43,9 +43,10 @@ fn check_unread_events(edit feed: Connection, edit team: Connection) {
   // Their matches are more than a socket holds, so the subscriber gets no further.
   for i in 0..31 { ask(edit team, "SUBSCRIBE s{i} loaded", "OK 0") }
 
-  // An event takes less room in the log than while it's held, so it takes several moves to fill.
+  // An event takes less room in the log than while it's held, so each move makes a little room,
+  // and it's the third that ends the subscriber.
   var last_id = 0
-  for time in 0..12 {
+  for time in 0..3 {
     last_id = broker.fill(edit feed, last_id + 1, id => "{time} P{id} loaded")
     ask(edit feed, "CLOCK {time + 1}", "OK {time + 1}")
   }
@@ -61,8 +62,7 @@ fn check_unread_events(edit feed: Connection, edit team: Connection) {
     last_matched[name] = id
   }
 
-  ask(edit feed, "CLOCK 13", "OK 13")
-  broker.publish(edit feed, last_id + 1, 20_000, id => "13 P{id} weighed")
+  broker.publish(edit feed, last_id + 1, 20_000, id => "3 P{id} weighed")
 }
 
 fn main() {
