@@ -65,7 +65,29 @@ fn check_unread_events(edit feed: Connection, edit team: Connection) {
   broker.publish(edit feed, last_id + 1, 20_000, id => "3 P{id} weighed")
 }
 
+// Once partial matches have ended, whichever way, the scanners have their room.
+fn check_ended_partials(edit feed: Connection, edit team: Connection, ending_kind: Str) {
+  for i in 0..32 {
+    ask(edit team, "SUBSCRIBE s{i} loaded THEN unloaded WITHIN 1s UNLESS canceled", "OK 0")
+  }
+
+  broker.publish(edit feed, 1, 3000, id => "0 P{id} loaded")
+  broker.publish(edit feed, 3001, 3000, id => "1 P{id - 3000} {ending_kind}")
+  ask(edit team, "CLOCK 2", "OK 2")
+  ask(edit team, "CLOCK 3", "OK 3")
+
+  // A new server holds about 13,000.
+  accepted = broker.fill(edit feed, 6001, largest_scan) - 6000
+  if accepted < 10_000 { panic("only {accepted} events were accepted") }
+}
+
 fn main() {
   broker.with_memory("16M", check_held_events)
   broker.with_memory("16M", check_unread_events)
+  for kind in ["canceled", "weighed"] {
+    broker.with_memory(
+      "64M",
+      (edit feed, edit team) => check_ended_partials(edit feed, edit team, kind),
+    )
+  }
 }
