@@ -3,6 +3,7 @@
 import ./events { Event }
 import ./partials { Partials }
 import ./patterns { Pattern }
+import ./peak { Peak }
 import ./tally { Tally }
 import ./trails { Trail, deadline_of, effect_of, follows, is_extended_by }
 
@@ -24,6 +25,7 @@ pub type Matcher {
   next_number: Int = 0,
   pub readonly partials: Partials = Partials(),
   by_parcel: Map<Text, Set<Int>> = Map(),  // the partial matches' numbers
+  peak: Peak = Peak(),
 
   // the numbers of all the matches returned so far
   reported: ProofOnly<List<Int>> = proof_only([]),
@@ -312,12 +314,26 @@ pub fn Matcher.expire_next(edit self, now: Int, edit kept: Tally) -> Expiry? {
   claim terminates
   claim @abandoned == old @abandoned
 
+  @give_back_room()
   (number, trail) = try @partials.pop_overdue(now, edit kept)
   unlist(edit @by_parcel, trail.parcel(), number)
   if not trail.awaits_missing_step() { return :dropped }
 
   @reported = proof_only(@reported + [number])
   :reported(:missing(number, trail))
+}
+
+// The tally doesn't count partial matches that have ended, so they mustn't go on taking memory.
+fn Matcher.give_back_room(edit self) {
+  claim every number: Int {
+    identical(@partials.trails.get(number), (old @partials.trails).get(number))
+  }
+
+  claim @partials.trails.size == old @partials.trails.size
+
+  if not @peak.has_passed(@partial_count()) { return }
+  @partials.shrink_to_fit()
+  @by_parcel.shrink_to_fit()
 }
 
 fn unlist(edit index: Map<Text, Set<Int>>, parcel: Str, number: Int) {

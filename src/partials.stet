@@ -20,6 +20,8 @@ pub type Partials {
 
 pub fn Partials.new() -> Partials { Partials {} }
 
+pub fn Partials.shrink_to_fit(edit self) { @trails.shrink_to_fit() }
+
 pub fn Partials.add(edit self, number: Int, take trail: Trail, edit kept: Tally) {
   proved require not @trails.has(number) and not trail.is_complete()
   claim identical(@trails.get(number), some(old trail))

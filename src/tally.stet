@@ -1,6 +1,7 @@
 // Roughly how much memory a connection's partial matches keep. They share their events, so one
 // that's in several of them counts once.
 import ./events { Event }
+import ./peak { Peak }
 import ./trails { Trail }
 
 const partial_overhead = 300  // in bytes, with its places in the indexes
@@ -8,6 +9,7 @@ const partial_overhead = 300  // in bytes, with its places in the indexes
 pub type Tally {
   pub readonly size: Int = 0,
   use_counts: Map<Int, Int> = Map(),  // by the event's id
+  peak: Peak = Peak(),
 }
 
 pub fn Tally.new() -> Tally { Tally {} }
@@ -34,4 +36,6 @@ pub fn Tally.remove_partial(edit self, trail: Trail) {
       @size -= event.scan.size
     }
   }
+
+  if @peak.has_passed(@use_counts.size) { @use_counts.shrink_to_fit() }
 }
