@@ -1,7 +1,7 @@
 # Notes
 
 ## Open questions about the spec
-- **Who gives way when memory is short?** Today, the scanners. A subscriber's unread events, and those in its partial matches, use the process's memory and not its connection's 2 GiB. So on a machine that's too small for the limits, one subscriber can get everyone's new events `ERR full`, which falls short of rule 6. A stalled one is reset after a minute, but one that's slow or has many partial matches stays. Cutting it off sooner would lose its partial matches, even if it was only busy with one large move of the clock.
+None.
 
 ## Rules that must always hold
 1. A match never mixes events from different parcels.
@@ -13,6 +13,7 @@
 7. Every match is reported, unless I'm told that it was abandoned or my subscription ends first.
 8. The clock never goes back, and each accepted event is matched once, in order of time.
 9. Once the clock has left 0, no command moves it, or adds an event, more than 30 days ahead.
+10. No subscriber can keep the scanners refused while the clock goes on moving.
 
 ## Other rules
 - There's no sign-in, so anyone who can connect may publish, subscribe or move the clock.
@@ -25,11 +26,13 @@
 - A connection whose own partial matches use up the process's memory may be reset with no `BYE` and no count, even below its own limits.
 - Two events are the same if their time, parcel, kind and fields are, in any order of fields. A retry that comes after the clock has passed its time gets `ERR late`, even if the first copy was accepted.
 - A time is at most the last second of the year 9999, so one in milliseconds is refused.
-- A new event also gets `ERR full` when the process is short of memory, but a retry still gets its id, and a late one `ERR late`. An event's memory is freed by the first `CLOCK` after every subscriber has read it, unless a partial match has it. So it takes two to make room: one that releases the events, and one that frees them.
+- A new event also gets `ERR full` when the process is short of memory, but a retry still gets its id, and a late one `ERR late`. An event's memory is freed by the first `CLOCK` after every subscriber has read it, unless a partial match has it. So while there are subscribers it takes two to make room: one that releases the events, and one that frees them.
+- Any accepted `CLOCK` can end a connection for memory, even one that repeats the clock's time, and even the connection that sent it. It doesn't wait for subscribers, so one can be ended while it's busy with the move before, or for partial matches that this move would have expired.
+- A connection that keeps nothing is never sent `BYE memory`. Of two that keep the same, either may be. Events that arrive while a `CLOCK` is at work count as held when it came.
 - An event's fields come back sorted by name. A field can't be empty or be given twice.
 - A pattern is refused if a variable appears only once, since that's usually a misspelling. A value in a pattern can't begin with `$`.
 - An event acts on existing partial matches before it starts a new one, so it can use the room that it frees, under either limit.
 - Notices of different subscriptions may be interleaved in any order, but a match's lines stay together.
 - A blank line, an unknown verb, invalid UTF-8, a control character (even a tab) or a mark that sets the direction of text closes the connection.
 - A connection with no subscriptions is closed after a minute of silence. Any connection is closed if it stops for a minute partway through a line, or closes its sending side.
-- A connection that reads nothing for a minute while output is waiting, or goes over its memory limit, is reset with no `BYE`.
+- A connection that reads nothing for a minute while output is waiting, or goes over its memory limit, is reset with no `BYE`. A reset may cut its last notice short.

@@ -71,7 +71,7 @@ These arrive between replies. Each subscription's notices are in order of time.
 |-|-|
 | `MATCH name parcel n` | A match. The next n lines are its proof: a `SEEN id event` for each step that happened, and then `MISSING kind deadline` if the pattern ends with `NO`. |
 | `ABANDONED name total id event` | The subscription was at its `LIMIT`, or had 100 partial matches for this parcel, so the partial match that this event started was abandoned. `total` is how many have been since it began. |
-| `BYE reason` | The connection is closing: `behind`, `idle`, `too-long`, `not-a-command`, `full` or `shutdown`. |
+| `BYE reason` | The connection is closing: `behind`, `memory`, `idle`, `too-long`, `not-a-command`, `full` or `shutdown`. |
 
 ## Limits
 | What | At most |
@@ -84,7 +84,18 @@ These arrive between replies. Each subscription's notices are in order of time.
 | A line, an event, a pattern | 1,024 bytes, 32 fields, 16 steps |
 | A connection | 32 subscriptions, and 2 GiB of memory, not counting the events in its partial matches |
 
-On one core it took about 130,000 events a second with one subscription. Holding 250,000 of the longest events took 0.8 GB. A slow subscriber's unread events, and those in partial matches, take memory too, and new events get `ERR full` once they all come to 70% of the process's limit (`STET_MEMORY`, or else the machine's). A subscriber whose partial matches use up the rest is reset, with no `BYE`.
+On one core it took about 130,000 events a second with one subscription. Holding 250,000 of the longest events took 0.8 GB.
+
+## When memory is short
+Memory is short once the events come to 70% of the process's limit (`STET_MEMORY`, or else the machine's), or everything in it to about 80%. New events then get `ERR full`.
+
+**The subscriber gives way.** If memory is still short once a `CLOCK` has freed what it can, the connection that keeps the most is ended with `BYE memory`, and what it kept is freed. Scanners may be refused for a few moves of the clock meanwhile.
+- A connection keeps its partial matches, the events in them, and the events that it hasn't read from earlier moves of the clock. Sizes are estimates, and an event counts once however many partial matches have it.
+- Nobody is ended if the events that were held when the `CLOCK` came take more than that connection keeps. Then the scanners filled the memory.
+- Freeing a little at each move isn't enough. From the third `CLOCK` in a row that comes while memory is short, it's still short unless there's room for twice the events that were held.
+- A connection that isn't reading can't be sent its `BYE`. If it's still there at the next `CLOCK` that leaves memory short, it's reset, and that `CLOCK` ends nobody else. So if several connections keep the same events, making room takes a move or two for each.
+
+A connection whose own partial matches use up the process's memory may instead be reset at once, with no `BYE`.
 
 ## What's proved
 **The feed,** for any commands in any order:
@@ -93,6 +104,7 @@ On one core it took about 130,000 events a second with one subscription. Holding
 - An event is refused as late exactly when it's from before the clock, and as full only when it's new and there's no room. A repeat is never accepted as a new event, and gets the first copy's id unless it's late.
 - No accepted event is lost. It's held until the clock has passed it, and released once, in order of time and then of arrival. Subscribers see a move of the clock only when all the events from before it have been released.
 - A subscriber reads the released events with no gaps or repeats, or else is cut off.
+- When it's asked to choose a connection to give way, it only chooses one that keeps something, and no less than any other or than the held events. If there's such a connection, one is chosen, unless an earlier one is still leaving. This goes by the sizes that connections report for their partial matches.
 
 **A connection,** each time it catches up with the feed:
 - Every one of its subscriptions is given all the events that it reads, in order, and no others.
@@ -121,13 +133,14 @@ The feed and a connection are proved separately, since other connections act bet
 - That an event with its fields in another order counts as a repeat.
 - That `SUBSCRIBE` starts a subscription with the pattern and the limit that were asked for, and that `UNSUBSCRIBE` ends the right one.
 - That `CLOCK` finishes releasing its events and wakes the subscribers, and that a subscription begins at the time in its reply.
-- That only a subscriber who is too far behind is cut off, and that others get their turns while one is busy or has stopped reading.
+- That no subscriber can keep the scanners refused: noticing that memory is short, the sizes of events and partial matches, and that the chosen connection ends and its memory is freed.
+- That only a subscriber who is too far behind is sent `BYE behind`, and that others get their turns while one is busy or has stopped reading.
 - The limits on sizes and memory, timeouts and shutdown.
 
-The tests compare the whole server with a plain model, on random patterns with up to two variables. There, several connections each have several subscriptions, which begin and end while events are held. Other tests race scanners and subscribers against the clock. Scripts run the built program with the most events and partial matches that it allows, until it's short of memory, and with a connection that goes over its cap, which takes 2.3 GB. Others expire millions of partial matches at once, and time those that share a parcel id.
+The tests compare the whole server with a plain model, on random patterns with up to two variables. There, several connections each have several subscriptions, which begin and end while events are held. Other tests race scanners and subscribers against the clock. Scripts run the built program with the most events and partial matches that it allows, until it's short of memory, and with a connection that goes over its cap, which takes 2.3 GB. Others expire millions of partial matches at once, time those that share a parcel id, and fill a small server with random subscribers who never read.
 
 ## The code
 - **main** starts the listener, **talk** runs each connection, and **protocol** reads commands and writes notices.
 - **feed** is the only shared state: the clock, the **held** events with the order of their **turns**, and a log of those that the clock has passed.
-- **subscriber** reads that log in the connection's own task. Each subscription has a **timeline**, which keeps events in order for its **matcher**. That has its **partials**, each of which is a trail, in **trails**.
+- **subscriber** reads that log in the connection's own task. Each subscription has a **timeline**, which keeps events in order for its **matcher**. That has its **partials**, each of which is a trail, in **trails**. A **tally** measures what a connection's partial matches keep, and **peak** says when to give back their room.
 - **events**, **patterns**, **pattern_parser** and **syntax** have the data and how it's written.
