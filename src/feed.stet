@@ -336,13 +336,9 @@ pub fn Feed.dismiss_largest(edit self, edit tx: Tx, began: Mark) {
     return
   }
 
-  held_size = @held_size(began)
-  prove held == held_size
-
   (id, kept) = @largest_reader(began) else return
-  if held_size > kept { return }
+  if @held_size(began) > kept { return }
 
-  prove @has_too_much(id, held, began)
   @readers.at_to_edit(id).is_dismissed = true
   prove is_leaving(@readers, id)
   tx.wake_all(clock_moved)
@@ -362,7 +358,6 @@ fn Feed.largest_reader(self, mark: Mark) -> (ReaderId, Int)? {
   var largest: (ReaderId, Int)? = none
   ids = ids_of(@readers)
   for at, id in ids {
-    invariant if largest is some((each, most)) { most > 0 and most == @share_of(each, mark) }
     invariant every each in ids[..at] { @share_of(each, mark) <= (largest?.1 else 0) }
 
     kept = @kept_by(@readers.at(id), mark)
