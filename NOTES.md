@@ -9,15 +9,18 @@ None.
 3. I'm never told of the same match twice.
 4. The events sent with a match prove it: they fit my steps, in order and in time, their fields agree, and nothing that I forbade came between them.
 5. I never have more partial matches than my limit, nor more than 100 for one parcel in a subscription, and I'm told exactly how many were abandoned.
-6. My matches have no silent gaps. If I read too slowly my connection ends, and nobody else is held up.
+6. My matches have no silent gaps. If I read too slowly my connection ends, or my kept subscription does, and nobody else is held up.
 7. Every match is reported, unless I'm told that it was abandoned or my subscription ends first.
 8. The clock never goes back, and each accepted event is matched once, in order of time.
 9. Once the clock has left 0, no command moves it, or adds an event, more than 30 days ahead.
 10. No subscriber can keep the scanners refused while the clock goes on moving.
+11. However often I disconnect and resume, a kept subscription gives me just the notices that an unbroken ordinary one would, in the same order, unless it tells me that it ended.
+12. A notice has one number, and a number one text. It's sent again only when a `RESUME` asks for it, and no `RESUME` brings back an acknowledged one.
+13. No kept subscription, attached or not, can keep the scanners refused while the clock goes on moving.
 
 ## Other rules
 - There's no sign-in, so anyone who can connect may publish, subscribe or move the clock.
-- Nothing survives a restart, and no subscription survives a disconnection.
+- Nothing survives a restart, and only a kept subscription survives a disconnection.
 - Only `CLOCK` moves the clock. An event from before it is refused, so a feed that runs the clock too early can make a step look missing.
 - Events in the same second go by arrival. So if a loading arrives after an unloading with the same time, the parcel is reported lost.
 - A step takes the first event that fits. So `a THEN b WITHIN 10s THEN c WITHIN 10s` doesn't match a at 0, b at 1, b at 9 and c at 15. Nor does `loaded THEN arrived depot=$d … THEN arrived depot=$d …` match a parcel that arrives at oslo, bergen and bergen.
@@ -36,3 +39,6 @@ None.
 - A blank line, an unknown verb, invalid UTF-8, a control character (even a tab) or a mark that sets the direction of text closes the connection.
 - A connection with no subscriptions is closed after a minute of silence. Any connection is closed if it stops for a minute partway through a line, or closes its sending side.
 - A connection that reads nothing for a minute while output is waiting, or goes over its memory limit, is reset with no `BYE`. A reset may cut its last notice short.
+- A notice counts as sent once the server begins to write it, even if it never arrives.
+- A kept subscription that has ended still counts as attached, so its connection isn't closed for silence. Its `UNSUBSCRIBE` gets `OK 0`.
+- Notices that are dropped for memory don't count as acknowledged, so `ACK` and `RESUME` take the same numbers as before.
