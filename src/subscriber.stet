@@ -6,14 +6,13 @@ import server/listener
 import ./events { Event }
 import ./feed { Cutoff, Feed, Mark, ReaderId, SharedFeed }
 import ./matcher { Matcher, Notice }
+import ./outlets { Outlet }
 import ./patterns { Pattern }
-import ./protocol
 import ./tally { Tally }
 import ./timeline { Timeline }
 
 const max_subscriptions = 32
 const batch_size = 512  // how many events are taken from the log at once
-const max_unsent_size = 16 << 10
 
 // How long matching may go on before other connections get a turn. A scanner's turn is much
 // shorter, so a subscriber can keep up with a feed that sends as fast as it's able to.
@@ -98,7 +97,7 @@ fn Subscriber.is_dismissed(self) -> Bool { @reader?.id is some(id) and is_dismis
 
 // Sends everything that has happened up to the feed's present clock. It stops there even if the
 // clock moves meanwhile, so a busy feed can't keep the client's commands waiting forever.
-pub fn Subscriber.catch_up(edit self, edit connection: listener.Connection) {
+pub fn Subscriber.catch_up(edit self, edit outlet: any Outlet) {
   // **Never beyond the feed's clock.**
   claim before Matcher.expire_next(_, now, _) {
     any Feed.read(state, _, _, _) returned _ { now <= state.clock }
@@ -137,15 +136,15 @@ pub fn Subscriber.catch_up(edit self, edit connection: listener.Connection) {
       )
 
       batch = next_batch(reader, mark)
-      observe_all(edit @subscriptions, batch, edit @kept, edit output, edit connection)
+      observe_all(edit @subscriptions, batch, edit @kept, edit output, edit outlet)
       if batch.size < batch_size { break }
     }
 
     for edit each in @subscriptions {
-      each.expire(mark.clock, edit @kept, edit output, edit connection)
+      each.expire(mark.clock, edit @kept, edit output, edit outlet)
     }
 
-    output.send(@kept, edit connection)
+    output.send(@kept, edit outlet)
   }
 
   @clock = mark.clock
@@ -186,7 +185,7 @@ fn observe_all(
   batch: [Frozen<Event>],
   edit kept: Tally,
   edit output: Output,
-  edit connection: listener.Connection,
+  edit outlet: any Outlet,
 ) {
   claim before Matcher.expire_next(_, now, _) {
     any event in batch { now == event.scan.time }
@@ -195,7 +194,7 @@ fn observe_all(
   claim if succeeds { have_seen(batch, old subscriptions, subscriptions) }
 
   for event in batch {
-    for edit each in subscriptions { each.observe(event, edit kept, edit output, edit connection) }
+    for edit each in subscriptions { each.observe(event, edit kept, edit output, edit outlet) }
   }
 }
 
@@ -204,16 +203,14 @@ fn Subscription.observe(
   event: Frozen<Event>,
   edit kept: Tally,
   edit output: Output,
-  edit connection: listener.Connection,
+  edit outlet: any Outlet,
 ) {
   claim if succeeds { identical(@timeline.seen, old @timeline.seen + [event]) }
 
-  @expire(event.scan.time, edit kept, edit output, edit connection)
-  for notice in @timeline.observe(event, edit kept) {
-    output.add(@name, notice, kept, edit connection)
-  }
+  @expire(event.scan.time, edit kept, edit output, edit outlet)
+  for notice in @timeline.observe(event, edit kept) { output.add(@name, notice, kept, edit outlet) }
 
-  output.pause_if_due(kept, edit connection)
+  output.pause_if_due(kept, edit outlet)
 }
 
 fn Subscription.expire(
@@ -221,42 +218,34 @@ fn Subscription.expire(
   now: Int,
   edit kept: Tally,
   edit output: Output,
-  edit connection: listener.Connection,
+  edit outlet: any Outlet,
 ) {
   claim identical(@timeline.seen, old @timeline.seen)
   claim if succeeds { @timeline.has_none_overdue(now) }
 
   while @timeline.expire_next(now, edit kept) is some(expiry) {
-    if expiry is :reported(notice) { output.add(@name, notice, kept, edit connection) }
-    output.pause_if_due(kept, edit connection)
+    if expiry is :reported(notice) { output.add(@name, notice, kept, edit outlet) }
+    output.pause_if_due(kept, edit outlet)
   }
 }
 
 // Collects notices into larger writes.
 type Output { reader: ReaderId, unsent: Text = "", turn_began: MonotonicTime }
 
-fn Output.add(
-  edit self,
-  name: Str,
-  notice: Notice,
-  kept: Tally,
-  edit connection: listener.Connection,
-) {
-  @unsent.add(protocol.notice_text(name, notice))
-  if @unsent.size >= max_unsent_size { @send(kept, edit connection) }
+fn Output.add(edit self, name: Str, notice: Notice, kept: Tally, edit outlet: any Outlet) {
+  if outlet.add(name, notice, edit @unsent) { @send(kept, edit outlet) }
 }
 
-fn Output.send(edit self, kept: Tally, edit connection: listener.Connection) {
+fn Output.send(edit self, kept: Tally, edit outlet: any Outlet) {
   report(@reader, kept)
-  if @unsent.is_empty() { return }
-  connection.send(@unsent)
+  outlet.deliver(@unsent)
   @unsent.clear()
 }
 
-fn Output.pause_if_due(edit self, kept: Tally, edit connection: listener.Connection) {
+fn Output.pause_if_due(edit self, kept: Tally, edit outlet: any Outlet) {
   if Clock.monotonic() - @turn_began < turn_length { return }
-  @send(kept, edit connection)
-  connection.flush()
+  @send(kept, edit outlet)
+  outlet.end_turn()
   if not tasks.yield_now() {
     if is_dismissed(@reader) { fail Cutoff.memory }
     fail listener.EndReason.aborted

@@ -1,0 +1,30 @@
+// Where a subscriber's notices go.
+import server/listener { Connection, EndReason }
+import ./matcher { Notice }
+import ./protocol
+
+pub const max_unsent_size = 16 << 10
+
+pub trait Outlet {
+  // Takes a notice without waiting. Any text that's left in `unsent` is later passed to `deliver`.
+  // Returns true if that has to be called before more is added.
+  add(edit self, name: Str, notice: Notice, edit unsent: Text) -> Bool
+
+  deliver(edit self, unsent: Str) fails EndReason
+
+  // Lets go of anything that it's holding back, since others are about to have a turn.
+  end_turn(edit self) fails EndReason
+}
+
+pub Connection is Outlet {
+  fn add(edit self, name: Str, notice: Notice, edit unsent: Text) -> Bool {
+    unsent.add(protocol.notice_text(name, notice))
+    unsent.size >= max_unsent_size
+  }
+
+  fn deliver(edit self, unsent: Str) {
+    if not unsent.is_empty() { @send(unsent) }
+  }
+
+  fn end_turn(edit self) { @flush() }
+}
