@@ -10,7 +10,8 @@ import ./syntax { Seconds }
 const max_seconds_ahead = 2_592_000
 const max_short_moves = 2
 
-pub const clock_moved = tasks.Notify.new()
+// This is woken whenever a connection or a keeper may have more to do.
+pub const news = tasks.Notify.new()
 
 pub shared port SharedFeed = SharedState<Feed>
 
@@ -228,7 +229,7 @@ pub fn Feed.release(edit self, edit tx: Tx, max_count: Size) -> Bool {
 
     if not (@free_next() or @release_next()) {
       @mark = Mark { position: @log_end, size: @released_size, clock: @clock }
-      tx.wake_all(clock_moved)
+      tx.wake_all(news)
       return true
     }
   }
@@ -341,7 +342,7 @@ pub fn Feed.dismiss_largest(edit self, edit tx: Tx, began: Mark) {
 
   @readers.at_to_edit(id).is_dismissed = true
   prove is_leaving(@readers, id)
-  tx.wake_all(clock_moved)
+  tx.wake_all(news)
 }
 
 fn has_any_leaving(readers: Table<ReaderId, Reader>) -> Bool {
@@ -408,6 +409,8 @@ pub fn Feed.add_reader(edit self, interrupt: tasks.Notify) -> ReaderId {
 }
 
 pub fn Feed.remove_reader(edit self, reader: ReaderId) { @readers.remove(reader) }
+
+pub fn Feed.has_reader(self, reader: ReaderId) -> Bool { @readers.has(reader) }
 
 pub fn Feed.is_dismissed(self, reader: ReaderId) -> Bool { @readers.at(reader).is_dismissed }
 

@@ -7,7 +7,9 @@ import net
 import tasks
 import server/listener
 import ./feed { SharedFeed }
+import ./keeper
 import ./matcher { Matcher }
+import ./registry { Kept, Registry }
 import ./subscriber { Subscriber }
 import ./talk
 
@@ -22,7 +24,7 @@ data Options is cli.Cli {
 // The exit code is 2 for a bad option, and 1 for any other failure.
 fn main() {
   Options { listen: address } = cli.read<Options>("broker")
-  with SharedFeed = feed.new() {
+  with SharedFeed = feed.new(), Kept = Registry() {
     has_listened = listener.serve(
       address.host,
       address.port,
@@ -30,6 +32,7 @@ fn main() {
       port => Console.line("listening on {address.line_with_port(port)}"),
       connection => talk.handle_connection(edit connection),
       talk.send_goodbye,
+      background: () => keeper.run_all(talk.options.limits),
     )
     if not has_listened { tasks.quit(1) }
   }

@@ -450,3 +450,51 @@ test "a subscriber is told why it gave way, however many CLOCKs come at once" {
     expect send("empty", "SYNC\n") == "OK 2\n"
   })
 }
+
+// ## Kept subscriptions
+
+const keep_lost = "KEEP lost loaded THEN NO unloaded WITHIN 2h\n"
+
+test "a kept subscription's notices are numbered, and come before a later reply" {
+  with_server(() => {
+    _ = send("feed", "EVENT 1 P1 loaded\nEVENT 2 P2 loaded\nEVENT 3 P3 loaded\nCLOCK 2\n")
+    expect send("a", "KEEP all loaded\n{keep_lost}CLOCK 3\nSYNC\n")
+      == "OK 2\nOK 2\nOK 3\nNOTICE all 1\nMATCH all P2 1\nSEEN 2 2 P2 loaded\nOK 3\n"
+
+    wait(5m)
+    _ = send("clock", "CLOCK 4\n")
+    expect receive("a") == "NOTICE all 2\nMATCH all P3 1\nSEEN 3 3 P3 loaded\n"
+    expect send("a", "UNSUBSCRIBE lost\nKEPT\n{keep_lost}") == "OK 2\nOK all\nOK 4\n"
+
+    since = checkpoint()
+    send_sigterm()
+    expect receive("a") == "BYE shutdown\n" and since.exit_codes() == [0]
+  })
+}
+
+fn keep_many(connection: Str, count: Int) {
+  lines = List.filled_by(count, i => "KEEP {connection}{i} loaded\n").join("")
+  expect send(connection, lines) == "OK 0\n".repeat(count)
+}
+
+test "kept names are the server's, which has up to 100, and count toward a connection's 32" {
+  with_server(() => {
+    expect send("a", "KEEP b loaded\nKEEP a loaded\nSUBSCRIBE a loaded\n")
+      == "OK 0\nOK 0\nERR name-taken\n"
+    expect send("b", "KEPT\nKEEP a damaged\nSUBSCRIBE a damaged\n")
+      == "OK a b\nERR name-taken\nOK 0\n"
+    expect send("b", "SUBSCRIBE c damaged\nKEEP c damaged\nUNSUBSCRIBE b\n")
+      == "OK 0\nERR name-taken\nERR unknown-name\n"
+
+    keep_many("a", 30)
+    expect send("a", "KEEP z loaded\nSUBSCRIBE z loaded\n") == "ERR too-many\nERR too-many\n"
+    for other in ["d", "e", "f", "g"] {
+      keep_many(other, 17)
+      close(other)
+    }
+
+    expect send("a", "KEEP d0 loaded\n") == "ERR name-taken\n"
+    expect send("b", "KEEP c loaded\n") == "ERR name-taken\n"
+    expect send("c", "KEEP z loaded\n") == "ERR too-many\n"
+  })
+}

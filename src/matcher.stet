@@ -15,6 +15,15 @@ pub type Notice =
   | missing(number: Int, trail: Trail)           // The last step didn't, as the pattern asked.
   | abandoned(total: Int, event: Frozen<Event>)  // There was no room for what this event started.
 
+// A notice is due once the clock has passed this time.
+pub fn Notice.time(self) -> Int {
+  match self {
+    :matched(_, trail) => trail.last_time()
+    :missing(_, trail) => trail.deadline()
+    :abandoned(_, event) => event.scan.time
+  }
+}
+
 // What becomes of a partial match once its deadline has passed.
 pub type Expiry = reported(Notice) | dropped
 

@@ -1,6 +1,7 @@
 // The lines that clients send, and the notices that subscribers receive.
 import ./events { Scan }
 import ./matcher { Notice }
+import ./outbox { Entry }
 import ./pattern_parser
 import ./patterns { Pattern }
 import ./syntax { Seconds, SyntaxError }
@@ -12,10 +13,15 @@ const max_partials = 100_000
 // How many partial matches one subscription may have.
 pub type PartialLimit = Int where 1 <= it <= max_partials
 
+// What SUBSCRIBE and KEEP ask for.
+pub data Request { name: Text, pattern: Pattern, limit: PartialLimit }
+
 pub type Command =
   | publish(Frozen<Scan>)
   | move_clock(Seconds)
-  | subscribe(name: Text, pattern: Pattern, limit: PartialLimit)
+  | subscribe(Request)
+  | keep(Request)
+  | list_kept
   | unsubscribe(name: Text)
   | sync
 
@@ -30,22 +36,24 @@ pub fn parse_command(line: [u8]) -> Command? {
   match try words.first() {
     "EVENT" => :publish(Frozen.of(events.parse_scan(words[1..])))
     "CLOCK" => :move_clock(syntax.parse_time(only_argument(words)))
-    "SUBSCRIBE" => parse_subscribe(words[1..])
+    "SUBSCRIBE" => :subscribe(parse_request(words[1..]))
+    "KEEP" => :keep(parse_request(words[1..]))
+    "KEPT" if words.size == 1 => :list_kept
     "UNSUBSCRIBE" => :unsubscribe(syntax.parse_name(only_argument(words)))
     "SYNC" if words.size == 1 => :sync
-    "SYNC" => fail SyntaxError { reason: "SYNC takes no words" }
+    "KEPT" | "SYNC" => fail SyntaxError { reason: "{words[0]} takes no words" }
     else => none
   }
 }
 
-fn parse_subscribe(words: [Str]) -> Command {
+fn parse_request(words: [Str]) -> Request {
   name = words.first() else fail SyntaxError { reason: "a subscription needs a name and a pattern" }
   (limit, pattern) = match words {
     [_, "LIMIT", count, ..] => (parse_limit(count), words[3..])
     else => (max_partials, words[1..])
   }
 
-  :subscribe(syntax.parse_name(name), pattern_parser.parse(pattern), limit)
+  Request { name: syntax.parse_name(name), pattern: pattern_parser.parse(pattern), limit }
 }
 
 fn parse_limit(word: Str) -> PartialLimit {
@@ -67,6 +75,15 @@ pub fn notice_text(subscription: Str, notice: Notice) -> Text {
     }
     :abandoned(total, event) => "ABANDONED {subscription} {total} {event.id} {event.scan.text()}\n"
   }
+}
+
+pub fn entry_text(subscription: Str, number: Int, entry: Entry) -> Text {
+  text = match entry {
+    :notice(notice) => notice_text(subscription, notice)
+    :ended(reason) => "ENDED {subscription} {reason.name}\n"
+  }
+
+  "NOTICE {subscription} {number}\n{text}"
 }
 
 fn match_text(subscription: Str, trail: Trail, line_count: Int) -> Text {

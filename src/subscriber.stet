@@ -1,5 +1,5 @@
-// One connection's subscriptions. Its own task does their matching as it reads the feed's log, so a
-// slow client just falls behind, and holds up nobody else.
+// The subscriptions of one connection or keeper. Its own task does their matching as it reads the
+// feed's log, so a slow one just falls behind, and holds up nobody else.
 import shared_state
 import tasks
 import server/listener
@@ -11,15 +11,24 @@ import ./patterns { Pattern }
 import ./tally { Tally }
 import ./timeline { Timeline }
 
-const max_subscriptions = 32
 const batch_size = 512  // how many events are taken from the log at once
 
 // How long matching may go on before other connections get a turn. A scanner's turn is much
 // shorter, so a subscriber can keep up with a feed that sends as fast as it's able to.
-const turn_length = 20ms
+pub const turn_length = 20ms
 
-// However the connection ends, the feed stops keeping the log for it.
-unique type Reader { id: ReaderId } cleanup remove_reader(id)
+// However its task ends, the feed stops keeping the log for it.
+pub unique type Reader { pub readonly id: ReaderId } cleanup remove_reader(id)
+
+// Also returns the time from which it reads.
+pub fn add_reader(interrupt: tasks.Notify) -> (Reader, Int) {
+  (id, clock) =
+    shared_state.change(SharedFeed, (state, _) => (state.add_reader(interrupt), state.mark.clock))
+  (Reader { id }, clock)
+}
+
+// Leaves the reader in the feed, for another task to pass its id to `Subscriber.for_reader`.
+pub fn Reader.hand_over(take self) { @cancel_cleanup() }
 
 fn remove_reader(id: ReaderId) {
   shared_state.change(SharedFeed, (state, _) => state.remove_reader(id))
@@ -50,9 +59,28 @@ pub type Subscriber {
 
 pub fn Subscriber.new(interrupt: tasks.Notify) -> Subscriber { Subscriber { interrupt } }
 
+pub fn Subscriber.for_reader(
+  id: ReaderId,
+  clock: Int,
+  name: Str,
+  take pattern: Pattern,
+  limit: Size,
+) -> Subscriber {
+  only = Subscription { name, timeline: Timeline(pattern, limit) }
+  Subscriber { interrupt: feed.news, reader: Reader { id }, subscriptions: [only], clock }
+}
+
 pub type SubscriptionError = name_taken | too_many | unknown_name
 
 pub fn Subscriber.is_active(self) -> Bool { not @subscriptions.is_empty() }
+
+pub fn Subscriber.count(self) -> Size { @subscriptions.size }
+
+pub fn Subscriber.has(self, name: Str) -> Bool { @subscriptions.any(each => each.name == name) }
+
+pub fn Subscriber.partial_count(self) -> Size {
+  @subscriptions.sum(each => each.timeline.matcher.partial_count())
+}
 
 // The subscription sees the events from this subscriber's `clock` on.
 pub fn Subscriber.subscribe(edit self, name: Str, take pattern: Pattern, limit: Size) {
@@ -61,15 +89,9 @@ pub fn Subscriber.subscribe(edit self, name: Str, take pattern: Pattern, limit: 
     @reader?.id == (old self).reader?.id and @clock == old @clock
   }
 
-  if @subscriptions.any(each => each.name == name) { fail SubscriptionError.name_taken }
-  if @subscriptions.size >= max_subscriptions { fail SubscriptionError.too_many }
-
   if @reader is none {
-    (id, clock) = shared_state.change(
-      SharedFeed,
-      (state, _) => (state.add_reader(@interrupt), state.mark.clock),
-    )
-    @reader = Reader { id }
+    (reader, clock) = add_reader(@interrupt)
+    @reader = reader
     @clock = clock
   }
 
@@ -88,12 +110,12 @@ pub fn Subscriber.unsubscribe(edit self, name: Str) -> Size {
   ended.timeline.matcher.partial_count()
 }
 
-fn current_mark() -> Mark { shared_state.read(SharedFeed, state => state.mark) }
+pub fn current_mark() -> Mark { shared_state.read(SharedFeed, state => state.mark) }
 
 // Whether `catch_up` has anything to do.
 pub fn Subscriber.has_news(self) -> Bool { current_mark().clock > @clock or @is_dismissed() }
 
-fn Subscriber.is_dismissed(self) -> Bool { @reader?.id is some(id) and is_dismissed(id) }
+pub fn Subscriber.is_dismissed(self) -> Bool { @reader?.id is some(id) and is_dismissed(id) }
 
 // Sends everything that has happened up to the feed's present clock. It stops there even if the
 // clock moves meanwhile, so a busy feed can't keep the client's commands waiting forever.

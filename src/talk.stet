@@ -5,9 +5,11 @@ import shared_state
 import tasks
 import server/config
 import server/listener
+import ./client { Client }
 import ./feed { Cutoff, Mark, Refusal, SharedFeed }
 import ./protocol { Command }
-import ./subscriber { Subscriber, SubscriptionError }
+import ./registry { Kept }
+import ./subscriber { SubscriptionError }
 
 const release_batch_size = 128
 
@@ -32,9 +34,9 @@ pub fn handle_connection(edit connection: listener.Connection) {
 }
 
 fn converse(edit connection: listener.Connection, interrupt: tasks.Notify) {
-  var client = Subscriber(interrupt)
+  var client = Client(interrupt)
   loop {
-    client.catch_up(edit connection)
+    client.send_news(edit connection)
     line = next_line(edit connection, client) else continue
     parsed = protocol.parse_command(line) catch error {
       connection.send("ERR syntax {error.reason}\n")
@@ -47,7 +49,7 @@ fn converse(edit connection: listener.Connection, interrupt: tasks.Notify) {
     // The clock may have moved while the line was arriving, and a reply comes after all earlier
     // news.
     client.catch_up(edit connection)
-    reply = ("OK {run(command, edit client)}") catch error {
+    reply = run(command, edit client) catch error {
       match error {
         Refusal(refusal) => "ERR {describe_refusal(refusal)}"
         SubscriptionError(reason) => "ERR {reason.name.replace("_", "-")}"
@@ -59,8 +61,8 @@ fn converse(edit connection: listener.Connection, interrupt: tasks.Notify) {
   }
 }
 
-// Returns none if the client has to catch up with the clock first.
-fn next_line(edit connection: listener.Connection, client: Subscriber) -> List<u8>? {
+// Returns none if the client has to be sent news first.
+fn next_line(edit connection: listener.Connection, client: Client) -> List<u8>? {
   connection.mark_idle()
   if not client.is_active() {
     connection.idle_timeout = options.idle_timeout
@@ -69,12 +71,12 @@ fn next_line(edit connection: listener.Connection, client: Subscriber) -> List<u
 
   // A subscriber may only listen. TCP keepalive drops a dead one.
   connection.idle_timeout = forever
-  connection.read_line_or(protocol.max_line_size, feed.clock_moved, () => client.has_news())
+  connection.read_line_or(protocol.max_line_size, feed.news, () => client.has_news())
 }
 
-// Returns the number that follows OK.
-fn run(command: Command, edit client: Subscriber) -> Int {
-  match command {
+// Returns the reply.
+fn run(command: Command, edit client: Client) -> Text {
+  number = match command {
     :publish(scan) => {
       has_memory = has_spare_memory()
       shared_state.change(SharedFeed, (state, _) => state.publish(scan, has_memory))
@@ -86,13 +88,14 @@ fn run(command: Command, edit client: Subscriber) -> Int {
       make_room(began)
       time
     }
-    :subscribe(name, pattern, limit) => {
-      client.subscribe(name, pattern, limit)
-      client.clock
-    }
+    :subscribe(request) => client.subscribe(request)
+    :keep(request) => client.keep(request)
+    :list_kept => return "OK{Kept.names().map(name => " {name}").join("")}"
     :unsubscribe(name) => client.unsubscribe(name)
     :sync => client.clock
   }
+
+  "OK {number}"
 }
 
 // A large move of the clock takes seconds, so other connections get turns during it. It goes on

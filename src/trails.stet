@@ -94,7 +94,7 @@ pub fn Trail.next_step(self) -> read Step {
   @pattern.later[@events.size - 1]
 }
 
-fn Trail.last_time(self) -> Int { @events[@events.size - 1].scan.time }
+pub fn Trail.last_time(self) -> Int { @events[@events.size - 1].scan.time }
 
 // The last second at which the next step is still in time.
 pub fn Trail.deadline(self) -> Int {

@@ -1,0 +1,112 @@
+// One connection's subscriptions: its ordinary ones, and the kept ones that are attached to it.
+import shared_state
+import tasks
+import server/listener { Connection, EndReason }
+import ./feed { SharedFeed }
+import ./outlets { max_unsent_size }
+import ./protocol { Request }
+import ./registry { Attachment, Job, Kept }
+import ./subscriber { Subscriber, SubscriptionError, current_mark, turn_length }
+
+const max_subscriptions = 32
+
+pub type Client {
+  ordinary: Subscriber,
+  attached: Map<Text, Attachment> = Map(),  // by name
+
+  // The client has been sent everything that happened before this time.
+  pub readonly clock: Int = 0,
+}
+
+pub fn Client.new(interrupt: tasks.Notify) -> Client { Client { ordinary: Subscriber(interrupt) } }
+
+pub fn Client.is_active(self) -> Bool { @ordinary.is_active() or not @attached.is_empty() }
+
+// ## Commands
+
+// Why the connection can't take another subscription with this name, if it can't.
+fn Client.objection_to(self, name: Str) -> SubscriptionError? {
+  if @ordinary.has(name) or @attached.has(name) { return :name_taken }
+  if @ordinary.count() + @attached.size >= max_subscriptions { :too_many } else { none }
+}
+
+// This and `keep` return the time from which the subscription sees events.
+pub fn Client.subscribe(edit self, request: Request) -> Int {
+  if @objection_to(request.name) is some(error) { fail error }
+  @ordinary.subscribe(request.name, request.pattern, request.limit)
+  @ordinary.clock
+}
+
+pub fn Client.keep(edit self, request: Request) -> Int {
+  // A keeper only ever waits for news, so that's all it takes to interrupt one.
+  (reader, clock) = subscriber.add_reader(feed.news)
+  attachment = Kept.keep(Job { id: reader.id, clock, request }, @objection_to(request.name))
+  reader.hand_over()
+  @attached[request.name] = attachment
+  clock
+}
+
+// Returns how many partial matches ended with the subscription.
+pub fn Client.unsubscribe(edit self, name: Str) -> Size {
+  attachment = @attached.swap_remove(name) else return @ordinary.unsubscribe(name)
+  count = Kept.remove(attachment)
+
+  // The keeper frees its partial matches as it leaves, and a CLOCK may be next.
+  _ = feed.news.wait_until(
+    () => not shared_state.read(SharedFeed, state => state.has_reader(attachment.id))
+  )
+  count
+}
+
+// ## Sending
+
+// Whether `send_news` has anything to do.
+pub fn Client.has_news(self) -> Bool { @ordinary.has_news() or @has_kept_news() }
+
+fn Client.has_kept_news(self) -> Bool { @attached.any((_, each) => Kept.has_news(each)) }
+
+// Catches the ordinary subscriptions up, and then sends stored notices for one turn at most.
+pub fn Client.send_news(edit self, edit connection: Connection) {
+  @ordinary.catch_up(edit connection)
+  if not @has_kept_news() { return }
+
+  began = Clock.monotonic()
+  loop {
+    for name, attachment in @attached { connection.send(next_batch(name, attachment)) }
+
+    if not @has_kept_news() or Clock.monotonic() - began >= turn_length { break }
+  }
+
+  if not tasks.yield_now() { @give_up() }
+}
+
+fn next_batch(name: Str, attachment: Attachment) -> Text {
+  var text = ""
+  while text.size < max_unsent_size and Kept.send_next(attachment) is some((number, entry)) {
+    text.add(protocol.entry_text(name, number, entry))
+  }
+
+  text
+}
+
+// Sends everything that has happened up to the feed's present clock, which may mean waiting for
+// keepers. The ordinary subscriptions carry on meanwhile, so a slow keeper can't leave them behind.
+pub fn Client.catch_up(edit self, edit connection: Connection) {
+  time = current_mark().clock
+  @send_news(edit connection)
+  while @is_owed(time) {
+    connection.flush()
+    if not feed.news.wait_until(() => @has_news() or not @is_owed(time)) { @give_up() }
+    @send_news(edit connection)
+  }
+
+  @clock = time
+}
+
+fn Client.is_owed(self, time: Int) -> Bool { @attached.any((_, each) => Kept.owes(each, time)) }
+
+// Ends a connection whose wait was canceled.
+fn Client.give_up(self) {
+  if @ordinary.is_dismissed() { fail feed.Cutoff.memory }
+  fail EndReason.aborted
+}

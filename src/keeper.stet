@@ -1,0 +1,62 @@
+// Each kept subscription is matched by a task of the server's own. That's a subscriber like any
+// other, except that its notices are stored.
+import tasks
+import server/listener { EndReason }
+import ./feed { Cutoff, ReaderId }
+import ./matcher { Notice }
+import ./outlets { Outlet }
+import ./registry { Job, Kept }
+import ./subscriber { Subscriber }
+
+// Runs the keepers until it's canceled.
+pub fn run_all(limits: tasks.Limits) {
+  tasks.workers(
+    max_tasks: tasks.unlimited,
+    limits: limits,
+    () => feed.news.wait_for_item(() => Kept.take_job()),
+    job => run(job),
+  )
+}
+
+unique type Keeper { id: ReaderId } cleanup retire(id)
+
+fn retire(id: ReaderId) {
+  // The runtime stops a task that takes too much memory, and then only this is left to say so.
+  if Kept.is_matching(id) { Kept.end(id, :memory) }
+  feed.news.wake_all()
+}
+
+fn run(job: Job) {
+  Job { id, clock, request } = job
+  var keeper = Keeper { id }
+  var matching = Subscriber.for_reader(id, clock, request.name, request.pattern, request.limit)
+  keeper.follow(edit matching) catch error {
+    match error {
+      Cutoff(:behind) => Kept.end(id, :behind)
+      Cutoff(:memory) => Kept.end(id, :memory)
+      EndReason(_) => {}
+    }
+  }
+}
+
+fn Keeper.follow(edit self, edit matching: Subscriber) {
+  loop {
+    _ = feed.news.wait_until(() => matching.has_news() or not Kept.is_matching(@id))
+    if tasks.is_canceled() or not Kept.is_matching(@id) { return }
+    matching.catch_up(edit self)
+    Kept.reach(@id, matching.clock, matching.partial_count())
+  }
+}
+
+Keeper is Outlet {
+  fn add(edit self, _name: Str, notice: Notice, edit _unsent: Text) -> Bool {
+    Kept.add(@id, notice)
+    false
+  }
+
+  fn deliver(edit self, _unsent: Str) {
+    if not Kept.is_matching(@id) { fail EndReason.closed }
+  }
+
+  fn end_turn(edit self) { feed.news.wake_all() }
+}

@@ -1,0 +1,126 @@
+// The kept subscriptions. A keeper adds each one's notices to its outbox, and the connection that
+// it's attached to sends them on. Neither waits for the other.
+import ./feed { ReaderId }
+import ./matcher { Notice }
+import ./outbox { Ending, Entry, Outbox }
+import ./protocol { Request }
+import ./subscriber { SubscriptionError }
+
+const max_kept = 100
+
+pub shared port Kept = Registry {
+  names,
+  keep,
+  remove,
+  take_job,
+  is_matching,
+  add,
+  reach,
+  end,
+  has_news,
+  owes,
+  send_next,
+}
+
+// What a keeper is to match. A kept subscription is known by the id of its reader in the feed.
+pub data Job { id: ReaderId, clock: Int, request: Request }
+
+// What a connection holds of a kept subscription.
+pub type Attachment { pub readonly id: ReaderId }
+
+type Row {
+  name: Text,
+  outbox: Outbox = Outbox(),
+  clock: Int,               // The outbox has had all the notices from before this time.
+  partial_count: Size = 0,  // at that time
+}
+
+pub type Registry {
+  rows: Map<ReaderId, Row> = Map(),
+  jobs: Deque<Job> = Deque(),  // that no keeper has taken yet
+}
+  claim @rows.size <= 100
+  claim every id, row in @rows {
+    every other_id, other in @rows { id == other_id or row.name != other.name }
+  }
+
+pub fn Registry.new() -> Registry { Registry {} }
+
+fn Registry.names(self) -> List<Text> { @rows.map((_, row) => copy row.name).sorted() }
+
+fn Registry.has(self, name: Str) -> Bool { @rows.any((_, row) => row.name == name) }
+
+// `objection` is the connection's own reason to refuse a subscription of that name, if it has one.
+fn Registry.keep(edit self, take job: Job, objection: SubscriptionError?) -> Attachment
+    fails SubscriptionError {
+  claim fails
+    == ((old self).has(old job.request.name) or objection is not none or old @rows.size == 100)
+  claim if fails { identical(self, old self) }
+
+  if @has(job.request.name) { fail SubscriptionError.name_taken }
+  if objection is some(error) { fail error }
+  if @rows.size >= max_kept { fail SubscriptionError.too_many }
+
+  id = job.id
+  @rows[id] = Row { name: job.request.name, clock: job.clock }
+  @jobs.push_back(job)
+  feed.news.wake_all()
+  Attachment { id }
+}
+
+// Returns how many partial matches ended with the subscription.
+fn Registry.remove(edit self, attachment: Attachment) -> Size fails SubscriptionError {
+  row = @rows.swap_remove(attachment.id) else fail SubscriptionError.unknown_name
+  feed.news.wake_all()
+  if row.outbox.ending is none { row.partial_count } else { 0 }
+}
+
+// ## For keepers
+
+fn Registry.take_job(edit self) -> Job? { @jobs.pop_front() }
+
+fn Registry.is_matching(self, id: ReaderId) -> Bool {
+  @rows.get(id) is some(row) and row.outbox.ending is none
+}
+
+// The keeper wakes the connection when its turn ends.
+fn Registry.add(edit self, id: ReaderId, take notice: Notice) {
+  edit row = @rows.get(id) else return
+  row.outbox.add(notice)
+}
+
+// Says that all the notices from before this time have been added.
+fn Registry.reach(edit self, id: ReaderId, clock: Int, partial_count: Size) {
+  edit row = @rows.get(id) else return
+  row.clock = clock
+  row.partial_count = partial_count
+  feed.news.wake_all()
+}
+
+fn Registry.end(edit self, id: ReaderId, reason: Ending) {
+  edit row = @rows.get(id) else return
+  row.outbox.end(reason)
+  feed.news.wake_all()
+}
+
+// ## For connections
+
+// Whether there's anything to send now.
+fn Registry.has_news(self, attachment: Attachment) -> Bool {
+  @rows[attachment.id].outbox.next_entry() is not none
+}
+
+// Whether there may still be anything to send from before this time.
+fn Registry.owes(self, attachment: Attachment, time: Int) -> Bool {
+  row = @rows[attachment.id]
+  entry = row.outbox.next_entry() else return row.outbox.ending is none and row.clock < time
+  match entry.value {
+    :notice(notice) => notice.time() < time
+    :ended(_) => true
+  }
+}
+
+fn Registry.send_next(edit self, attachment: Attachment) -> (Int, Frozen<Entry>)? {
+  edit row = try @rows.get(attachment.id)
+  row.outbox.send_next()
+}
