@@ -42,3 +42,4 @@ None.
 - A notice counts as sent once the server begins to write it, even if it never arrives.
 - A kept subscription that has ended still counts as attached, so its connection isn't closed for silence. Its `UNSUBSCRIBE` gets `OK 0`.
 - Notices that are dropped for memory don't count as acknowledged, so `ACK` and `RESUME` take the same numbers as before.
+- The k of `ACK` and `RESUME` is only digits, however many. One with a sign gets `ERR syntax`.

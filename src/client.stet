@@ -46,6 +46,16 @@ pub fn Client.keep(edit self, request: Request) -> Int {
   clock
 }
 
+pub fn Client.resume(edit self, name: Str, number: Int) {
+  objection = if @attached.has(name) { none } else { @objection_to(name) }
+  @attached[name] = Kept.resume(name, number, objection)
+}
+
+pub fn Client.acknowledge(self, name: Str, number: Int) {
+  attachment = @attached.get(name) else fail SubscriptionError.unknown_name
+  Kept.acknowledge(attachment, number)
+}
+
 // Returns how many partial matches ended with the subscription.
 pub fn Client.unsubscribe(edit self, name: Str) -> Size {
   attachment = @attached.swap_remove(name) else return @ordinary.unsubscribe(name)
@@ -72,7 +82,7 @@ pub fn Client.send_news(edit self, edit connection: Connection) {
 
   began = Clock.monotonic()
   loop {
-    for name, attachment in @attached { connection.send(next_batch(name, attachment)) }
+    for name in @attached.keys() { connection.send(@next_batch(name)) }
 
     if not @has_kept_news() or Clock.monotonic() - began >= turn_length { break }
   }
@@ -80,7 +90,13 @@ pub fn Client.send_news(edit self, edit connection: Connection) {
   if not tasks.yield_now() { @give_up() }
 }
 
-fn next_batch(name: Str, attachment: Attachment) -> Text {
+fn Client.next_batch(edit self, name: Str) -> Text {
+  attachment = @attached[name]
+  if not Kept.is_attached(attachment) {
+    @attached.swap_remove(name)
+    return "DETACHED {name}\n"
+  }
+
   var text = ""
   while text.size < max_unsent_size and Kept.send_next(attachment) is some((number, entry)) {
     text.add(protocol.entry_text(name, number, entry))

@@ -22,6 +22,8 @@ pub type Command =
   | subscribe(Request)
   | keep(Request)
   | list_kept
+  | resume(name: Text, number: Int)
+  | acknowledge(name: Text, number: Int)
   | unsubscribe(name: Text)
   | sync
 
@@ -38,6 +40,9 @@ pub fn parse_command(line: [u8]) -> Command? {
     "CLOCK" => :move_clock(syntax.parse_time(only_argument(words)))
     "SUBSCRIBE" => :subscribe(parse_request(words[1..]))
     "KEEP" => :keep(parse_request(words[1..]))
+    "RESUME" if words.size == 3 => :resume(syntax.parse_name(words[1]), parse_number(words[2]))
+    "ACK" if words.size == 3 => :acknowledge(syntax.parse_name(words[1]), parse_number(words[2]))
+    "RESUME" | "ACK" => fail SyntaxError { reason: "{words[0]} takes a name and a number" }
     "KEPT" if words.size == 1 => :list_kept
     "UNSUBSCRIBE" => :unsubscribe(syntax.parse_name(only_argument(words)))
     "SYNC" if words.size == 1 => :sync
@@ -59,6 +64,15 @@ fn parse_request(words: [Str]) -> Request {
 fn parse_limit(word: Str) -> PartialLimit {
   if word.parse_digits(10) is some(count) and PartialLimit.of(count) is some(limit) { return limit }
   fail SyntaxError { reason: "a limit is a number from 1 to {max_partials}" }
+}
+
+// Digits that are too many for an Int are still a number, and one that no notice has.
+fn parse_number(word: Str) -> Int {
+  if not word.bytes.all(byte => byte.is_digit()) {
+    fail SyntaxError { reason: "a notice's number has only digits" }
+  }
+
+  word.to_int() else Int.max_value()
 }
 
 fn only_argument(words: [Str]) -> Str {

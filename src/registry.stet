@@ -2,7 +2,7 @@
 // it's attached to sends them on. Neither waits for the other.
 import ./feed { ReaderId }
 import ./matcher { Notice }
-import ./outbox { Ending, Entry, Outbox }
+import ./outbox { BadNumber, Ending, Entry, Outbox }
 import ./protocol { Request }
 import ./subscriber { SubscriptionError }
 
@@ -11,12 +11,15 @@ const max_kept = 100
 pub shared port Kept = Registry {
   names,
   keep,
+  resume,
+  acknowledge,
   remove,
   take_job,
   is_matching,
   add,
   reach,
   end,
+  is_attached,
   has_news,
   owes,
   send_next,
@@ -25,12 +28,14 @@ pub shared port Kept = Registry {
 // What a keeper is to match. A kept subscription is known by the id of its reader in the feed.
 pub data Job { id: ReaderId, clock: Int, request: Request }
 
-// What a connection holds of a kept subscription.
-pub type Attachment { pub readonly id: ReaderId }
+// What a connection holds of a kept subscription. It's good until that's next resumed, so a
+// connection that ends has nothing to give back.
+pub type Attachment { pub readonly id: ReaderId, resume_count: Int }
 
 type Row {
   name: Text,
   outbox: Outbox = Outbox(),
+  resume_count: Int = 0,
   clock: Int,               // The outbox has had all the notices from before this time.
   partial_count: Size = 0,  // at that time
 }
@@ -48,16 +53,28 @@ pub fn Registry.new() -> Registry { Registry {} }
 
 fn Registry.names(self) -> List<Text> { @rows.map((_, row) => copy row.name).sorted() }
 
-fn Registry.has(self, name: Str) -> Bool { @rows.any((_, row) => row.name == name) }
+fn Registry.id_of(self, name: Str) -> ReaderId? {
+  claim every id: ReaderId {
+    (result == id) == (@rows.get(id) is some(row) and row.name == name)
+  }
+
+  for id, row in @rows {
+    if row.name == name { return id }
+  }
+
+  none
+}
 
 // `objection` is the connection's own reason to refuse a subscription of that name, if it has one.
 fn Registry.keep(edit self, take job: Job, objection: SubscriptionError?) -> Attachment
     fails SubscriptionError {
   claim fails
-    == ((old self).has(old job.request.name) or objection is not none or old @rows.size == 100)
+    == ((old self).id_of(old job.request.name) is not none
+      or objection is not none
+      or old @rows.size == 100)
   claim if fails { identical(self, old self) }
 
-  if @has(job.request.name) { fail SubscriptionError.name_taken }
+  if @id_of(job.request.name) is not none { fail SubscriptionError.name_taken }
   if objection is some(error) { fail error }
   if @rows.size >= max_kept { fail SubscriptionError.too_many }
 
@@ -65,12 +82,42 @@ fn Registry.keep(edit self, take job: Job, objection: SubscriptionError?) -> Att
   @rows[id] = Row { name: job.request.name, clock: job.clock }
   @jobs.push_back(job)
   feed.news.wake_all()
-  Attachment { id }
+  Attachment { id, resume_count: 0 }
+}
+
+fn Registry.resume(edit self, name: Str, number: Int, objection: SubscriptionError?) -> Attachment
+    fails SubscriptionError | BadNumber {
+  // **The latest one wins.**
+  claim if succeeds {
+    @is_attached(result)
+      and @rows[result.id].name == name
+      and result.resume_count > (old @rows)[result.id].resume_count
+  }
+
+  claim if fails {
+    every id: ReaderId { identical(@rows.get(id), (old @rows).get(id)) }
+  }
+
+  id = @id_of(name) else fail SubscriptionError.unknown_name
+  if objection is some(error) { fail error }
+
+  edit row = @rows[id]
+  row.outbox.rewind(number)
+  row.resume_count += 1
+  feed.news.wake_all()
+  Attachment { id, resume_count: row.resume_count }
+}
+
+fn Registry.acknowledge(edit self, attachment: Attachment, number: Int)
+    fails SubscriptionError | BadNumber {
+  if not @is_attached(attachment) { fail SubscriptionError.unknown_name }
+  @rows[attachment.id].outbox.acknowledge(number)
 }
 
 // Returns how many partial matches ended with the subscription.
 fn Registry.remove(edit self, attachment: Attachment) -> Size fails SubscriptionError {
-  row = @rows.swap_remove(attachment.id) else fail SubscriptionError.unknown_name
+  if not @is_attached(attachment) { fail SubscriptionError.unknown_name }
+  row = @rows.swap_remove(attachment.id) else panic("one that's attached has a row")
   feed.news.wake_all()
   if row.outbox.ending is none { row.partial_count } else { 0 }
 }
@@ -105,13 +152,18 @@ fn Registry.end(edit self, id: ReaderId, reason: Ending) {
 
 // ## For connections
 
-// Whether there's anything to send now.
+fn Registry.is_attached(self, attachment: Attachment) -> Bool {
+  @rows.get(attachment.id)?.resume_count == attachment.resume_count
+}
+
+// Whether there's anything to send now, which may be that it's been detached.
 fn Registry.has_news(self, attachment: Attachment) -> Bool {
-  @rows[attachment.id].outbox.next_entry() is not none
+  not @is_attached(attachment) or @rows[attachment.id].outbox.next_entry() is not none
 }
 
 // Whether there may still be anything to send from before this time.
 fn Registry.owes(self, attachment: Attachment, time: Int) -> Bool {
+  if not @is_attached(attachment) { return true }
   row = @rows[attachment.id]
   entry = row.outbox.next_entry() else return row.outbox.ending is none and row.clock < time
   match entry.value {
@@ -121,6 +173,8 @@ fn Registry.owes(self, attachment: Attachment, time: Int) -> Bool {
 }
 
 fn Registry.send_next(edit self, attachment: Attachment) -> (Int, Frozen<Entry>)? {
-  edit row = try @rows.get(attachment.id)
-  row.outbox.send_next()
+  claim if not (old self).is_attached(attachment) { result is none and identical(self, old self) }
+
+  if not @is_attached(attachment) { return none }
+  @rows[attachment.id].outbox.send_next()
 }

@@ -7,6 +7,7 @@ import server/config
 import server/listener
 import ./client { Client }
 import ./feed { Cutoff, Mark, Refusal, SharedFeed }
+import ./outbox { BadNumber }
 import ./protocol { Command }
 import ./registry { Kept }
 import ./subscriber { SubscriptionError }
@@ -53,6 +54,7 @@ fn converse(edit connection: listener.Connection, interrupt: tasks.Notify) {
       match error {
         Refusal(refusal) => "ERR {describe_refusal(refusal)}"
         SubscriptionError(reason) => "ERR {reason.name.replace("_", "-")}"
+        BadNumber(bad) => "ERR number {bad.acknowledged}"
         Cutoff(reason) => fail reason
       }
     }
@@ -91,6 +93,14 @@ fn run(command: Command, edit client: Client) -> Text {
     :subscribe(request) => client.subscribe(request)
     :keep(request) => client.keep(request)
     :list_kept => return "OK{Kept.names().map(name => " {name}").join("")}"
+    :resume(name, acknowledged) => {
+      client.resume(name, acknowledged)
+      acknowledged
+    }
+    :acknowledge(name, acknowledged) => {
+      client.acknowledge(name, acknowledged)
+      acknowledged
+    }
     :unsubscribe(name) => client.unsubscribe(name)
     :sync => client.clock
   }
