@@ -620,3 +620,39 @@ test "when several connections resume as the clock moves, one ends up with every
     ) == 2
   })
 }
+
+test "the broker agrees with the model when kept subscriptions move among connections that close" {
+  set_time_limit(120s)
+  var rng = random.new(each(0..150))
+  connections = ["a", "b", "c"]
+  with_server(() => {
+    var expected = model.Model.new()
+    for _ in 0..16 {
+      connection = connections[rng.below(connections.size)]
+      var lines = "", replies = "", received = ""
+      for _ in 0..15 {
+        (line, reply) = expected.random_kept_command(connection, edit rng)
+
+        // Its reply depends on what other connections have been sent, so they're given time.
+        if line.starts_with("RESUME") { received.add(send(connection, replace(edit lines, ""))) }
+        lines.add(line)
+        replies.add(reply)
+      }
+
+      (line, reply) = expected.sync(connection)
+      received.add(send(connection, lines + line))
+      expect model.grouped_by_subscription(received)
+        == model.grouped_by_subscription(replies + reply)
+      if rng.below(3) == 0 {
+        close(connection)
+        wait(1s)
+        expected.disconnect(connection)
+      }
+    }
+
+    for connection in connections {
+      (lines, replies) = expected.leave(connection)
+      check_exchange(connection, (lines, model.grouped_by_subscription(replies)))
+    }
+  })
+}

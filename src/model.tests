@@ -8,19 +8,24 @@ type Shape { kind: Text, tests: List<Test> }
 type Stage { shape: Shape, seconds: Int, is_missing: Bool, unless: List<Shape> }
 type Sighting { id: Int, time: Int, parcel: Text, kind: Text, fields: Map<Text, Text> }
 
+// The numbers of a kept subscription's notices that were last acknowledged, and last sent.
+type Numbers { acknowledged: Int = 0, sent_here: Int = 0, sent_anywhere: Int = 0 }
+
 type Subscription {
-  connection: Text,
+  connection: Text,  // This is empty for a kept one that isn't attached.
   name: Text,
   limit: Int,
   stages: List<Stage>,
   began_at: Int,
   told_at: Int,  // It has been sent the news from before this time.
+  kept: Numbers?,
 }
 
 pub type Model {
   clock: Int = 0,
   accepted: List<Sighting> = [],
   subscriptions: List<Subscription> = [],
+  unread: Map<Text, Text> = Map(),  // what each connection has been sent of kept ones
 }
 
 pub fn Model.new() -> Model { Model {} }
@@ -86,7 +91,8 @@ fn Shape.text(self) -> Text {
 }
 
 fn Subscription.command(self) -> Text {
-  var text = "SUBSCRIBE {@name} LIMIT {@limit} {@stages[0].shape.text()}"
+  verb = if @kept is none { "SUBSCRIBE" } else { "KEEP" }
+  var text = "{verb} {@name} LIMIT {@limit} {@stages[0].shape.text()}"
   for stage in @stages[1..] {
     text.add(if stage.is_missing { " THEN NO " } else { " THEN " })
     text.add("{stage.shape.text()} WITHIN {stage.seconds}s")
@@ -111,6 +117,34 @@ pub fn Model.random_command(edit self, connection: Str, edit rng: random.Rng) ->
     0..=2 => @subscribe(connection, name, [1, 2, 4, 100][rng.below(4)], edit rng)
     3 => ("UNSUBSCRIBE {name}", @unsubscribe(connection, name))
     else => @random_feed_command(edit rng)
+  }
+
+  ("{line}\n", "{news}{reply}\n")
+}
+
+// The same, but it may also be a command about kept subscriptions.
+pub fn Model.random_kept_command(edit self, connection: Str, edit rng: random.Rng) -> (Text, Text) {
+  if rng.below(4) > 0 { return @random_command(connection, edit rng) }
+
+  news = @take_news(connection)
+  name = pick(edit rng, ["k", "l", "r"])
+  numbers = @subscriptions.first_where(each => each.is_kept_as(name))?.kept else Numbers {}
+  spread = numbers.sent_anywhere - numbers.acknowledged
+  number = if rng.below(4) == 0 {
+    rng.below(numbers.sent_anywhere + 3)
+  } else {
+    numbers.acknowledged + rng.below(spread + 1)
+  }
+
+  (line, reply) = match rng.below(12) {
+    0..=2 => @subscribe(connection, name, [1, 2, 100][rng.below(3)], edit rng, kept: Numbers {})
+    3..=6 => ("RESUME {name} {number}", @resume(connection, name, number))
+    7..=10 => ("ACK {name} {number}", @acknowledge(connection, name, number))
+    else => (
+      "KEPT",
+      "OK"
+        + @subscriptions.filter(each => each.kept is not none).map(each => " {each.name}").join(""),
+    )
   }
 
   ("{line}\n", "{news}{reply}\n")
@@ -159,6 +193,11 @@ pub fn Model.leave(edit self, connection: Str) -> (Text, Text) {
 
 // The connection closes without a word.
 pub fn Model.disconnect(edit self, connection: Str) {
+  _ = @take_news(connection)
+  for edit each in @subscriptions {
+    if each.connection == connection and each.kept is not none { each.connection = "" }
+  }
+
   @subscriptions.retain(each => each.connection != connection)
 }
 
@@ -172,14 +211,50 @@ fn Model.subscribe(
   name: Str,
   limit: Int,
   edit rng: random.Rng,
+  kept: Numbers? = none,
 ) -> (Text, Text) {
   stages = random_stages(edit rng)
-  added = Subscription { connection, name, limit, stages, began_at: @clock, told_at: @clock }
-  if @find(connection, name) is not none { return (added.command(), "ERR name-taken") }
+  added = Subscription { connection, name, limit, stages, began_at: @clock, told_at: @clock, kept }
+  if @find(connection, name) is not none
+      or (kept is not none and @subscriptions.any(each => each.is_kept_as(name))) {
+    return (added.command(), "ERR name-taken")
+  }
 
   @subscriptions.push(added)
   @subscriptions.sort_by(each => each.name[..])
   (added.command(), "OK {@clock}")
+}
+
+fn Subscription.is_kept_as(self, name: Str) -> Bool { @kept is not none and @name == name }
+
+fn Numbers.acknowledge(edit self, number: Int) -> Text {
+  if number < @acknowledged or number > @sent_anywhere { return "ERR number {@acknowledged}" }
+  @acknowledged = number
+  "OK {number}"
+}
+
+fn Model.acknowledge(edit self, connection: Str, name: Str, number: Int) -> Text {
+  at = @find(connection, name) else return "ERR unknown-name"
+  edit numbers = @subscriptions[at].kept else return "ERR unknown-name"
+  numbers.acknowledge(number)
+}
+
+fn Model.resume(edit self, connection: Str, name: Str, number: Int) -> Text {
+  at = @subscriptions.find_where(each => each.is_kept_as(name)) else return "ERR unknown-name"
+  if @find(connection, name) is some(own) and own != at { return "ERR name-taken" }
+
+  edit resumed = @subscriptions[at]
+  edit numbers = resumed.kept else panic("it was found to be kept")
+  reply = numbers.acknowledge(number)
+  if reply.starts_with("ERR") { return reply }
+
+  numbers.sent_here = number
+  if resumed.connection != connection {
+    @unread.get_or_insert(resumed.connection, "").add("DETACHED {name}\n")
+  }
+
+  resumed.connection = connection
+  reply
 }
 
 fn Model.unsubscribe(edit self, connection: Str, name: Str) -> Text {
@@ -302,11 +377,27 @@ fn Subscription.fates(self, accepted: [Sighting], clock: Int) -> List<Fate> {
   fates.sorted_by(fate => fate.order)
 }
 
+// Sends each attached subscription's notices, whether or not its connection is reading yet.
+fn Model.send_kept_notices(edit self) {
+  for edit each in @subscriptions {
+    if each.kept is none or each.connection == "" { continue }
+    due = each.fates(@accepted, @clock).filter(fate => fate.order.0 <= @clock and fate.news != "")
+    edit numbers = each.kept else panic("it's kept")
+    for at in numbers.sent_here..due.size {
+      @unread.get_or_insert(each.connection, "").add("NOTICE {each.name} {at + 1}\n{due[at].news}")
+    }
+
+    numbers.sent_here = due.size
+    numbers.sent_anywhere = due.size
+  }
+}
+
 // The notices that the connection hasn't had yet, one subscription after another.
 fn Model.take_news(edit self, connection: Str) -> Text {
-  var news = ""
+  @send_kept_notices()
+  var news = @unread.swap_remove(connection) else ""
   for edit each in @subscriptions {
-    if each.connection != connection or each.told_at == @clock { continue }
+    if each.connection != connection or each.kept is not none or each.told_at == @clock { continue }
     told = each.fates(@accepted, each.told_at).count(fate => fate.order.0 <= each.told_at)
     settled = each.fates(@accepted, @clock).filter(fate => fate.order.0 <= @clock)
     for fate in settled[told..] { news.add(fate.news) }
@@ -320,11 +411,12 @@ fn Model.take_news(edit self, connection: Str) -> Text {
 // Different subscriptions' notices may be interleaved in any order. This puts those between two
 // replies in the model's order, and leaves each subscription's own order as it was.
 pub fn grouped_by_subscription(received: Str) -> Text {
-  var notices = List<(Text, Text)>(), grouped = ""
+  var notices = List<(Text, Text)>(), grouped = "", follows_number = false
   for line in received.lines() {
     words = line.words().list()
     match words[0] {
-      "MATCH" | "ABANDONED" => notices.push((words[1], "{line}\n"))
+      "MATCH" | "ABANDONED" if follows_number => notices[notices.size - 1].1.add("{line}\n")
+      "MATCH" | "ABANDONED" | "NOTICE" | "DETACHED" => notices.push((words[1], "{line}\n"))
       "SEEN" | "MISSING" => notices[notices.size - 1].1.add("{line}\n")
       else => {
         for (_, text) in notices.sorted_by(notice => notice.0[..]) { grouped.add(text) }
@@ -333,6 +425,8 @@ pub fn grouped_by_subscription(received: Str) -> Text {
         grouped.add("{line}\n")
       }
     }
+
+    follows_number = words[0] == "NOTICE"
   }
 
   expect notices == []
