@@ -43,3 +43,4 @@ None.
 - A kept subscription that has ended still counts as attached, so its connection isn't closed for silence. Its `UNSUBSCRIBE` gets `OK 0`.
 - Notices that are dropped for memory don't count as acknowledged, so `ACK` and `RESUME` take the same numbers as before.
 - The k of `ACK` and `RESUME` is only digits, however many. One with a sign gets `ERR syntax`.
+- A stored notice counts all of its events toward what its kept subscription keeps, even those that another notice has. `ENDED` counts nothing.

@@ -21,7 +21,7 @@ pub type ReaderId = distinct Int
 // `size` is their total size.
 pub type Mark { position: Int, size: Int, pub readonly clock: Seconds }
 
-// A connection that has subscriptions.
+// A connection that has ordinary subscriptions, or a kept one that's still matching.
 type Reader {
   interrupt: tasks.Notify,  // Waking this cancels whatever the connection is waiting for.
   position: Int,
@@ -308,22 +308,32 @@ pub fn Feed.trim_log(edit self) -> Bool {
   @log_start < @keep_from
 }
 
-// Dismisses the reader who keeps the most, unless the scanners have filled the memory.
-pub fn Feed.dismiss_largest(edit self, edit tx: Tx, began: Mark) {
+// Dismisses and returns the reader who keeps the most, unless the scanners have filled the memory.
+// `stored` has the size of each kept subscription's notices, which can outlast its reader.
+pub fn Feed.dismiss_largest(
+  edit self,
+  edit tx: Tx,
+  began: Mark,
+  stored: Map<ReaderId, Int>,
+) -> ReaderId? {
   // **Who gives way.** It keeps something, and no less than any other reader or the held events.
   spec held = size_of(old @accepted) - began.size
-  claim every id: ReaderId {
-    if is_leaving(@readers, id) and not is_leaving(old @readers, id) {
-      (old self).has_too_much(id, held, began) and every other: ReaderId {
-        (old self).share_of(other, began) <= (old self).share_of(id, began)
-      }
+  claim if result is some(id) {
+    (old self).has_too_much(id, held, began, stored) and every other: ReaderId {
+      (old self).share_of(other, began, stored) <= (old self).share_of(id, began, stored)
     }
+  }
+
+  // Just that one is dismissed.
+  claim every id: ReaderId {
+    is_leaving(@readers, id)
+      == (is_leaving(old @readers, id) or (result == id and (old @readers).has(id)))
   }
 
   // If any reader keeps that much, one does give way.
   claim every id: ReaderId {
-    if (old self).has_too_much(id, held, began) {
-      any other: ReaderId { is_leaving(@readers, other) }
+    if (old self).has_too_much(id, held, began, stored) {
+      result is not none or any other: ReaderId { is_leaving(@readers, other) }
     }
   }
 
@@ -334,15 +344,15 @@ pub fn Feed.dismiss_largest(edit self, edit tx: Tx, began: Mark) {
       if reader.is_dismissed { tx.wake_all(reader.interrupt) }
     })
 
-    return
+    return none
   }
 
-  (id, kept) = @largest_reader(began) else return
-  if @held_size(began) > kept { return }
+  (id, kept) = try @largest_reader(began, stored)
+  if @held_size(began) > kept { return none }
 
-  @readers.at_to_edit(id).is_dismissed = true
-  prove is_leaving(@readers, id)
+  if @readers.has(id) { @readers.at_to_edit(id).is_dismissed = true }
   tx.wake_all(news)
+  id
 }
 
 fn has_any_leaving(readers: Table<ReaderId, Reader>) -> Bool {
@@ -352,16 +362,16 @@ fn has_any_leaving(readers: Table<ReaderId, Reader>) -> Bool {
 }
 
 // Returns the reader who keeps the most, and how much, or none if nobody keeps anything.
-fn Feed.largest_reader(self, mark: Mark) -> (ReaderId, Int)? {
-  claim if result is some((id, kept)) { kept > 0 and kept == @share_of(id, mark) }
-  claim every id: ReaderId { @share_of(id, mark) <= (result?.1 else 0) }
+fn Feed.largest_reader(self, mark: Mark, stored: Map<ReaderId, Int>) -> (ReaderId, Int)? {
+  claim if result is some((id, kept)) { kept > 0 and kept == @share_of(id, mark, stored) }
+  claim every id: ReaderId { @share_of(id, mark, stored) <= (result?.1 else 0) }
 
   var largest: (ReaderId, Int)? = none
-  ids = ids_of(@readers)
+  ids = ids_of(@readers) + stored.keys()
   for at, id in ids {
-    invariant every each in ids[..at] { @share_of(each, mark) <= (largest?.1 else 0) }
+    invariant every each in ids[..at] { @share_of(each, mark, stored) <= (largest?.1 else 0) }
 
-    kept = @kept_by(@readers.at(id), mark)
+    kept = @kept_by(id, mark) + (stored.get(id) else 0)
     if kept > (largest?.1 else 0) { largest = (id, kept) }
   }
 
@@ -372,20 +382,29 @@ spec fn is_leaving(readers: Table<ReaderId, Reader>, id: ReaderId) -> Bool {
   readers.get(id) is some(reader) and reader.is_dismissed
 }
 
-spec fn Feed.share_of(self, id: ReaderId, mark: Mark) -> Int {
-  reader = @readers.get(id) else return 0
+spec fn Feed.share_of(self, id: ReaderId, mark: Mark, stored: Map<ReaderId, Int>) -> Int {
+  notices_size = stored.get(id) else 0
+  reader = @readers.get(id) else return notices_size
   has_unread = @keep_from <= reader.position < mark.position
-  reader.partials_size
+  notices_size
+    + reader.partials_size
     + if has_unread { mark.size - size_of(@released[..reader.position]) } else { 0 }
 }
 
-spec fn Feed.has_too_much(self, id: ReaderId, held: Int, mark: Mark) -> Bool {
-  @share_of(id, mark) >= max(held, 1)
+spec fn Feed.has_too_much(
+  self,
+  id: ReaderId,
+  held: Int,
+  mark: Mark,
+  stored: Map<ReaderId, Int>,
+) -> Bool {
+  @share_of(id, mark, stored) >= max(held, 1)
 }
 
 // The size of the reader's partial matches, and of the events from before the mark that the log is
 // keeping for it.
-fn Feed.kept_by(self, reader: Reader, mark: Mark) -> Int {
+fn Feed.kept_by(self, id: ReaderId, mark: Mark) -> Int {
+  reader = @readers.get(id) else return 0
   if reader.position < @keep_from or reader.position >= mark.position {
     return reader.partials_size
   }

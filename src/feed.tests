@@ -126,7 +126,7 @@ fn Feed.move_when_short(edit self) -> List<ReaderId> {
   var tx = Tx.for_test()
   began = @mark
   @move_to(@clock + 1)
-  @dismiss_largest(edit tx, began)
+  _ = @dismiss_largest(edit tx, began, Map())
   while @trim_log() { _ = @release(edit tx, 2) }
 
   @readers.keys_where((_, reader) => reader.is_dismissed)
@@ -188,6 +188,18 @@ test "a reader's partial matches and unread events count together" {
   (count, largest) = each((3, both), (5, other))
   feed.set_partials_size(other, count * size)
   expect feed.move_when_short() == [largest]
+}
+
+test "stored notices count with partial matches, and even once their reader has left" {
+  var feed = Feed {}, tx = Tx.for_test()
+  (kept, other) = (feed.join(), feed.join())
+  feed.set_partials_size(kept, 20)
+  feed.set_partials_size(other, 30)
+
+  (has_left, size, largest) =
+    each((false, 9, other), (false, 11, kept), (true, 29, other), (true, 31, kept))
+  if has_left { feed.remove_reader(kept) }
+  expect feed.dismiss_largest(edit tx, feed.mark, Map.of_pairs([(kept, size)])) == largest
 }
 
 test "more room is wanted once three moves in a row have begun short of memory" {

@@ -656,3 +656,32 @@ test "the broker agrees with the model when kept subscriptions move among connec
     }
   })
 }
+
+// ## When a kept subscription has to end
+
+test "a kept subscription and its connection give way separately, the largest first" {
+  with_server(() => {
+    _ = send("a", "KEEP hurt damaged\n{keep_lost}KEEP empty sorted\n")
+    subscribe_to_keep("a", "weighed")
+    run_short_after(["damaged", "damaged", "damaged", "loaded", "loaded", "weighed"])
+    expect receive("a").count("NOTICE hurt") == 3
+
+    expect send("a", "CLOCK 2\n") == "OK 2\nNOTICE hurt 4\nENDED hurt memory\n"
+    expect send("a", "CLOCK 2\n") == "OK 2\nNOTICE lost 1\nENDED lost memory\n"
+    expect send("a", "CLOCK 2\n") == "OK 2\nBYE memory\n"
+    expect send("b", "CLOCK 9000\nRESUME empty 0\nKEPT\n") == "OK 9000\nOK 0\nOK empty hurt lost\n"
+    expect send("b", "RESUME hurt 1\n") == "OK 1\nNOTICE hurt 4\nENDED hurt memory\n"
+    expect send("b", "RESUME lost 1\nSYNC\nUNSUBSCRIBE lost\n") == "OK 1\nOK 9000\nOK 0\n"
+  })
+}
+
+test "what's been acknowledged or unsubscribed doesn't count toward giving way" {
+  with_server(() => {
+    _ = send("a", "KEEP all loaded\n{keep_lost}")
+    subscribe_to_keep("b", "weighed")
+    run_short_after(["loaded", "loaded", "weighed"])
+    _ = receive("a")
+    expect send("a", "ACK all 2\nUNSUBSCRIBE lost\nCLOCK 2\n") == "OK 2\nOK 2\nOK 2\n"
+    expect receive("b") == "BYE memory\n"
+  })
+}

@@ -14,6 +14,7 @@ pub shared port Kept = Registry {
   resume,
   acknowledge,
   remove,
+  stored_sizes,
   take_job,
   is_matching,
   add,
@@ -122,6 +123,10 @@ fn Registry.remove(edit self, attachment: Attachment) -> Size fails Subscription
   if row.outbox.ending is none { row.partial_count } else { 0 }
 }
 
+fn Registry.stored_sizes(self) -> Map<ReaderId, Int> {
+  Map.of_pairs(@rows.map((id, row) => (id, row.outbox.size)))
+}
+
 // ## For keepers
 
 fn Registry.take_job(edit self) -> Job? { @jobs.pop_front() }
@@ -144,6 +149,7 @@ fn Registry.reach(edit self, id: ReaderId, clock: Int, partial_count: Size) {
   feed.news.wake_all()
 }
 
+// Does nothing unless the reader is a kept subscription's.
 fn Registry.end(edit self, id: ReaderId, reason: Ending) {
   edit row = @rows.get(id) else return
   row.outbox.end(reason)

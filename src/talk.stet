@@ -144,7 +144,11 @@ fn make_room(began: Mark) {
   if has_spare_memory(wanted) { return }
   free_unneeded_events()
   if has_spare_memory(wanted) { return }
-  shared_state.change(SharedFeed, (state, tx) => state.dismiss_largest(edit tx, began))
+
+  stored = Kept.stored_sizes()
+  largest =
+    shared_state.change(SharedFeed, (state, tx) => state.dismiss_largest(edit tx, began, stored))
+  if largest is some(id) { Kept.end(id, :memory) }
   free_unneeded_events()
 }
 

@@ -47,6 +47,13 @@ pub fn ask(edit connection: Connection, command: Str, reply: Str) {
   expect_line(edit connection, reply)
 }
 
+// Sends KEEP with each of these names and patterns, on a connection that then closes.
+pub fn keep_and_leave(requests: [Text]) {
+  var sockets = List<net.Conn>()
+  var visitor = connect(edit sockets)
+  for request in requests { ask(edit visitor, "KEEP {request}", "OK 0") }
+}
+
 const long_fields = List.filled_by(32, i => " f{i.zero_pad(2)}={"x".repeat(26)}").join("")
 
 // With its verb, this is the longest line that's allowed, and has the most fields.

@@ -8,7 +8,8 @@ const padding = "note={"x".repeat(900)}"
 
 fn loading(number: Int) -> Text { "P{number} loaded {padding}" }
 
-// The scanners are hardly refused, and a subscriber who keeps nothing is unaffected.
+// The scanners are hardly refused, and a subscriber who keeps nothing is unaffected. It leaves the
+// clock at 241, just after one damaged parcel.
 fn check_others_carry_on(edit feed: Connection) {
   var sockets = List<net.Conn>()
   var bystander = broker.connect(edit sockets)
@@ -88,9 +89,29 @@ fn check_held_events(edit feed: Connection, edit team: Connection) {
   }
 }
 
+fn check_kept(edit feed: Connection, edit team: Connection, pattern: Str, has_notices: Bool) {
+  broker.keep_and_leave(["big {pattern}", "hurt damaged"])
+  check_others_carry_on(edit feed)
+
+  ask(edit team, "RESUME big 0", "OK 0")
+  number = next_line(edit team).trim_prefix("NOTICE big ").to_int() else panic("no number")
+  if (number > 1) != has_notices { panic("it ended with notice {number}") }
+  expect_line(edit team, "ENDED big memory")
+
+  ask(edit team, "RESUME hurt 0", "OK 0")
+  expect_line(edit team, "NOTICE hurt 1")
+  expect_line(edit team, "MATCH hurt Q 1")
+}
+
 fn main() {
   broker.with_memory("64M", check_held_events)
   broker.with_memory("64M", check_many_subscriptions)
   broker.with_memory("64M", check_partial_matches)
   broker.with_memory("64M", check_unread_events)
+  for (pattern, has_notices) in [("loaded THEN NO unloaded WITHIN 2h", false), ("loaded", true)] {
+    broker.with_memory(
+      "64M",
+      (edit feed, edit team) => check_kept(edit feed, edit team, pattern, has_notices),
+    )
+  }
 }
