@@ -433,6 +433,10 @@ pub fn Feed.has_reader(self, reader: ReaderId) -> Bool { @readers.has(reader) }
 
 pub fn Feed.is_dismissed(self, reader: ReaderId) -> Bool { @readers.at(reader).is_dismissed }
 
+pub fn Feed.partials_size(self, reader: ReaderId) -> Int {
+  @readers.get(reader)?.partials_size else 0
+}
+
 pub fn Feed.set_partials_size(edit self, reader: ReaderId, size: Int) {
   if @is_dismissed(reader) { fail Cutoff.memory }
   @readers.at_to_edit(reader).partials_size = size

@@ -1,11 +1,13 @@
 // Each kept subscription is matched by a task of the server's own. That's a subscriber like any
 // other, except that its notices are stored.
+import shared_state
 import tasks
 import server/listener { EndReason }
-import ./feed { Cutoff, ReaderId }
+import ./feed { Cutoff, ReaderId, SharedFeed }
 import ./matcher { Notice }
 import ./outlets { Outlet }
 import ./registry { Job, Kept }
+import ./room
 import ./subscriber { Subscriber }
 
 // Runs the keepers until it's canceled.
@@ -51,12 +53,34 @@ fn Keeper.follow(edit self, edit matching: Subscriber) {
 Keeper is Outlet {
   fn add(edit self, _name: Str, notice: Notice, edit _unsent: Text) -> Bool {
     Kept.add(@id, notice)
-    false
+    is_overdrawn()
   }
 
   fn deliver(edit self, _unsent: Str) {
+    while Kept.is_matching(@id) and is_overdrawn() {
+      end_largest()
+
+      // Its keeper needs a turn to free its partial matches.
+      if tasks.sleep(0s) is not :woke { fail EndReason.aborted }
+    }
+
     if not Kept.is_matching(@id) { fail EndReason.closed }
   }
 
   fn end_turn(edit self) { feed.news.wake_all() }
+}
+
+// One move of the clock can make more notices than fit, so this can't wait for the next.
+fn is_overdrawn() -> Bool {
+  overdraft = Kept.measure_overdraft(room.has_spare_memory())
+  room.max_overdraft() is some(most) and overdraft > most
+}
+
+fn end_largest() {
+  stored = Kept.stored_sizes()
+  largest = shared_state.read(
+    SharedFeed,
+    state => copy stored.keys().max_by(id => stored[id] + state.partials_size(id)),
+  )
+  Kept.end(largest else panic("the caller is one"), :memory)
 }

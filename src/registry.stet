@@ -18,6 +18,7 @@ pub shared port Kept = Registry {
   take_job,
   is_matching,
   add,
+  measure_overdraft,
   reach,
   end,
   is_attached,
@@ -44,6 +45,9 @@ type Row {
 pub type Registry {
   rows: Map<ReaderId, Row> = Map(),
   jobs: Deque<Job> = Deque(),  // that no keeper has taken yet
+
+  // the fewest entries that have been stored since memory became short, or none if it isn't
+  fewest_while_short: Int? = none,
 }
   claim @rows.size <= 100
   claim every id, row in @rows {
@@ -139,6 +143,20 @@ fn Registry.is_matching(self, id: ReaderId) -> Bool {
 fn Registry.add(edit self, id: ReaderId, take notice: Notice) {
   edit row = @rows.get(id) else return
   row.outbox.add(notice)
+}
+
+// Returns how many bytes the outboxes have added since memory became short. That leaves out their
+// events, which were in memory already.
+fn Registry.measure_overdraft(edit self, has_memory: Bool) -> Int {
+  if has_memory {
+    @fewest_while_short = none
+    return 0
+  }
+
+  count = @rows.map((_, row) => row.outbox.count()).sum()
+  fewest = min(count, @fewest_while_short else count)
+  @fewest_while_short = fewest
+  (count - fewest) * outbox.entry_overhead
 }
 
 // Says that all the notices from before this time have been added.

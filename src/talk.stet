@@ -1,9 +1,7 @@
 // Handles one connection: it reads each line, runs the command, and sends the reply.
 import net
-import runtime
 import shared_state
 import tasks
-import server/config
 import server/listener
 import ./client { Client }
 import ./feed { Cutoff, Mark, Refusal, SharedFeed }
@@ -11,14 +9,12 @@ import ./outbox { BadNumber }
 import ./protocol { Command }
 import ./registry { Kept }
 import ./subscriber { SubscriptionError }
+import ./room
 
 const release_batch_size = 128
 
 // Once the process is short of memory, a batch and the connection's buffers have to fit in 64 KB.
 const small_batch_size = 32
-
-// The runtime's sample of the memory in use is up to 10 ms old.
-const max_sample_error = 16 << 20
 
 pub const options: listener.Options = listener.Options {
   shutdown_timeout: 4s,
@@ -80,11 +76,11 @@ fn next_line(edit connection: listener.Connection, client: Client) -> List<u8>? 
 fn run(command: Command, edit client: Client) -> Text {
   number = match command {
     :publish(scan) => {
-      has_memory = has_spare_memory()
+      has_memory = room.has_spare_memory()
       shared_state.change(SharedFeed, (state, _) => state.publish(scan, has_memory))
     }
     :move_clock(time) => {
-      has_memory = has_spare_memory()
+      has_memory = room.has_spare_memory()
       began = shared_state.change(SharedFeed, (state, _) => state.move_clock(time, has_memory))
       release_events()
       make_room(began)
@@ -112,38 +108,19 @@ fn run(command: Command, edit client: Client) -> Text {
 // even if this one is canceled, because the subscribers are waiting for it.
 fn release_events() {
   loop {
-    count = if has_spare_memory() { release_batch_size } else { small_batch_size }
+    count = if room.has_spare_memory() { release_batch_size } else { small_batch_size }
     if shared_state.change(SharedFeed, (state, tx) => state.release(edit tx, count)) { return }
     _ = tasks.yield_now()
   }
-}
-
-// The first test counts only events and the feed, and partial matches are in their connections' own
-// memory.
-fn has_spare_memory(bytes: Size = 0) -> Bool {
-  config.has_memory_for_growth(bytes) and fits_in_process(bytes)
-}
-
-// At about 90% of its limit, the runtime resets any connection that changes the feed. This stays a
-// tenth of the limit below that.
-fn fits_in_process(bytes: Size) -> Bool {
-  limit = runtime.read(:memory_limit) else return true
-
-  // The exact test would slow every EVENT by a tenth, so it's skipped while there's plenty of room.
-  if runtime.read(:memory) is some(sample) and sample + max_sample_error + bytes < limit / 2 {
-    return true
-  }
-
-  runtime.reserve(bytes + limit / 10, is_lasting: false) is not none
 }
 
 // If memory is still short once the move has freed all that it can, a subscriber may have to give
 // way.
 fn make_room(began: Mark) {
   wanted = shared_state.read(SharedFeed, state => state.room_wanted(began))
-  if has_spare_memory(wanted) { return }
+  if room.has_spare_memory(wanted) { return }
   free_unneeded_events()
-  if has_spare_memory(wanted) { return }
+  if room.has_spare_memory(wanted) { return }
 
   stored = Kept.stored_sizes()
   largest =

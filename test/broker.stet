@@ -49,9 +49,11 @@ pub fn ask(edit connection: Connection, command: Str, reply: Str) {
 
 // Sends KEEP with each of these names and patterns, on a connection that then closes.
 pub fn keep_and_leave(requests: [Text]) {
-  var sockets = List<net.Conn>()
-  var visitor = connect(edit sockets)
-  for request in requests { ask(edit visitor, "KEEP {request}", "OK 0") }
+  for request in requests {
+    var sockets = List<net.Conn>()
+    var visitor = connect(edit sockets)
+    ask(edit visitor, "KEEP {request}", "OK 0")
+  }
 }
 
 const long_fields = List.filled_by(32, i => " f{i.zero_pad(2)}={"x".repeat(26)}").join("")

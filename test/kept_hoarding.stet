@@ -1,0 +1,43 @@
+// No kept subscription can keep the scanners refused while the clock goes on moving, even among as
+// many like it as the server allows.
+import net
+import server/listener { Connection }
+import ./broker { ask, expect_line }
+
+const hoarder_count = 99
+const padding = "note={"x".repeat(900)}"
+
+// The modest subscription has one partial match, which it must still have at the end.
+fn with_hoarders<E>(pattern: Str, check: fn(edit Connection) fails E) {
+  broker.with_memory("64M", (edit feed, edit modest) => {
+    broker.keep_and_leave(List.filled_by(hoarder_count, i => "s{i} {pattern}"))
+    ask(edit modest, "KEEP first loaded number=0 THEN NO unloaded WITHIN 2h", "OK 0")
+    check(edit feed)
+
+    ask(edit feed, "CLOCK 7201", "OK 7201")
+    expect_line(edit modest, "NOTICE first 1")
+    expect_line(edit modest, "MATCH first P0 2")
+  })
+}
+
+fn loading(number: Int) -> Text { "P{number} loaded number={number} {padding}" }
+
+// The notices of this one move would take several times the memory that there is.
+fn check_one_large_move(edit feed: Connection) {
+  broker.publish(edit feed, 1, 25_000, id => "0 {loading(id - 1)}")
+  ask(edit feed, "CLOCK 1", "OK 1")
+  for i in 0..hoarder_count { wait_for_matching("s{i}") }
+
+  for time in 2..=5 { ask(edit feed, "CLOCK {time}", "OK {time}") }
+
+  ask(edit feed, "EVENT 5 Q weighed", "OK 25001")
+}
+
+fn wait_for_matching(name: Str) {
+  var sockets = List<net.Conn>()
+  var team = broker.connect(edit sockets)
+  ask(edit team, "RESUME {name} 0\nSYNC", "OK 0")
+  while broker.next_line(edit team) != "OK 1" {}
+}
+
+fn main() { with_hoarders("loaded", check_one_large_move) }
