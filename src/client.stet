@@ -1,8 +1,8 @@
 // One connection's subscriptions: its ordinary ones, and the kept ones that are attached to it.
-import shared_state
 import tasks
 import server/listener { Connection, EndReason }
-import ./feed { SharedFeed }
+import ./feed { Cutoff }
+import ./keeper
 import ./outlets { max_unsent_size }
 import ./protocol { Request }
 import ./registry { Attachment, Job, Kept }
@@ -60,11 +60,7 @@ pub fn Client.acknowledge(self, name: Str, number: Int) {
 pub fn Client.unsubscribe(edit self, name: Str) -> Size {
   attachment = @attached.swap_remove(name) else return @ordinary.unsubscribe(name)
   count = Kept.remove(attachment)
-
-  // The keeper frees its partial matches as it leaves, and a CLOCK may be next.
-  _ = feed.news.wait_until(
-    () => not shared_state.read(SharedFeed, state => state.has_reader(attachment.id))
-  )
+  keeper.wait_until_gone(attachment.id)  // The next command may be a CLOCK that measures memory.
   count
 }
 
@@ -123,6 +119,6 @@ fn Client.is_owed(self, time: Int) -> Bool { @attached.any((_, each) => Kept.owe
 
 // Ends a connection whose wait was canceled.
 fn Client.give_up(self) {
-  if @ordinary.is_dismissed() { fail feed.Cutoff.memory }
+  if @ordinary.is_dismissed() { fail Cutoff.memory }
   fail EndReason.aborted
 }

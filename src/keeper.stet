@@ -20,6 +20,11 @@ pub fn run_all(limits: tasks.Limits) {
   )
 }
 
+// Call this once a subscription has ended. Its keeper frees the partial matches on its next turn.
+pub fn wait_until_gone(id: ReaderId) {
+  _ = feed.news.wait_until(() => not shared_state.read(SharedFeed, state => state.has_reader(id)))
+}
+
 unique type Keeper { id: ReaderId } cleanup retire(id)
 
 fn retire(id: ReaderId) {

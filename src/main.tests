@@ -666,9 +666,10 @@ test "a kept subscription and its connection give way separately, the largest fi
     run_short_after(["damaged", "damaged", "damaged", "loaded", "loaded", "weighed"])
     expect receive("a").count("NOTICE hurt") == 3
 
-    expect send("a", "CLOCK 2\n") == "OK 2\nNOTICE hurt 4\nENDED hurt memory\n"
-    expect send("a", "CLOCK 2\n") == "OK 2\nNOTICE lost 1\nENDED lost memory\n"
-    expect send("a", "CLOCK 2\n") == "OK 2\nBYE memory\n"
+    // Memory stays short here, whatever is freed.
+    expect send("feed", "CLOCK 2\n") == "OK 2\n"
+    expect receive("a")
+      == "NOTICE hurt 4\nENDED hurt memory\nNOTICE lost 1\nENDED lost memory\nBYE memory\n"
     expect send("b", "CLOCK 9000\nRESUME empty 0\nKEPT\n") == "OK 9000\nOK 0\nOK empty hurt lost\n"
     expect send("b", "RESUME hurt 1\n") == "OK 1\nNOTICE hurt 4\nENDED hurt memory\n"
     expect send("b", "RESUME lost 1\nSYNC\nUNSUBSCRIBE lost\n") == "OK 1\nOK 9000\nOK 0\n"

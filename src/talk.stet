@@ -5,6 +5,7 @@ import tasks
 import server/listener
 import ./client { Client }
 import ./feed { Cutoff, Mark, Refusal, SharedFeed }
+import ./keeper
 import ./outbox { BadNumber }
 import ./protocol { Command }
 import ./registry { Kept }
@@ -120,13 +121,21 @@ fn make_room(began: Mark) {
   wanted = shared_state.read(SharedFeed, state => state.room_wanted(began))
   if room.has_spare_memory(wanted) { return }
   free_unneeded_events()
-  if room.has_spare_memory(wanted) { return }
 
-  stored = Kept.stored_sizes()
-  largest =
-    shared_state.change(SharedFeed, (state, tx) => state.dismiss_largest(edit tx, began, stored))
-  if largest is some(id) { Kept.end(id, :memory) }
-  free_unneeded_events()
+  // A connection leaves in its own time, so only a kept subscription can be followed by another.
+  // Many of those may share their events, and then nothing comes free until the last has gone.
+  while not room.has_spare_memory(wanted) {
+    stored = Kept.stored_sizes()
+    largest =
+      shared_state.change(SharedFeed, (state, tx) => state.dismiss_largest(edit tx, began, stored))
+    if largest is some(id) and stored.has(id) {
+      Kept.end(id, :memory)
+      keeper.wait_until_gone(id)
+      free_unneeded_events()
+    } else {
+      return free_unneeded_events()
+    }
+  }
 }
 
 // Subscribers read on during a release, so this asks again after each. A change's removed rows are

@@ -40,4 +40,17 @@ fn wait_for_matching(name: Str) {
   while broker.next_line(edit team) != "OK 1" {}
 }
 
-fn main() { with_hoarders("loaded", check_one_large_move) }
+// Making room takes far less than a move for each of them.
+fn check_steady_feed(edit feed: Connection) {
+  refused = broker.flood(edit feed, 100_000, loading)
+  if refused.size >= 33_000 or refused.any(number => number >= 75_000) {
+    panic("{refused.size} events were refused")
+  }
+}
+
+fn main() {
+  with_hoarders("loaded", check_one_large_move)
+  for ending in ["", " THEN NO unloaded WITHIN 2s", " THEN NO unloaded WITHIN 2h"] {
+    with_hoarders("loaded{ending}", check_steady_feed)
+  }
+}
