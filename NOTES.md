@@ -44,3 +44,4 @@ None.
 - Notices that are dropped for memory don't count as acknowledged, so `ACK` and `RESUME` take the same numbers as before.
 - The k of `ACK` and `RESUME` is only digits, however many. One with a sign gets `ERR syntax`.
 - A stored notice counts all of its events toward what its kept subscription keeps, even those that another notice has. `ENDED` counts nothing.
+- Replies come after all earlier notices, kept ones too, except that an `ACK` of what this connection has been sent is answered between stored notices. An `ACK` that's behind another command waits with it, and frees nothing until then.

@@ -69,7 +69,11 @@ pub fn Client.unsubscribe(edit self, name: Str) -> Size {
 // Whether `send_news` has anything to do.
 pub fn Client.has_news(self) -> Bool { @ordinary.has_news() or @has_kept_news() }
 
-fn Client.has_kept_news(self) -> Bool { @attached.any((_, each) => Kept.has_news(each)) }
+pub fn Client.has_kept_news(self) -> Bool { @attached.any((_, each) => Kept.has_news(each)) }
+
+pub fn Client.has_sent(self, name: Str, number: Int) -> Bool {
+  @attached.get(name) is some(attachment) and Kept.has_sent(attachment, number)
+}
 
 // Catches the ordinary subscriptions up, and then sends stored notices for one turn at most.
 pub fn Client.send_news(edit self, edit connection: Connection) {

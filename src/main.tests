@@ -686,3 +686,21 @@ test "what's been acknowledged or unsubscribed doesn't count toward giving way" 
     expect receive("b") == "BYE memory\n"
   })
 }
+
+// ## Acknowledging during a backlog
+
+test "ACKs don't wait behind stored notices, though any other command does" {
+  with_server(() => {
+    _ = send("team", "KEEP all loaded\n")
+    _ = send("feed", "{loadings(2500).0}CLOCK 11\n")
+    acks = List.filled_by(500, i => "ACK all {i + 1}\n").join("")
+    var received = write_bytes("team", "{acks}SYNC\n", 0s).bytes().utf8_lossy()
+    wait(1s)
+    received.add(receive("team"))
+
+    before = received.cut_text("OK").0.count("NOTICE")
+    replies = acks.replace("ACK all", "OK")
+    expect before < 2500
+    expect received == "{numbered(1, before)}{replies}{numbered(before + 1, 2500)}OK 11\n"
+  })
+}

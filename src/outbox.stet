@@ -23,7 +23,7 @@ pub type Outbox {
   freed: Size = 0,
   acknowledged: Size = 0,
   ever_sent: Size = 0,
-  position: Size = 0,  // The next entry to be sent comes after this one.
+  pub readonly position: Size = 0,  // The next entry to be sent comes after this one.
 
   history: ProofOnly<List<Frozen<Entry>>> = proof_only([]),  // every entry, by its number less 1
 }

@@ -22,6 +22,7 @@ pub shared port Kept = Registry {
   reach,
   end,
   is_attached,
+  has_sent,
   has_news,
   owes,
   send_next,
@@ -178,6 +179,10 @@ fn Registry.end(edit self, id: ReaderId, reason: Ending) {
 
 fn Registry.is_attached(self, attachment: Attachment) -> Bool {
   @rows.get(attachment.id)?.resume_count == attachment.resume_count
+}
+
+fn Registry.has_sent(self, attachment: Attachment, number: Int) -> Bool {
+  @is_attached(attachment) and number <= @rows[attachment.id].outbox.position
 }
 
 // Whether there's anything to send now, which may be that it's been detached.

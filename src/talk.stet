@@ -32,9 +32,13 @@ pub fn handle_connection(edit connection: listener.Connection) {
 }
 
 fn converse(edit connection: listener.Connection, interrupt: tasks.Notify) {
-  var client = Client(interrupt)
+  var client = Client(interrupt), was_prompt = false
   loop {
-    client.send_news(edit connection)
+    // All the ACKs that have arrived are answered before more notices are sent.
+    if not (replace(edit was_prompt, false) and poll_for_line(edit connection)) {
+      client.send_news(edit connection)
+    }
+
     line = next_line(edit connection, client) else continue
     parsed = protocol.parse_command(line) catch error {
       connection.send("ERR syntax {error.reason}\n")
@@ -45,8 +49,10 @@ fn converse(edit connection: listener.Connection, interrupt: tasks.Notify) {
     command = parsed else return connection.send("BYE not-a-command\n")
 
     // The clock may have moved while the line was arriving, and a reply comes after all earlier
-    // news.
-    client.catch_up(edit connection)
+    // news. But if ACKs waited for that, a steady backlog would end up as too many unacknowledged.
+    was_prompt = command is :acknowledge(name, number) and client.has_sent(name, number)
+    if not was_prompt { client.catch_up(edit connection) }
+
     reply = run(command, edit client) catch error {
       match error {
         Refusal(refusal) => "ERR {describe_refusal(refusal)}"
@@ -57,7 +63,17 @@ fn converse(edit connection: listener.Connection, interrupt: tasks.Notify) {
     }
 
     connection.send("{reply}\n")
+
+    // Even an ACK's reply comes after the news of the connection's own CLOCK.
+    if command is :move_clock(_) { client.catch_up(edit connection) }
   }
+}
+
+// Takes in what has arrived, without waiting, and returns whether that has a whole line.
+fn poll_for_line(edit connection: listener.Connection) -> Bool {
+  if connection.buffered().has('\n') { return true }
+  _ = connection.wait_for(feed.news, 0s, () => false)
+  connection.buffered().has('\n')
 }
 
 // Returns none if the client has to be sent news first.
@@ -67,6 +83,9 @@ fn next_line(edit connection: listener.Connection, client: Client) -> List<u8>? 
     connection.idle_timeout = options.idle_timeout
     return connection.read_line(protocol.max_line_size)
   }
+
+  // So a client that has closed its sending side still gets all the stored notices.
+  if client.has_kept_news() and not poll_for_line(edit connection) { return none }
 
   // A subscriber may only listen. TCP keepalive drops a dead one.
   connection.idle_timeout = forever
