@@ -9,6 +9,7 @@ import ./subscriber { SubscriptionError }
 const max_kept = 100
 
 pub shared port Kept = Registry {
+  count,
   names,
   keep,
   resume,
@@ -56,6 +57,8 @@ pub type Registry {
   }
 
 pub fn Registry.new() -> Registry { Registry {} }
+
+fn Registry.count(self) -> Size { @rows.size }
 
 fn Registry.names(self) -> List<Text> { @rows.map((_, row) => copy row.name).sorted() }
 

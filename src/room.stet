@@ -1,14 +1,18 @@
 // How much room the process has left.
 import runtime
 import server/config
+import ./registry { Kept }
 
 // The runtime's sample of the memory in use is up to 10 ms old.
 const max_sample_error = 16 << 20
 
+// The runtime takes about this much for a busy keeper, and holds it for a while after that ends.
+const keeper_overhead = 32 << 10
+
 // The first test counts only events and the feed, and partial matches are in their connections' own
 // memory.
 pub fn has_spare_memory(bytes: Size = 0) -> Bool {
-  config.has_memory_for_growth(bytes) and fits_in_process(bytes)
+  config.has_memory_for_growth(bytes + Kept.count() * keeper_overhead) and fits_in_process(bytes)
 }
 
 // At about 90% of its limit, the runtime resets any connection that changes the feed. This stays a

@@ -66,8 +66,9 @@ pub fn Subscriber.for_reader(
   take pattern: Pattern,
   limit: Size,
 ) -> Subscriber {
+  reader = Reader { id }
   only = Subscription { name, timeline: Timeline(pattern, limit) }
-  Subscriber { interrupt: feed.news, reader: Reader { id }, subscriptions: [only], clock }
+  Subscriber { interrupt: feed.news, reader, subscriptions: [only], clock }
 }
 
 pub type SubscriptionError = name_taken | too_many | unknown_name

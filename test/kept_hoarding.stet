@@ -8,8 +8,8 @@ const hoarder_count = 99
 const padding = "note={"x".repeat(900)}"
 
 // The modest subscription has one partial match, which it must still have at the end.
-fn with_hoarders<E>(pattern: Str, check: fn(edit Connection) fails E) {
-  broker.with_memory("64M", (edit feed, edit modest) => {
+fn with_hoarders<E>(memory: Setting, pattern: Str, check: fn(edit Connection) fails E) {
+  broker.with_memory(memory, (edit feed, edit modest) => {
     broker.keep_and_leave(List.filled_by(hoarder_count, i => "s{i} {pattern}"))
     ask(edit modest, "KEEP first loaded number=0 THEN NO unloaded WITHIN 2h", "OK 0")
     check(edit feed)
@@ -40,6 +40,18 @@ fn wait_for_matching(name: Str) {
   while broker.next_line(edit team) != "OK 1" {}
 }
 
+// The scanner keeps the memory full while all the keepers are at work. It's refused, and not reset.
+fn check_full_process(edit feed: Connection) {
+  _ = broker.fill(edit feed, 1, id => "0 {loading(id - 1)}")
+  ask(edit feed, "CLOCK 1", "OK 1")
+  for first in 0..30_000 by broker.batch_size {
+    feed.send(
+      List.filled_by(broker.batch_size, i => "EVENT 1 Q{first + i} weighed {padding}\n").join("")
+    )
+    for _ in 0..broker.batch_size { _ = broker.next_line(edit feed) }
+  }
+}
+
 // Making room takes far less than a move for each of them.
 fn check_steady_feed(edit feed: Connection) {
   refused = broker.flood(edit feed, 100_000, loading)
@@ -49,8 +61,9 @@ fn check_steady_feed(edit feed: Connection) {
 }
 
 fn main() {
-  with_hoarders("loaded", check_one_large_move)
+  with_hoarders("16M", "loaded", check_full_process)
+  with_hoarders("64M", "loaded", check_one_large_move)
   for ending in ["", " THEN NO unloaded WITHIN 2s", " THEN NO unloaded WITHIN 2h"] {
-    with_hoarders("loaded{ending}", check_steady_feed)
+    with_hoarders("64M", "loaded{ending}", check_steady_feed)
   }
 }
