@@ -54,6 +54,10 @@ spec fn ends_now(before: Outbox, after: Outbox, reason: Ending) -> Bool {
   after.ending == reason and after.history.size == before.history.size + 1
 }
 
+pub spec fn Outbox.follows(self, earlier: Outbox) -> Bool {
+  earlier.history.is_prefix_of(@history) and earlier.acknowledged <= @acknowledged
+}
+
 pub fn Outbox.new() -> Outbox { Outbox {} }
 
 pub fn Outbox.count(self) -> Size { @stored.size }

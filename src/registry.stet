@@ -56,6 +56,15 @@ pub type Registry {
     every other_id, other in @rows { id == other_id or row.name != other.name }
   }
 
+  // No attachment is good again once it's been replaced, and no outbox loses its past.
+  claim every method except [keep] {
+    every id, before in old @rows {
+      if @rows.get(id) is some(after) {
+        before.resume_count <= after.resume_count and after.outbox.follows(before.outbox)
+      }
+    }
+  }
+
 pub fn Registry.new() -> Registry { Registry {} }
 
 fn Registry.count(self) -> Size { @rows.size }
@@ -82,6 +91,9 @@ fn Registry.keep(edit self, take job: Job, objection: SubscriptionError?) -> Att
       or objection is not none
       or old @rows.size == 100)
   claim if fails { identical(self, old self) }
+  claim every id: ReaderId {
+    id == old job.id or identical(@rows.get(id), (old @rows).get(id))
+  }
 
   if @id_of(job.request.name) is not none { fail SubscriptionError.name_taken }
   if objection is some(error) { fail error }
@@ -119,12 +131,23 @@ fn Registry.resume(edit self, name: Str, number: Int, objection: SubscriptionErr
 
 fn Registry.acknowledge(edit self, attachment: Attachment, number: Int)
     fails SubscriptionError | BadNumber {
+  claim if succeeds { (old self).is_attached(attachment) }
+
   if not @is_attached(attachment) { fail SubscriptionError.unknown_name }
   @rows[attachment.id].outbox.acknowledge(number)
 }
 
 // Returns how many partial matches ended with the subscription.
 fn Registry.remove(edit self, attachment: Attachment) -> Size fails SubscriptionError {
+  claim succeeds == (old self).is_attached(attachment)
+  claim every id: ReaderId {
+    if succeeds and id == attachment.id {
+      not @rows.has(id)
+    } else {
+      identical(@rows.get(id), (old @rows).get(id))
+    }
+  }
+
   if not @is_attached(attachment) { fail SubscriptionError.unknown_name }
   row = @rows.swap_remove(attachment.id) else panic("one that's attached has a row")
   feed.news.wake_all()
