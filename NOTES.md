@@ -19,7 +19,7 @@ None.
 13. No kept subscription, attached or not, can keep the scanners refused while the clock goes on moving.
 
 ## Other rules
-- There's no sign-in, so anyone who can connect may publish, subscribe or move the clock.
+- There's no sign-in, so anyone who can connect may publish, subscribe, move the clock, or resume and remove anyone's kept subscription.
 - Nothing survives a restart, and only a kept subscription survives a disconnection.
 - Only `CLOCK` moves the clock. An event from before it is refused, so a feed that runs the clock too early can make a step look missing.
 - Events in the same second go by arrival. So if a loading arrives after an unloading with the same time, the parcel is reported lost.
@@ -37,7 +37,7 @@ None.
 - An event acts on existing partial matches before it starts a new one, so it can use the room that it frees, under either limit.
 - Notices of different subscriptions may be interleaved in any order, but a match's lines stay together.
 - A blank line, an unknown verb, invalid UTF-8, a control character (even a tab) or a mark that sets the direction of text closes the connection.
-- A connection with no subscriptions is closed after a minute of silence. Any connection is closed if it stops for a minute partway through a line, or closes its sending side.
+- A connection with no subscriptions is closed after a minute of silence, so that may directly follow a `DETACHED`. Any connection is closed if it stops for a minute partway through a line, or closes its sending side.
 - A connection that reads nothing for a minute while output is waiting, or goes over its memory limit, is reset with no `BYE`. A reset may cut its last notice short.
 - A notice counts as sent once the server begins to write it, even if it never arrives.
 - A kept subscription that has ended still counts as attached, so its connection isn't closed for silence. Its `UNSUBSCRIBE` gets `OK 0`.

@@ -37,7 +37,11 @@ A command is a line of words, in UTF-8, and gets one line in reply. Times are wh
 | `EVENT time parcel kind [field=value …]` | `OK id` | Publishes an event. Sending the same one again gives the same id, so a retry is safe. |
 | `CLOCK time` | `OK time` | Says that all the events before this time have been published. |
 | `SUBSCRIBE name [LIMIT n] pattern` | `OK clock` | Matches the events from that time on, until the connection ends. |
-| `UNSUBSCRIBE name` | `OK n` | Ends a subscription, and the n partial matches that it had. |
+| `KEEP name [LIMIT n] pattern` | `OK clock` | The same, but it outlives the connection. See Kept subscriptions, below. |
+| `ACK name k` | `OK k` | Acknowledges and frees the notices up to k, of a kept subscription that's attached here. |
+| `RESUME name k` | `OK k` | Attaches a kept subscription here, acknowledges up to k, and sends the notices after that. |
+| `KEPT` | `OK [name …]` | Lists the server's kept subscriptions, sorted. |
+| `UNSUBSCRIBE name` | `OK n` | Ends one of this connection's subscriptions, and the n partial matches that it had. A kept one's notices go too. |
 | `SYNC` | `OK clock` | Replies after all of this connection's notices from before that time. |
 
 **Only `CLOCK` moves the clock,** which starts at 0. Events are held until it has passed them, and are then matched in order of time, with ties in order of arrival. So scanners needn't be in step. Have one client send `CLOCK` regularly, trailing real time by as long as a scanner may lag.
@@ -48,7 +52,8 @@ A refused command changes nothing. Its reply is `ERR` and one of these:
 - `late clock`: the time is before the clock.
 - `ahead clock`: the time is more than 30 days after the clock. This comes before `full`, and a repeat of a held event still gets its id.
 - `full`: no more events can be held until the clock moves.
-- `syntax reason`, `name-taken`, `unknown-name` or `too-many` (subscriptions).
+- `syntax reason`, `name-taken`, `unknown-name` or `too-many` (subscriptions), which go in that order.
+- `number a`, last of all: k has to be from a, the highest number acknowledged, to the highest ever sent. Each is 0 at first.
 
 ## Patterns
 
@@ -71,7 +76,48 @@ These arrive between replies. Each subscription's notices are in order of time.
 |-|-|
 | `MATCH name parcel n` | A match. The next n lines are its proof: a `SEEN id event` for each step that happened, and then `MISSING kind deadline` if the pattern ends with `NO`. |
 | `ABANDONED name total id event` | The subscription was at its `LIMIT`, or had 100 partial matches for this parcel, so the partial match that this event started was abandoned. `total` is how many have been since it began. |
+| `NOTICE name number` | Comes directly before each `MATCH`, `ABANDONED` or `ENDED` of a kept subscription, counting from 1. |
+| `ENDED name reason` | A kept subscription has stopped matching: `unacked`, `behind` or `memory`. |
+| `DETACHED name` | Another connection has resumed this kept subscription, so nothing more of it comes here. |
 | `BYE reason` | The connection is closing: `behind`, `memory`, `idle`, `too-long`, `not-a-command`, `full` or `shutdown`. |
+
+## Kept subscriptions
+A kept subscription belongs to the server, and is only attached to a connection. However that stalls or ends, it goes on matching, and stores each notice until it's acknowledged. The latest `RESUME` wins, from any connection, without waiting for the old one. No two kept subscriptions share a name, nor do two subscriptions on one connection. None survives a restart.
+
+Here a parcel goes missing while its subscriber is away. Run it in bash, on a fresh server:
+
+    exec 3<>/dev/tcp/127.0.0.1/7000 4<>/dev/tcp/127.0.0.1/7000
+    echo 'KEEP lost loaded THEN NO unloaded WITHIN 2h' >&3
+    head -1 <&3
+    exec 3>&-
+    printf 'EVENT 10000 P3 loaded\nCLOCK 18000\n' >&4
+    head -2 <&4
+    exec 3<>/dev/tcp/127.0.0.1/7000
+    echo 'RESUME lost 0' >&3
+    head -5 <&3
+    echo 'ACK lost 1' >&3
+    head -1 <&3
+
+It prints:
+
+    OK 0
+    OK 1
+    OK 18000
+    OK 0
+    NOTICE lost 1
+    MATCH lost P3 2
+    SEEN 1 10000 P3 loaded
+    MISSING unloaded 17200
+    OK 1
+
+After a break, resume with the number of the last notice that you got whole. Acknowledge as you read, since an `ACK` is answered between the stored notices.
+
+A kept subscription drops its partial matches, and gets the notice `ENDED`, for these reasons:
+- `unacked`: another notice is due while 500,000 are unacknowledged. `ENDED` takes its place.
+- `behind`: its own matching is as far behind as gets a connection `BYE behind`.
+- `memory`: it has to give way. Only this drops its stored notices too, even if it had already ended. `ENDED` takes the next number, so the jump shows how many went.
+
+Its connection stays open. It can still be resumed and acknowledged, and has its name and its place until `UNSUBSCRIBE`.
 
 ## Limits
 | What | At most |
@@ -82,12 +128,13 @@ These arrive between replies. Each subscription's notices are in order of time.
 | Events that are held for the clock | 250,000 |
 | Events that a subscriber still has to get through when the clock moves | 250,000. Beyond that it's sent `BYE behind`, and the feed never waits for it |
 | A line, an event, a pattern | 1,024 bytes, 32 fields, 16 steps |
-| A connection | 32 subscriptions, and 2 GiB of memory, not counting the events in its partial matches |
+| A connection | 32 subscriptions, with the kept ones that are attached. Its ordinary ones have 2 GiB of memory, not counting the events in their partial matches |
+| Kept subscriptions | 100, each with 500,000 unacknowledged notices |
 
-On one core it took about 130,000 events a second with one subscription. Holding 250,000 of the longest events took 0.8 GB.
+On one core it took about 130,000 events a second with one subscription. Holding 250,000 of the longest events took 0.8 GB, and storing 500,000 notices of them took 1.7 GB.
 
 ## When memory is short
-Memory is short once the events come to 70% of the process's limit (`STET_MEMORY`, or else the machine's), or everything in it to about 80%. New events then get `ERR full`.
+Memory is short once the events come to 70% of the process's limit (`STET_MEMORY`, or else the machine's), less 32 KB for each kept subscription, or everything in it to about 80%. New events then get `ERR full`.
 
 **The subscriber gives way.** If memory is still short once a `CLOCK` has freed what it can, the connection that keeps the most is ended with `BYE memory`, and what it kept is freed. Scanners may be refused for a few moves of the clock meanwhile.
 - A connection keeps its partial matches, the events in them, and the events that it hasn't read from earlier moves of the clock. Sizes are estimates, and an event counts once however many partial matches have it.
@@ -97,6 +144,10 @@ Memory is short once the events come to 70% of the process's limit (`STET_MEMORY
 
 A connection whose own partial matches use up the process's memory may instead be reset at once, with no `BYE`.
 
+**Each kept subscription counts as a connection of its own,** attached or not, and its stored notices count toward what it keeps. It gets `ENDED memory` wherever a connection would be ended or reset.
+- It leaves at once, so if memory is still short, the same `CLOCK` goes on to whoever keeps the most then.
+- One move of the clock can make more notices than fit. So while memory is short, they may add only a 64th of the limit, at 100 bytes each. Beyond that, the kept subscription with the most in partial matches and notices gives way without waiting for a `CLOCK`, whoever filled the memory.
+
 ## What's proved
 **The feed,** for any commands in any order:
 - The clock never goes back.
@@ -104,12 +155,12 @@ A connection whose own partial matches use up the process's memory may instead b
 - An event is refused as late exactly when it's from before the clock, and as full only when it's new and there's no room. A repeat is never accepted as a new event, and gets the first copy's id unless it's late.
 - No accepted event is lost. It's held until the clock has passed it, and released once, in order of time and then of arrival. Subscribers see a move of the clock only when all the events from before it have been released.
 - A subscriber reads the released events with no gaps or repeats, or else is cut off.
-- When it's asked to choose a connection to give way, it only chooses one that keeps something, and no less than any other or than the held events. If there's such a connection, one is chosen, unless an earlier one is still leaving. This goes by the sizes that connections report for their partial matches.
+- When it's asked to choose a connection to give way, it only chooses one that keeps something, and no less than any other or than the held events. If there's such a connection, one is chosen, unless an earlier one is still leaving. This goes by the sizes that are reported for partial matches and stored notices, and counts each kept subscription as a connection.
 
-**A connection,** each time it catches up with the feed:
-- Every one of its subscriptions is given all the events that it reads, in order, and no others.
+**A connection's ordinary subscriptions, or a kept one,** each time that they catch up with the feed:
+- Every one is given all the events that their task reads, in order, and no others.
 - No subscription is told a time that's beyond the feed's clock.
-- If the clock has moved, it reads all the events from before the new time, and leaves no partial match overdue.
+- If the clock has moved, the task reads all the events from before the new time, and leaves no partial match overdue.
 - After each event that it gives a subscription, and each partial match that expires, it checks whether other connections are due a turn.
 
 **A subscription,** for every pattern and all the events that it's given:
@@ -121,10 +172,18 @@ A connection whose own partial matches use up the process's memory may instead b
 - An event starts one match at most, and none is reported twice.
 - It never has more partial matches than its limit, nor more than 100 for one parcel. A new one is abandoned only when one of those leaves no room, which overdue ones never take up, and each that is gets one notice with the exact total.
 
-The proofs don't cover the way from a command's line to the feed or a subscription, or from a subscription's notice to the socket. They don't limit time or memory, or rule out a panic, which would end that one connection. They assume the claims of Stet's libraries.
+**A kept subscription's stored notices,** for any commands in any order:
+- Each notice that's handed in takes the next number, unless the subscription has ended or has its most unacknowledged, which ends it. One that has ended says so in its last notice. A number never comes to mean another notice.
+- A notice is stored until it's acknowledged, and they're given out in order with none skipped, except just before `ENDED memory`. `UNSUBSCRIBE` removes them all.
+- None is given out again except after a `RESUME`, and an acknowledged one never is.
+- A number is accepted exactly when it's from the highest acknowledged to the highest ever given out, and a refused one changes nothing.
+- Only the latest attachment is given notices, or can acknowledge or unsubscribe.
+- There are at most 100 kept subscriptions, and no two share a name.
+
+The proofs don't cover the way from a command's line to the feed or a subscription, or from a subscription's notice to the store or the socket. They don't limit time or memory, or rule out a panic. That would end one connection, or one kept subscription as if for memory, or the whole server if it came while the stored notices were being changed. They assume the claims of Stet's libraries.
 
 ## What's checked as it runs
-The feed and a connection are proved separately, since other connections act between one's calls to the feed. Two checks join them, and a failure of either would end the connection:
+The feed and a connection are proved separately, since other connections act between one's calls to the feed. Two checks join them, and a failure of either would end the connection or the kept subscription:
 - An event never reaches a subscription twice, out of order, or after it was told that the event's time had passed.
 - A connection never reads up to a time that the feed hasn't finished releasing.
 
@@ -133,14 +192,16 @@ The feed and a connection are proved separately, since other connections act bet
 - That an event with its fields in another order counts as a repeat.
 - That `SUBSCRIBE` starts a subscription with the pattern and the limit that were asked for, and that `UNSUBSCRIBE` ends the right one.
 - That `CLOCK` finishes releasing its events and wakes the subscribers, and that a subscription begins at the time in its reply.
-- That no subscriber can keep the scanners refused: noticing that memory is short, the sizes of events and partial matches, and that the chosen connection ends and its memory is freed.
+- That a kept subscription gives just the notices that an unbroken ordinary one would, across disconnections. That includes `DETACHED`, `SYNC`, the order of refusals and each reason for `ENDED`.
+- That no subscriber or kept subscription can keep the scanners refused: noticing that memory is short, the sizes of events, partial matches and notices, and that the chosen connection ends and its memory is freed.
 - That only a subscriber who is too far behind is sent `BYE behind`, and that others get their turns while one is busy or has stopped reading.
 - The limits on sizes and memory, timeouts and shutdown.
 
-The tests compare the whole server with a plain model, on random patterns with up to two variables. There, several connections each have several subscriptions, which begin and end while events are held. Other tests race scanners and subscribers against the clock. Scripts run the built program with the most events and partial matches that it allows, until it's short of memory, and with a connection that goes over its cap, which takes 2.3 GB. Others expire millions of partial matches at once, time those that share a parcel id, and fill a small server with random subscribers who never read.
+The tests compare the whole server with a plain model, on random patterns with up to two variables. There, several connections each have several subscriptions, which begin and end while events are held, and kept ones move among connections that close. Other tests race scanners and subscribers against the clock. Scripts run the built program with the most events and partial matches that it allows, until it's short of memory, and with a connection that goes over its cap, which takes 2.3 GB. Others expire millions of partial matches at once, time those that share a parcel id, and fill a small server with random subscribers who never read. Kept subscriptions are run with the most notices, with connections that stall and break, and 100 at a time in a small server.
 
 ## The code
-- **main** starts the listener, **talk** runs each connection, and **protocol** reads commands and writes notices.
-- **feed** is the only shared state: the clock, the **held** events with the order of their **turns**, and a log of those that the clock has passed.
-- **subscriber** reads that log in the connection's own task. Each subscription has a **timeline**, which keeps events in order for its **matcher**. That has its **partials**, each of which is a trail, in **trails**. A **tally** measures what a connection's partial matches keep, and **peak** says when to give back their room.
+- **main** starts the listener, **talk** runs each connection, **client** has its subscriptions, and **protocol** reads commands and writes notices.
+- **feed** is shared by all: the clock, the **held** events with the order of their **turns**, and a log of those that the clock has passed.
+- **subscriber** reads that log in its owner's task, and passes notices to one of the **outlets**. Each subscription has a **timeline**, which keeps events in order for its **matcher**. That has its **partials**, each of which is a trail, in **trails**. A **tally** measures what a connection's partial matches keep, and **peak** says when to give back their room.
+- The **registry** of kept subscriptions is the only other shared state. Each has a **keeper**, which is a task with a subscriber of its own, and an **outbox** of notices. **room** says when memory is short.
 - **events**, **patterns**, **pattern_parser** and **syntax** have the data and how it's written.

@@ -9,8 +9,8 @@ import ./keeper
 import ./outbox { BadNumber }
 import ./protocol { Command }
 import ./registry { Kept }
-import ./subscriber { SubscriptionError }
 import ./room
+import ./subscriber { SubscriptionError }
 
 const release_batch_size = 128
 
