@@ -57,11 +57,18 @@ pub type Registry {
   }
 
   // No attachment is good again once it's been replaced, and no outbox loses its past.
-  claim every method except [keep] {
+  claim every method {
     every id, before in old @rows {
       if @rows.get(id) is some(after) {
         before.resume_count <= after.resume_count and after.outbox.follows(before.outbox)
       }
+    }
+  }
+
+  // Only a RESUME has anything sent again.
+  claim every method except [resume] {
+    every id, before in old @rows {
+      if @rows.get(id) is some(after) { before.outbox.position <= after.outbox.position }
     }
   }
 
@@ -86,6 +93,8 @@ fn Registry.id_of(self, name: Str) -> ReaderId? {
 // `objection` is the connection's own reason to refuse a subscription of that name, if it has one.
 fn Registry.keep(edit self, take job: Job, objection: SubscriptionError?) -> Attachment
     fails SubscriptionError {
+  require not @rows.has(job.id)  // The feed never gives an id twice.
+
   claim fails
     == ((old self).id_of(old job.request.name) is not none
       or objection is not none
