@@ -1,7 +1,7 @@
 # Notes
 
 ## Open questions about the spec
-None.
+- Should a kept subscription give way sooner than a connection does? The program assumes so, to keep rule 13. One `CLOCK` can end several, and one is ended with no `CLOCK` if a single move's notices won't fit, even if the scanners filled the memory and it's being read. README.md has both rules.
 
 ## Rules that must always hold
 1. A match never mixes events from different parcels.
