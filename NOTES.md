@@ -1,7 +1,7 @@
 # Notes
 
 ## Open questions about the spec
-- Should a kept subscription give way sooner than a connection does? The program assumes so, to keep rule 13. One `CLOCK` can end several, and one is ended with no `CLOCK` if a single move's notices won't fit, even if the scanners filled the memory and it's being read. README.md has both rules.
+- What should `LIMIT name n` do when the subscription has more than n partial matches? The ticket has it reply `OK`, but keeping them would break rule 5, and dropping some would break rule 14. So it changes nothing, and gets `ERR too-low count`. The catch is that a subscription that stays full can't be lowered. To let it drain down to n instead, rule 5 would have to be relaxed.
 
 ## Rules that must always hold
 1. A match never mixes events from different parcels.
@@ -17,6 +17,8 @@
 11. However often I disconnect and resume, a kept subscription gives me just the notices that an unbroken ordinary one would, in the same order, unless it tells me that it ended.
 12. A notice has one number, and a number one text. It's sent again only when a `RESUME` asks for it, and no `RESUME` brings back an acknowledged one.
 13. No kept subscription, attached or not, can keep the scanners refused while the clock goes on moving.
+14. Changing a limit never costs me a partial match or a stored notice that I already have.
+15. A new limit applies from exactly the time in the reply, for a kept subscription as for an ordinary one.
 
 ## Other rules
 - There's no sign-in, so anyone who can connect may publish, subscribe, move the clock, or resume and remove anyone's kept subscription.
@@ -45,3 +47,6 @@
 - The k of `ACK` and `RESUME` is only digits, however many. One with a sign gets `ERR syntax`.
 - A stored notice counts all of its events toward what its kept subscription keeps, even those that another notice has. `ENDED` counts nothing.
 - Replies come after all earlier notices, kept ones too, except that an `ACK` of what this connection has been sent is answered between stored notices. An `ACK` that's behind another command waits with it, and frees nothing until then.
+- A kept subscription's `LIMIT` waits until its matching has finished the moves of the clock that it's busy with. Notices from after the time in the reply may come before it too.
+- If another connection resumes the subscription before its limit has changed, the waiting `LIMIT` gets `ERR unknown-name`. If that's after, it gets its `OK`, which may follow the `DETACHED`.
+- A `LIMIT` whose connection ends before the reply may or may not have been carried out, and is safe to send again.
