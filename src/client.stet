@@ -56,6 +56,11 @@ pub fn Client.acknowledge(self, name: Str, number: Int) {
   Kept.acknowledge(attachment, number)
 }
 
+// Returns the time from which the new limit applies.
+pub fn Client.set_limit(edit self, name: Str, limit: Size) -> Int {
+  @ordinary.set_limit(name, limit)
+}
+
 // Returns how many partial matches ended with the subscription.
 pub fn Client.unsubscribe(edit self, name: Str) -> Size {
   attachment = @attached.swap_remove(name) else return @ordinary.unsubscribe(name)

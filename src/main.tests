@@ -704,3 +704,94 @@ test "ACKs don't wait behind stored notices, though any other command does" {
     expect received == "{numbered(1, before)}{replies}{numbered(before + 1, 2500)}OK 11\n"
   })
 }
+
+// ## Changing a limit
+
+fn begin_lost(connection: Str, limit: Int, verb: Str = "SUBSCRIBE") {
+  expect send(connection, "{verb} lost LIMIT {limit} loaded THEN NO unloaded WITHIN 2h\n")
+    == "OK 0\n"
+}
+
+const load_two = "EVENT 1 P1 loaded\nEVENT 2 P2 loaded\nCLOCK 3\n"
+const p2_is_abandoned = "ABANDONED lost 1 2 2 P2 loaded\n"
+
+test "a subscription has its partial matches and its total under a new limit" {
+  with_server(() => {
+    begin_lost("a", 1)
+    _ = send("feed", load_two)
+    expect send("a", "LIMIT lost 2\n") == "{p2_is_abandoned}OK 3\n"
+    _ = send("feed", "EVENT 3 P3 loaded\nEVENT 4 P4 loaded\nCLOCK 8000\n")
+    expect send("a", "SYNC\n").lines() == [
+      "ABANDONED lost 2 4 4 P4 loaded",
+      "MATCH lost P1 2",
+      "SEEN 1 1 P1 loaded",
+      "MISSING unloaded 7201",
+      "MATCH lost P3 2",
+      "SEEN 3 3 P3 loaded",
+      "MISSING unloaded 7203",
+      "OK 8000",
+    ]
+  })
+}
+
+test "a new limit covers the events that are held, and no other connection's subscription" {
+  with_server(() => {
+    for team in ["a", "b"] { begin_lost(team, 1) }
+
+    _ = send("feed", "EVENT 1 P1 loaded\nEVENT 5 P2 loaded\nCLOCK 5\n")
+    expect send("a", "LIMIT lost 100000\nLIMIT lost 100000\n") == "OK 5\nOK 5\n"
+    _ = send("feed", "CLOCK 6\n")
+    expect send("a", "UNSUBSCRIBE lost\n") == "OK 2\n"
+    expect send("b", "UNSUBSCRIBE lost\n") == "ABANDONED lost 1 2 5 P2 loaded\nOK 1\n"
+  })
+}
+
+test "a limit can be lowered, and a partial match that ends makes room under it" {
+  with_server(() => {
+    _ = send("a", "SUBSCRIBE lost loaded THEN NO unloaded WITHIN 2h\n")
+    _ = send("feed", "EVENT 1 P1 loaded\nCLOCK 2\n")
+    expect send("a", "LIMIT lost 2\n") == "OK 2\n"
+    _ = send("feed", "EVENT 2 P2 loaded\nEVENT 3 P3 loaded\nEVENT 4 P1 unloaded\n")
+    _ = send("feed", "EVENT 5 P4 loaded\nCLOCK 6\n")
+    expect send("a", "UNSUBSCRIBE lost\n") == "ABANDONED lost 1 3 3 P3 loaded\nOK 2\n"
+  })
+}
+
+test "a limit is refused while there are more partial matches than that" {
+  with_server(() => {
+    begin_lost("a", 5)
+    _ = send("feed", load_two)
+    expect send("a", "LIMIT lost 1\n") == "ERR too-low 2\n"
+    _ = send("feed", "EVENT 3 P3 loaded\nEVENT 4 P1 unloaded\nCLOCK 4\n")
+    expect send("a", "LIMIT lost 2\nLIMIT lost 3\n") == "ERR too-low 3\nOK 4\n"
+    _ = send("feed", "CLOCK 5\n")
+    expect send("a", "LIMIT lost 2\nUNSUBSCRIBE lost\n") == "OK 5\nOK 2\n"
+  })
+}
+
+test "a refused LIMIT changes nothing, and gets the first reason that applies" {
+  with_server(() => {
+    begin_lost("a", 1)
+    for words in ["", " lost", " lost 2 3"] {
+      expect send("a", "LIMIT{words}\n") == "ERR syntax LIMIT takes a name and a limit\n"
+    }
+
+    for words in ["lost 0", "lost 100001", "lost many", "other 0"] {
+      expect send("a", "LIMIT {words}\n") == "ERR syntax a limit is a number from 1 to 100000\n"
+    }
+
+    expect send("a", "LIMIT Lost 2\n").starts_with("ERR syntax 'Lost' isn't a name")
+    expect send("a", "LIMIT other 2\n") == "ERR unknown-name\n"
+    _ = send("feed", load_two)
+    expect receive("a") == p2_is_abandoned
+  })
+}
+
+test "a higher limit leaves the most for one parcel as it was" {
+  with_server(() => {
+    begin_lost("a", 50)
+    expect send("a", "LIMIT lost 500\n") == "OK 0\n"
+    _ = send("feed", List.filled_by(101, i => "EVENT {i + 1} P1 loaded\n").join("") + "CLOCK 102\n")
+    expect send("a", "UNSUBSCRIBE lost\n") == "ABANDONED lost 1 101 101 P1 loaded\nOK 100\n"
+  })
+}

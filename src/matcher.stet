@@ -39,7 +39,8 @@ pub type Matcher {
   // the numbers of all the matches returned so far
   reported: ProofOnly<List<Int>> = proof_only([]),
 }
-  claim every method { identical(@pattern, old @pattern) and @limit == old @limit }
+  claim every method { identical(@pattern, old @pattern) }
+  claim every method except [set_limit] { @limit == old @limit }
   claim @partials.trails.size <= @limit
   claim every _, trail in @partials.trails { identical(trail.pattern, @pattern) }
 
@@ -101,6 +102,14 @@ pub fn Matcher.new(take pattern: Pattern, limit: Size) -> Matcher {
 }
 
 pub fn Matcher.partial_count(self) -> Size { @partials.trails.size }
+
+pub data LimitTooLow { partial_count: Size }
+
+// A limit that's below the number of partial matches could only be met by dropping some.
+pub fn Matcher.set_limit(edit self, limit: Size) {
+  if limit < @partial_count() { fail LimitTooLow { partial_count: @partial_count() } }
+  @limit = limit
+}
 
 // Whether partial match `number`, which was `before`, has been dealt with as the event demands.
 spec fn has_met(

@@ -24,6 +24,7 @@ pub type Command =
   | list_kept
   | resume(name: Text, number: Int)
   | acknowledge(name: Text, number: Int)
+  | set_limit(name: Text, limit: PartialLimit)
   | unsubscribe(name: Text)
   | sync
 
@@ -44,6 +45,8 @@ pub fn parse_command(line: [u8]) -> Command? {
     "ACK" if words.size == 3 => :acknowledge(syntax.parse_name(words[1]), parse_number(words[2]))
     "RESUME" | "ACK" => fail SyntaxError { reason: "{words[0]} takes a name and a number" }
     "KEPT" if words.size == 1 => :list_kept
+    "LIMIT" if words.size == 3 => :set_limit(syntax.parse_name(words[1]), parse_limit(words[2]))
+    "LIMIT" => fail SyntaxError { reason: "LIMIT takes a name and a limit" }
     "UNSUBSCRIBE" => :unsubscribe(syntax.parse_name(only_argument(words)))
     "SYNC" if words.size == 1 => :sync
     "KEPT" | "SYNC" => fail SyntaxError { reason: "{words[0]} takes no words" }

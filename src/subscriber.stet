@@ -99,11 +99,20 @@ pub fn Subscriber.subscribe(edit self, name: Str, take pattern: Pattern, limit: 
   @subscriptions.push(Subscription { name, timeline: Timeline(pattern, limit) })
 }
 
+fn Subscriber.index_of(self, name: Str) -> Size {
+  @subscriptions.find_where(each => each.name == name) else fail SubscriptionError.unknown_name
+}
+
+// Returns the time from which the new limit applies.
+pub fn Subscriber.set_limit(edit self, name: Str, limit: Size) -> Int {
+  index = @index_of(name)
+  @subscriptions[index].timeline.set_limit(limit)
+  @clock
+}
+
 // Returns how many partial matches ended with the subscription.
 pub fn Subscriber.unsubscribe(edit self, name: Str) -> Size {
-  index =
-    @subscriptions.find_where(each => each.name == name) else fail SubscriptionError.unknown_name
-  ended = @subscriptions.remove(index)
+  ended = @subscriptions.remove(@index_of(name))
   for _, trail in ended.timeline.matcher.partials.trails { @kept.remove_partial(trail) }
 
   if @subscriptions.is_empty() { @reader = none }

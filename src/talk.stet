@@ -6,6 +6,7 @@ import server/listener
 import ./client { Client }
 import ./feed { Cutoff, Mark, Refusal, SharedFeed }
 import ./keeper
+import ./matcher { LimitTooLow }
 import ./outbox { BadNumber }
 import ./protocol { Command }
 import ./registry { Kept }
@@ -58,6 +59,7 @@ fn converse(edit connection: listener.Connection, interrupt: tasks.Notify) {
         Refusal(refusal) => "ERR {describe_refusal(refusal)}"
         SubscriptionError(reason) => "ERR {reason.name.replace("_", "-")}"
         BadNumber(bad) => "ERR number {bad.acknowledged}"
+        LimitTooLow(low) => "ERR too-low {low.partial_count}"
         Cutoff(reason) => fail reason
       }
     }
@@ -117,6 +119,7 @@ fn run(command: Command, edit client: Client) -> Text {
       client.acknowledge(name, acknowledged)
       acknowledged
     }
+    :set_limit(name, limit) => client.set_limit(name, limit)
     :unsubscribe(name) => client.unsubscribe(name)
     :sync => client.clock
   }

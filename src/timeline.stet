@@ -55,6 +55,8 @@ pub fn Timeline.new(take pattern: Pattern, limit: Size) -> Timeline {
   Timeline { matcher: Matcher(pattern, limit) }
 }
 
+pub fn Timeline.set_limit(edit self, limit: Size) { @matcher.set_limit(limit) }
+
 pub spec fn Timeline.has_none_overdue(self, now: Int) -> Bool {
   every _, trail in @matcher.partials.trails { now <= deadline_of(trail) }
 }
