@@ -57,8 +57,26 @@ pub fn Client.acknowledge(self, name: Str, number: Int) {
 }
 
 // Returns the time from which the new limit applies.
-pub fn Client.set_limit(edit self, name: Str, limit: Size) -> Int {
-  @ordinary.set_limit(name, limit)
+pub fn Client.set_limit(edit self, name: Str, limit: Size, edit connection: Connection) -> Int {
+  if @attached.has(name) { return @set_kept_limit(name, limit, edit connection) }
+  time = @ordinary.set_limit(name, limit)
+  @send_owed(time, edit connection)  // The ordinary subscriptions may be ahead of the kept ones.
+  time
+}
+
+fn Client.set_kept_limit(edit self, name: Str, limit: Size, edit connection: Connection) -> Int {
+  request = Kept.ask_limit(@attached[name], limit)
+  @send_while(edit connection, _ => Kept.is_limit_pending(request))
+  if Kept.limit_answer(request) is some(answer) {
+    @send_owed(answer.clock, edit connection)
+    if answer.refusal is some(refusal) { fail refusal }
+    return answer.clock
+  }
+
+  // It has ended, or has been resumed elsewhere.
+  @catch_up(edit connection)
+  if not @attached.has(name) { fail SubscriptionError.unknown_name }
+  @clock
 }
 
 // Returns how many partial matches ended with the subscription.
@@ -110,21 +128,36 @@ fn Client.next_batch(edit self, name: Str) -> Text {
   text
 }
 
-// Sends everything that has happened up to the feed's present clock, which may mean waiting for
-// keepers. The ordinary subscriptions carry on meanwhile, so a slow keeper can't leave them behind.
+// Sends everything that has happened up to the feed's present clock.
 pub fn Client.catch_up(edit self, edit connection: Connection) {
   time = current_mark().clock
   @send_news(edit connection)
-  while @is_owed(time) {
-    connection.flush()
-    if not feed.news.wait_until(() => @has_news() or not @is_owed(time)) { @give_up() }
-    @send_news(edit connection)
-  }
-
+  @send_owed(time, edit connection)
   @clock = time
 }
 
-fn Client.is_owed(self, time: Int) -> Bool { @attached.any((_, each) => Kept.owes(each, time)) }
+// Sends whatever is left from before this time.
+fn Client.send_owed(edit self, time: Int, edit connection: Connection) {
+  @send_while(edit connection, client => client.is_owed(time))
+}
+
+// Waits for keepers. The ordinary subscriptions carry on meanwhile, so a slow keeper can't leave
+// them behind.
+fn Client.send_while(
+  edit self,
+  edit connection: Connection,
+  is_waiting: nonblocking fn(Client) -> Bool,
+) {
+  while is_waiting(self) {
+    connection.flush()
+    if not feed.news.wait_until(() => @has_news() or not is_waiting(self)) { @give_up() }
+    @send_news(edit connection)
+  }
+}
+
+fn Client.is_owed(self, time: Int) -> Bool {
+  @ordinary.clock < time or @attached.any((_, each) => Kept.owes(each, time))
+}
 
 // Ends a connection whose wait was canceled.
 fn Client.give_up(self) {

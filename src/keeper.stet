@@ -4,11 +4,11 @@ import shared_state
 import tasks
 import server/listener { EndReason }
 import ./feed { Cutoff, ReaderId, SharedFeed }
-import ./matcher { Notice }
+import ./matcher { LimitTooLow, Notice }
 import ./outlets { Outlet }
-import ./registry { Job, Kept }
+import ./registry { Job, Kept, LimitAnswer }
 import ./room
-import ./subscriber { Subscriber }
+import ./subscriber { Subscriber, SubscriptionError }
 
 // Runs the keepers until it's canceled.
 pub fn run_all(limits: tasks.Limits) {
@@ -37,7 +37,7 @@ fn run(job: Job) {
   Job { id, clock, request } = job
   var keeper = Keeper { id }
   var matching = Subscriber.for_reader(id, clock, request.name, request.pattern, request.limit)
-  keeper.follow(edit matching) catch error {
+  keeper.follow(edit matching, request.name) catch error {
     match error {
       Cutoff(:behind) => Kept.end(id, :behind)
       Cutoff(:memory) => Kept.end(id, :memory)
@@ -46,13 +46,29 @@ fn run(job: Job) {
   }
 }
 
-fn Keeper.follow(edit self, edit matching: Subscriber) {
+fn Keeper.follow(edit self, edit matching: Subscriber, name: Str) {
   loop {
-    _ = feed.news.wait_until(() => matching.has_news() or not Kept.is_matching(@id))
+    _ = feed.news.wait_until(
+      () => matching.has_news() or Kept.wanted_limit(@id) is not none or not Kept.is_matching(@id)
+    )
     if tasks.is_canceled() or not Kept.is_matching(@id) { return }
     matching.catch_up(edit self)
     Kept.reach(@id, matching.clock, matching.partial_count())
+    if Kept.wanted_limit(@id) is some((asker, limit)) {
+      Kept.answer_limit(asker, change_limit(edit matching, name, limit))
+    }
   }
+}
+
+fn change_limit(edit matching: Subscriber, name: Str, limit: Size) -> LimitAnswer {
+  clock = matching.set_limit(name, limit) catch error {
+    match error {
+      LimitTooLow(refusal) => return LimitAnswer { clock: matching.clock, refusal }
+      SubscriptionError(_) => panic("a keeper has the subscription that its job named")
+    }
+  }
+
+  LimitAnswer { clock }
 }
 
 Keeper is Outlet {

@@ -759,7 +759,7 @@ test "a limit can be lowered, and a partial match that ends makes room under it"
 
 test "a limit is refused while there are more partial matches than that" {
   with_server(() => {
-    begin_lost("a", 5)
+    begin_lost("a", 5, each("SUBSCRIBE", "KEEP"))
     _ = send("feed", load_two)
     expect send("a", "LIMIT lost 1\n") == "ERR too-low 2\n"
     _ = send("feed", "EVENT 3 P3 loaded\nEVENT 4 P1 unloaded\nCLOCK 4\n")
@@ -793,5 +793,85 @@ test "a higher limit leaves the most for one parcel as it was" {
     expect send("a", "LIMIT lost 500\n") == "OK 0\n"
     _ = send("feed", List.filled_by(101, i => "EVENT {i + 1} P1 loaded\n").join("") + "CLOCK 102\n")
     expect send("a", "UNSUBSCRIBE lost\n") == "ABANDONED lost 1 101 101 P1 loaded\nOK 100\n"
+  })
+}
+
+test "a kept subscription has its stored notices and its new limit wherever it's resumed" {
+  with_server(() => {
+    begin_lost("a", 1, "KEEP")
+    _ = send("feed", load_two)
+    expect send("b", "LIMIT lost 9\n") == "ERR unknown-name\n"
+    expect send("a", "LIMIT lost 2\n") == "NOTICE lost 1\n{p2_is_abandoned}OK 3\n"
+    close("a")
+    _ = send("feed", "EVENT 3 P3 loaded\nEVENT 4 P4 loaded\nCLOCK 5\n")
+    expect send("b", "RESUME lost 0\nUNSUBSCRIBE lost\n").lines() == [
+      "OK 0",
+      "NOTICE lost 1",
+      "ABANDONED lost 1 2 2 P2 loaded",
+      "NOTICE lost 2",
+      "ABANDONED lost 2 4 4 P4 loaded",
+      "OK 2",
+    ]
+  })
+}
+
+test "a kept subscription that has ended takes any limit, and stays ended" {
+  with_server(() => {
+    _ = send("a", keep_lost)
+    run_short_after(["loaded", "loaded"])
+    _ = send("feed", "CLOCK 2\n")
+    runtime.simulate_memory_shortage(false)
+    expect send("a", "LIMIT lost 1\n") == "NOTICE lost 1\nENDED lost memory\nOK 2\n"
+    expect send("feed", "EVENT 2 P2 loaded\nCLOCK 9000\n") == "OK 3\nOK 9000\n"
+    expect send("a", "LIMIT lost 9\nUNSUBSCRIBE lost\n") == "OK 9000\nOK 0\n"
+  })
+}
+
+// Loads a new parcel at each time from 1 to `count`, and moves the clock past each.
+fn steady_loadings(count: Int) -> Text {
+  List.filled_by(count, i => "EVENT {i + 1} P{i + 1} loaded\nCLOCK {i + 2}\n").join("")
+}
+
+// What `lost` is sent for those, if its limit is 1 until this time.
+fn abandoned_before(end: Int, verb: Str) -> Text {
+  var news = ""
+  for time in 2..end {
+    if verb == "KEEP" { news.add("NOTICE lost {time - 1}\n") }
+    news.add("ABANDONED lost {time - 1} {time} {time} P{time} loaded\n")
+  }
+
+  news
+}
+
+fn time_in_reply(received: Str) -> Int? { (try received.cut_text("OK ").1).cut('\n').0.to_int() }
+
+test "a limit that races with the clock applies from just the time in its reply" {
+  set_time_limit(120s)
+  verb = each("SUBSCRIBE", "KEEP")
+  with_server(() => {
+    begin_lost("0", 1, verb)
+    lines = ["LIMIT lost 100000\n", steady_loadings(12)]
+    replies = simulate(only: [], () => tasks.map_index(2, i => send("{i}", lines[i])))
+    received = replies[0] + send("0", "SYNC\n")
+    time = time_in_reply(received) else panic("{received}")
+    expect received == "{abandoned_before(time, verb)}OK {time}\nOK 13\n"
+  })
+}
+
+test "a limit that races with a RESUME changes exactly if its reply says so" {
+  set_time_limit(120s)
+  with_server(() => {
+    begin_lost("0", 1, "KEEP")
+    _ = send("1", "SYNC\n")
+    lines = ["LIMIT lost 2\n", "RESUME lost 0\n"]
+    replies = simulate(only: [], () => tasks.map_index(2, i => send("{i}", lines[i])))
+    expect replies[1] == "OK 0\n"
+
+    _ = send("feed", load_two)
+    expect send("1", "UNSUBSCRIBE lost\n") == match replies[0][..] {
+      "OK 0\nDETACHED lost\n" | "DETACHED lost\nOK 0\n" => "OK 2\n"
+      "DETACHED lost\nERR unknown-name\n" => "NOTICE lost 1\n{p2_is_abandoned}OK 1\n"
+      else => panic("{replies[0]}")
+    }
   })
 }

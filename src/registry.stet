@@ -1,7 +1,7 @@
 // The kept subscriptions. A keeper adds each one's notices to its outbox, and the connection that
 // it's attached to sends them on. Neither waits for the other.
 import ./feed { ReaderId }
-import ./matcher { Notice }
+import ./matcher { LimitTooLow, Notice }
 import ./outbox { BadNumber, Ending, Entry, Outbox }
 import ./protocol { Request }
 import ./subscriber { SubscriptionError }
@@ -27,6 +27,12 @@ pub shared port Kept = Registry {
   has_news,
   owes,
   send_next,
+  ask_limit,
+  wanted_limit,
+  answer_limit,
+  is_limit_pending,
+  limit_answer,
+  forget_limit,
 }
 
 // What a keeper is to match. A kept subscription is known by the id of its reader in the feed.
@@ -44,9 +50,17 @@ type Row {
   partial_count: Size = 0,  // at that time
 }
 
+// The new limit applies from this time, unless it was refused then.
+pub data LimitAnswer { clock: Int, refusal: LimitTooLow? = none }
+
+type LimitChange = asked(limit: Size) | answered(LimitAnswer)
+
 pub type Registry {
   rows: Map<ReaderId, Row> = Map(),
   jobs: Deque<Job> = Deque(),  // that no keeper has taken yet
+
+  // These aren't in the rows, since an answer is still owed after a RESUME or an UNSUBSCRIBE.
+  limit_changes: Map<Attachment, LimitChange> = Map(),
 
   // the fewest entries that have been stored since memory became short, or none if it isn't
   fewest_while_short: Int? = none,
@@ -242,3 +256,41 @@ fn Registry.send_next(edit self, attachment: Attachment) -> (Int, Frozen<Entry>)
   if not @is_attached(attachment) { return none }
   @rows[attachment.id].outbox.send_next()
 }
+
+// ## Changing a limit
+// A keeper may be partway through a move of the clock. So a connection asks for the change, and the
+// keeper makes it once it has finished, and answers with the time that it has reached.
+
+// However the connection ends, its request is forgotten.
+pub unique type LimitRequest { attachment: Attachment } cleanup Kept.forget_limit(attachment)
+
+fn Registry.ask_limit(edit self, attachment: Attachment, limit: Size) -> LimitRequest {
+  @limit_changes[attachment] = :asked(limit)
+  feed.news.wake_all()
+  LimitRequest { attachment }
+}
+
+// Returns who is waiting for this keeper, and for what limit.
+fn Registry.wanted_limit(self, id: ReaderId) -> (Attachment, Size)? {
+  latest = Attachment { id, resume_count: (try @rows.get(id)).resume_count }
+  :asked(limit) = try @limit_changes.get(latest) else return none
+  (latest, limit)
+}
+
+fn Registry.answer_limit(edit self, asker: Attachment, answer: LimitAnswer) {
+  @limit_changes[asker] = :answered(answer)
+  feed.news.wake_all()
+}
+
+// No answer comes once the subscription has ended, or has been resumed elsewhere.
+fn Registry.is_limit_pending(self, request: LimitRequest) -> Bool {
+  @limit_answer(request) is none
+    and @is_attached(request.attachment)
+    and @is_matching(request.attachment.id)
+}
+
+fn Registry.limit_answer(self, request: LimitRequest) -> LimitAnswer? {
+  if @limit_changes.get(request.attachment) is some(:answered(answer)) { answer } else { none }
+}
+
+fn Registry.forget_limit(edit self, asker: Attachment) { @limit_changes.swap_remove(asker) }

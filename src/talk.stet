@@ -54,13 +54,14 @@ fn converse(edit connection: listener.Connection, interrupt: tasks.Notify) {
     was_prompt = command is :acknowledge(name, number) and client.has_sent(name, number)
     if not was_prompt { client.catch_up(edit connection) }
 
-    reply = run(command, edit client) catch error {
+    reply = run(command, edit client, edit connection) catch error {
       match error {
         Refusal(refusal) => "ERR {describe_refusal(refusal)}"
         SubscriptionError(reason) => "ERR {reason.name.replace("_", "-")}"
         BadNumber(bad) => "ERR number {bad.acknowledged}"
         LimitTooLow(low) => "ERR too-low {low.partial_count}"
         Cutoff(reason) => fail reason
+        listener.EndReason(reason) => fail reason
       }
     }
 
@@ -95,7 +96,7 @@ fn next_line(edit connection: listener.Connection, client: Client) -> List<u8>? 
 }
 
 // Returns the reply.
-fn run(command: Command, edit client: Client) -> Text {
+fn run(command: Command, edit client: Client, edit connection: listener.Connection) -> Text {
   number = match command {
     :publish(scan) => {
       has_memory = room.has_spare_memory()
@@ -119,7 +120,7 @@ fn run(command: Command, edit client: Client) -> Text {
       client.acknowledge(name, acknowledged)
       acknowledged
     }
-    :set_limit(name, limit) => client.set_limit(name, limit)
+    :set_limit(name, limit) => client.set_limit(name, limit, edit connection)
     :unsubscribe(name) => client.unsubscribe(name)
     :sync => client.clock
   }
