@@ -14,7 +14,7 @@ type Numbers { acknowledged: Int = 0, sent_here: Int = 0, sent_anywhere: Int = 0
 type Subscription {
   connection: Text,  // This is empty for a kept one that isn't attached.
   name: Text,
-  limit: Int,
+  limits: List<(Int, Int)>,  // each one that it's been given, after the time at which it was
   stages: List<Stage>,
   began_at: Int,
   told_at: Int,  // It has been sent the news from before this time.
@@ -90,9 +90,13 @@ fn Shape.text(self) -> Text {
   text
 }
 
+fn Subscription.limit_at(self, time: Int) -> Int {
+  @limits.last_where(each => each.0 <= time)?.1 else panic("it hadn't begun")
+}
+
 fn Subscription.command(self) -> Text {
   verb = if @kept is none { "SUBSCRIBE" } else { "KEEP" }
-  var text = "{verb} {@name} LIMIT {@limit} {@stages[0].shape.text()}"
+  var text = "{verb} {@name} LIMIT {@limit_at(@began_at)} {@stages[0].shape.text()}"
   for stage in @stages[1..] {
     text.add(if stage.is_missing { " THEN NO " } else { " THEN " })
     text.add("{stage.shape.text()} WITHIN {stage.seconds}s")
@@ -113,9 +117,10 @@ fn Sighting.text(self) -> Text {
 pub fn Model.random_command(edit self, connection: Str, edit rng: random.Rng) -> (Text, Text) {
   news = @take_news(connection)
   name = pick(edit rng, ["r", "s", "t"])
-  (line, reply) = match rng.below(30) {
+  (line, reply) = match rng.below(33) {
     0..=2 => @subscribe(connection, name, [1, 2, 4, 100][rng.below(4)], edit rng)
     3 => ("UNSUBSCRIBE {name}", @unsubscribe(connection, name))
+    4..=6 => @set_limit(connection, name, edit rng)
     else => @random_feed_command(edit rng)
   }
 
@@ -136,10 +141,11 @@ pub fn Model.random_kept_command(edit self, connection: Str, edit rng: random.Rn
     numbers.acknowledged + rng.below(spread + 1)
   }
 
-  (line, reply) = match rng.below(12) {
+  (line, reply) = match rng.below(15) {
     0..=2 => @subscribe(connection, name, [1, 2, 100][rng.below(3)], edit rng, kept: Numbers {})
     3..=6 => ("RESUME {name} {number}", @resume(connection, name, number))
     7..=10 => ("ACK {name} {number}", @acknowledge(connection, name, number))
+    11..=13 => @set_limit(connection, name, edit rng)
     else => (
       "KEPT",
       "OK"
@@ -214,7 +220,8 @@ fn Model.subscribe(
   kept: Numbers? = none,
 ) -> (Text, Text) {
   stages = random_stages(edit rng)
-  added = Subscription { connection, name, limit, stages, began_at: @clock, told_at: @clock, kept }
+  limits = [(@clock, limit)]
+  added = Subscription { connection, name, limits, stages, began_at: @clock, told_at: @clock, kept }
   if @find(connection, name) is not none
       or (kept is not none and @subscriptions.any(each => each.is_kept_as(name))) {
     return (added.command(), "ERR name-taken")
@@ -259,7 +266,22 @@ fn Model.resume(edit self, connection: Str, name: Str, number: Int) -> Text {
 
 fn Model.unsubscribe(edit self, connection: Str, name: Str) -> Text {
   ended = @subscriptions.remove(@find(connection, name) else return "ERR unknown-name")
-  "OK {ended.fates(@accepted, @clock).count(fate => fate.order.0 > @clock)}"
+  "OK {@partial_count(ended)}"
+}
+
+fn Model.partial_count(self, subscription: Subscription) -> Int {
+  subscription.fates(@accepted, @clock).count(fate => fate.order.0 > @clock)
+}
+
+fn Model.set_limit(edit self, connection: Str, name: Str, edit rng: random.Rng) -> (Text, Text) {
+  limit = [1, 1, 2, 3, 100][rng.below(5)]
+  line = "LIMIT {name} {limit}"
+  at = @find(connection, name) else return (line, "ERR unknown-name")
+  count = @partial_count(@subscriptions[at])
+  if count > limit { return (line, "ERR too-low {count}") }
+
+  @subscriptions[at].limits.push((@clock, limit))
+  (line, "OK {@clock}")
 }
 
 fn Model.random_feed_command(edit self, edit rng: random.Rng) -> (Text, Text) {
@@ -365,7 +387,7 @@ fn Subscription.fates(self, accepted: [Sighting], clock: Int) -> List<Fate> {
     now = (each.time, each.id, each.time, each.id)
     waiting = fates.count(fate => fate.order > now)
     waiting_for_parcel = fates.count(fate => fate.order > now and fate.parcel == each.parcel)
-    if waiting < @limit and waiting_for_parcel < 100 {
+    if waiting < @limit_at(each.time) and waiting_for_parcel < 100 {
       fates.push(@fate(history, at))
     } else {
       abandoned += 1
