@@ -105,8 +105,16 @@ pub fn Matcher.partial_count(self) -> Size { @partials.trails.size }
 
 pub data LimitTooLow { partial_count: Size }
 
+pub spec fn Matcher.with_limit(self, limit: Size) -> Matcher { Matcher { ..self, limit } }
+
 // A limit that's below the number of partial matches could only be met by dropping some.
 pub fn Matcher.set_limit(edit self, limit: Size) {
+  claim succeeds == (old @partials.trails.size <= limit)
+  claim identical(self, if succeeds { (old self).with_limit(limit) } else { old self })
+
+  // **It costs nothing,** whether or not it's refused.
+  claim identical(@partials, old @partials) and @abandoned == old @abandoned
+
   if limit < @partial_count() { fail LimitTooLow { partial_count: @partial_count() } }
   @limit = limit
 }

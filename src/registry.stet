@@ -86,6 +86,13 @@ pub type Registry {
     }
   }
 
+  // Only these methods touch a stored notice or its number, so a change of limit doesn't.
+  claim every method except [keep, resume, acknowledge, remove, add, end, send_next] {
+    every id, before in old @rows {
+      @rows.get(id) is some(after) and identical(after.outbox, before.outbox)
+    }
+  }
+
 pub fn Registry.new() -> Registry { Registry {} }
 
 fn Registry.count(self) -> Size { @rows.size }
@@ -272,6 +279,8 @@ fn Registry.ask_limit(edit self, attachment: Attachment, limit: Size) -> LimitRe
 
 // Returns who is waiting for this keeper, and for what limit.
 fn Registry.wanted_limit(self, id: ReaderId) -> (Attachment, Size)? {
+  claim if result is some((asker, _)) { asker.id == id and @is_attached(asker) }
+
   latest = Attachment { id, resume_count: (try @rows.get(id)).resume_count }
   :asked(limit) = try @limit_changes.get(latest) else return none
   (latest, limit)

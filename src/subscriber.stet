@@ -105,6 +105,20 @@ fn Subscriber.index_of(self, name: Str) -> Size {
 
 // Returns the time from which the new limit applies.
 pub fn Subscriber.set_limit(edit self, name: Str, limit: Size) -> Int {
+  claim @clock == old @clock and if succeeds { result == @clock }
+
+  // **Only that limit changes,** and only if the call succeeds.
+  spec named = (old @subscriptions).find_where(each => each.name == name)
+  claim succeeds
+    == (named is some(at) and (old @subscriptions)[at].timeline.matcher.partial_count() <= limit)
+  claim @subscriptions.size == old @subscriptions.size and every at, before in old @subscriptions {
+    matcher = before.timeline.matcher
+    identical(
+      @subscriptions[at].timeline.matcher,
+      if succeeds and named == at { matcher.with_limit(limit) } else { matcher },
+    )
+  }
+
   index = @index_of(name)
   @subscriptions[index].timeline.set_limit(limit)
   @clock
