@@ -41,6 +41,7 @@ A command is a line of words, in UTF-8, and gets one line in reply. Times are wh
 | `ACK name k` | `OK k` | Acknowledges and frees the notices up to k, of a kept subscription that's attached here. |
 | `RESUME name k` | `OK k` | Attaches a kept subscription here, acknowledges up to k, and sends the notices after that. |
 | `KEPT` | `OK [name …]` | Lists the server's kept subscriptions, sorted. |
+| `LIMIT name n` | `OK clock` | Sets the limit of one of this connection's subscriptions, from that time on. See Changing a limit, below. |
 | `UNSUBSCRIBE name` | `OK n` | Ends one of this connection's subscriptions, and the n partial matches that it had. A kept one's notices go too. |
 | `SYNC` | `OK clock` | Replies after all of this connection's notices from before that time. |
 
@@ -54,6 +55,7 @@ A refused command changes nothing. Its reply is `ERR` and one of these:
 - `full`: no more events can be held until the clock moves.
 - `syntax reason`, `name-taken`, `unknown-name` or `too-many` (subscriptions), which go in that order.
 - `number a`, last of all: k has to be from a, the highest number acknowledged, to the highest ever sent. Each is 0 at first.
+- `too-low count`, also last: the subscription has that many partial matches, which is more than the new limit.
 
 ## Patterns
 
@@ -119,6 +121,13 @@ A kept subscription drops its partial matches, and gets the notice `ENDED`, for 
 
 Its connection stays open. It can still be resumed and acknowledged, and has its name and its place until `UNSUBSCRIBE`.
 
+## Changing a limit
+`LIMIT name n` takes an n from 1 to 100,000, for an ordinary subscription or a kept one that's attached here. The events from the time in the reply on are matched under the new limit, even those that were already held, and earlier ones under the old limit.
+
+The subscription carries on with its partial matches, its total of abandoned ones and any stored notices. A kept one has the new limit wherever it's resumed. One that has ended gets `OK clock`, and stays ended.
+
+**A limit can't go below the partial matches that you have,** since none is dropped, and you never have more than your limit. That gets `ERR too-low count`, and the old limit stays. Ask for `count` or more, and lower it again when fewer are left.
+
 ## Limits
 | What | At most |
 |-|-|
@@ -172,12 +181,17 @@ A connection whose own partial matches use up the process's memory may instead b
 - An event starts one match at most, and none is reported twice.
 - It never has more partial matches than its limit, nor more than 100 for one parcel. A new one is abandoned only when one of those leaves no room, which overdue ones never take up, and each that is gets one notice with the exact total.
 
+**A change of limit,** once it has reached a subscription that's still matching:
+- It's refused exactly when the subscription has more partial matches than the new limit, and then the old limit stays.
+- It sets that subscription's limit, and no other's. No pattern, partial match or total of abandoned ones changes, and nothing else changes a limit.
+
 **A kept subscription's stored notices,** for any commands in any order:
 - Each notice that's handed in takes the next number, unless the subscription has ended or has its most unacknowledged, which ends it. One that has ended says so in its last notice. A number never comes to mean another notice.
 - A notice is stored until it's acknowledged, and they're given out in order with none skipped, except just before `ENDED memory`. `UNSUBSCRIBE` removes them all.
 - None is given out again except after a `RESUME`, and an acknowledged one never is.
 - A number is accepted exactly when it's from the highest acknowledged to the highest ever given out, and a refused one changes nothing.
 - Only the latest attachment is given notices, or can acknowledge or unsubscribe.
+- Asking for a new limit, or answering that, touches no stored notice or number. Only the latest attachment's request is passed on.
 - There are at most 100 kept subscriptions, and no two share a name.
 
 The proofs don't cover the way from a command's line to the feed or a subscription, or from a subscription's notice to the store or the socket. They don't limit time or memory, or rule out a panic. That would end one connection, or one kept subscription as if for memory, or the whole server if it came while the stored notices were being changed. They assume the claims of Stet's libraries.
@@ -191,17 +205,18 @@ The feed and a connection are proved separately, since other connections act bet
 - That a command or a pattern is read as it was meant, including its variables, and that each reply and notice is written correctly, sent once and sent in order.
 - That an event with its fields in another order counts as a repeat.
 - That `SUBSCRIBE` starts a subscription with the pattern and the limit that were asked for, and that `UNSUBSCRIBE` ends the right one.
+- That a new limit applies from exactly the time in the reply, for ordinary and kept subscriptions, and what `LIMIT` gets if a kept one has ended or is resumed elsewhere.
 - That `CLOCK` finishes releasing its events and wakes the subscribers, and that a subscription begins at the time in its reply.
 - That a kept subscription gives just the notices that an unbroken ordinary one would, across disconnections. That includes `DETACHED`, `SYNC`, the order of refusals and each reason for `ENDED`.
 - That no subscriber or kept subscription can keep the scanners refused: noticing that memory is short, the sizes of events, partial matches and notices, and that the chosen connection ends and its memory is freed.
 - That only a subscriber who is too far behind is sent `BYE behind`, and that others get their turns while one is busy or has stopped reading.
 - The limits on sizes and memory, timeouts and shutdown.
 
-The tests compare the whole server with a plain model, on random patterns with up to two variables. There, several connections each have several subscriptions, which begin and end while events are held, and kept ones move among connections that close. Other tests race scanners and subscribers against the clock. Scripts run the built program with the most events and partial matches that it allows, until it's short of memory, and with a connection that goes over its cap, which takes 2.3 GB. Others expire millions of partial matches at once, time those that share a parcel id, and fill a small server with random subscribers who never read. Kept subscriptions are run with the most notices, with connections that stall and break, and 100 at a time in a small server.
+The tests compare the whole server with a plain model, on random patterns with up to two variables. There, several connections each have several subscriptions, which begin, change their limits and end while events are held, and kept ones move among connections that close. Other tests race scanners and subscribers against the clock. Scripts run the built program with the most events and partial matches that it allows, until it's short of memory, and with a connection that goes over its cap, which takes 2.3 GB. Others expire millions of partial matches at once, time those that share a parcel id, and fill a small server with random subscribers who never read. Kept subscriptions are run with the most notices, with connections that stall and break, and 100 at a time in a small server. Limits are changed while the clock moves, and while a kept subscription is partway through a move.
 
 ## The code
 - **main** starts the listener, **talk** runs each connection, **client** has its subscriptions, and **protocol** reads commands and writes notices.
 - **feed** is shared by all: the clock, the **held** events with the order of their **turns**, and a log of those that the clock has passed.
 - **subscriber** reads that log in its owner's task, and passes notices to one of the **outlets**. Each subscription has a **timeline**, which keeps events in order for its **matcher**. That has its **partials**, each of which is a trail, in **trails**. A **tally** measures what a connection's partial matches keep, and **peak** says when to give back their room.
-- The **registry** of kept subscriptions is the only other shared state. Each has a **keeper**, which is a task with a subscriber of its own, and an **outbox** of notices. **room** says when memory is short.
+- The **registry** of kept subscriptions is the only other shared state. Each has a **keeper**, which is a task with a subscriber of its own, and an **outbox** of notices. A connection leaves its request for a new limit in the registry, for the keeper to answer. **room** says when memory is short.
 - **events**, **patterns**, **pattern_parser** and **syntax** have the data and how it's written.
