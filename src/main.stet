@@ -17,6 +17,9 @@ import ./talk
 claim never uses Matcher.observe except [Subscriber.catch_up]
 claim never uses Matcher.expire_next except [Subscriber.catch_up]
 
+// The same goes for what `set_limit` claims, and every change of a limit.
+claim never uses Matcher.set_limit except [Subscriber.set_limit]
+
 data Options is cli.Cli {
   listen: net.Address,  // where scanners and subscribers connect
 }

@@ -279,7 +279,9 @@ fn Registry.ask_limit(edit self, attachment: Attachment, limit: Size) -> LimitRe
 
 // Returns who is waiting for this keeper, and for what limit.
 fn Registry.wanted_limit(self, id: ReaderId) -> (Attachment, Size)? {
-  claim if result is some((asker, _)) { asker.id == id and @is_attached(asker) }
+  claim if result is some((asker, limit)) {
+    asker.id == id and @is_attached(asker) and @limit_changes.get(asker) == LimitChange.asked(limit)
+  }
 
   latest = Attachment { id, resume_count: (try @rows.get(id)).resume_count }
   :asked(limit) = try @limit_changes.get(latest) else return none
