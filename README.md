@@ -53,7 +53,7 @@ A refused command changes nothing. Its reply is `ERR` and one of these:
 - `late clock`: the time is before the clock.
 - `ahead clock`: the time is more than 30 days after the clock. This comes before `full`, and a repeat of a held event still gets its id.
 - `full`: no more events can be held until the clock moves.
-- `syntax reason`, `name-taken`, `unknown-name` or `too-many` (subscriptions), which go in that order.
+- `syntax reason`, `unknown-name`, `name-taken` or `too-many` (subscriptions), which go in that order.
 - `number a`, last of all: k has to be from a, the highest number acknowledged, to the highest ever sent. Each is 0 at first.
 - `too-low count`, also last: the subscription has that many partial matches, which is more than the new limit.
 
@@ -164,13 +164,13 @@ A connection whose own partial matches use up the process's memory may instead b
 - An event is refused as late exactly when it's from before the clock, and as full only when it's new and there's no room. A repeat is never accepted as a new event, and gets the first copy's id unless it's late.
 - No accepted event is lost. It's held until the clock has passed it, and released once, in order of time and then of arrival. Subscribers see a move of the clock only when all the events from before it have been released.
 - A subscriber reads the released events with no gaps or repeats, or else is cut off.
-- When it's asked to choose a connection to give way, it only chooses one that keeps something, and no less than any other or than the held events. If there's such a connection, one is chosen, unless an earlier one is still leaving. This goes by the sizes that are reported for partial matches and stored notices, and counts each kept subscription as a connection.
+- When a `CLOCK` looks for a connection or kept subscription to give way, it can only choose the one that keeps the most, by the estimated sizes. That one has to keep something, and no less than the held events. If it does, it's chosen, unless an earlier one is still leaving.
 
 **A connection's ordinary subscriptions, or a kept one,** each time that they catch up with the feed:
-- Every one is given all the events that their task reads, in order, and no others.
+- Each is given all the events that are read from the feed, in order, and no others.
 - No subscription is told a time that's beyond the feed's clock.
-- If the clock has moved, the task reads all the events from before the new time, and leaves no partial match overdue.
-- After each event that it gives a subscription, and each partial match that expires, it checks whether other connections are due a turn.
+- If the clock has moved, all the events from before the new time are read, and no partial match is left overdue.
+- After each event, and each partial match that expires, there's a check on whether other connections are due a turn.
 
 **A subscription,** for every pattern and all the events that it's given:
 - An event fits a filter exactly when it's of that kind and its fields meet every condition.
@@ -179,22 +179,24 @@ A connection whose own partial matches use up the process's memory may instead b
 - No match is overlooked. An event that fits the first step starts a partial match, unless that's abandoned. Each later event advances all those that await it, and ends only those that it completes or rules out. One that's complete is reported.
 - A lost parcel is reported. A partial match that lacks only its missing step can't expire without a notice, and none expires before its deadline.
 - An event starts one match at most, and none is reported twice.
-- It never has more partial matches than its limit, nor more than 100 for one parcel. A new one is abandoned only when one of those leaves no room, which overdue ones never take up, and each that is gets one notice with the exact total.
+- It never has more partial matches than its limit, nor more than 100 for one parcel. A new one is abandoned only when there's no room under those limits, and overdue ones take up none. Each abandoned one gets one notice, with the exact total.
 
 **A change of limit,** once it has reached a subscription that's still matching:
 - It's refused exactly when the subscription has more partial matches than the new limit, and then the old limit stays.
 - It sets that subscription's limit, and no other's. No pattern, partial match or total of abandoned ones changes, and nothing else changes a limit.
 
-**A kept subscription's stored notices,** for any commands in any order:
-- Each notice that's handed in takes the next number, unless the subscription has ended or has its most unacknowledged, which ends it. One that has ended says so in its last notice. A number never comes to mean another notice.
-- A notice is stored until it's acknowledged, and they're given out in order with none skipped, except just before `ENDED memory`. `UNSUBSCRIBE` removes them all.
+That leaves out the time that a `LIMIT` spends waiting behind stored notices. Your `ACK`s wait too, so a large backlog can end the subscription as `unacked` (REVIEWS.md, bug 1).
+
+**The store of one kept subscription's notices,** for whatever reaches it, in any order:
+- Each new notice takes the next number, unless the subscription has ended. If too many are unacknowledged, it ends then, and its last notice says so. A number never comes to mean another notice.
+- A notice is stored until it's acknowledged, and they're given out in order with none skipped. The exception is `ENDED memory`, which drops those before it.
 - None is given out again except after a `RESUME`, and an acknowledged one never is.
 - A number is accepted exactly when it's from the highest acknowledged to the highest ever given out, and a refused one changes nothing.
-- Only the latest attachment is given notices, or can acknowledge or unsubscribe.
-- Asking for a new limit, or answering that, touches no stored notice or number. Only the latest attachment's request is passed on.
-- There are at most 100 kept subscriptions, and no two share a name.
+- Asking for a new limit, or answering that, touches no stored notice or number.
 
-The proofs don't cover the way from a command's line to the feed or a subscription, or from a subscription's notice to the store or the socket. They don't limit time or memory, or rule out a panic. That would end one connection, or one kept subscription as if for memory, or the whole server if it came while the stored notices were being changed. They assume the claims of Stet's libraries.
+**The server** has at most 100 kept subscriptions, and no two share a name. `UNSUBSCRIBE` removes one with its notices, and no other.
+
+The proofs don't cover the way from a command's line to the feed, a subscription or its store, or the way from a notice to the store or the socket. They don't limit time or memory, or rule out a panic. A panic would end one connection, or one kept subscription as if for memory, or the whole server if it came while the stored notices were being changed. They assume the claims of Stet's libraries.
 
 ## What's checked as it runs
 The feed and a connection are proved separately, since other connections act between one's calls to the feed. Two checks join them, and a failure of either would end the connection or the kept subscription:
@@ -204,11 +206,13 @@ The feed and a connection are proved separately, since other connections act bet
 ## What's only tested
 - That a command or a pattern is read as it was meant, including its variables, and that each reply and notice is written correctly, sent once and sent in order.
 - That an event with its fields in another order counts as a repeat.
-- That `SUBSCRIBE` starts a subscription with the pattern and the limit that were asked for, and that `UNSUBSCRIBE` ends the right one.
+- That `SUBSCRIBE` starts a subscription with the pattern and the limit that were asked for, and that `UNSUBSCRIBE` ends the right one and counts its partial matches. That count can be wrong for a kept one while the clock moves (REVIEWS.md, bug 2).
 - That a new limit applies from exactly the time in the reply, for ordinary and kept subscriptions, and what `LIMIT` gets if a kept one has ended or is resumed elsewhere.
 - That `CLOCK` finishes releasing its events and wakes the subscribers, and that a subscription begins at the time in its reply.
+- That only the connection that last kept or resumed a subscription gets its notices, or can acknowledge them, change its limit or unsubscribe.
+- That `ACK` and `RESUME` acknowledge just the notices that they name, and that only `UNSUBSCRIBE` removes a kept subscription.
 - That a kept subscription gives just the notices that an unbroken ordinary one would, across disconnections. That includes `DETACHED`, `SYNC`, the order of refusals and each reason for `ENDED`.
-- That no subscriber or kept subscription can keep the scanners refused: noticing that memory is short, the sizes of events, partial matches and notices, and that the chosen connection ends and its memory is freed.
+- That no subscriber or kept subscription can keep the scanners refused: noticing that memory is short, the sizes of events, partial matches and notices, which kept subscription gives way without waiting for a `CLOCK`, and that the chosen one ends and its memory is freed. Many subscribers together can keep them refused, if each keeps less than the held events.
 - That only a subscriber who is too far behind is sent `BYE behind`, and that others get their turns while one is busy or has stopped reading.
 - The limits on sizes and memory, timeouts and shutdown.
 
