@@ -37,6 +37,11 @@ pub fn next_line(edit connection: Connection) -> Text {
   connection.read_line(2 * max_line_size).utf8_lossy()
 }
 
+pub fn next_unnumbered_line(edit team: Connection) -> Text {
+  line = next_line(edit team)
+  if line.starts_with("NOTICE") { next_line(edit team) } else { line }
+}
+
 pub fn expect_line(edit connection: Connection, expected: Str) {
   line = next_line(edit connection)
   if line != expected { panic("expected {expected}, and got {line}") }

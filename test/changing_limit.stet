@@ -3,14 +3,9 @@
 import net
 import tasks
 import server/listener { Connection }
-import ./broker { ask, expect_line, next_line }
+import ./broker { ask, expect_line, next_unnumbered_line }
 
 const lost = "loaded THEN NO unloaded WITHIN 2h"
-
-fn next_unnumbered_line(edit team: Connection) -> Text {
-  line = next_line(edit team)
-  if line.starts_with("NOTICE") { next_line(edit team) } else { line }
-}
 
 fn load_steadily() {
   var sockets = List<net.Conn>()

@@ -3,7 +3,7 @@
 import net
 import tasks
 import server/listener { Connection, EndReason }
-import ./broker { ask, expect_line, next_line }
+import ./broker { ask, next_line }
 
 pub const loop_pattern = "arrived depot=$d THEN arrived depot=$d WITHIN 7d"
 
@@ -11,19 +11,22 @@ const scanner_count = 20
 const parcel_count = 500
 const clock_lag = 3  // in seconds
 
-// Runs the feed beside a connection for each list of commands, which reads all that it's sent.
-pub fn check_beside(commands: [List<Text>], seconds: Int) {
+// A connection that sends these commands, and then reads all that it's sent. It sends `repeated`
+// after each read.
+pub data Team { commands: List<Text>, repeated: Text = "" }
+
+pub fn check_beside(teams: [Team], seconds: Int, modest_verb: Str = "SUBSCRIBE") {
   server = broker.start()
   var sockets = List<net.Conn>(), others = List<Connection>()
-  for own in commands {
+  for team in teams {
     var other = broker.connect(edit sockets)
-    for command in own { ask(edit other, command, "OK 0") }
+    for command in team.commands { ask(edit other, command, "OK 0") }
 
     others.push(other)
   }
 
   var modest = broker.connect(edit sockets)
-  ask(edit modest, "SUBSCRIBE ping ping", "OK 0")
+  ask(edit modest, "{modest_verb} ping ping", "OK 0")
   began = Clock.monotonic()
   _ = tasks.cancel_when_with(
     edit others,
@@ -32,7 +35,10 @@ pub fn check_beside(commands: [List<Text>], seconds: Int) {
       () => tasks.each_index(scanner_count, scanner => scan(scanner, began, seconds)),
       () => move_clock(began, seconds),
     ),
-    (edit readers) => tasks.each(edit readers, (_, edit reader) => read_all(edit reader)),
+    (edit readers) => tasks.each(
+      edit readers,
+      (at, edit reader) => read_all(edit reader, teams[at]),
+    ),
   )
   sockets.clear()
   broker.stop(server)
@@ -72,15 +78,16 @@ fn move_clock(began: MonotonicTime, seconds: Int) {
 
 fn expect_pings(edit modest: Connection, began: MonotonicTime, seconds: Int) {
   for time in 0..seconds {
-    expect_line(edit modest, "MATCH ping X{time} 1")
+    if broker.next_unnumbered_line(edit modest) != "MATCH ping X{time} 1" { panic("no match") }
     if not next_line(edit modest).ends_with(" {time} X{time} ping") { panic("no proof") }
     waited = Clock.monotonic() - (began + 1s * time)
     if waited > 10s + 1s * clock_lag { panic("ping {time} took {waited}") }
   }
 }
 
-fn read_all(edit connection: Connection) {
+fn read_all(edit connection: Connection, team: Team) {
   loop {
     _ = connection.read_some(1 << 20) catch EndReason(_) { return }
+    connection.send(team.repeated) catch EndReason(_) { return }
   }
 }
