@@ -19,6 +19,7 @@
 13. No kept subscription, attached or not, can keep the scanners refused while the clock goes on moving.
 14. Changing a limit never costs me a partial match or a stored notice that I already have.
 15. A new limit applies from exactly the time in the reply, for a kept subscription as for an ordinary one.
+16. No subscribers, alone or together, can hold up the clock.
 
 ## Other rules
 - There's no sign-in, so anyone who can connect may publish, subscribe, move the clock, or resume and remove anyone's kept subscription.

@@ -142,6 +142,8 @@ The subscription carries on with its partial matches, its total of abandoned one
 
 On one core it took about 130,000 events a second with one subscription. Holding 250,000 of the longest events took 0.8 GB, and storing 500,000 notices of them took 1.7 GB.
 
+**Subscribers share one core,** and take turns at matching and at sending stored notices. However many are busy, the scanners and `CLOCK` get to run after about 20 ms of that. A subscriber whose matching is light gets longer turns, so that it keeps up beside those who can't.
+
 ## When memory is short
 Memory is short once the events come to 70% of the process's limit (`STET_MEMORY`, or else the machine's), less 32 KB for each kept subscription, or everything in it to about 80%. New events then get `ERR full`.
 
@@ -213,14 +215,15 @@ The feed and a connection are proved separately, since other connections act bet
 - That `ACK` and `RESUME` acknowledge just the notices that they name, and that only `UNSUBSCRIBE` removes a kept subscription.
 - That a kept subscription gives just the notices that an unbroken ordinary one would, across disconnections. That includes `DETACHED`, `SYNC`, the order of refusals and each reason for `ENDED`.
 - That no subscriber or kept subscription can keep the scanners refused: noticing that memory is short, the sizes of events, partial matches and notices, which kept subscription gives way without waiting for a `CLOCK`, and that the chosen one ends and its memory is freed. Many subscribers together can keep them refused, if each keeps less than the held events.
-- That only a subscriber who is too far behind is sent `BYE behind`, and that others get their turns while one is busy or has stopped reading.
+- That only a subscriber who is too far behind is sent `BYE behind`, and that the scanners, the clock and a modest subscriber are served promptly while others are busy or have stopped reading.
 - The limits on sizes and memory, timeouts and shutdown.
 
-The tests compare the whole server with a plain model, on random patterns with up to two variables. There, several connections each have several subscriptions, which begin, change their limits and end while events are held, and kept ones move among connections that close. Other tests race scanners and subscribers against the clock. Scripts run the built program with the most events and partial matches that it allows, until it's short of memory, and with a connection that goes over its cap, which takes 2.3 GB. Others expire millions of partial matches at once, time those that share a parcel id, and fill a small server with random subscribers who never read. Kept subscriptions are run with the most notices, with connections that stall and break, and 100 at a time in a small server. Limits are changed while the clock moves, and while a kept subscription is partway through a move.
+The tests compare the whole server with a plain model, on random patterns with up to two variables. There, several connections each have several subscriptions, which begin, change their limits and end while events are held, and kept ones move among connections that close. Other tests race scanners and subscribers against the clock. Scripts run the built program with the most events and partial matches that it allows, until it's short of memory, and with a connection that goes over its cap, which takes 2.3 GB. Others expire millions of partial matches at once, time those that share a parcel id, and fill a small server with random subscribers who never read. Kept subscriptions are run with the most notices, with connections that stall and break, and 100 at a time in a small server. Limits are changed while the clock moves, and while a kept subscription is partway through a move. A steady feed is timed beside crowds of up to 200 busy subscribers.
 
 ## The code
 - **main** starts the listener, **talk** runs each connection, **client** has its subscriptions, and **protocol** reads commands and writes notices.
 - **feed** is shared by all: the clock, the **held** events with the order of their **turns**, and a log of those that the clock has passed.
 - **subscriber** reads that log in its owner's task, and passes notices to one of the **outlets**. Each subscription has a **timeline**, which keeps events in order for its **matcher**. That has its **partials**, each of which is a trail, in **trails**. A **tally** measures what a connection's partial matches keep, and **peak** says when to give back their room.
-- The **registry** of kept subscriptions is the only other shared state. Each has a **keeper**, which is a task with a subscriber of its own, and an **outbox** of notices. A connection leaves its request for a new limit in the registry, for the keeper to answer. **room** says when memory is short.
+- The **registry** has the kept subscriptions. Each has a **keeper**, which is a task with a subscriber of its own, and an **outbox** of notices. A connection leaves its request for a new limit in the registry, for the keeper to answer. **room** says when memory is short.
+- The **rota** shares out the subscribers' turns.
 - **events**, **patterns**, **pattern_parser** and **syntax** have the data and how it's written.

@@ -6,7 +6,8 @@ import ./keeper
 import ./outlets { max_unsent_size }
 import ./protocol { Request }
 import ./registry { Attachment, Job, Kept }
-import ./subscriber { Subscriber, SubscriptionError, current_mark, turn_length }
+import ./rota
+import ./subscriber { Subscriber, SubscriptionError, current_mark }
 
 const max_subscriptions = 32
 
@@ -103,14 +104,13 @@ pub fn Client.send_news(edit self, edit connection: Connection) {
   @ordinary.catch_up(edit connection)
   if not @has_kept_news() { return }
 
-  began = Clock.monotonic()
+  connection.flush()
+  turn_ends = rota.wait_for_turn(weight: 1, () => true) else return @give_up()
   loop {
     for name in @attached.keys() { connection.send(@next_batch(name)) }
 
-    if not @has_kept_news() or Clock.monotonic() - began >= turn_length { break }
+    if not @has_kept_news() or Clock.monotonic() >= turn_ends { return }
   }
-
-  if not tasks.yield_now() { @give_up() }
 }
 
 fn Client.next_batch(edit self, name: Str) -> Text {

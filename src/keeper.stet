@@ -89,6 +89,8 @@ Keeper is Outlet {
   }
 
   fn end_turn(edit self) { feed.news.wake_all() }
+
+  fn is_open(self) -> Bool { Kept.is_matching(@id) }
 }
 
 // One move of the clock can make more notices than fit, so this can't wait for the next.

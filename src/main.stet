@@ -10,6 +10,7 @@ import ./feed { SharedFeed }
 import ./keeper
 import ./matcher { Matcher }
 import ./registry { Kept, Registry }
+import ./rota { Rota, Shifts }
 import ./subscriber { Subscriber }
 import ./talk
 
@@ -27,7 +28,7 @@ data Options is cli.Cli {
 // The exit code is 2 for a bad option, and 1 for any other failure.
 fn main() {
   Options { listen: address } = cli.read<Options>("broker")
-  with SharedFeed = feed.new(), Kept = Registry() {
+  with SharedFeed = feed.new(), Kept = Registry(), Shifts = Rota() {
     has_listened = listener.serve(
       address.host,
       address.port,
@@ -35,7 +36,7 @@ fn main() {
       port => Console.line("listening on {address.line_with_port(port)}"),
       connection => talk.handle_connection(edit connection),
       talk.send_goodbye,
-      background: () => keeper.run_all(talk.options.limits),
+      background: () => tasks.cancel_when(() => keeper.run_all(talk.options.limits), rota.run),
     )
     if not has_listened { tasks.quit(1) }
   }

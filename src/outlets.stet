@@ -14,6 +14,9 @@ pub trait Outlet {
 
   // Lets go of anything that it's holding back, since others are about to have a turn.
   end_turn(edit self) fails EndReason
+
+  // Whether it still wants notices.
+  is_open(self) -> Bool
 }
 
 pub Connection is Outlet {
@@ -27,4 +30,6 @@ pub Connection is Outlet {
   }
 
   fn end_turn(edit self) { @flush() }
+
+  fn is_open(self) -> Bool { true }
 }

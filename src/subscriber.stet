@@ -8,14 +8,11 @@ import ./feed { Cutoff, Feed, Mark, ReaderId, SharedFeed }
 import ./matcher { Matcher, Notice }
 import ./outlets { Outlet }
 import ./patterns { Pattern }
+import ./rota
 import ./tally { Tally }
 import ./timeline { Timeline }
 
 const batch_size = 512  // how many events are taken from the log at once
-
-// How long matching may go on before other connections get a turn. A scanner's turn is much
-// shorter, so a subscriber can keep up with a feed that sends as fast as it's able to.
-pub const turn_length = 20ms
 
 // However its task ends, the feed stops keeping the log for it.
 pub unique type Reader { pub readonly id: ReaderId } cleanup remove_reader(id)
@@ -173,7 +170,7 @@ pub fn Subscriber.catch_up(edit self, edit outlet: any Outlet) {
 
   mark = current_mark()
   if mark.clock > @clock and @reader?.id is some(reader) {
-    var output = Output { reader, turn_began: Clock.monotonic() }
+    var output = Output { reader, turn_ends: wait_for_turn(reader, 1, outlet) }
     loop {
       invariant have_seen(
         next_batch.calls.flat_map(call => call.result else []),
@@ -184,6 +181,7 @@ pub fn Subscriber.catch_up(edit self, edit outlet: any Outlet) {
       batch = next_batch(reader, mark)
       observe_all(edit @subscriptions, batch, edit @kept, edit output, edit outlet)
       if batch.size < batch_size { break }
+      output.batches_done += 1
     }
 
     for edit each in @subscriptions {
@@ -276,7 +274,12 @@ fn Subscription.expire(
 }
 
 // Collects notices into larger writes.
-type Output { reader: ReaderId, unsent: Text = "", turn_began: MonotonicTime }
+type Output {
+  reader: ReaderId,
+  unsent: Text = "",
+  turn_ends: MonotonicTime,
+  batches_done: Size = 0,  // in this turn
+}
 
 fn Output.add(edit self, name: Str, notice: Notice, kept: Tally, edit outlet: any Outlet) {
   if outlet.add(name, notice, edit @unsent) { @send(kept, edit outlet) }
@@ -289,13 +292,19 @@ fn Output.send(edit self, kept: Tally, edit outlet: any Outlet) {
 }
 
 fn Output.pause_if_due(edit self, kept: Tally, edit outlet: any Outlet) {
-  if Clock.monotonic() - @turn_began < turn_length { return }
+  if Clock.monotonic() < @turn_ends { return }
   @send(kept, edit outlet)
   outlet.end_turn()
-  if not tasks.yield_now() {
-    if is_dismissed(@reader) { fail Cutoff.memory }
+
+  // One that gets through its events quickly has longer turns, so it can keep up in any crowd.
+  @turn_ends = wait_for_turn(@reader, @batches_done, outlet)
+  @batches_done = 0
+}
+
+// One who has to leave doesn't wait, since a CLOCK may be waiting for its memory.
+fn wait_for_turn(reader: ReaderId, weight: Size, outlet: any Outlet) -> MonotonicTime {
+  rota.wait_for_turn(weight, () => outlet.is_open() and not is_dismissed(reader)) else {
+    if is_dismissed(reader) { fail Cutoff.memory }
     fail listener.EndReason.aborted
   }
-
-  @turn_began = Clock.monotonic()
 }
