@@ -705,6 +705,27 @@ test "ACKs don't wait behind stored notices, though any other command does" {
   })
 }
 
+test "ACKs that are sent with other commands get the replies that they would in turn" {
+  with_server(() => {
+    _ = send("a", "KEEP all loaded\n")
+    _ = send("feed", load_two)
+    expect receive("a").count("NOTICE") == 2
+    lines = "SYNC\nACK all 1\nRESUME all 1\nACK all 2\nACK all 1\nUNSUBSCRIBE all\nACK all 2\n"
+    expect send("a", lines).lines() == [
+      "OK 3",
+      "OK 1",
+      "OK 1",
+      "NOTICE all 2",
+      "MATCH all P2 1",
+      "SEEN 2 2 P2 loaded",
+      "OK 2",
+      "ERR number 2",
+      "OK 0",
+      "ERR unknown-name",
+    ]
+  })
+}
+
 // ## Changing a limit
 
 fn begin_lost(connection: Str, limit: Int, verb: Str = "SUBSCRIBE") {
