@@ -726,6 +726,80 @@ test "ACKs that are sent with other commands get the replies that they would in 
   })
 }
 
+// Leaves "team" with 40 notices of each of k and l read, and more of another than a socket holds.
+fn stall_after_forty(verb: Str) {
+  _ = send("team", "KEEP k loaded\nKEEP l loaded\n{verb} large sorted\n")
+  _ = send("feed", "{loadings(40).0}CLOCK 11\n")
+  expect receive("team").count("NOTICE") == 80
+  lines = loadings(200, time: 11).0.replace("loaded", "sorted note={"x".repeat(900)}")
+  _ = send("feed", "{lines}CLOCK 12\n")
+}
+
+fn send_without_reading(connection: Str, text: Str) -> Text {
+  received = write_bytes(connection, text, 0s).bytes().utf8_lossy()
+  wait(1s)
+  received
+}
+
+// A RESUME that's refused changes nothing.
+fn highest_acknowledged(name: Str) -> Int {
+  reply = send("probe", "RESUME {name} 9999\n")
+  reply.trim().trim_prefix("ERR number ").to_int() else panic("{reply}")
+}
+
+// The numbers mostly rise, and the last ones are of notices that don't exist.
+fn random_commands(edit rng: random.Rng) -> List<Text> {
+  var commands = List<Text>()
+  for at in 0..80 {
+    (name, number) = (["k", "l"][rng.below(2)], at / 2 + rng.below(4))
+    commands.push(match rng.below(60) {
+      0 => "UNSUBSCRIBE {name}\n"
+      1..=2 => "RESUME {name} {number}\n"
+      3..=4 => "ACK {name} 99\n"
+      5..=7 => "KEEP {name} loaded\n"
+      8..=10 => "LIMIT {name} 5\n"
+      11..=20 => ["SYNC\n", "KEPT\n", "CLOCK 12\n", "EVENT 12 Q left\n", "ACK\n"][rng.below(5)]
+      else => "ACK {name} {number}\n"
+    })
+  }
+
+  commands
+}
+
+test "whatever awaits its reply, ACKs free their notices, and no reply is any different" {
+  set_time_limit(120s)
+  var rng = random.new(each(0..30))
+  (commands, verb) = (random_commands(edit rng), ["KEEP", "SUBSCRIBE"][rng.below(2)])
+
+  // First they're sent one at a time. `freed` stops where the ACKs of a name may begin to wait.
+  var in_turn = "", freed = Map<Text, Int>()
+  with_server(() => {
+    stall_after_forty(verb)
+    in_turn = receive("team")
+    for command in commands {
+      if command.words().list() is ["RESUME" | "UNSUBSCRIBE", name, ..] and not freed.has(name) {
+        freed[name] = highest_acknowledged(name)
+      }
+
+      in_turn.add(send("team", command))
+    }
+
+    for name in ["k", "l"] {
+      if not freed.has(name) { freed[name] = highest_acknowledged(name) }
+    }
+  })
+
+  with_server(() => {
+    stall_after_forty(verb)
+    received = send_without_reading("team", "SYNC\n{commands.join("")}")
+    for name, number in freed { expect highest_acknowledged(name) >= number }
+
+    expect not received.contains("OK")
+    (backlog, replies) = (received + receive("team")).cut_text("OK 12\n")
+    expect replies is some(rest) and backlog + rest == in_turn
+  })
+}
+
 // ## Changing a limit
 
 fn begin_lost(connection: Str, limit: Int, verb: Str = "SUBSCRIBE") {
