@@ -20,6 +20,7 @@
 14. Changing a limit never costs me a partial match or a stored notice that I already have.
 15. A new limit applies from exactly the time in the reply, for a kept subscription as for an ordinary one.
 16. No subscribers, alone or together, can hold up the clock.
+17. Asking for something else while I read and acknowledge a backlog never costs me my subscription or my connection.
 
 ## Other rules
 - There's no sign-in, so anyone who can connect may publish, subscribe, move the clock, or resume and remove anyone's kept subscription.
@@ -47,7 +48,10 @@
 - Notices that are dropped for memory don't count as acknowledged, so `ACK` and `RESUME` take the same numbers as before.
 - The k of `ACK` and `RESUME` is only digits, however many. One with a sign gets `ERR syntax`.
 - A stored notice counts all of its events toward what its kept subscription keeps, even those that another notice has. `ENDED` counts nothing.
-- Replies come after all earlier notices, kept ones too, except that an `ACK` of what this connection has been sent is answered between stored notices. An `ACK` that's behind another command waits with it, and frees nothing until then.
+- Replies come after all earlier notices, kept ones too, except that an `ACK` of what this connection has been sent is answered between stored notices.
+- An `ACK` that took effect ahead of its turn gets its `OK` even if another connection has resumed the subscription since. If its own connection ends first, it has still taken effect.
+- An `ACK` that's behind an `UNSUBSCRIBE` of its name frees its notices meanwhile, though it gets `ERR unknown-name`. So does one of notices that are being sent again, as they go out, though it's answered after them.
+- Waiting `ACK`s that free nothing, such as repeats, can't fill the memory. A connection isn't read while it has more `ACK`s waiting than two for each notice that's outstanding, and one for each 64 KB of the memory limit.
 - A kept subscription's `LIMIT` waits until its matching has finished the moves of the clock that it's busy with. Notices from after the time in the reply may come before it too.
 - If another connection resumes the subscription before its limit has changed, the waiting `LIMIT` gets `ERR unknown-name`. If that's after, it gets its `OK`, which may follow the `DETACHED`.
 - A `LIMIT` whose connection ends before the reply may or may not have been carried out, and is safe to send again.

@@ -114,6 +114,8 @@ It prints:
 
 After a break, resume with the number of the last notice that you got whole. Acknowledge as you read, since an `ACK` is answered between the stored notices.
 
+**Other commands don't hold up your `ACK`s.** Their replies wait for the stored notices, but an `ACK` behind them frees its notices at once, and you may send one for every notice. Replies keep their order, and each is what it would be if the commands were carried out in turn. An `ACK` only waits to take effect if it's behind a waiting `RESUME` of its own name, or behind more than 128 waiting commands that aren't `ACK`s.
+
 A kept subscription drops its partial matches, and gets the notice `ENDED`, for these reasons:
 - `unacked`: another notice is due while 500,000 are unacknowledged. `ENDED` takes its place.
 - `behind`: its own matching is as far behind as gets a connection `BYE behind`.
@@ -138,6 +140,7 @@ The subscription carries on with its partial matches, its total of abandoned one
 | Events that a subscriber still has to get through when the clock moves | 250,000. Beyond that it's sent `BYE behind`, and the feed never waits for it |
 | A line, an event, a pattern | 1,024 bytes, 32 fields, 16 steps |
 | A connection | 32 subscriptions, with the kept ones that are attached. Its ordinary ones have 2 GiB of memory, not counting the events in their partial matches |
+| Commands other than `ACK` that can await replies without holding up an `ACK` | 128. Any more are read as those are answered |
 | Kept subscriptions | 100, each with 500,000 unacknowledged notices |
 
 On one core it took about 130,000 events a second with one subscription. Holding 250,000 of the longest events took 0.8 GB, and storing 500,000 notices of them took 1.7 GB.
@@ -187,8 +190,6 @@ A connection whose own partial matches use up the process's memory may instead b
 - It's refused exactly when the subscription has more partial matches than the new limit, and then the old limit stays.
 - It sets that subscription's limit, and no other's. No pattern, partial match or total of abandoned ones changes, and nothing else changes a limit.
 
-That leaves out the time that a `LIMIT` spends waiting behind stored notices. Your `ACK`s wait too, so a large backlog can end the subscription as `unacked` (REVIEWS.md, bug 1).
-
 **The store of one kept subscription's notices,** for whatever reaches it, in any order:
 - Each new notice takes the next number, unless the subscription has ended. If too many are unacknowledged, it ends then, and its last notice says so. A number never comes to mean another notice.
 - A notice is stored until it's acknowledged, and they're given out in order with none skipped. The exception is `ENDED memory`, which drops those before it.
@@ -213,6 +214,7 @@ The feed and a connection are proved separately, since other connections act bet
 - That `CLOCK` finishes releasing its events and wakes the subscribers, and that a subscription begins at the time in its reply.
 - That only the connection that last kept or resumed a subscription gets its notices, or can acknowledge them, change its limit or unsubscribe.
 - That `ACK` and `RESUME` acknowledge just the notices that they name, and that only `UNSUBSCRIBE` removes a kept subscription.
+- That an `ACK` takes effect while other commands wait, changes none of their replies, and never hangs the connection.
 - That a kept subscription gives just the notices that an unbroken ordinary one would, across disconnections. That includes `DETACHED`, `SYNC`, the order of refusals and each reason for `ENDED`.
 - That no subscriber or kept subscription can keep the scanners refused: noticing that memory is short, the sizes of events, partial matches and notices, which kept subscription gives way without waiting for a `CLOCK`, and that the chosen one ends and its memory is freed. Many subscribers together can keep them refused, if each keeps less than the held events.
 - That only a subscriber who is too far behind is sent `BYE behind`, and that the scanners, the clock and a modest subscriber are served promptly while others are busy or have stopped reading.
@@ -221,7 +223,7 @@ The feed and a connection are proved separately, since other connections act bet
 The tests compare the whole server with a plain model, on random patterns with up to two variables. There, several connections each have several subscriptions, which begin, change their limits and end while events are held, and kept ones move among connections that close. Other tests race scanners and subscribers against the clock. Scripts run the built program with the most events and partial matches that it allows, until it's short of memory, and with a connection that goes over its cap, which takes 2.3 GB. Others expire millions of partial matches at once, time those that share a parcel id, and fill a small server with random subscribers who never read. Kept subscriptions are run with the most notices, with connections that stall and break, and 100 at a time in a small server. Limits are changed while the clock moves, and while a kept subscription is partway through a move. A steady feed is timed beside crowds of up to 200 busy subscribers.
 
 ## The code
-- **main** starts the listener, **talk** runs each connection, **client** has its subscriptions, and **protocol** reads commands and writes notices.
+- **main** starts the listener, **talk** runs each connection, **client** has its subscriptions, and **protocol** reads commands and writes notices. Its **link** does the reading and writing, and what it has read waits in an **inbox**.
 - **feed** is shared by all: the clock, the **held** events with the order of their **turns**, and a log of those that the clock has passed.
 - **subscriber** reads that log in its owner's task, and passes notices to one of the **outlets**. Each subscription has a **timeline**, which keeps events in order for its **matcher**. That has its **partials**, each of which is a trail, in **trails**. A **tally** measures what a connection's partial matches keep, and **peak** says when to give back their room.
 - The **registry** has the kept subscriptions. Each has a **keeper**, which is a task with a subscriber of its own, and an **outbox** of notices. A connection leaves its request for a new limit in the registry, for the keeper to answer. **room** says when memory is short.

@@ -1,9 +1,9 @@
 // One connection's subscriptions: its ordinary ones, and the kept ones that are attached to it.
 import tasks
-import server/listener { Connection, EndReason }
+import server/listener { EndReason }
 import ./feed { Cutoff }
 import ./keeper
-import ./outlets { max_unsent_size }
+import ./link { Link, max_unsent_size }
 import ./protocol { Request }
 import ./registry { Attachment, Job, Kept }
 import ./rota
@@ -38,52 +38,50 @@ pub fn Client.subscribe(edit self, request: Request) -> Int {
   @ordinary.clock
 }
 
-pub fn Client.keep(edit self, request: Request) -> Int {
+pub fn Client.keep(edit self, request: Request, edit link: Link) -> Int {
   // A keeper only ever waits for news, so that's all it takes to interrupt one.
   (reader, clock) = subscriber.add_reader(feed.news)
   attachment = Kept.keep(Job { id: reader.id, clock, request }, @objection_to(request.name))
   reader.hand_over()
   @attached[request.name] = attachment
+  link.expect_acks(request.name, attachment, 0)
   clock
 }
 
-pub fn Client.resume(edit self, name: Str, number: Int) {
+pub fn Client.resume(edit self, name: Str, number: Int, edit link: Link) {
   objection = if @attached.has(name) { none } else { @objection_to(name) }
   @attached[name] = Kept.resume(name, number, objection)
-}
-
-pub fn Client.acknowledge(self, name: Str, number: Int) {
-  attachment = @attached.get(name) else fail SubscriptionError.unknown_name
-  Kept.acknowledge(attachment, number)
+  link.expect_acks(name, @attached[name], number)
 }
 
 // Returns the time from which the new limit applies.
-pub fn Client.set_limit(edit self, name: Str, limit: Size, edit connection: Connection) -> Int {
-  if @attached.has(name) { return @set_kept_limit(name, limit, edit connection) }
+pub fn Client.set_limit(edit self, name: Str, limit: Size, edit link: Link) -> Int {
+  if @attached.has(name) { return @set_kept_limit(name, limit, edit link) }
   time = @ordinary.set_limit(name, limit)
-  @send_owed(time, edit connection)  // The ordinary subscriptions may be ahead of the kept ones.
+  @send_owed(time, edit link)  // The ordinary subscriptions may be ahead of the kept ones.
   time
 }
 
-fn Client.set_kept_limit(edit self, name: Str, limit: Size, edit connection: Connection) -> Int {
+fn Client.set_kept_limit(edit self, name: Str, limit: Size, edit link: Link) -> Int {
   request = Kept.ask_limit(@attached[name], limit)
-  @send_while(edit connection, _ => Kept.is_limit_pending(request))
+  @send_while(edit link, _ => Kept.is_limit_pending(request))
   if Kept.limit_answer(request) is some(answer) {
-    @send_owed(answer.clock, edit connection)
+    @send_owed(answer.clock, edit link)
     if answer.refusal is some(refusal) { fail refusal }
     return answer.clock
   }
 
   // It has ended, or has been resumed elsewhere.
-  @catch_up(edit connection)
+  @catch_up(edit link)
   if not @attached.has(name) { fail SubscriptionError.unknown_name }
   @clock
 }
 
 // Returns how many partial matches ended with the subscription.
-pub fn Client.unsubscribe(edit self, name: Str) -> Size {
+pub fn Client.unsubscribe(edit self, name: Str, edit link: Link) -> Size {
   attachment = @attached.swap_remove(name) else return @ordinary.unsubscribe(name)
   count = Kept.remove(attachment)
+  link.inbox.forget(name)
   keeper.wait_until_gone(attachment.id)  // The next command may be a CLOCK that measures memory.
   count
 }
@@ -96,18 +94,20 @@ pub fn Client.has_news(self) -> Bool { @ordinary.has_news() or @has_kept_news() 
 pub fn Client.has_kept_news(self) -> Bool { @attached.any((_, each) => Kept.has_news(each)) }
 
 pub fn Client.has_sent(self, name: Str, number: Int) -> Bool {
-  @attached.get(name) is some(attachment) and Kept.has_sent(attachment, number)
+  @attached.get(name) is some(attachment)
+    and Kept.sent(attachment) is some(sent)
+    and number <= sent.here
 }
 
 // Catches the ordinary subscriptions up, and then sends stored notices for one turn at most.
-pub fn Client.send_news(edit self, edit connection: Connection) {
-  @ordinary.catch_up(edit connection)
+pub fn Client.send_news(edit self, edit link: Link) {
+  @ordinary.catch_up(edit link)
   if not @has_kept_news() { return }
 
-  connection.flush()
+  link.flush()
   turn_ends = rota.wait_for_turn(weight: 1, () => true) else return @give_up()
   loop {
-    for name in @attached.keys() { connection.send(@next_batch(name)) }
+    for name in @attached.keys() { link.send(@next_batch(name)) }
 
     if not @has_kept_news() or Clock.monotonic() >= turn_ends { return }
   }
@@ -129,29 +129,28 @@ fn Client.next_batch(edit self, name: Str) -> Text {
 }
 
 // Sends everything that has happened up to the feed's present clock.
-pub fn Client.catch_up(edit self, edit connection: Connection) {
+pub fn Client.catch_up(edit self, edit link: Link) {
   time = current_mark().clock
-  @send_news(edit connection)
-  @send_owed(time, edit connection)
+  @send_news(edit link)
+  @send_owed(time, edit link)
   @clock = time
 }
 
 // Sends whatever is left from before this time.
-fn Client.send_owed(edit self, time: Int, edit connection: Connection) {
-  @send_while(edit connection, client => client.is_owed(time))
+fn Client.send_owed(edit self, time: Int, edit link: Link) {
+  @send_while(edit link, client => client.is_owed(time))
 }
 
 // Waits for keepers. The ordinary subscriptions carry on meanwhile, so a slow keeper can't leave
 // them behind.
 fn Client.send_while(
   edit self,
-  edit connection: Connection,
-  is_waiting: nonblocking fn(Client) -> Bool,
+  edit link: Link,
+  is_waiting: concurrent nonblocking fn(Client) -> Bool,
 ) {
   while is_waiting(self) {
-    connection.flush()
-    if not feed.news.wait_until(() => @has_news() or not is_waiting(self)) { @give_up() }
-    @send_news(edit connection)
+    if not link.wait_until(() => @has_news() or not is_waiting(self)) { @give_up() }
+    @send_news(edit link)
   }
 }
 
@@ -160,7 +159,7 @@ fn Client.is_owed(self, time: Int) -> Bool {
 }
 
 // Ends a connection whose wait was canceled.
-fn Client.give_up(self) {
+pub fn Client.give_up(self) {
   if @ordinary.is_dismissed() { fail Cutoff.memory }
   fail EndReason.aborted
 }

@@ -731,12 +731,13 @@ fn stall_after_forty(verb: Str) {
   _ = send("team", "KEEP k loaded\nKEEP l loaded\n{verb} large sorted\n")
   _ = send("feed", "{loadings(40).0}CLOCK 11\n")
   expect receive("team").count("NOTICE") == 80
-  lines = loadings(200, time: 11).0.replace("loaded", "sorted note={"x".repeat(900)}")
+  lines = loadings(400, time: 11).0.replace("loaded", "sorted note={"x".repeat(900)}")
   _ = send("feed", "{lines}CLOCK 12\n")
 }
 
 fn send_without_reading(connection: Str, text: Str) -> Text {
   received = write_bytes(connection, text, 0s).bytes().utf8_lossy()
+  expect received.count("MATCH large") < 300  // The rest don't fit in the socket.
   wait(1s)
   received
 }
@@ -794,9 +795,60 @@ test "whatever awaits its reply, ACKs free their notices, and no reply is any di
     received = send_without_reading("team", "SYNC\n{commands.join("")}")
     for name, number in freed { expect highest_acknowledged(name) >= number }
 
-    expect not received.contains("OK")
     (backlog, replies) = (received + receive("team")).cut_text("OK 12\n")
     expect replies is some(rest) and backlog + rest == in_turn
+  })
+}
+
+test "an ACK takes effect behind 128 other commands, and any more are answered too" {
+  with_server(() => {
+    stall_after_forty("KEEP")
+    lines = "{"SYNC\n".repeat(128)}ACK k 5\n{"SYNC\n".repeat(500)}ACK k 6\n"
+    received = send_without_reading("team", lines)
+    expect highest_acknowledged("k") == 5
+    replies = "{"OK 12\n".repeat(128)}OK 5\n{"OK 12\n".repeat(500)}OK 6\n"
+    expect (received + receive("team")).ends_with("x\n{replies}")
+  })
+}
+
+test "an ACK waits for a RESUME of its own name, but not for the commands after that" {
+  with_server(() => {
+    stall_after_forty("KEEP")
+    _ = send_without_reading("team", "RESUME k 0\nACK k 5\n")
+    expect highest_acknowledged("k") == 0
+    _ = send_without_reading("b", "RESUME k 0\nRESUME large 0\nSYNC\nACK k 9\n")
+    expect highest_acknowledged("k") == 9
+  })
+}
+
+test "an ACK that has taken effect gets its OK, even if the subscription is then resumed elsewhere" {
+  with_server(() => {
+    stall_after_forty("KEEP")
+    var received = send_without_reading("team", "SYNC\nACK k 5\n")
+    expect send("b", "RESUME k 4\nRESUME k 40\n") == "ERR number 5\nOK 40\n"
+    received.add(send("team", "ACK k 6\n"))
+    expect received.contains("DETACHED k\n")
+    expect received.ends_with("OK 12\nOK 5\nERR unknown-name\n")
+  })
+}
+
+test "a line that closes the connection does so in its turn, and no ACK after it takes effect" {
+  (size, reason) = each((1024, "not-a-command"), (1025, "too-long"))
+  line = "x".repeat(size)
+  with_server(() => {
+    stall_after_forty("KEEP")
+    received = send_without_reading("team", "SYNC\nACK k 5\n{line}\nACK k 6\n")
+    expect (received + receive("team")).ends_with("x\nOK 12\nOK 5\nBYE {reason}\n")
+    expect highest_acknowledged("k") == 5
+  })
+}
+
+test "a connection that reads none of its stored notices for a minute is reset" {
+  (pause, is_reset) = each((55s, false), (65s, true))
+  with_server(() => {
+    stall_after_forty("KEEP")
+    wait(pause)
+    expect send("team", "SYNC\n").ends_with("OK 12\n") != is_reset
   })
 }
 

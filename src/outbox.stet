@@ -22,7 +22,7 @@ pub type Outbox {
   // Each of these is the number of the last entry of its kind, or 0.
   freed: Size = 0,
   acknowledged: Size = 0,
-  ever_sent: Size = 0,
+  pub readonly ever_sent: Size = 0,
   pub readonly position: Size = 0,  // The next entry to be sent comes after this one.
 
   history: ProofOnly<List<Frozen<Entry>>> = proof_only([]),  // every entry, by its number less 1

@@ -1,9 +1,6 @@
 // Where a subscriber's notices go.
-import server/listener { Connection, EndReason }
+import server/listener { EndReason }
 import ./matcher { Notice }
-import ./protocol
-
-pub const max_unsent_size = 16 << 10
 
 pub trait Outlet {
   // Takes a notice without waiting. Any text that's left in `unsent` is later passed to `deliver`.
@@ -17,19 +14,4 @@ pub trait Outlet {
 
   // Whether it still wants notices.
   is_open(self) -> Bool
-}
-
-pub Connection is Outlet {
-  fn add(edit self, name: Str, notice: Notice, edit unsent: Text) -> Bool {
-    unsent.add(protocol.notice_text(name, notice))
-    unsent.size >= max_unsent_size
-  }
-
-  fn deliver(edit self, unsent: Str) {
-    if not unsent.is_empty() { @send(unsent) }
-  }
-
-  fn end_turn(edit self) { @flush() }
-
-  fn is_open(self) -> Bool { true }
 }

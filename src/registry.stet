@@ -23,7 +23,7 @@ pub shared port Kept = Registry {
   reach,
   end,
   is_attached,
-  has_sent,
+  sent,
   has_news,
   owes,
   send_next,
@@ -237,8 +237,13 @@ fn Registry.is_attached(self, attachment: Attachment) -> Bool {
   @rows.get(attachment.id)?.resume_count == attachment.resume_count
 }
 
-fn Registry.has_sent(self, attachment: Attachment, number: Int) -> Bool {
-  @is_attached(attachment) and number <= @rows[attachment.id].outbox.position
+// The numbers of the last notice that was sent since the latest RESUME, and of the last ever sent.
+pub data Sent { here: Int, ever: Int }
+
+fn Registry.sent(self, attachment: Attachment) -> Sent? {
+  if not @is_attached(attachment) { return none }
+  row = @rows[attachment.id]
+  Sent { here: row.outbox.position, ever: row.outbox.ever_sent }
 }
 
 // Whether there's anything to send now, which may be that it's been detached.

@@ -31,3 +31,7 @@ fn fits_in_process(bytes: Size) -> Bool {
 // How many bytes may still be stored once memory is short. With much more, the runtime would refuse
 // every change to the feed, even the CLOCK that would make room.
 pub fn max_overdraft() -> Int? { (try runtime.read(:memory_limit)) / 64 }
+
+// How many ACKs that free nothing a connection may have waiting. They take about a thousandth of
+// the memory.
+pub fn max_needless_acks() -> Int { (runtime.read(:memory_limit) else Int.max_value()) >> 16 }

@@ -5,7 +5,9 @@ import tasks
 import server/listener
 import ./client { Client }
 import ./feed { Cutoff, Mark, Refusal, SharedFeed }
+import ./inbox { Input }
 import ./keeper
+import ./link { Link }
 import ./matcher { LimitTooLow }
 import ./outbox { BadNumber }
 import ./protocol { Command }
@@ -27,34 +29,44 @@ pub const options: listener.Options = listener.Options {
 
 pub fn handle_connection(edit connection: listener.Connection) {
   interrupt = tasks.Notify.new().core_local()
-  tasks.cancel_on_wake(interrupt, () => converse(edit connection, interrupt)) catch Cutoff(reason) {
-    connection.send("BYE {reason.name}\n")
-  }
+  link.with_link(edit connection, (edit own) => {
+    tasks.cancel_on_wake(interrupt, () => converse(edit own, interrupt)) catch Cutoff(reason) {
+      own.say_goodbye(reason.name)
+    }
+  })
 }
 
-fn converse(edit connection: listener.Connection, interrupt: tasks.Notify) {
+fn converse(edit link: Link, interrupt: tasks.Notify) {
   var client = Client(interrupt), was_prompt = false
   loop {
     // All the ACKs that have arrived are answered before more notices are sent.
-    if not (replace(edit was_prompt, false) and poll_for_line(edit connection)) {
-      client.send_news(edit connection)
-    }
+    if not (replace(edit was_prompt, false) and link.has_input()) { client.send_news(edit link) }
 
-    line = next_line(edit connection, client) else continue
-    parsed = protocol.parse_command(line) catch error {
-      connection.send("ERR syntax {error.reason}\n")
-      continue
-    }
+    input = next_input(edit link, client) else continue
+    command = match input {
+      :command(command) => command
+      :malformed(reason) => {
+        link.reply("ERR syntax {reason}")
+        continue
+      }
 
-    // This closes the connection, since the client may be speaking some other protocol.
-    command = parsed else return connection.send("BYE not-a-command\n")
+      // This closes the connection, since the client may be speaking some other protocol.
+      :not_a_command => return link.say_goodbye("not-a-command")
+      :ended(reason) => {
+        // A client that has closed its sending side still gets all the stored notices.
+        if reason is :closed and client.has_kept_news() { continue }
+        link.flush()
+        link.mark_idle()
+        fail reason
+      }
+    }
 
     // The clock may have moved while the line was arriving, and a reply comes after all earlier
     // news. But if ACKs waited for that, a steady backlog would end up as too many unacknowledged.
     was_prompt = command is :acknowledge(name, number) and client.has_sent(name, number)
-    if not was_prompt { client.catch_up(edit connection) }
+    if not was_prompt { client.catch_up(edit link) }
 
-    reply = run(command, edit client, edit connection) catch error {
+    reply = run(command, edit client, edit link) catch error {
       match error {
         Refusal(refusal) => "ERR {describe_refusal(refusal)}"
         SubscriptionError(reason) => "ERR {reason.name.replace("_", "-")}"
@@ -65,38 +77,34 @@ fn converse(edit connection: listener.Connection, interrupt: tasks.Notify) {
       }
     }
 
-    connection.send("{reply}\n")
+    link.reply(reply)
 
     // Even an ACK's reply comes after the news of the connection's own CLOCK.
-    if command is :move_clock(_) { client.catch_up(edit connection) }
+    if command is :move_clock(_) { client.catch_up(edit link) }
   }
-}
-
-// Takes in what has arrived, without waiting, and returns whether that has a whole line.
-fn poll_for_line(edit connection: listener.Connection) -> Bool {
-  if connection.buffered().has('\n') { return true }
-  _ = connection.wait_for(feed.news, 0s, () => false)
-  connection.buffered().has('\n')
 }
 
 // Returns none if the client has to be sent news first.
-fn next_line(edit connection: listener.Connection, client: Client) -> List<u8>? {
-  connection.mark_idle()
-  if not client.is_active() {
-    connection.idle_timeout = options.idle_timeout
-    return connection.read_line(protocol.max_line_size)
+fn next_input(edit link: Link, client: Client) -> Input? {
+  if not link.inbox.is_empty() {
+    if not tasks.yield_now() { client.give_up() }
+    return link.inbox.first()
   }
 
-  // So a client that has closed its sending side still gets all the stored notices.
-  if client.has_kept_news() and not poll_for_line(edit connection) { return none }
+  link.mark_idle()
+  if not client.is_active() {
+    link.read()
+  } else if client.has_kept_news() {
+    link.read_ahead()
+  } else {
+    link.read_or(() => client.has_news())
+  }
 
-  // A subscriber may only listen. TCP keepalive drops a dead one.
-  connection.idle_timeout = forever
-  connection.read_line_or(protocol.max_line_size, feed.news, () => client.has_news())
+  link.inbox.first()
 }
 
 // Returns the reply.
-fn run(command: Command, edit client: Client, edit connection: listener.Connection) -> Text {
+fn run(command: Command, edit client: Client, edit link: Link) -> Text {
   number = match command {
     :publish(scan) => {
       has_memory = room.has_spare_memory()
@@ -105,23 +113,23 @@ fn run(command: Command, edit client: Client, edit connection: listener.Connecti
     :move_clock(time) => {
       has_memory = room.has_spare_memory()
       began = shared_state.change(SharedFeed, (state, _) => state.move_clock(time, has_memory))
-      release_events()
-      make_room(began)
+      release_events(edit link)
+      make_room(began, edit link)
       time
     }
     :subscribe(request) => client.subscribe(request)
-    :keep(request) => client.keep(request)
+    :keep(request) => client.keep(request, edit link)
     :list_kept => return "OK{Kept.names().map(name => " {name}").join("")}"
     :resume(name, acknowledged) => {
-      client.resume(name, acknowledged)
+      client.resume(name, acknowledged, edit link)
       acknowledged
     }
     :acknowledge(name, acknowledged) => {
-      client.acknowledge(name, acknowledged)
+      link.inbox.acknowledge(name, acknowledged)
       acknowledged
     }
-    :set_limit(name, limit) => client.set_limit(name, limit, edit connection)
-    :unsubscribe(name) => client.unsubscribe(name)
+    :set_limit(name, limit) => client.set_limit(name, limit, edit link)
+    :unsubscribe(name) => client.unsubscribe(name, edit link)
     :sync => client.clock
   }
 
@@ -130,8 +138,9 @@ fn run(command: Command, edit client: Client, edit connection: listener.Connecti
 
 // A large move of the clock takes seconds, so other connections get turns during it. It goes on
 // even if this one is canceled, because the subscribers are waiting for it.
-fn release_events() {
+fn release_events(edit link: Link) {
   loop {
+    link.read_ahead()
     count = if room.has_spare_memory() { release_batch_size } else { small_batch_size }
     if shared_state.change(SharedFeed, (state, tx) => state.release(edit tx, count)) { return }
     _ = tasks.yield_now()
@@ -140,10 +149,10 @@ fn release_events() {
 
 // If memory is still short once the move has freed all that it can, a subscriber may have to give
 // way.
-fn make_room(began: Mark) {
+fn make_room(began: Mark, edit link: Link) {
   wanted = shared_state.read(SharedFeed, state => state.room_wanted(began))
   if room.has_spare_memory(wanted) { return }
-  free_unneeded_events()
+  free_unneeded_events(edit link)
 
   // A connection leaves in its own time, so only a kept subscription can be followed by another.
   // Many of those may share their events, and then nothing comes free until the last has gone.
@@ -154,17 +163,19 @@ fn make_room(began: Mark) {
     if largest is some(id) and stored.has(id) {
       Kept.end(id, :memory)
       keeper.wait_until_gone(id)
-      free_unneeded_events()
+      free_unneeded_events(edit link)
     } else {
-      return free_unneeded_events()
+      return free_unneeded_events(edit link)
     }
   }
 }
 
 // Subscribers read on during a release, so this asks again after each. A change's removed rows are
 // only freed by the next change, so that last call is needed before memory is measured, too.
-fn free_unneeded_events() {
-  while shared_state.change(SharedFeed, (state, _) => state.trim_log()) { release_events() }
+fn free_unneeded_events(edit link: Link) {
+  while shared_state.change(SharedFeed, (state, _) => state.trim_log()) {
+    release_events(edit link)
+  }
 }
 
 fn describe_refusal(refusal: Refusal) -> Text {

@@ -102,8 +102,15 @@ fn check_resumed_meanwhile(edit feed: Connection, edit team: Connection) {
   ask_while_busy(edit feed, edit team, 200, slow_count)
   var sockets = List<net.Conn>()
   var other = broker.connect(edit sockets)
+
+  // This doesn't wait for the LIMIT.
+  team.send("ACK slow 2\n")
+  team.flush()
+  ask(edit other, "SYNC", "OK 2")
+  ask(edit other, "RESUME slow 1", "ERR number 2")
+
   ask(edit other, "RESUME slow 2", "OK 2")
-  for line in ["DETACHED slow", "ERR unknown-name"] { expect_line(edit team, line) }
+  for line in ["DETACHED slow", "ERR unknown-name", "OK 2"] { expect_line(edit team, line) }
 
   ask(edit feed, "EVENT 2 S a k=1", "OK {r_id + 1}")
   ask(edit feed, "CLOCK 3", "OK 3")
