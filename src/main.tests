@@ -687,6 +687,46 @@ test "what's been acknowledged or unsubscribed doesn't count toward giving way" 
   })
 }
 
+// Subscribers of both kinds keep the loadings at random depots, in partial matches or in notices.
+test "someone gives way just if they all keep more than is held, with each event counted once" {
+  set_time_limit(120s)
+  var rng = random.new(each(0..15))
+  (held_percent, gives_way) = each((65, true), (150, false))
+  padding = "note={"x".repeat(900)}"
+  with_server(() => {
+    var depots = Set<Int>()
+    (team_count, depot_count) = (2 + rng.below(7), 1 + rng.below(6))
+    var overhead = 0
+    for team in 0..team_count {
+      (verb, ending, each_takes) = [
+        ("SUBSCRIBE", " THEN NO unloaded WITHIN 2h", 300),
+        ("KEEP", " THEN NO unloaded WITHIN 2h", 300),
+        ("KEEP", "", 100),
+      ][rng.below(3)]
+      depot = rng.below(depot_count)
+      depots.add(depot)
+      overhead += 50 * each_takes
+      expect send("{team}", "{verb} s{team} loaded depot={depot}{ending}\n") == "OK 0\n"
+    }
+
+    // These two have let go of theirs by the time that memory is short.
+    _ = send("gone", "SUBSCRIBE all loaded THEN NO unloaded WITHIN 2h\n")
+    _ = send("done", "KEEP all loaded THEN NO unloaded WITHIN 1s\n")
+    lines = List.filled_by(300, i => "EVENT 0 P{i} loaded depot={i / 50} {padding}\n")
+    _ = send("feed", "{lines.join("")}CLOCK 1\n")
+    _ = send("feed", "CLOCK 2\n")
+    close("gone")
+    expect send("done", "ACK all 300\n").ends_with("OK 300\n")
+
+    held_count = (50 * depots.size + overhead / 1200) * held_percent / 100
+    _ = send("feed", List.filled_by(held_count, i => "EVENT 9 W{i} weighed {padding}\n").join(""))
+    runtime.simulate_memory_shortage(true)
+    expect send("feed", "CLOCK 3\n") == "OK 3\n"
+    received = List.filled_by(team_count, team => receive("{team}"))
+    expect received.any(text => text.ends_with(" memory\n")) == gives_way
+  })
+}
+
 // ## Acknowledging during a backlog
 
 test "ACKs don't wait behind stored notices, though any other command does" {
