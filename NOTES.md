@@ -19,7 +19,7 @@
 13. No kept subscription, attached or not, can keep the scanners refused while the clock goes on moving.
 14. Changing a limit never costs me a partial match or a stored notice that I already have.
 15. A new limit applies from exactly the time in the reply, for a kept subscription as for an ordinary one.
-16. No subscribers, alone or together, can hold up the clock.
+16. No subscribers, alone or together, can hold up the clock or keep the scanners refused.
 17. Asking for something else while I read and acknowledge a backlog never costs me my subscription or my connection.
 
 ## Other rules
@@ -47,7 +47,7 @@
 - A kept subscription that has ended still counts as attached, so its connection isn't closed for silence. Its `UNSUBSCRIBE` gets `OK 0`.
 - Notices that are dropped for memory don't count as acknowledged, so `ACK` and `RESUME` take the same numbers as before.
 - The k of `ACK` and `RESUME` is only digits, however many. One with a sign gets `ERR syntax`.
-- A stored notice counts all of its events toward what its kept subscription keeps, even those that another notice has. `ENDED` counts nothing.
+- A stored notice counts all of its events toward which kept subscription keeps the most, even those that another notice has. `ENDED` counts nothing.
 - Replies come after all earlier notices, kept ones too, except that an `ACK` of what this connection has been sent is answered between stored notices.
 - An `ACK` that took effect ahead of its turn gets its `OK` even if another connection has resumed the subscription since. If its own connection ends first, it has still taken effect.
 - An `ACK` that's behind an `UNSUBSCRIBE` of its name frees its notices meanwhile, though it gets `ERR unknown-name`. So does one of notices that are being sent again, as they go out, though it's answered after them.

@@ -152,7 +152,7 @@ Memory is short once the events come to 70% of the process's limit (`STET_MEMORY
 
 **The subscriber gives way.** If memory is still short once a `CLOCK` has freed what it can, the connection that keeps the most is ended with `BYE memory`, and what it kept is freed. Scanners may be refused for a few moves of the clock meanwhile.
 - A connection keeps its partial matches, the events in them, and the events that it hasn't read from earlier moves of the clock. Sizes are estimates, and an event counts once however many partial matches have it.
-- Nobody is ended if the events that were held when the `CLOCK` came take more than that connection keeps. Then the scanners filled the memory.
+- Nobody is ended if the events that were held when the `CLOCK` came take more than all the connections and kept subscriptions keep together. Then the scanners filled the memory. In that total an event counts once however many keep it, and the size of those in partial matches and notices is estimated from a sample.
 - Freeing a little at each move isn't enough. From the third `CLOCK` in a row that comes while memory is short, it's still short unless there's room for twice the events that were held.
 - A connection that isn't reading can't be sent its `BYE`. If it's still there at the next `CLOCK` that leaves memory short, it's reset, and that `CLOCK` ends nobody else. So if several connections keep the same events, making room takes a move or two for each.
 
@@ -169,7 +169,7 @@ A connection whose own partial matches use up the process's memory may instead b
 - An event is refused as late exactly when it's from before the clock, and as full only when it's new and there's no room. A repeat is never accepted as a new event, and gets the first copy's id unless it's late.
 - No accepted event is lost. It's held until the clock has passed it, and released once, in order of time and then of arrival. Subscribers see a move of the clock only when all the events from before it have been released.
 - A subscriber reads the released events with no gaps or repeats, or else is cut off.
-- When a `CLOCK` looks for a connection or kept subscription to give way, it can only choose the one that keeps the most, by the estimated sizes. That one has to keep something, and no less than the held events. If it does, it's chosen, unless an earlier one is still leaving.
+- When a `CLOCK` looks for a connection or kept subscription to give way, it can only choose the one that keeps the most, by the estimated sizes. That one has to keep something, and the estimate for all of them together has to be no less than the held events. If so, it's chosen, unless an earlier one is still leaving. Working out that estimate is only tested.
 
 **A connection's ordinary subscriptions, or a kept one,** each time that they catch up with the feed:
 - Each is given all the events that are read from the feed, in order, and no others.
@@ -216,7 +216,7 @@ The feed and a connection are proved separately, since other connections act bet
 - That `ACK` and `RESUME` acknowledge just the notices that they name, and that only `UNSUBSCRIBE` removes a kept subscription.
 - That an `ACK` takes effect while other commands wait, changes none of their replies, and never hangs the connection.
 - That a kept subscription gives just the notices that an unbroken ordinary one would, across disconnections. That includes `DETACHED`, `SYNC`, the order of refusals and each reason for `ENDED`.
-- That no subscriber or kept subscription can keep the scanners refused: noticing that memory is short, the sizes of events, partial matches and notices, which kept subscription gives way without waiting for a `CLOCK`, and that the chosen one ends and its memory is freed. Many subscribers together can keep them refused, if each keeps less than the held events.
+- That no subscribers or kept subscriptions, alone or together, can keep the scanners refused: noticing that memory is short, the sizes of events, partial matches and notices, counting a shared event once, which kept subscription gives way without waiting for a `CLOCK`, and that the chosen one ends and its memory is freed.
 - That only a subscriber who is too far behind is sent `BYE behind`, and that the scanners, the clock and a modest subscriber are served promptly while others are busy or have stopped reading.
 - The limits on sizes and memory, timeouts and shutdown.
 
@@ -226,6 +226,6 @@ The tests compare the whole server with a plain model, on random patterns with u
 - **main** starts the listener, **talk** runs each connection, **client** has its subscriptions, and **protocol** reads commands and writes notices. Its **link** does the reading and writing, and what it has read waits in an **inbox**.
 - **feed** is shared by all: the clock, the **held** events with the order of their **turns**, and a log of those that the clock has passed.
 - **subscriber** reads that log in its owner's task, and passes notices to one of the **outlets**. Each subscription has a **timeline**, which keeps events in order for its **matcher**. That has its **partials**, each of which is a trail, in **trails**. A **tally** measures what a connection's partial matches keep, and **peak** says when to give back their room.
-- The **registry** has the kept subscriptions. Each has a **keeper**, which is a task with a subscriber of its own, and an **outbox** of notices. A connection leaves its request for a new limit in the registry, for the keeper to answer. **room** says when memory is short.
+- The **registry** has the kept subscriptions. Each has a **keeper**, which is a task with a subscriber of its own, and an **outbox** of notices. A connection leaves its request for a new limit in the registry, for the keeper to answer. **room** says when memory is short, and the **census** what everyone keeps together.
 - The **rota** shares out the subscribers' turns.
 - **events**, **patterns**, **pattern_parser** and **syntax** have the data and how it's written.

@@ -6,6 +6,7 @@ import tasks
 import ./events { Event, Scan }
 import ./held { Held }
 import ./syntax { Seconds }
+import ./turns { Turn }
 
 const max_seconds_ahead = 2_592_000
 const max_short_moves = 2
@@ -290,7 +291,7 @@ spec fn Feed.leaves_enough(self, first: Int, id: ReaderId, oldest: Int) -> Bool 
 
 // The size of the events that were held for the move that began from this mark. It includes those
 // that came during the move, and any that an overlapping move had begun to release.
-fn Feed.held_size(self, began: Mark) -> Int { @accepted_size - began.size }
+pub fn Feed.held_size(self, began: Mark) -> Int { @accepted_size - began.size }
 
 // How many bytes a move has to leave spare, or memory is still short. If each move frees a little,
 // the scanners could be partly refused forever. So once that has gone on, they need room for more
@@ -308,18 +309,31 @@ pub fn Feed.trim_log(edit self) -> Bool {
   @log_start < @keep_from
 }
 
+// Where the events begin that count as unread or as held, for the move that began from this mark.
+// Call `trim_log` first.
+pub fn Feed.first_unread(self, began: Mark) -> Turn {
+  if @keep_from < began.position { @log.at(@keep_from).turn() } else { (began.clock, 0) }
+}
+
 // Dismisses and returns the reader who keeps the most, unless the scanners have filled the memory.
 // `stored` has the size of each kept subscription's notices, which can outlast its reader.
+// `matched` is the size of everyone's partial matches and notices, with their events up to
+// `first_unread`.
 pub fn Feed.dismiss_largest(
   edit self,
   edit tx: Tx,
   began: Mark,
   stored: Map<ReaderId, Int>,
+  matched: Int,
 ) -> ReaderId? {
-  // **Who gives way.** It keeps something, and no less than any other reader or the held events.
+  // The events that one reader hasn't read include those of any that's further on.
   spec held = size_of(old @accepted) - began.size
+  spec keep_too_much = held <= matched
+    or any id: ReaderId { held <= matched + (old self).unread_by(id, began) }
+
+  // **Who gives way.** Together they keep no less than the held events, and it keeps the most.
   claim if result is some(id) {
-    (old self).has_too_much(id, held, began, stored) and every other: ReaderId {
+    keep_too_much and (old self).share_of(id, began, stored) > 0 and every other: ReaderId {
       (old self).share_of(other, began, stored) <= (old self).share_of(id, began, stored)
     }
   }
@@ -330,9 +344,9 @@ pub fn Feed.dismiss_largest(
       == (is_leaving(old @readers, id) or (result == id and (old @readers).has(id)))
   }
 
-  // If any reader keeps that much, one does give way.
+  // If they keep that much, one does give way, however little each has.
   claim every id: ReaderId {
-    if (old self).has_too_much(id, held, began, stored) {
+    if keep_too_much and (old self).share_of(id, began, stored) > 0 {
       result is not none or any other: ReaderId { is_leaving(@readers, other) }
     }
   }
@@ -347,9 +361,9 @@ pub fn Feed.dismiss_largest(
     return none
   }
 
-  (id, kept) = try @largest_reader(began, stored)
-  if @held_size(began) > kept { return none }
+  if @held_size(began) > matched + @most_unread(began) { return none }
 
+  (id, _) = try @largest_reader(began, stored)
   if @readers.has(id) { @readers.at_to_edit(id).is_dismissed = true }
   tx.wake_all(news)
   id
@@ -371,7 +385,7 @@ fn Feed.largest_reader(self, mark: Mark, stored: Map<ReaderId, Int>) -> (ReaderI
   for at, id in ids {
     invariant every each in ids[..at] { @share_of(each, mark, stored) <= (largest?.1 else 0) }
 
-    kept = @kept_by(id, mark) + (stored.get(id) else 0)
+    kept = @partials_size(id) + @unread_size(id, mark) + (stored.get(id) else 0)
     if kept > (largest?.1 else 0) { largest = (id, kept) }
   }
 
@@ -383,33 +397,36 @@ spec fn is_leaving(readers: Table<ReaderId, Reader>, id: ReaderId) -> Bool {
 }
 
 spec fn Feed.share_of(self, id: ReaderId, mark: Mark, stored: Map<ReaderId, Int>) -> Int {
-  notices_size = stored.get(id) else 0
-  reader = @readers.get(id) else return notices_size
-  has_unread = @keep_from <= reader.position < mark.position
-  notices_size
-    + reader.partials_size
-    + if has_unread { mark.size - size_of(@released[..reader.position]) } else { 0 }
+  (stored.get(id) else 0) + (@readers.get(id)?.partials_size else 0) + @unread_by(id, mark)
 }
 
-spec fn Feed.has_too_much(
-  self,
-  id: ReaderId,
-  held: Int,
-  mark: Mark,
-  stored: Map<ReaderId, Int>,
-) -> Bool {
-  @share_of(id, mark, stored) >= max(held, 1)
-}
-
-// The size of the reader's partial matches, and of the events from before the mark that the log is
-// keeping for it.
-fn Feed.kept_by(self, id: ReaderId, mark: Mark) -> Int {
+spec fn Feed.unread_by(self, id: ReaderId, mark: Mark) -> Int {
   reader = @readers.get(id) else return 0
-  if reader.position < @keep_from or reader.position >= mark.position {
-    return reader.partials_size
+  has_unread = @keep_from <= reader.position < mark.position
+  if has_unread { mark.size - size_of(@released[..reader.position]) } else { 0 }
+}
+
+// The size of the events from before the mark that the log is keeping for the reader.
+fn Feed.unread_size(self, id: ReaderId, mark: Mark) -> Int {
+  reader = @readers.get(id) else return 0
+  if reader.position < @keep_from or reader.position >= mark.position { return 0 }
+  mark.size - reader.size_before
+}
+
+fn Feed.most_unread(self, mark: Mark) -> Int {
+  claim result >= 0 and every id: ReaderId { @unread_by(id, mark) <= result }
+  claim result == 0 or any id: ReaderId { @unread_by(id, mark) == result }
+
+  var most = 0
+  ids = ids_of(@readers)
+  for at, id in ids {
+    invariant most >= 0 and every each in ids[..at] { @unread_by(each, mark) <= most }
+    invariant most == 0 or any each in ids[..at] { @unread_by(each, mark) == most }
+
+    most = max(most, @unread_size(id, mark))
   }
 
-  reader.partials_size + mark.size - reader.size_before
+  most
 }
 
 // ## Reading

@@ -126,7 +126,7 @@ fn Feed.move_when_short(edit self) -> List<ReaderId> {
   var tx = Tx.for_test()
   began = @mark
   @move_to(@clock + 1)
-  _ = @dismiss_largest(edit tx, began, Map())
+  _ = @dismiss_largest(edit tx, began, Map(), matched: 0)
   while @trim_log() { _ = @release(edit tx, 2) }
 
   @readers.keys_where((_, reader) => reader.is_dismissed)
@@ -155,6 +155,21 @@ test "a reader stays if it keeps less than the held events, or nothing" {
   feed.move_to(1)
   feed.publish_now(held)
   expect feed.move_when_short().has(reader) == is_dismissed
+}
+
+test "unread events count once, and together with everyone's partial matches and notices" {
+  (matched, is_dismissed) = each((1, false), (2, true))
+  var feed = Feed {}, tx = Tx.for_test()
+  readers = List.filled_by(3, _ => feed.join())
+  feed.publish_now(4)
+  feed.move_to(1)
+  for at, reader in readers { _ = feed.read_ids(reader, max_count: at + 1) }
+
+  feed.publish_now(5)
+  _ = feed.trim_log()
+  expect feed.first_unread(feed.mark) == (0, 2)
+  largest = feed.dismiss_largest(edit tx, feed.mark, Map(), matched * scan_at(0).size)
+  expect largest == if is_dismissed { readers[0] } else { none }
 }
 
 test "events that an overlapping move has begun to release still count as held" {
@@ -199,7 +214,8 @@ test "stored notices count with partial matches, and even once their reader has 
   (has_left, size, largest) =
     each((false, 9, other), (false, 11, kept), (true, 29, other), (true, 31, kept))
   if has_left { feed.remove_reader(kept) }
-  expect feed.dismiss_largest(edit tx, feed.mark, Map.of_pairs([(kept, size)])) == largest
+  expect feed.dismiss_largest(edit tx, feed.mark, Map.of_pairs([(kept, size)]), matched: 0)
+    == largest
 }
 
 test "more room is wanted once three moves in a row have begun short of memory" {

@@ -6,6 +6,7 @@ import cli
 import net
 import tasks
 import server/listener
+import ./census { Census, Shares }
 import ./feed { SharedFeed }
 import ./keeper
 import ./matcher { Matcher }
@@ -28,7 +29,7 @@ data Options is cli.Cli {
 // The exit code is 2 for a bad option, and 1 for any other failure.
 fn main() {
   Options { listen: address } = cli.read<Options>("broker")
-  with SharedFeed = feed.new(), Kept = Registry(), Shifts = Rota() {
+  with SharedFeed = feed.new(), Kept = Registry(), Shifts = Rota(), Census = Shares() {
     has_listened = listener.serve(
       address.host,
       address.port,

@@ -1,6 +1,9 @@
 // A kept subscription's numbered notices, from when they're due until they're acknowledged.
+import ./census
+import ./events { Event }
 import ./matcher { Notice }
 import ./peak { Peak }
+import ./turns { Turn }
 
 pub const entry_overhead = 100  // in bytes, roughly
 
@@ -70,6 +73,23 @@ fn Entry.size(self) -> Int {
     :notice(:abandoned(_, event)) => entry_overhead + event.scan.size
     :ended(_) => 0
   }
+}
+
+// Adds the ids of the census's samples that are in stored notices, and come before `end`.
+pub fn Outbox.add_samples(self, end: Turn, edit ids: Set<Int>) {
+  for entry in @stored {
+    match entry.value {
+      :notice(:matched(_, trail)) | :notice(:missing(_, trail)) => {
+        for event in trail.events { add_sample(event, end, edit ids) }
+      }
+      :notice(:abandoned(_, event)) => add_sample(event, end, edit ids)
+      :ended(_) => {}
+    }
+  }
+}
+
+fn add_sample(event: Event, end: Turn, edit ids: Set<Int>) {
+  if census.is_sample(event) and event.turn() < end { ids.add(event.id) }
 }
 
 // ## Storing

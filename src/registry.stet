@@ -5,6 +5,7 @@ import ./matcher { LimitTooLow, Notice }
 import ./outbox { BadNumber, Ending, Entry, Outbox }
 import ./protocol { Request }
 import ./subscriber { SubscriptionError }
+import ./turns { Turn }
 
 const max_kept = 100
 
@@ -16,6 +17,8 @@ pub shared port Kept = Registry {
   acknowledge,
   remove,
   stored_sizes,
+  overhead,
+  samples_before,
   take_job,
   is_matching,
   add,
@@ -62,8 +65,8 @@ pub type Registry {
   // These aren't in the rows, since an answer is still owed after a RESUME or an UNSUBSCRIBE.
   limit_changes: Map<Attachment, LimitChange> = Map(),
 
-  // the fewest entries that have been stored since memory became short, or none if it isn't
-  fewest_while_short: Int? = none,
+  // the least that `overhead` has been since memory became short, or none if it isn't
+  least_while_short: Int? = none,
 }
   claim @rows.size <= 100
   claim every id, row in @rows {
@@ -188,6 +191,18 @@ fn Registry.stored_sizes(self) -> Map<ReaderId, Int> {
   Map.of_pairs(@rows.map((id, row) => (id, row.outbox.size)))
 }
 
+// What the stored notices take, apart from their events.
+fn Registry.overhead(self) -> Int {
+  @rows.map((_, row) => row.outbox.count()).sum() * outbox.entry_overhead
+}
+
+fn Registry.samples_before(self, end: Turn) -> Set<Int> {
+  var ids = Set<Int>()
+  for _, row in @rows { row.outbox.add_samples(end, edit ids) }
+
+  ids
+}
+
 // ## For keepers
 
 fn Registry.take_job(edit self) -> Job? { @jobs.pop_front() }
@@ -206,14 +221,14 @@ fn Registry.add(edit self, id: ReaderId, take notice: Notice) {
 // events, which were in memory already.
 fn Registry.measure_overdraft(edit self, has_memory: Bool) -> Int {
   if has_memory {
-    @fewest_while_short = none
+    @least_while_short = none
     return 0
   }
 
-  count = @rows.map((_, row) => row.outbox.count()).sum()
-  fewest = min(count, @fewest_while_short else count)
-  @fewest_while_short = fewest
-  (count - fewest) * outbox.entry_overhead
+  overhead = @overhead()
+  least = min(overhead, @least_while_short else overhead)
+  @least_while_short = least
+  overhead - least
 }
 
 // Says that all the notices from before this time have been added.

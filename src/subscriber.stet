@@ -3,6 +3,7 @@
 import shared_state
 import tasks
 import server/listener
+import ./census { Census }
 import ./events { Event }
 import ./feed { Cutoff, Feed, Mark, ReaderId, SharedFeed }
 import ./matcher { Matcher, Notice }
@@ -28,6 +29,7 @@ pub fn add_reader(interrupt: tasks.Notify) -> (Reader, Int) {
 pub fn Reader.hand_over(take self) { @cancel_cleanup() }
 
 fn remove_reader(id: ReaderId) {
+  Census.forget(id)
   shared_state.change(SharedFeed, (state, _) => state.remove_reader(id))
 }
 
@@ -37,7 +39,8 @@ fn is_dismissed(id: ReaderId) -> Bool {
 
 // Do this before any wait, so that the feed knows the present size whenever the clock moves. It
 // fails if the reader has been dismissed.
-fn report(id: ReaderId, kept: Tally) {
+fn report(id: ReaderId, edit kept: Tally) {
+  kept.update_census(id)
   shared_state.change(SharedFeed, (state, _) => state.set_partials_size(id, kept.size))
 }
 
@@ -127,7 +130,7 @@ pub fn Subscriber.unsubscribe(edit self, name: Str) -> Size {
   for _, trail in ended.timeline.matcher.partials.trails { @kept.remove_partial(trail) }
 
   if @subscriptions.is_empty() { @reader = none }
-  if @reader?.id is some(reader) { report(reader, @kept) }
+  if @reader?.id is some(reader) { report(reader, edit @kept) } else { @kept = Tally() }
   ended.timeline.matcher.partial_count()
 }
 
@@ -188,7 +191,7 @@ pub fn Subscriber.catch_up(edit self, edit outlet: any Outlet) {
       each.expire(mark.clock, edit @kept, edit output, edit outlet)
     }
 
-    output.send(@kept, edit outlet)
+    output.send(edit @kept, edit outlet)
   }
 
   @clock = mark.clock
@@ -252,9 +255,11 @@ fn Subscription.observe(
   claim if succeeds { identical(@timeline.seen, old @timeline.seen + [event]) }
 
   @expire(event.scan.time, edit kept, edit output, edit outlet)
-  for notice in @timeline.observe(event, edit kept) { output.add(@name, notice, kept, edit outlet) }
+  for notice in @timeline.observe(event, edit kept) {
+    output.add(@name, notice, edit kept, edit outlet)
+  }
 
-  output.pause_if_due(kept, edit outlet)
+  output.pause_if_due(edit kept, edit outlet)
 }
 
 fn Subscription.expire(
@@ -268,8 +273,8 @@ fn Subscription.expire(
   claim if succeeds { @timeline.has_none_overdue(now) }
 
   while @timeline.expire_next(now, edit kept) is some(expiry) {
-    if expiry is :reported(notice) { output.add(@name, notice, kept, edit outlet) }
-    output.pause_if_due(kept, edit outlet)
+    if expiry is :reported(notice) { output.add(@name, notice, edit kept, edit outlet) }
+    output.pause_if_due(edit kept, edit outlet)
   }
 }
 
@@ -281,19 +286,19 @@ type Output {
   batches_done: Size = 0,  // in this turn
 }
 
-fn Output.add(edit self, name: Str, notice: Notice, kept: Tally, edit outlet: any Outlet) {
-  if outlet.add(name, notice, edit @unsent) { @send(kept, edit outlet) }
+fn Output.add(edit self, name: Str, notice: Notice, edit kept: Tally, edit outlet: any Outlet) {
+  if outlet.add(name, notice, edit @unsent) { @send(edit kept, edit outlet) }
 }
 
-fn Output.send(edit self, kept: Tally, edit outlet: any Outlet) {
-  report(@reader, kept)
+fn Output.send(edit self, edit kept: Tally, edit outlet: any Outlet) {
+  report(@reader, edit kept)
   outlet.deliver(@unsent)
   @unsent.clear()
 }
 
-fn Output.pause_if_due(edit self, kept: Tally, edit outlet: any Outlet) {
+fn Output.pause_if_due(edit self, edit kept: Tally, edit outlet: any Outlet) {
   if Clock.monotonic() < @turn_ends { return }
-  @send(kept, edit outlet)
+  @send(edit kept, edit outlet)
   outlet.end_turn()
 
   // One that gets through its events quickly has longer turns, so it can keep up in any crowd.

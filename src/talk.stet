@@ -3,6 +3,7 @@ import net
 import shared_state
 import tasks
 import server/listener
+import ./census
 import ./client { Client }
 import ./feed { Cutoff, Mark, Refusal, SharedFeed }
 import ./inbox { Input }
@@ -158,8 +159,13 @@ fn make_room(began: Mark, edit link: Link) {
   // Many of those may share their events, and then nothing comes free until the last has gone.
   while not room.has_spare_memory(wanted) {
     stored = Kept.stored_sizes()
-    largest =
-      shared_state.change(SharedFeed, (state, tx) => state.dismiss_largest(edit tx, began, stored))
+    (first_unread, held) =
+      shared_state.read(SharedFeed, state => (state.first_unread(began), state.held_size(began)))
+    matched = census.size_before(first_unread, enough: held)
+    largest = shared_state.change(
+      SharedFeed,
+      (state, tx) => state.dismiss_largest(edit tx, began, stored, matched),
+    )
     if largest is some(id) and stored.has(id) {
       Kept.end(id, :memory)
       keeper.wait_until_gone(id)
