@@ -24,13 +24,14 @@ fn load(edit feed: Connection, time: Int, first_id: Int, count: Int) {
   ask(edit feed, "CLOCK {time + 1}", "OK {time + 1}")
 }
 
-type Received { notices: Int = 0, replies: List<Text> = [] }
+type Received { notices: Int = 0, replies: List<Text> = [], before_second_reply: Int = 0 }
 
 // Reads a reply, or the notice that has to come next, and returns whether it was a notice.
 fn Received.read_next(edit self, edit team: Connection) -> Bool {
   line = next_line(edit team)
   if not line.starts_with("NOTICE") {
     @replies.push(line)
+    if @replies.size == 2 { @before_second_reply = @notices }
     return false
   }
 
@@ -68,14 +69,18 @@ fn check_steady_feed(edit feed: Connection, edit team: Connection, command: Str)
   send_now(edit team, "UNSUBSCRIBE lost")
   while received.replies.size < ack_replies.size + 3 { _ = received.read_next(edit team) }
 
-  // The loadings from a new limit's time on aren't abandoned.
   var reply = "OK 0", spared = 0
-  if command == "SYNC" { reply = "OK {first_time}" }
   if command == "KEPT" { reply = "OK lost other" }
-  if command.starts_with("LIMIT") {
+  if command == "SYNC" or command.starts_with("LIMIT") {
+    // The clock may have moved before its turn, but all the notices up to its time come first.
     reply = received.replies[1]
-    time = reply.trim_prefix("OK ").to_int() else panic("LIMIT got {reply}")
-    spared = (first_time + move_count - time) * per_move
+    moves = (reply.trim_prefix("OK ").to_int() else panic("{command} got {reply}")) - first_time
+    if moves < 0 or received.before_second_reply < stored + moves * per_move {
+      panic("{command} got {reply} after {received.before_second_reply} notices")
+    }
+
+    // The loadings from a new limit's time on aren't abandoned.
+    if command != "SYNC" { spared = (move_count - moves) * per_move }
   }
 
   expected: List<Text> = ["OK 0", reply] + ack_replies + ["OK {limit + spared}"]
