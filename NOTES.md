@@ -21,6 +21,7 @@
 15. A new limit applies from exactly the time in the reply, for a kept subscription as for an ordinary one.
 16. No subscribers, alone or together, can hold up the clock or keep the scanners refused.
 17. Asking for something else while I read and acknowledge a backlog never costs me my subscription or my connection.
+18. When I unsubscribe, each partial match is either reported or counted, exactly once.
 
 ## Other rules
 - There's no sign-in, so anyone who can connect may publish, subscribe, move the clock, or resume and remove anyone's kept subscription.
@@ -52,6 +53,7 @@
 - An `ACK` that took effect ahead of its turn gets its `OK` even if another connection has resumed the subscription since. If its own connection ends first, it has still taken effect.
 - An `ACK` that's behind an `UNSUBSCRIBE` of its name frees its notices meanwhile, though it gets `ERR unknown-name`. So does one of notices that are being sent again, as they go out, though it's answered after them.
 - Waiting `ACK`s that free nothing, such as repeats, can't fill the memory. A connection isn't read while it has more `ACK`s waiting than two for each notice that's outstanding, and one for each 64 KB of the memory limit.
+- A kept subscription's `UNSUBSCRIBE` counts at the end of a move of the clock, so it waits for that. If the connection ends first, or another resumes the subscription, that carries on and has lost nothing.
 - A kept subscription's `LIMIT` waits until its matching has finished the moves of the clock that it's busy with. Notices from after the time in the reply may come before it too.
 - If another connection resumes the subscription before its limit has changed, the waiting `LIMIT` gets `ERR unknown-name`. If that's after, it gets its `OK`, which may follow the `DETACHED`.
 - A `LIMIT` whose connection ends before the reply may or may not have been carried out, and is safe to send again.

@@ -209,7 +209,7 @@ The feed and a connection are proved separately, since other connections act bet
 ## What's only tested
 - That a command or a pattern is read as it was meant, including its variables, and that each reply and notice is written correctly, sent once and sent in order.
 - That an event with its fields in another order counts as a repeat.
-- That `SUBSCRIBE` starts a subscription with the pattern and the limit that were asked for, and that `UNSUBSCRIBE` ends the right one and counts its partial matches. That count can be wrong for a kept one while the clock moves (REVIEWS.md, bug 2).
+- That `SUBSCRIBE` starts a subscription with the pattern and the limit that were asked for, and that `UNSUBSCRIBE` ends the right one, and either reports or counts each of its partial matches, even while the clock moves.
 - That a new limit applies from exactly the time in the reply, for ordinary and kept subscriptions, and what `LIMIT` gets if a kept one has ended or is resumed elsewhere.
 - That `CLOCK` finishes releasing its events and wakes the subscribers, and that a subscription begins at the time in its reply.
 - That only the connection that last kept or resumed a subscription gets its notices, or can acknowledge them, change its limit or unsubscribe.

@@ -77,6 +77,13 @@ fn Client.set_kept_limit(edit self, name: Str, limit: Size, edit link: Link) -> 
   @clock
 }
 
+// Call this, and then `catch_up`, before `unsubscribe`.
+pub fn Client.begin_unsubscribing(self, name: Str) {
+  if @attached.get(name) is some(attachment) {
+    Kept.begin_leaving(attachment, current_mark().clock)
+  }
+}
+
 // Returns how many partial matches ended with the subscription.
 pub fn Client.unsubscribe(edit self, name: Str, edit link: Link) -> Size {
   attachment = @attached.swap_remove(name) else return @ordinary.unsubscribe(name)

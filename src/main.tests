@@ -775,7 +775,7 @@ fn stall_after_forty(verb: Str) {
   _ = send("feed", "{lines}CLOCK 12\n")
 }
 
-fn send_without_reading(connection: Str, text: Str) -> Text {
+fn send_and_stall(connection: Str, text: Str) -> Text {
   received = write_bytes(connection, text, 0s).bytes().utf8_lossy()
   expect received.count("MATCH large") < 300  // The rest don't fit in the socket.
   wait(1s)
@@ -832,7 +832,7 @@ test "whatever awaits its reply, ACKs free their notices, and no reply is any di
 
   with_server(() => {
     stall_after_forty(verb)
-    received = send_without_reading("team", "SYNC\n{commands.join("")}")
+    received = send_and_stall("team", "SYNC\n{commands.join("")}")
     for name, number in freed { expect highest_acknowledged(name) >= number }
 
     (backlog, replies) = (received + receive("team")).cut_text("OK 12\n")
@@ -844,7 +844,7 @@ test "an ACK takes effect behind 128 other commands, and any more are answered t
   with_server(() => {
     stall_after_forty("KEEP")
     lines = "{"SYNC\n".repeat(128)}ACK k 5\n{"SYNC\n".repeat(500)}ACK k 6\n"
-    received = send_without_reading("team", lines)
+    received = send_and_stall("team", lines)
     expect highest_acknowledged("k") == 5
     replies = "{"OK 12\n".repeat(128)}OK 5\n{"OK 12\n".repeat(500)}OK 6\n"
     expect (received + receive("team")).ends_with("x\n{replies}")
@@ -854,9 +854,9 @@ test "an ACK takes effect behind 128 other commands, and any more are answered t
 test "an ACK waits for a RESUME of its own name, but not for the commands after that" {
   with_server(() => {
     stall_after_forty("KEEP")
-    _ = send_without_reading("team", "RESUME k 0\nACK k 5\n")
+    _ = send_and_stall("team", "RESUME k 0\nACK k 5\n")
     expect highest_acknowledged("k") == 0
-    _ = send_without_reading("b", "RESUME k 0\nRESUME large 0\nSYNC\nACK k 9\n")
+    _ = send_and_stall("b", "RESUME k 0\nRESUME large 0\nSYNC\nACK k 9\n")
     expect highest_acknowledged("k") == 9
   })
 }
@@ -864,7 +864,7 @@ test "an ACK waits for a RESUME of its own name, but not for the commands after 
 test "an ACK that has taken effect gets its OK, even if the subscription is then resumed elsewhere" {
   with_server(() => {
     stall_after_forty("KEEP")
-    var received = send_without_reading("team", "SYNC\nACK k 5\n")
+    var received = send_and_stall("team", "SYNC\nACK k 5\n")
     expect send("b", "RESUME k 4\nRESUME k 40\n") == "ERR number 5\nOK 40\n"
     received.add(send("team", "ACK k 6\n"))
     expect received.contains("DETACHED k\n")
@@ -877,7 +877,7 @@ test "a line that closes the connection does so in its turn, and no ACK after it
   line = "x".repeat(size)
   with_server(() => {
     stall_after_forty("KEEP")
-    received = send_without_reading("team", "SYNC\nACK k 5\n{line}\nACK k 6\n")
+    received = send_and_stall("team", "SYNC\nACK k 5\n{line}\nACK k 6\n")
     expect (received + receive("team")).ends_with("x\nOK 12\nOK 5\nBYE {reason}\n")
     expect highest_acknowledged("k") == 5
   })
@@ -889,6 +889,29 @@ test "a connection that reads none of its stored notices for a minute is reset" 
     stall_after_forty("KEEP")
     wait(pause)
     expect send("team", "SYNC\n").ends_with("OK 12\n") != is_reset
+  })
+}
+
+// ## Unsubscribing during a backlog
+
+test "a waiting UNSUBSCRIBE sends no match that it counts, and costs nothing if it's overtaken" {
+  is_overtaken = each(false, true)
+  with_server(() => {
+    _ = send("team", keep_lost)
+    stall_after_forty("KEEP")
+
+    // The second write reads just enough for the first to have its turn.
+    for line in ["UNSUBSCRIBE lost\n", "ACK k 7\n"] { _ = send_and_stall("team", line) }
+
+    _ = send("feed", "EVENT 8000 Q loaded\nCLOCK 9000\n")
+    if is_overtaken {
+      received = send("c", "RESUME lost 0\nUNSUBSCRIBE lost\n")
+      expect received.count("MATCH lost") == 40 and received.ends_with("\nOK 1\n")
+      expect receive("team").ends_with("ERR unknown-name\nOK 7\n")
+    } else {
+      received = receive("team")
+      expect received.count("MATCH lost") == 0 and received.ends_with("\nOK 40\nOK 7\n")
+    }
   })
 }
 

@@ -65,6 +65,8 @@ pub fn Outbox.new() -> Outbox { Outbox {} }
 
 pub fn Outbox.count(self) -> Size { @stored.size }
 
+pub fn Outbox.last_number(self) -> Int { @freed + @stored.size }
+
 // A notice counts all of its events, even those that another has too.
 fn Entry.size(self) -> Int {
   match self {

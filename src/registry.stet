@@ -15,6 +15,7 @@ pub shared port Kept = Registry {
   keep,
   resume,
   acknowledge,
+  begin_leaving,
   remove,
   stored_sizes,
   overhead,
@@ -49,8 +50,32 @@ type Row {
   name: Text,
   outbox: Outbox = Outbox(),
   resume_count: Int = 0,
-  clock: Int,               // The outbox has had all the notices from before this time.
-  partial_count: Size = 0,  // at that time
+  clock: Int,                  // The outbox has had all the notices from before this time.
+  totals: Totals = Totals {},  // at that time
+  leaving: Leaving? = none,
+}
+
+// Each partial match so far has either ended, with any notice up to this number, or is counted.
+type Totals { last_number: Int = 0, partial_count: Size = 0 }
+
+// An UNSUBSCRIBE takes the first totals that the keeper has at this time or later, and then no
+// later notice is sent. The keeper carries on, in case the subscription is resumed instead.
+type Leaving = awaiting(time: Int) | settled(Totals)
+
+// Returns none until just the notices that go with the count have been sent.
+fn Row.final_count(self) -> Size? {
+  :settled(totals) = try @leaving else return none
+  if @outbox.position == totals.last_number { totals.partial_count } else { none }
+}
+
+fn Row.next_entry(self) -> read Frozen<Entry>? {
+  if @final_count() is none { @outbox.next_entry() } else { none }
+}
+
+fn Row.settle(edit self) {
+  if @leaving is some(:awaiting(time)) and @clock >= time and @outbox.ending is none {
+    @leaving = :settled(@totals)
+  }
 }
 
 // The new limit applies from this time, unless it was refused then.
@@ -158,6 +183,7 @@ fn Registry.resume(edit self, name: Str, number: Int, objection: SubscriptionErr
   edit row = @rows[id]
   row.outbox.rewind(number)
   row.resume_count += 1
+  row.leaving = none
   feed.news.wake_all()
   Attachment { id, resume_count: row.resume_count }
 }
@@ -170,7 +196,15 @@ fn Registry.acknowledge(edit self, attachment: Attachment, number: Int)
   @rows[attachment.id].outbox.acknowledge(number)
 }
 
-// Returns how many partial matches ended with the subscription.
+fn Registry.begin_leaving(edit self, attachment: Attachment, time: Int) {
+  if not @is_attached(attachment) { return }
+  edit row = @rows[attachment.id]
+  row.leaving = :awaiting(time)
+  row.settle()
+}
+
+// Returns how many partial matches ended with the subscription. Call `begin_leaving` first, and
+// send all that it `owes`. Then it only lacks a final count if it has said that it ended.
 fn Registry.remove(edit self, attachment: Attachment) -> Size fails SubscriptionError {
   claim succeeds == (old self).is_attached(attachment)
   claim every id: ReaderId {
@@ -184,7 +218,7 @@ fn Registry.remove(edit self, attachment: Attachment) -> Size fails Subscription
   if not @is_attached(attachment) { fail SubscriptionError.unknown_name }
   row = @rows.swap_remove(attachment.id) else panic("one that's attached has a row")
   feed.news.wake_all()
-  if row.outbox.ending is none { row.partial_count } else { 0 }
+  row.final_count() else 0
 }
 
 fn Registry.stored_sizes(self) -> Map<ReaderId, Int> {
@@ -235,7 +269,8 @@ fn Registry.measure_overdraft(edit self, has_memory: Bool) -> Int {
 fn Registry.reach(edit self, id: ReaderId, clock: Int, partial_count: Size) {
   edit row = @rows.get(id) else return
   row.clock = clock
-  row.partial_count = partial_count
+  row.totals = Totals { last_number: row.outbox.last_number(), partial_count }
+  row.settle()
   feed.news.wake_all()
 }
 
@@ -263,16 +298,16 @@ fn Registry.sent(self, attachment: Attachment) -> Sent? {
 
 // Whether there's anything to send now, which may be that it's been detached.
 fn Registry.has_news(self, attachment: Attachment) -> Bool {
-  not @is_attached(attachment) or @rows[attachment.id].outbox.next_entry() is not none
+  not @is_attached(attachment) or @rows[attachment.id].next_entry() is not none
 }
 
 // Whether there may still be anything to send from before this time.
 fn Registry.owes(self, attachment: Attachment, time: Int) -> Bool {
   if not @is_attached(attachment) { return true }
   row = @rows[attachment.id]
-  entry = row.outbox.next_entry() else return row.outbox.ending is none and row.clock < time
+  entry = row.next_entry() else return row.outbox.ending is none and row.clock < time
   match entry.value {
-    :notice(notice) => notice.time() < time
+    :notice(notice) => notice.time() < time or row.leaving is not none
     :ended(_) => true
   }
 }
@@ -280,7 +315,7 @@ fn Registry.owes(self, attachment: Attachment, time: Int) -> Bool {
 fn Registry.send_next(edit self, attachment: Attachment) -> (Int, Frozen<Entry>)? {
   claim if not (old self).is_attached(attachment) { result is none and identical(self, old self) }
 
-  if not @is_attached(attachment) { return none }
+  if not @is_attached(attachment) or @rows[attachment.id].next_entry() is none { return none }
   @rows[attachment.id].outbox.send_next()
 }
 

@@ -62,6 +62,8 @@ fn converse(edit link: Link, interrupt: tasks.Notify) {
       }
     }
 
+    if command is :unsubscribe(name) { client.begin_unsubscribing(name) }
+
     // The clock may have moved while the line was arriving, and a reply comes after all earlier
     // news. But if ACKs waited for that, a steady backlog would end up as too many unacknowledged.
     was_prompt = command is :acknowledge(name, number) and client.has_sent(name, number)
