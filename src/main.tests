@@ -132,6 +132,27 @@ test "a subscriber may stay silent, or stop partway through a line, and still ge
   })
 }
 
+test "a pattern that compares with == is refused" {
+  line = each(
+    "SUBSCRIBE lost loaded THEN NO unloaded depot==oslo WITHIN 2h",
+    "KEEP k a t==$t THEN NO b t==$t WITHIN 2h",
+    "SUBSCRIBE s a x!==1",
+    "SUBSCRIBE s a x==",
+  )
+  with_server(() => {
+    expect send("a", "{line}\n").starts_with("ERR syntax '")
+    expect send("a", "KEPT\n") == "OK\n"
+  })
+}
+
+test "a pattern's value may have = later on, and an event's anywhere" {
+  with_server(() => {
+    expect send("a", "SUBSCRIBE s a code=QQ== x=$x THEN b x=$x WITHIN 1h\n") == "OK 0\n"
+    _ = send("feed", "EVENT 1 P a code=QQ== x==1\nEVENT 2 P b x==1\nCLOCK 3\n")
+    expect receive("a") == "MATCH s P 2\nSEEN 1 1 P a code=QQ== x==1\nSEEN 2 2 P b x==1\n"
+  })
+}
+
 // ## Missing steps
 
 const subscribe_to_lost = "SUBSCRIBE lost loaded THEN NO unloaded WITHIN 1m\n"
