@@ -2,9 +2,13 @@
 import ./events { Event, Scan }
 import ./syntax { Seconds }
 
+// It has nothing that's left over from an operator or a variable, such as the second = of x==1.
+// That would hardly ever equal a field, so a step that happened would be reported missing.
+pub type Value = Text where it.size > 0 and it[0] != '=' and it[0] != '$'
+
 // What a field is compared with.
 pub type Operand =
-  | literal(Text)
+  | literal(Value)
   | own_field(Text)  // a field of the same event
   | earlier_field(step: Size, field: Text)
 
