@@ -70,6 +70,7 @@ A refused command changes nothing. Its reply is `ERR` and one of these:
 - `UNLESS` forbids an event while that step is awaited. One that fits ends the partial match, even if it fits the step too.
 - A variable is set by its first `field=$variable`, and compared wherever it comes after that. `NO` and `UNLESS` can only use variables from earlier steps.
 - An event that lacks a field meets no condition on it, not even `!=`.
+- A value in a pattern can't begin with `=`, so `depot==oslo` gets `ERR syntax`. It may have one later, and an event's value may have one anywhere.
 
 ## Notices
 These arrive between replies. Each subscription's notices are in order of time.

@@ -87,6 +87,9 @@ fn Parser.condition(edit self, happens: Bool) -> Condition {
   (left, right) = word.cut('=')
   value = right else ""
   if value.is_empty() { fail SyntaxError { reason: "'{word}' has no value" } }
+  if value.starts_with("=") {
+    fail SyntaxError { reason: "'{word}' has an extra =, since a value can't begin with one" }
+  }
 
   field = syntax.parse_name(left.trim_suffix("!"))
   is_equal = not left.ends_with("!")

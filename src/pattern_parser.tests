@@ -30,6 +30,10 @@ test "a malformed pattern is refused with the reason" {
     ("a THEN b x=$d WITHIN 5s UNLESS c x=$d", "$d isn't set by an earlier step"),
     ("a x=$ y=$", "'' isn't a name, which has only a-z, 0-9, _, - and ."),
     ("a x=", "'x=' has no value"),
+    (
+      "a THEN b WITHIN 5s UNLESS c x==1",
+      "'x==1' has an extra =, since a value can't begin with one",
+    ),
     ("a x!!=1", "'x!' isn't a name, which has only a-z, 0-9, _, - and ."),
   )
   expect parsed(text) fails SyntaxError { reason: given } and given == reason
