@@ -1,8 +1,5 @@
 # Notes
 
-## Open questions about the spec
-- What should `LIMIT name n` do when the subscription has more than n partial matches? The ticket has it reply `OK`, but keeping them would break rule 5, and dropping some would break rule 14. So it changes nothing, and gets `ERR too-low count`. The catch is that a subscription that stays full can't be lowered. To let it drain down to n instead, rule 5 would have to be relaxed.
-
 ## Rules that must always hold
 1. A match never mixes events from different parcels.
 2. I'm told that a step is missing only after its deadline has passed.

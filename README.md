@@ -48,6 +48,8 @@ A command is a line of words, in UTF-8, and gets one line in reply. Times are wh
 **Only `CLOCK` moves the clock,** which starts at 0. Events are held until it has passed them, and are then matched in order of time, with ties in order of arrival. So scanners needn't be in step. Have one client send `CLOCK` regularly, trailing real time by as long as a scanner may lag.
 
 **Set the clock before the scanners start.** A time that's more than 30 days after the clock is refused as a mistake, but while the clock is still 0, none is. To cross a longer gap, move the clock several times.
+- Events with a wrong date in the future are held until the clock reaches it, which for a wrong year sent before the first `CLOCK` is for good, and enough of them get every scanner `ERR full`.
+- A first `CLOCK` that's mistakenly far ahead makes every real event late, and only a restart undoes it.
 
 A refused command changes nothing. Its reply is `ERR` and one of these:
 - `late clock`: the time is before the clock.
@@ -113,6 +115,8 @@ It prints:
     MISSING unloaded 17200
     OK 1
 
+A name is all that identifies a kept subscription, so if someone has removed yours and reused its name, your `RESUME` takes over theirs and acknowledges its notices, with no warning.
+
 After a break, resume with the number of the last notice that you got whole. Acknowledge as you read, since an `ACK` is answered between the stored notices.
 
 **Other commands don't hold up your `ACK`s.** Their replies wait for the stored notices, but an `ACK` behind them frees its notices at once, and you may send one for every notice. Replies keep their order, and each is what it would be if the commands were carried out in turn. An `ACK` only waits to take effect if it's behind a waiting `RESUME` of its own name, or behind more than 128 waiting commands that aren't `ACK`s.
@@ -129,7 +133,7 @@ Its connection stays open. It can still be resumed and acknowledged, and has its
 
 The subscription carries on with its partial matches, its total of abandoned ones and any stored notices. A kept one has the new limit wherever it's resumed. One that has ended gets `OK clock`, and stays ended.
 
-**A limit can't go below the partial matches that you have,** since none is dropped, and you never have more than your limit. That gets `ERR too-low count`, and the old limit stays. Ask for `count` or more, and lower it again when fewer are left.
+**A limit can't go below the partial matches that you have,** since none is dropped, and you never have more than your limit. That gets `ERR too-low count`, and the old limit stays. Ask for `count` or more, and lower it again when fewer are left. So a subscription that stays full can't be lowered.
 
 ## Limits
 | What | At most |
