@@ -4,7 +4,7 @@ import ./syntax { Seconds }
 
 // It has nothing that's left over from an operator or a variable, such as the second = of x==1.
 // That would hardly ever equal a field, so a step that happened would be reported missing.
-pub type Value = Text where it.size > 0 and it[0] != '=' and it[0] != '$'
+pub type Value = Text where not it.starts_with("=") and not it.starts_with("$")
 
 // What a field is compared with.
 pub type Operand =
