@@ -1,5 +1,9 @@
 # Notes
 
+## Open questions about the spec
+- Should a second `RESUME` of the same name skip the notices that are still to be sent? Today it waits for them, and the `ACK`s behind it wait too, as the ticket allows. So near 500,000 stored notices it can still end the subscription as `unacked`. That, and having over 128 other commands waiting, are the exceptions to rule 17.
+- Should one `CLOCK` be able to end several connections for memory? It ends one, so if a hundred keep the same events, the scanners are refused for about a hundred moves before rule 16 is met.
+
 ## Rules that must always hold
 1. A match never mixes events from different parcels.
 2. I'm told that a step is missing only after its deadline has passed.
@@ -48,7 +52,8 @@
 - A stored notice counts all of its events toward which kept subscription keeps the most, even those that another notice has. `ENDED` counts nothing.
 - Replies come after all earlier notices, kept ones too, except that an `ACK` of what this connection has been sent is answered between stored notices.
 - An `ACK` that took effect ahead of its turn gets its `OK` even if another connection has resumed the subscription since. If its own connection ends first, it has still taken effect.
-- An `ACK` that's behind an `UNSUBSCRIBE` of its name frees its notices meanwhile, though it gets `ERR unknown-name`. So does one of notices that are being sent again, as they go out, though it's answered after them.
+- An `ACK` that's behind an `UNSUBSCRIBE` of its name frees its notices meanwhile, though it then gets `ERR unknown-name`.
+- An `ACK` of notices that are being sent again frees them as they go out, and is answered after them.
 - Waiting `ACK`s that free nothing, such as repeats, can't fill the memory. A connection isn't read while it has more `ACK`s waiting than two for each notice that's outstanding, and one for each 64 KB of the memory limit.
 - A kept subscription's `UNSUBSCRIBE` counts at the end of a move of the clock, so it waits for that. If the connection ends first, or another resumes the subscription, that carries on and has lost nothing.
 - A kept subscription's `LIMIT` waits until its matching has finished the moves of the clock that it's busy with. Notices from after the time in the reply may come before it too.

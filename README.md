@@ -204,7 +204,7 @@ A connection whose own partial matches use up the process's memory may instead b
 
 **The server** has at most 100 kept subscriptions, and no two share a name. `UNSUBSCRIBE` removes one with its notices, and no other.
 
-The proofs don't cover the way from a command's line to the feed, a subscription or its store, or the way from a notice to the store or the socket. They don't limit time or memory, or rule out a panic. A panic would end one connection, or one kept subscription as if for memory, or the whole server if it came while the stored notices were being changed. They assume the claims of Stet's libraries.
+The proofs don't cover the way from a command's line to the feed, a subscription or its store, or the way from a notice to the store or the socket. They don't limit time or memory, or rule out a panic. A panic would end one connection, or one kept subscription as if for memory, or the whole server if it came while the stored notices, the rota or the census were being changed. They assume the claims of Stet's libraries.
 
 ## What's checked as it runs
 The feed and a connection are proved separately, since other connections act between one's calls to the feed. Two checks join them, and a failure of either would end the connection or the kept subscription:
@@ -225,7 +225,7 @@ The feed and a connection are proved separately, since other connections act bet
 - That only a subscriber who is too far behind is sent `BYE behind`, and that the scanners, the clock and a modest subscriber are served promptly while others are busy or have stopped reading.
 - The limits on sizes and memory, timeouts and shutdown.
 
-The tests compare the whole server with a plain model, on random patterns with up to two variables. There, several connections each have several subscriptions, which begin, change their limits and end while events are held, and kept ones move among connections that close. Other tests race scanners and subscribers against the clock. Scripts run the built program with the most events and partial matches that it allows, until it's short of memory, and with a connection that goes over its cap, which takes 2.3 GB. Others expire millions of partial matches at once, time those that share a parcel id, and fill a small server with random subscribers who never read. Kept subscriptions are run with the most notices, with connections that stall and break, and 100 at a time in a small server. Limits are changed while the clock moves, and while a kept subscription is partway through a move. A steady feed is timed beside crowds of up to 200 busy subscribers.
+The tests compare the whole server with a plain model, on random patterns with up to two variables. There, several connections each have several subscriptions, which begin, change their limits and end while events are held, and kept ones move among connections that close. Other tests race scanners and subscribers against the clock. Scripts run the built program with the most events and partial matches that it allows, until it's short of memory, and with a connection that goes over its cap, which takes 2.3 GB. Others expire millions of partial matches at once, time those that share a parcel id, and fill a small server with random subscribers who never read. Kept subscriptions are run with the most notices, with connections that stall and break, and 100 at a time in a small server. Limits are changed while the clock moves, and while a kept subscription is partway through a move. A steady feed is timed beside crowds of up to 200 busy subscribers, a backlog of 489,000 notices is acknowledged behind other commands, and `UNSUBSCRIBE` races with the clock.
 
 ## The code
 - **main** starts the listener, **talk** runs each connection, **client** has its subscriptions, and **protocol** reads commands and writes notices. Its **link** does the reading and writing, and what it has read waits in an **inbox**.
