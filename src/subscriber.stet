@@ -180,6 +180,7 @@ pub fn Subscriber.catch_up(edit self, edit outlet: any Outlet) {
         old @subscriptions,
         @subscriptions,
       )
+      invariant has_offered_turn()
 
       batch = next_batch(reader, mark)
       observe_all(edit @subscriptions, batch, edit @kept, edit output, edit outlet)
@@ -187,7 +188,9 @@ pub fn Subscriber.catch_up(edit self, edit outlet: any Outlet) {
       output.batches_done += 1
     }
 
-    for edit each in @subscriptions {
+    for at, edit each in @subscriptions {
+      invariant every done in @subscriptions[..at] { done.timeline.has_none_overdue(mark.clock) }
+
       each.expire(mark.clock, edit @kept, edit output, edit outlet)
     }
 
