@@ -8,7 +8,6 @@ import ./feed { SharedFeed }
 // it's able to.
 const full_shift = 20ms
 
-const short_shift = 4ms  // while a CLOCK is waiting for its events to be released
 const min_turn = 500us
 
 const turns_free = tasks.Notify.new()
@@ -33,8 +32,13 @@ pub fn Rota.new() -> Rota { Rota {} }
 
 // Begins each shift, until it's canceled.
 pub fn run() {
-  while shift_over.wait_until(() => Shifts.is_shift_over()) and tasks.sleep(0s) is :woke {
+  while shift_over.wait_until(() => Shifts.is_shift_over()) {
+    ended = Clock.monotonic()
+    if tasks.sleep(0s) is not :woke { return }
+
+    // While a CLOCK is releasing its events, the subscribers get half as long as the others took.
     is_releasing = shared_state.read(SharedFeed, state => state.mark.clock < state.clock)
+    short_shift = min(max((Clock.monotonic() - ended) / 2, min_turn), full_shift)
     Shifts.begin_shift(if is_releasing { short_shift } else { full_shift })
   }
 }
