@@ -4,7 +4,7 @@ A broker where subscribers ask for sequences of shipment events, including an ex
     stet build
     tmp/main --listen 127.0.0.1:7000
 
-It keeps everything in memory and has no sign-in, so listen only where the clients are trusted.
+It keeps everything in memory, so nothing survives a restart. It has no sign-in, so listen only where the clients are trusted: anyone who can connect may publish, subscribe, move the clock, or resume and remove anyone's kept subscription.
 
 ## An example
 This asks for parcels that were loaded and never unloaded, and for those that came back to a depot. One connection plays both subscriber and scanner here, in bash:
@@ -45,7 +45,7 @@ A command is a line of words, in UTF-8, and gets one line in reply. Times are wh
 | `UNSUBSCRIBE name` | `OK n` | Ends one of this connection's subscriptions, and the n partial matches that it had. A kept one's notices go too. |
 | `SYNC` | `OK clock` | Replies after all of this connection's notices from before that time. |
 
-**Only `CLOCK` moves the clock,** which starts at 0. Events are held until it has passed them, and are then matched in order of time, with ties in order of arrival. So scanners needn't be in step. Have one client send `CLOCK` regularly, trailing real time by as long as a scanner may lag.
+**Only `CLOCK` moves the clock,** which starts at 0. Events are held until it has passed them, and are then matched in order of time, with ties in order of arrival. So scanners needn't be in step, but if a loading arrives after an unloading with the same time, the parcel is reported lost. Have one client send `CLOCK` regularly, trailing real time by as long as a scanner may lag. An event from before the clock is refused, so running it too early can make a step look missing.
 
 **Set the clock before the scanners start.** A time that's more than 30 days after the clock is refused as a mistake, but while the clock is still 0, none is. To cross a longer gap, move the clock several times.
 - Events with a wrong date in the future are held until the clock reaches it, which for a wrong year sent before the first `CLOCK` is for good, and enough of them get every scanner `ERR full`.
@@ -66,7 +66,8 @@ A refused command changes nothing. Its reply is `ERR` and one of these:
     filter    = kind { field=value | field!=value | field=$variable | field!=$variable }
     duration  = a whole number and s, m, h or d
 
-- Each event that fits the first filter starts a partial match. That takes the first event of the same parcel that fits its next step, and never reconsiders. Other events may come between.
+- Each event that fits the first filter starts a partial match, and leads to one match at most. So a parcel that's loaded at two different times and never unloaded is reported twice.
+- A partial match takes the first event of the same parcel that fits its next step, and never reconsiders. Other events may come between. So `a THEN b WITHIN 10s THEN c WITHIN 10s` doesn't match a at 0, b at 1, b at 9 and c at 15. Nor does `loaded THEN arrived depot=$d … THEN arrived depot=$d …` match a parcel that arrives at oslo, bergen and bergen.
 - `WITHIN` counts from the previous step's event. An event exactly at the deadline is in time.
 - `NO` makes the last step one that has to be missing. It matches once the clock is past the deadline.
 - `UNLESS` forbids an event while that step is awaited. One that fits ends the partial match, even if it fits the step too.
@@ -161,7 +162,7 @@ Memory is short once the events come to 70% of the process's limit (`STET_MEMORY
 - Freeing a little at each move isn't enough. From the third `CLOCK` in a row that comes while memory is short, it's still short unless there's room for twice the events that were held.
 - A connection that isn't reading can't be sent its `BYE`. If it's still there at the next `CLOCK` that leaves memory short, it's reset, and that `CLOCK` ends nobody else. So if several connections keep the same events, making room takes a move or two for each.
 
-A connection whose own partial matches use up the process's memory may instead be reset at once, with no `BYE`.
+A connection whose own partial matches use up the process's memory may instead be reset at once, with no `BYE` and no count, even below its own limits.
 
 **Each kept subscription counts as a connection of its own,** attached or not, and its stored notices count toward what it keeps. It gets `ENDED memory` wherever a connection would be ended or reset.
 - It leaves at once, so if memory is still short, the same `CLOCK` goes on to whoever keeps the most then.
