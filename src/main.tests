@@ -51,6 +51,22 @@ test "a malformed command is explained, and any other line closes the connection
   })
 }
 
+test "a line that isn't a command undoes nothing before it, and nothing after it is carried out" {
+  line = each(concat([""]), concat(["EVENT 1 P\t1 a"]), concat(["EVENT 1 P", [u8(0xFF)], " a"]))
+  with_server(() => {
+    reply = write_bytes("a", concat(["KEEP k a\n", line, "\nEVENT 1 P a\n"]), 1s)
+    expect reply.bytes() == "OK 0\nBYE not-a-command\n" and reply.is_closed()
+    expect send("b", "KEPT\nEVENT 1 Q a\n") == "OK k\nOK 1\n"
+  })
+}
+
+test "a line that's too long closes the connection only after the replies before it" {
+  first = each("SYNC", "SUBSCRIBE s a", "KEEP k a")
+  with_server(() => {
+    expect send("a", "{first}\nSYNC\n{"x".repeat(1025)}\nSYNC\n") == "OK 0\nOK 0\nBYE too-long\n"
+  })
+}
+
 test "a line has up to 1,024 bytes" {
   with_server(() => {
     line = "EVENT 5 P1 loaded note=".pad_end(1024, 'x')
@@ -65,6 +81,29 @@ test "a silent scanner is disconnected after a minute" {
     wait(61s)
     expect receive("a") == "BYE idle\n"
   })
+}
+
+test "a subscriber that stops partway through a line is disconnected after a minute" {
+  with_server(() => {
+    expect send("a", "SUBSCRIBE s a\n") == "OK 0\n" and send("b", "KEEP k a\n") == "OK 0\n"
+    for team in ["a", "b"] { expect send(team, "SY") == "" }
+
+    wait(50s)
+    for team in ["a", "b"] { expect receive(team) == "" }
+
+    wait(8s)
+    for team in ["a", "b"] {
+      reply = write_bytes(team, "", 1s)
+      expect reply.bytes() == "BYE idle\n" and reply.is_closed()
+    }
+
+    expect send("c", "RESUME k 0\n") == "OK 0\n"
+  })
+}
+
+test "a reply isn't held back for a line that has only partly arrived" {
+  first = each("SYNC", "SUBSCRIBE s a", "KEEP k a")
+  with_server(() => { expect send("a", "{first}\nSYNC\nSY") == "OK 0\nOK 0\n" })
 }
 
 test "a shutdown doesn't wait for an idle client" {
@@ -150,6 +189,43 @@ test "a pattern's value may have = later on, and an event's anywhere" {
     expect send("a", "SUBSCRIBE s a code=QQ== x=$x THEN b x=$x WITHIN 1h\n") == "OK 0\n"
     _ = send("feed", "EVENT 1 P a code=QQ== x==1\nEVENT 2 P b x==1\nCLOCK 3\n")
     expect receive("a") == "MATCH s P 2\nSEEN 1 1 P a code=QQ== x==1\nSEEN 2 2 P b x==1\n"
+  })
+}
+
+const loop_pattern = "arrived depot=$d THEN arrived depot=$d WITHIN 7d"
+
+test "a double scan looks like a return, unless a step comes between" {
+  with_server(() => {
+    _ = send("a", "SUBSCRIBE loop {loop_pattern}\n")
+    _ = send(
+      "b",
+      "SUBSCRIBE loop arrived depot=$d THEN loaded WITHIN 1d THEN arrived depot=$d WITHIN 7d\n",
+    )
+    _ = send("feed", "EVENT 1 P1 arrived depot=oslo\nEVENT 3 P1 arrived depot=oslo\n")
+    _ = send("feed", "EVENT 10 P2 arrived depot=oslo\nEVENT 20 P2 loaded\n")
+    _ = send("feed", "EVENT 30 P2 arrived depot=oslo\nCLOCK 31\n")
+    expect receive("a").lines() == [
+      "MATCH loop P1 2",
+      "SEEN 1 1 P1 arrived depot=oslo",
+      "SEEN 2 3 P1 arrived depot=oslo",
+      "MATCH loop P2 2",
+      "SEEN 3 10 P2 arrived depot=oslo",
+      "SEEN 5 30 P2 arrived depot=oslo",
+    ]
+    expect receive("b").lines() == [
+      "MATCH loop P2 3",
+      "SEEN 3 10 P2 arrived depot=oslo",
+      "SEEN 4 20 P2 loaded",
+      "SEEN 5 30 P2 arrived depot=oslo",
+    ]
+  })
+}
+
+test "a step never reconsiders" {
+  with_server(() => {
+    _ = send("a", "SUBSCRIBE s a THEN b WITHIN 10s THEN c WITHIN 10s\n")
+    _ = send("feed", "EVENT 0 P a\nEVENT 1 P b\nEVENT 9 P b\nEVENT 15 P c\nCLOCK 16\n")
+    expect send("a", "UNSUBSCRIBE s\n") == "OK 0\n"
   })
 }
 
@@ -239,6 +315,17 @@ test "one parcel has at most 100 partial matches, and can use the room that its 
       "SEEN 103 12 NOREAD arrived depot=1",
     ]
     expect send("team", "UNSUBSCRIBE loop\n") == "OK 101\n"
+  })
+}
+
+test "a delivered parcel takes up room until its deadline, unless the pattern rules it out" {
+  with_server(() => {
+    _ = send("a", "SUBSCRIBE loop LIMIT 1 {loop_pattern}\n")
+    _ = send("b", "SUBSCRIBE loop LIMIT 1 {loop_pattern} UNLESS delivered\n")
+    _ = send("feed", "EVENT 1 P1 arrived depot=oslo\nEVENT 2 P1 delivered\n")
+    _ = send("feed", "EVENT 3 P2 arrived depot=oslo\nCLOCK 4\n")
+    expect send("a", "UNSUBSCRIBE loop\n") == "ABANDONED loop 1 3 3 P2 arrived depot=oslo\nOK 1\n"
+    expect send("b", "UNSUBSCRIBE loop\n") == "OK 1\n"
   })
 }
 
@@ -376,6 +463,48 @@ test "a command that waits behind unread news is answered after the news that ca
     _ = send("feed", "{lines}EVENT 11 Q loaded\nCLOCK 11\n")
     _ = send("feed", "CLOCK 12\n")
     expect send("team", "SYNC\n") == "{news}MATCH all Q 1\nSEEN 2501 11 Q loaded\nOK 12\n"
+  })
+}
+
+test "every command's reply comes after the stored notices that are due" {
+  (line, reply) = each(
+    ("EVENT 11 Q left", "OK 2501"),
+    ("CLOCK 12", "OK 12"),
+    ("CLOCK 1", "ERR late 11"),
+    ("SUBSCRIBE s left", "OK 11"),
+    ("KEEP k left", "OK 11"),
+    ("KEPT", "OK all"),
+    ("RESUME k 0", "ERR unknown-name"),
+    ("ACK all 2500", "OK 2500"),
+    ("LIMIT k 5", "ERR unknown-name"),
+    ("UNSUBSCRIBE k", "ERR unknown-name"),
+    ("SYNC", "OK 11"),
+  )
+  with_server(() => {
+    _ = send("team", "KEEP all loaded\n")
+    _ = send("feed", "{loadings(2500).0}CLOCK 11\n")
+    var received = write_bytes("team", "{line}\n", 0s).bytes().utf8_lossy()
+    wait(1s)
+    received.add(receive("team"))
+    expect received == "{numbered(1, 2500)}{reply}\n"
+  })
+}
+
+test "an ACK's reply comes after the news of the connection's own CLOCK" {
+  with_server(() => {
+    _ = send("team", "KEEP all loaded\n")
+    _ = send("feed", loadings(2500).0)
+    expect send("team", "CLOCK 11\nACK all 0\n") == "OK 11\n{numbered(1, 2500)}OK 0\n"
+  })
+}
+
+test "a subscriber that reads none of its matches for a minute is reset" {
+  (pause, is_reset) = each((55s, false), (65s, true))
+  with_server(() => {
+    _ = send("team", "SUBSCRIBE all loaded\n")
+    _ = send("feed", "{loadings(2500).0}CLOCK 11\n")
+    wait(pause)
+    expect send("team", "SYNC\n").ends_with("OK 11\n") != is_reset
   })
 }
 
