@@ -1,9 +1,10 @@
 // One connection's subscriptions: its ordinary ones, and the kept ones that are attached to it.
 import tasks
 import server/listener { EndReason }
+import ./channel { Channel }
 import ./feed { Cutoff }
 import ./keeper
-import ./link { Link, max_unsent_size }
+import ./link { max_unsent_size }
 import ./protocol { Request }
 import ./registry { Attachment, Job, Kept }
 import ./rota
@@ -38,41 +39,41 @@ pub fn Client.subscribe(edit self, request: Request) -> Int {
   @ordinary.clock
 }
 
-pub fn Client.keep(edit self, request: Request, edit link: Link) -> Int {
+pub fn Client.keep(edit self, request: Request, edit channel: Channel) -> Int {
   // A keeper only ever waits for news, so that's all it takes to interrupt one.
   (reader, clock) = subscriber.add_reader(feed.news)
   attachment = Kept.keep(Job { id: reader.id, clock, request }, @objection_to(request.name))
   reader.hand_over()
   @attached[request.name] = attachment
-  link.expect_acks(request.name, attachment, 0)
+  channel.expect_acks(request.name, attachment, 0)
   clock
 }
 
-pub fn Client.resume(edit self, name: Str, number: Int, edit link: Link) {
+pub fn Client.resume(edit self, name: Str, number: Int, edit channel: Channel) {
   objection = if @attached.has(name) { none } else { @objection_to(name) }
   @attached[name] = Kept.resume(name, number, objection)
-  link.expect_acks(name, @attached[name], number)
+  channel.expect_acks(name, @attached[name], number)
 }
 
 // Returns the time from which the new limit applies.
-pub fn Client.set_limit(edit self, name: Str, limit: Size, edit link: Link) -> Int {
-  if @attached.has(name) { return @set_kept_limit(name, limit, edit link) }
+pub fn Client.set_limit(edit self, name: Str, limit: Size, edit channel: Channel) -> Int {
+  if @attached.has(name) { return @set_kept_limit(name, limit, edit channel) }
   time = @ordinary.set_limit(name, limit)
-  @send_owed(time, edit link)  // The ordinary subscriptions may be ahead of the kept ones.
+  @send_owed(time, edit channel)  // The ordinary subscriptions may be ahead of the kept ones.
   time
 }
 
-fn Client.set_kept_limit(edit self, name: Str, limit: Size, edit link: Link) -> Int {
+fn Client.set_kept_limit(edit self, name: Str, limit: Size, edit channel: Channel) -> Int {
   request = Kept.ask_limit(@attached[name], limit)
-  @send_while(edit link, _ => Kept.is_limit_pending(request))
+  @send_while(edit channel, _ => Kept.is_limit_pending(request))
   if Kept.limit_answer(request) is some(answer) {
-    @send_owed(answer.clock, edit link)
+    @send_owed(answer.clock, edit channel)
     if answer.refusal is some(refusal) { fail refusal }
     return answer.clock
   }
 
   // It has ended, or has been resumed elsewhere.
-  @catch_up(edit link)
+  @catch_up(edit channel)
   if not @attached.has(name) { fail SubscriptionError.unknown_name }
   @clock
 }
@@ -85,10 +86,10 @@ pub fn Client.begin_unsubscribing(self, name: Str) {
 }
 
 // Returns how many partial matches ended with the subscription.
-pub fn Client.unsubscribe(edit self, name: Str, edit link: Link) -> Size {
+pub fn Client.unsubscribe(edit self, name: Str, edit channel: Channel) -> Size {
   attachment = @attached.swap_remove(name) else return @ordinary.unsubscribe(name)
   count = Kept.remove(attachment)
-  link.inbox.forget(name)
+  channel.inbox.forget(name)
   keeper.wait_until_gone(attachment.id)  // The next command may be a CLOCK that measures memory.
   count
 }
@@ -107,14 +108,14 @@ pub fn Client.has_sent(self, name: Str, number: Int) -> Bool {
 }
 
 // Catches the ordinary subscriptions up, and then sends stored notices for one turn at most.
-pub fn Client.send_news(edit self, edit link: Link) {
-  @ordinary.catch_up(edit link)
+pub fn Client.send_news(edit self, edit channel: Channel) {
+  @ordinary.catch_up(edit channel)
   if not @has_kept_news() { return }
 
-  link.flush()
+  channel.exchange()
   turn_ends = rota.wait_for_turn(weight: 1, () => true) else return @give_up()
   loop {
-    for name in @attached.keys() { link.send(@next_batch(name)) }
+    for name in @attached.keys() { channel.send(@next_batch(name)) }
 
     if not @has_kept_news() or Clock.monotonic() >= turn_ends { return }
   }
@@ -136,28 +137,28 @@ fn Client.next_batch(edit self, name: Str) -> Text {
 }
 
 // Sends everything that has happened up to the feed's present clock.
-pub fn Client.catch_up(edit self, edit link: Link) {
+pub fn Client.catch_up(edit self, edit channel: Channel) {
   time = current_mark().clock
-  @send_news(edit link)
-  @send_owed(time, edit link)
+  @send_news(edit channel)
+  @send_owed(time, edit channel)
   @clock = time
 }
 
 // Sends whatever is left from before this time.
-fn Client.send_owed(edit self, time: Int, edit link: Link) {
-  @send_while(edit link, client => client.is_owed(time))
+fn Client.send_owed(edit self, time: Int, edit channel: Channel) {
+  @send_while(edit channel, client => client.is_owed(time))
 }
 
 // Waits for keepers. The ordinary subscriptions carry on meanwhile, so a slow keeper can't leave
 // them behind.
 fn Client.send_while(
   edit self,
-  edit link: Link,
+  edit channel: Channel,
   is_waiting: concurrent nonblocking fn(Client) -> Bool,
 ) {
   while is_waiting(self) {
-    if not link.wait_until(() => @has_news() or not is_waiting(self)) { @give_up() }
-    @send_news(edit link)
+    if not channel.wait_until(() => @has_news() or not is_waiting(self)) { @give_up() }
+    @send_news(edit channel)
   }
 }
 

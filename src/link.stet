@@ -1,159 +1,104 @@
-// A connection's input and output. From its first KEEP or RESUME on, it reads ahead whenever it
-// writes or waits, so that nothing holds up its ACKs.
+// A connection's socket, from which lines are read and to which text is written. Writing goes in
+// steps, so that the caller can act on input while the socket is full. The listener's own writes
+// don't allow that.
 import net { Net }
 import tasks
 import server/listener { Connection, EndReason }
 import ./feed
-import ./inbox { Inbox, Input }
-import ./matcher { Notice }
-import ./outlets { Outlet }
 import ./protocol { max_line_size }
-import ./registry { Attachment }
-import ./talk
 
+pub const idle_timeout = 60s
+pub const write_timeout = 60s
+
+// How much text is collected for one write.
 pub const max_unsent_size = 16 << 10
+
+// Either the broker gives its reason in a BYE, or the listener is told why the connection ended.
+pub type Farewell = goodbye(reason: Text) | ended(EndReason)
 
 pub type Link {
   connection: Connection,
-  pub inbox: Inbox = Inbox(),
-  reads_ahead: Bool = false,
   has_peer_closed: Bool = false,
-  unsent: Text = "",  // It's only held back while there's more to answer.
+  unsent: Text = "",
+  written: Size = 0,                      // how much of `unsent` the socket has taken
+  write_deadline: MonotonicTime? = none,  // There's one while the socket is full.
 }
 
-// An outlet has to own what it writes to. So the link takes the connection while `use` runs, and
-// leaves a stand-in.
-pub fn with_link(edit connection: Connection, use: fn(edit Link) fails EndReason) {
+// An outlet has to own what it writes to. So this takes the connection, and leaves a stand-in until
+// `close` gives it back.
+pub fn Link.new(edit connection: Connection) -> Link {
   stand_in = listener.wrap_outgoing(connection.socket, forever)
-  var link = Link { connection: replace(edit connection, stand_in) }
-  var ending: EndReason? = none
-  use(edit link) catch reason { ending = reason }
-  swap(edit connection, edit link.connection)
-  if ending is some(reason) { fail reason }
+  Link { connection: replace(edit connection, stand_in) }
 }
 
-pub fn Link.expect_acks(edit self, name: Str, attachment: Attachment, acknowledged: Int) {
-  @reads_ahead = true
-  @inbox.follow(name, attachment, acknowledged)
+pub fn Link.close(take self, farewell: Farewell, edit connection: Connection) {
+  swap(edit connection, edit @connection)
+  if farewell is :ended(:aborted) { fail EndReason.aborted }  // It may be partway through a write.
+  if farewell is :goodbye(reason) { @add("BYE {reason}\n") }
+  while not @write_some() { @wait_to_write(or_read: false) }
+
+  if farewell is :ended(reason) {
+    connection.mark_idle()
+    fail reason
+  }
 }
 
 // ## Reading
 
-fn parse(line: [u8]) -> Input {
-  parsed = protocol.parse_command(line) catch error { return :malformed(error.reason) }
-  :command(parsed else return :not_a_command)
-}
-
 pub fn Link.mark_idle(edit self) { @connection.mark_idle() }
 
 // Waits for a line from a client that has no subscriptions.
-pub fn Link.read(edit self) {
-  @connection.idle_timeout = talk.options.idle_timeout
-  @inbox.add(parse(@connection.read_line(max_line_size)))
+pub fn Link.read_line(edit self) -> List<u8> {
+  @connection.idle_timeout = idle_timeout
+  @connection.read_line(max_line_size)
 }
 
 // Waits for a line, or for the feed's news to make `is_done` true.
-pub fn Link.read_or(edit self, is_done: concurrent nonblocking fn() -> Bool) {
+pub fn Link.read_line_or(edit self, is_done: concurrent nonblocking fn() -> Bool) -> List<u8>? {
   // A subscriber may only listen. TCP keepalive drops a dead one.
   @connection.idle_timeout = forever
-  line = @connection.read_line_or(max_line_size, feed.news, is_done) else return
-  @inbox.add(parse(line))
+  @connection.read_line_or(max_line_size, feed.news, is_done)
 }
 
-// Takes in what has arrived, without waiting.
-pub fn Link.read_ahead(edit self) {
-  if not @reads_ahead { return }
-  @read_arrived() catch reason { @inbox.add(:ended(reason)) }
-  @inbox.free_acknowledged()
-}
-
-fn Link.read_arrived(edit self) {
-  if @inbox.has_room() and @connection.wait_for(feed.news, 0s, () => false) is :peer_closed {
-    @has_peer_closed = true
-  }
-
-  while @inbox.has_room() and @can_read_at_once() {
-    @inbox.add(parse(@connection.read_line(max_line_size)))
-  }
+// Buffers what has arrived, without waiting.
+pub fn Link.receive(edit self) {
+  if @connection.wait_for(feed.news, 0s, () => false) is :peer_closed { @has_peer_closed = true }
 }
 
 // Whether a read would return a line, or fail, without waiting.
-fn Link.can_read_at_once(self) -> Bool {
+pub fn Link.can_read_at_once(self) -> Bool {
   buffered = @connection.buffered()
   @has_peer_closed or buffered.size >= max_line_size + "\r\n".size or buffered.has('\n')
 }
 
-// Whether there's anything to answer, without waiting.
-pub fn Link.has_input(edit self) -> Bool {
-  if @inbox.is_empty() { @read_ahead() }
-  not @inbox.is_empty()
-}
-
-// Waits for the feed's news to make `is_done` true. Returns false if the task is canceled.
-pub fn Link.wait_until(edit self, is_done: concurrent nonblocking fn() -> Bool) -> Bool {
-  @flush()
-  while @reads_ahead and @inbox.has_room() and not is_done() {
-    @read_or(is_done) catch reason { @inbox.add(:ended(reason)) }
-    @read_ahead()
-  }
-
-  feed.news.wait_until(is_done)
-}
-
 // ## Writing
 
-// Answers the first input in the inbox.
-pub fn Link.reply(edit self, line: Str) {
-  @inbox.remove_first()
-  @send("{line}\n")
+// Nothing is written until `write_some` is called.
+pub fn Link.add(edit self, text: Str) { @unsent.add(text) }
+
+pub fn Link.is_full(self) -> Bool { @unsent.size >= max_unsent_size }
+
+// Writes as much as the socket has room for, without waiting. Returns true if nothing is left.
+pub fn Link.write_some(edit self) -> Bool {
+  if @unsent.is_empty() { return true }
+  :sent(count) =
+    Net.write_some(@connection.socket, @unsent.bytes[@written..]) else fail EndReason.aborted
+  @written += count
+  if count > 0 { @write_deadline = none }
+  if @written < @unsent.size { return false }
+
+  @unsent = ""
+  @written = 0
+  true
 }
 
-pub fn Link.send(edit self, text: Str) {
-  if not @reads_ahead { return @connection.send(text) }
-  @unsent.add(text)
-  if @unsent.size >= max_unsent_size or @inbox.is_empty() { @flush() }
-}
+// Returns when the socket may have room, or with `or_read`, sooner if input arrives.
+pub fn Link.wait_to_write(edit self, or_read: Bool) {
+  (socket, now) = (@connection.socket, Clock.monotonic())
+  deadline = @write_deadline else (now + write_timeout)
+  @write_deadline = deadline
+  if deadline <= now or not tasks.may_wait() { fail EndReason.aborted }
 
-pub fn Link.say_goodbye(edit self, reason: Str) { @connection.send("{@unsent}BYE {reason}\n") }
-
-pub fn Link.flush(edit self) {
-  @connection.flush()
-
-  // The connection's own writes would act on no ACK while they waited.
-  text = replace(edit @unsent, "")
-  var written = 0, deadline = Clock.monotonic() + talk.options.write_timeout
-  while written < text.size {
-    :sent(count) =
-      Net.write_some(@connection.socket, text.bytes[written..]) else fail EndReason.aborted
-    written += count
-    if count > 0 { deadline = Clock.monotonic() + talk.options.write_timeout }
-    if written < text.size { @wait_to_write(deadline) }
-  }
-
-  @read_ahead()
-}
-
-// Returns when there may be room, or sooner if input arrives.
-fn Link.wait_to_write(edit self, deadline: MonotonicTime) {
-  @read_ahead()
-  (socket, time_left) = (@connection.socket, deadline - Clock.monotonic())
-  if time_left <= 0s or not tasks.may_wait() { fail EndReason.aborted }
-
-  to_read: List<net.ConnId> = if @inbox.has_room() { [socket] } else { [] }
-  _ = tasks.limit_waits(time_left, () => Net.wait_for_any(to_read, [socket]))
-}
-
-pub Link is Outlet {
-  fn add(edit self, name: Str, notice: Notice, edit unsent: Text) -> Bool {
-    unsent.add(protocol.notice_text(name, notice))
-    unsent.size >= max_unsent_size
-  }
-
-  fn deliver(edit self, unsent: Str) {
-    if not unsent.is_empty() { @send(unsent) }
-  }
-
-  fn end_turn(edit self) { @flush() }
-
-  fn is_open(self) -> Bool { true }
+  to_read: List<net.ConnId> = if or_read { [socket] } else { [] }
+  _ = tasks.limit_waits(deadline - now, () => Net.wait_for_any(to_read, [socket]))
 }

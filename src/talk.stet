@@ -4,11 +4,12 @@ import shared_state
 import tasks
 import server/listener
 import ./census
+import ./channel { Channel }
 import ./client { Client }
 import ./feed { Cutoff, Mark, Refusal, SharedFeed }
 import ./inbox { Input }
 import ./keeper
-import ./link { Link }
+import ./link { Farewell }
 import ./matcher { LimitTooLow }
 import ./outbox { BadNumber }
 import ./protocol { Command }
@@ -23,42 +24,48 @@ const small_batch_size = 32
 
 pub const options: listener.Options = listener.Options {
   shutdown_timeout: 4s,
+  idle_timeout: link.idle_timeout,
   read_timeout: 60s,
+  write_timeout: link.write_timeout,
   files_per_connection: 0,
   limits: tasks.Limits { cpu: :per_slice(10s), memory: 2 << 30 },  // for its partial matches
 }
 
 pub fn handle_connection(edit connection: listener.Connection) {
   interrupt = tasks.Notify.new().core_local()
-  link.with_link(edit connection, (edit own) => {
-    tasks.cancel_on_wake(interrupt, () => converse(edit own, interrupt)) catch Cutoff(reason) {
-      own.say_goodbye(reason.name)
+  var channel = Channel(edit connection)
+  farewell = tasks.cancel_on_wake(interrupt, () => converse(edit channel, interrupt)) catch error {
+    match error {
+      Cutoff(reason) => Farewell.goodbye(reason.name)
+      listener.EndReason(reason) => Farewell.ended(reason)
     }
-  })
+  }
+
+  channel.close(farewell, edit connection)
 }
 
-fn converse(edit link: Link, interrupt: tasks.Notify) {
+fn converse(edit channel: Channel, interrupt: tasks.Notify) -> Farewell {
   var client = Client(interrupt), was_prompt = false
   loop {
     // All the ACKs that have arrived are answered before more notices are sent.
-    if not (replace(edit was_prompt, false) and link.has_input()) { client.send_news(edit link) }
+    if not (replace(edit was_prompt, false) and channel.has_input()) {
+      client.send_news(edit channel)
+    }
 
-    input = next_input(edit link, client) else continue
+    input = next_input(edit channel, client) else continue
     command = match input {
       :command(command) => command
       :malformed(reason) => {
-        link.reply("ERR syntax {reason}")
+        channel.reply("ERR syntax {reason}")
         continue
       }
 
       // This closes the connection, since the client may be speaking some other protocol.
-      :not_a_command => return link.say_goodbye("not-a-command")
+      :not_a_command => return :goodbye("not-a-command")
       :ended(reason) => {
         // A client that has closed its sending side still gets all the stored notices.
         if reason is :closed and client.has_kept_news() { continue }
-        link.flush()
-        link.mark_idle()
-        fail reason
+        return :ended(reason)
       }
     }
 
@@ -67,9 +74,9 @@ fn converse(edit link: Link, interrupt: tasks.Notify) {
     // The clock may have moved while the line was arriving, and a reply comes after all earlier
     // news. But if ACKs waited for that, a steady backlog would end up as too many unacknowledged.
     was_prompt = command is :acknowledge(name, number) and client.has_sent(name, number)
-    if not was_prompt { client.catch_up(edit link) }
+    if not was_prompt { client.catch_up(edit channel) }
 
-    reply = run(command, edit client, edit link) catch error {
+    reply = run(command, edit client, edit channel) catch error {
       match error {
         Refusal(refusal) => "ERR {describe_refusal(refusal)}"
         SubscriptionError(reason) => "ERR {reason.name.replace("_", "-")}"
@@ -80,34 +87,34 @@ fn converse(edit link: Link, interrupt: tasks.Notify) {
       }
     }
 
-    link.reply(reply)
+    channel.reply(reply)
 
     // Even an ACK's reply comes after the news of the connection's own CLOCK.
-    if command is :move_clock(_) { client.catch_up(edit link) }
+    if command is :move_clock(_) { client.catch_up(edit channel) }
   }
 }
 
 // Returns none if the client has to be sent news first.
-fn next_input(edit link: Link, client: Client) -> Input? {
-  if not link.inbox.is_empty() {
+fn next_input(edit channel: Channel, client: Client) -> Input? {
+  if not channel.inbox.is_empty() {
     if not tasks.yield_now() { client.give_up() }
-    return link.inbox.first()
+    return channel.inbox.first()
   }
 
-  link.mark_idle()
+  channel.mark_idle()
   if not client.is_active() {
-    link.read()
+    channel.read()
   } else if client.has_kept_news() {
-    link.read_ahead()
+    channel.read_ahead()
   } else {
-    link.read_or(() => client.has_news())
+    channel.read_or(() => client.has_news())
   }
 
-  link.inbox.first()
+  channel.inbox.first()
 }
 
 // Returns the reply.
-fn run(command: Command, edit client: Client, edit link: Link) -> Text {
+fn run(command: Command, edit client: Client, edit channel: Channel) -> Text {
   number = match command {
     :publish(scan) => {
       has_memory = room.has_spare_memory()
@@ -116,23 +123,23 @@ fn run(command: Command, edit client: Client, edit link: Link) -> Text {
     :move_clock(time) => {
       has_memory = room.has_spare_memory()
       began = shared_state.change(SharedFeed, (state, _) => state.move_clock(time, has_memory))
-      release_events(edit link)
-      make_room(began, edit link)
+      release_events(edit channel)
+      make_room(began, edit channel)
       time
     }
     :subscribe(request) => client.subscribe(request)
-    :keep(request) => client.keep(request, edit link)
+    :keep(request) => client.keep(request, edit channel)
     :list_kept => return "OK{Kept.names().map(name => " {name}").join("")}"
     :resume(name, acknowledged) => {
-      client.resume(name, acknowledged, edit link)
+      client.resume(name, acknowledged, edit channel)
       acknowledged
     }
     :acknowledge(name, acknowledged) => {
-      link.inbox.acknowledge(name, acknowledged)
+      channel.inbox.acknowledge(name, acknowledged)
       acknowledged
     }
-    :set_limit(name, limit) => client.set_limit(name, limit, edit link)
-    :unsubscribe(name) => client.unsubscribe(name, edit link)
+    :set_limit(name, limit) => client.set_limit(name, limit, edit channel)
+    :unsubscribe(name) => client.unsubscribe(name, edit channel)
     :sync => client.clock
   }
 
@@ -141,9 +148,9 @@ fn run(command: Command, edit client: Client, edit link: Link) -> Text {
 
 // A large move of the clock takes seconds, so other connections get turns during it. It goes on
 // even if this one is canceled, because the subscribers are waiting for it.
-fn release_events(edit link: Link) {
+fn release_events(edit channel: Channel) {
   loop {
-    link.read_ahead()
+    channel.read_ahead()
     count = if room.has_spare_memory() { release_batch_size } else { small_batch_size }
     if shared_state.change(SharedFeed, (state, tx) => state.release(edit tx, count)) { return }
     _ = tasks.yield_now()
@@ -152,10 +159,10 @@ fn release_events(edit link: Link) {
 
 // If memory is still short once the move has freed all that it can, a subscriber may have to give
 // way.
-fn make_room(began: Mark, edit link: Link) {
+fn make_room(began: Mark, edit channel: Channel) {
   wanted = shared_state.read(SharedFeed, state => state.room_wanted(began))
   if room.has_spare_memory(wanted) { return }
-  free_unneeded_events(edit link)
+  free_unneeded_events(edit channel)
 
   // A connection leaves in its own time, so only a kept subscription can be followed by another.
   // Many of those may share their events, and then nothing comes free until the last has gone.
@@ -171,18 +178,18 @@ fn make_room(began: Mark, edit link: Link) {
     if largest is some(id) and stored.has(id) {
       Kept.end(id, :memory)
       keeper.wait_until_gone(id)
-      free_unneeded_events(edit link)
+      free_unneeded_events(edit channel)
     } else {
-      return free_unneeded_events(edit link)
+      return free_unneeded_events(edit channel)
     }
   }
 }
 
 // Subscribers read on during a release, so this asks again after each. A change's removed rows are
 // only freed by the next change, so that last call is needed before memory is measured, too.
-fn free_unneeded_events(edit link: Link) {
+fn free_unneeded_events(edit channel: Channel) {
   while shared_state.change(SharedFeed, (state, _) => state.trim_log()) {
-    release_events(edit link)
+    release_events(edit channel)
   }
 }
 
