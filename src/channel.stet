@@ -2,6 +2,7 @@
 // that go out. From its first KEEP or RESUME on, it reads ahead whenever it writes or waits, so
 // that nothing holds up its ACKs.
 import server/listener { Connection }
+import ./attachments { Attachments }
 import ./feed
 import ./inbox { Inbox, Input }
 import ./link { Farewell, Link, max_unsent_size }
@@ -10,7 +11,12 @@ import ./outlets { Outlet }
 import ./protocol
 import ./registry { Attachment }
 
-pub type Channel { link: Link, pub inbox: Inbox = Inbox(), reads_ahead: Bool = false }
+pub type Channel {
+  link: Link,
+  inbox: Inbox = Inbox(),
+  pub readonly attachments: Attachments = Attachments(),
+  reads_ahead: Bool = false,
+}
 
 pub fn Channel.new(edit connection: Connection) -> Channel {
   Channel { link: Link(edit connection) }
@@ -20,9 +26,22 @@ pub fn Channel.close(take self, farewell: Farewell, edit connection: Connection)
   (take @link).close(farewell, edit connection)
 }
 
-pub fn Channel.expect_acks(edit self, name: Str, attachment: Attachment, acknowledged: Int) {
+// ## Kept subscriptions
+
+pub fn Channel.attach(edit self, name: Str, attachment: Attachment, acknowledged: Int) {
   @reads_ahead = true
-  @inbox.follow(name, attachment, acknowledged)
+  @attachments.add(name, attachment, acknowledged)
+}
+
+pub fn Channel.forget(edit self, name: Str) { @attachments.remove(name) }
+
+pub fn Channel.acknowledge(edit self, name: Str, number: Int) {
+  @attachments.acknowledge(name, number)
+}
+
+// Sends a batch of each one's stored notices.
+pub fn Channel.send_stored(edit self) {
+  for name in @attachments.names() { @send(@attachments.next_batch(name)) }
 }
 
 // ## Reading
@@ -35,30 +54,41 @@ fn parse(line: [u8]) -> Input {
 
 pub fn Channel.mark_idle(edit self) { @link.mark_idle() }
 
+// What has to be answered next, if it's been read.
+pub fn Channel.first_input(self) -> Input? { @inbox.first() }
+
+pub fn Channel.has_input_waiting(self) -> Bool { not @inbox.is_empty() }
+
 // Waits for a line, but only until the connection has been silent for too long.
 pub fn Channel.read(edit self) {
   @inbox.add(parse(@link.read_line()) catch reason { :ended(reason) })
 }
 
-// Waits for a line, or for the feed's news to make `is_done` true.
-pub fn Channel.read_or(edit self, is_done: concurrent nonblocking fn() -> Bool) {
-  line = @link.read_line_or(is_done) catch reason { return @inbox.add(:ended(reason)) }
+// Waits for a line, or for a kept subscription's news, or for the feed's news to make `is_done`
+// true.
+pub fn Channel.read_until_news(edit self, is_done: concurrent nonblocking fn(Attachments) -> Bool) {
+  line = @link.read_line_or(() => @attachments.has_news() or is_done(@attachments)) catch reason {
+    return @inbox.add(:ended(reason))
+  }
+
   @inbox.add(parse(line else return))
 }
 
 // Takes in what has arrived, without waiting, and lets the ACKs there free their notices.
 pub fn Channel.read_ahead(edit self) {
   if not @reads_ahead { return }
-  if @inbox.has_room() {
+  if @can_read_ahead() {
     @link.receive() catch reason { @inbox.add(:ended(reason)) }
   }
 
-  while @inbox.has_room() and @link.can_read_at_once() { @read() }
+  while @can_read_ahead() and @link.can_read_at_once() { @read() }
 
-  @inbox.free_acknowledged()
+  @attachments.free_acknowledged(@inbox)
 }
 
-fn Channel.can_read_ahead(self) -> Bool { @reads_ahead and @inbox.has_room() }
+fn Channel.can_read_ahead(self) -> Bool {
+  @reads_ahead and @inbox.has_room(() => @attachments.unanswered())
+}
 
 // Whether there's anything to answer, without waiting.
 pub fn Channel.has_input(edit self) -> Bool {
@@ -66,15 +96,18 @@ pub fn Channel.has_input(edit self) -> Bool {
   not @inbox.is_empty()
 }
 
-// Waits for the feed's news to make `is_done` true. Returns false if the task is canceled.
-pub fn Channel.wait_until(edit self, is_done: concurrent nonblocking fn() -> Bool) -> Bool {
+// Waits for the same news, however many lines come first. Returns false if the task is canceled.
+pub fn Channel.wait_for_news(
+  edit self,
+  is_done: concurrent nonblocking fn(Attachments) -> Bool,
+) -> Bool {
   @exchange()
-  while @can_read_ahead() and not is_done() {
-    @read_or(is_done)
+  while @can_read_ahead() and not (@attachments.has_news() or is_done(@attachments)) {
+    @read_until_news(is_done)
     @read_ahead()
   }
 
-  feed.news.wait_until(is_done)
+  feed.news.wait_until(() => @attachments.has_news() or is_done(@attachments))
 }
 
 // ## Writing
@@ -86,7 +119,7 @@ pub fn Channel.reply(edit self, line: Str) {
 }
 
 // The text is only held back while there's more to answer.
-pub fn Channel.send(edit self, text: Str) {
+fn Channel.send(edit self, text: Str) {
   @link.add(text)
   has_more = if @reads_ahead { not @inbox.is_empty() } else { @link.can_read_at_once() }
   if @link.is_full() or not has_more { @exchange() }

@@ -1,10 +1,13 @@
-// One connection's subscriptions: its ordinary ones, and the kept ones that are attached to it.
+// All that the server has for one connection: its ordinary subscriptions, and its channel, to which
+// kept ones are attached.
 import tasks
-import server/listener { EndReason }
+import server/listener { Connection, EndReason }
+import ./attachments { Attachments }
 import ./channel { Channel }
 import ./feed { Cutoff }
 import ./keeper
-import ./link { max_unsent_size }
+import ./inbox { Input }
+import ./link { Farewell }
 import ./protocol { Request }
 import ./registry { Attachment, Job, Kept }
 import ./rota
@@ -14,22 +17,60 @@ const max_subscriptions = 32
 
 pub type Client {
   ordinary: Subscriber,
-  attached: Map<Text, Attachment> = Map(),  // by name
+  channel: Channel,
 
   // The client has been sent everything that happened before this time.
   pub readonly clock: Int = 0,
 }
 
-pub fn Client.new(interrupt: tasks.Notify) -> Client { Client { ordinary: Subscriber(interrupt) } }
+// The client has the connection until `close` gives it back.
+pub fn Client.new(edit connection: Connection, interrupt: tasks.Notify) -> Client {
+  Client { ordinary: Subscriber(interrupt), channel: Channel(edit connection) }
+}
 
-pub fn Client.is_active(self) -> Bool { @ordinary.is_active() or not @attached.is_empty() }
+pub fn Client.close(take self, farewell: Farewell, edit connection: Connection) {
+  _ = take @ordinary  // A CLOCK may be waiting for its memory, and the last write can be slow.
+  (take @channel).close(farewell, edit connection)
+}
+
+// ## Input and replies
+
+// Returns none if the client has to be sent news first.
+pub fn Client.next_input(edit self) -> Input? {
+  if @channel.has_input_waiting() {
+    if not tasks.yield_now() { @give_up() }
+    return @channel.first_input()
+  }
+
+  @channel.mark_idle()
+  if not @ordinary.is_active() and @channel.attachments.is_empty() {
+    @channel.read()
+  } else if @has_kept_news() {
+    @channel.read_ahead()
+  } else {
+    @channel.read_until_news(_ => @ordinary.has_news())
+  }
+
+  @channel.first_input()
+}
+
+pub fn Client.has_input(edit self) -> Bool { @channel.has_input() }
+
+// Call this during long work, so that the client's ACKs don't wait for it.
+pub fn Client.read_ahead(edit self) { @channel.read_ahead() }
+
+pub fn Client.reply(edit self, line: Str) { @channel.reply(line) }
 
 // ## Commands
 
 // Why the connection can't take another subscription with this name, if it can't.
 fn Client.objection_to(self, name: Str) -> SubscriptionError? {
-  if @ordinary.has(name) or @attached.has(name) { return :name_taken }
-  if @ordinary.count() + @attached.size >= max_subscriptions { :too_many } else { none }
+  if @ordinary.has(name) or @channel.attachments.has(name) { return :name_taken }
+  if @ordinary.count() + @channel.attachments.count() >= max_subscriptions {
+    :too_many
+  } else {
+    none
+  }
 }
 
 // This and `keep` return the time from which the subscription sees events.
@@ -39,135 +80,113 @@ pub fn Client.subscribe(edit self, request: Request) -> Int {
   @ordinary.clock
 }
 
-pub fn Client.keep(edit self, request: Request, edit channel: Channel) -> Int {
+pub fn Client.keep(edit self, request: Request) -> Int {
   // A keeper only ever waits for news, so that's all it takes to interrupt one.
   (reader, clock) = subscriber.add_reader(feed.news)
   attachment = Kept.keep(Job { id: reader.id, clock, request }, @objection_to(request.name))
   reader.hand_over()
-  @attached[request.name] = attachment
-  channel.expect_acks(request.name, attachment, 0)
+  @channel.attach(request.name, attachment, 0)
   clock
 }
 
-pub fn Client.resume(edit self, name: Str, number: Int, edit channel: Channel) {
-  objection = if @attached.has(name) { none } else { @objection_to(name) }
-  @attached[name] = Kept.resume(name, number, objection)
-  channel.expect_acks(name, @attached[name], number)
+pub fn Client.resume(edit self, name: Str, number: Int) {
+  objection = if @channel.attachments.has(name) { none } else { @objection_to(name) }
+  @channel.attach(name, Kept.resume(name, number, objection), number)
 }
 
+pub fn Client.acknowledge(edit self, name: Str, number: Int) { @channel.acknowledge(name, number) }
+
 // Returns the time from which the new limit applies.
-pub fn Client.set_limit(edit self, name: Str, limit: Size, edit channel: Channel) -> Int {
-  if @attached.has(name) { return @set_kept_limit(name, limit, edit channel) }
+pub fn Client.set_limit(edit self, name: Str, limit: Size) -> Int {
+  if @channel.attachments.get(name) is some(attachment) {
+    return @set_kept_limit(name, attachment, limit)
+  }
+
   time = @ordinary.set_limit(name, limit)
-  @send_owed(time, edit channel)  // The ordinary subscriptions may be ahead of the kept ones.
+  @send_owed(time)  // The ordinary subscriptions may be ahead of the kept ones.
   time
 }
 
-fn Client.set_kept_limit(edit self, name: Str, limit: Size, edit channel: Channel) -> Int {
-  request = Kept.ask_limit(@attached[name], limit)
-  @send_while(edit channel, _ => Kept.is_limit_pending(request))
+fn Client.set_kept_limit(edit self, name: Str, attachment: Attachment, limit: Size) -> Int {
+  request = Kept.ask_limit(attachment, limit)
+  while Kept.is_limit_pending(request) {
+    @wait_for_keepers(_ => not Kept.is_limit_pending(request))
+  }
+
   if Kept.limit_answer(request) is some(answer) {
-    @send_owed(answer.clock, edit channel)
+    @send_owed(answer.clock)
     if answer.refusal is some(refusal) { fail refusal }
     return answer.clock
   }
 
   // It has ended, or has been resumed elsewhere.
-  @catch_up(edit channel)
-  if not @attached.has(name) { fail SubscriptionError.unknown_name }
+  @catch_up()
+  if not @channel.attachments.has(name) { fail SubscriptionError.unknown_name }
   @clock
 }
 
 // Call this, and then `catch_up`, before `unsubscribe`.
 pub fn Client.begin_unsubscribing(self, name: Str) {
-  if @attached.get(name) is some(attachment) {
+  if @channel.attachments.get(name) is some(attachment) {
     Kept.begin_leaving(attachment, current_mark().clock)
   }
 }
 
 // Returns how many partial matches ended with the subscription.
-pub fn Client.unsubscribe(edit self, name: Str, edit channel: Channel) -> Size {
-  attachment = @attached.swap_remove(name) else return @ordinary.unsubscribe(name)
+pub fn Client.unsubscribe(edit self, name: Str) -> Size {
+  attachment = @channel.attachments.get(name) else return @ordinary.unsubscribe(name)
   count = Kept.remove(attachment)
-  channel.inbox.forget(name)
+  @channel.forget(name)
   keeper.wait_until_gone(attachment.id)  // The next command may be a CLOCK that measures memory.
   count
 }
 
 // ## Sending
 
-// Whether `send_news` has anything to do.
-pub fn Client.has_news(self) -> Bool { @ordinary.has_news() or @has_kept_news() }
-
-pub fn Client.has_kept_news(self) -> Bool { @attached.any((_, each) => Kept.has_news(each)) }
+pub fn Client.has_kept_news(self) -> Bool { @channel.attachments.has_news() }
 
 pub fn Client.has_sent(self, name: Str, number: Int) -> Bool {
-  @attached.get(name) is some(attachment)
-    and Kept.sent(attachment) is some(sent)
-    and number <= sent.here
+  @channel.attachments.has_sent(name, number)
 }
 
 // Catches the ordinary subscriptions up, and then sends stored notices for one turn at most.
-pub fn Client.send_news(edit self, edit channel: Channel) {
-  @ordinary.catch_up(edit channel)
+pub fn Client.send_news(edit self) {
+  @ordinary.catch_up(edit @channel)
   if not @has_kept_news() { return }
 
-  channel.exchange()
+  @channel.exchange()
   turn_ends = rota.wait_for_turn(weight: 1, () => true) else return @give_up()
   loop {
-    for name in @attached.keys() { channel.send(@next_batch(name)) }
-
+    @channel.send_stored()
     if not @has_kept_news() or Clock.monotonic() >= turn_ends { return }
   }
 }
 
-fn Client.next_batch(edit self, name: Str) -> Text {
-  attachment = @attached[name]
-  if not Kept.is_attached(attachment) {
-    @attached.swap_remove(name)
-    return "DETACHED {name}\n"
-  }
-
-  var text = ""
-  while text.size < max_unsent_size and Kept.send_next(attachment) is some((number, entry)) {
-    text.add(protocol.entry_text(name, number, entry))
-  }
-
-  text
-}
-
 // Sends everything that has happened up to the feed's present clock.
-pub fn Client.catch_up(edit self, edit channel: Channel) {
+pub fn Client.catch_up(edit self) {
   time = current_mark().clock
-  @send_news(edit channel)
-  @send_owed(time, edit channel)
+  @send_news()
+  @send_owed(time)
   @clock = time
 }
 
 // Sends whatever is left from before this time.
-fn Client.send_owed(edit self, time: Int, edit channel: Channel) {
-  @send_while(edit channel, client => client.is_owed(time))
-}
-
-// Waits for keepers. The ordinary subscriptions carry on meanwhile, so a slow keeper can't leave
-// them behind.
-fn Client.send_while(
-  edit self,
-  edit channel: Channel,
-  is_waiting: concurrent nonblocking fn(Client) -> Bool,
-) {
-  while is_waiting(self) {
-    if not channel.wait_until(() => @has_news() or not is_waiting(self)) { @give_up() }
-    @send_news(edit channel)
+fn Client.send_owed(edit self, time: Int) {
+  while @ordinary.clock < time or @channel.attachments.owes(time) {
+    @wait_for_keepers(attachments => not attachments.owes(time))
   }
 }
 
-fn Client.is_owed(self, time: Int) -> Bool {
-  @ordinary.clock < time or @attached.any((_, each) => Kept.owes(each, time))
+// Waits until `is_done` or there's news, and sends any news. So the ordinary subscriptions carry
+// on, and a slow keeper can't leave them behind.
+fn Client.wait_for_keepers(edit self, is_done: concurrent nonblocking fn(Attachments) -> Bool) {
+  is_woken = @channel.wait_for_news(attachments => @ordinary.has_news() or is_done(attachments))
+  if not is_woken { @give_up() }
+  @send_news()
 }
 
 // Ends a connection whose wait was canceled.
-pub fn Client.give_up(self) {
+fn Client.give_up(self) {
   if @ordinary.is_dismissed() { fail Cutoff.memory }
   fail EndReason.aborted
 }

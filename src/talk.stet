@@ -4,10 +4,8 @@ import shared_state
 import tasks
 import server/listener
 import ./census
-import ./channel { Channel }
 import ./client { Client }
 import ./feed { Cutoff, Mark, Refusal, SharedFeed }
-import ./inbox { Input }
 import ./keeper
 import ./link { Farewell }
 import ./matcher { LimitTooLow }
@@ -33,30 +31,28 @@ pub const options: listener.Options = listener.Options {
 
 pub fn handle_connection(edit connection: listener.Connection) {
   interrupt = tasks.Notify.new().core_local()
-  var channel = Channel(edit connection)
-  farewell = tasks.cancel_on_wake(interrupt, () => converse(edit channel, interrupt)) catch error {
+  var client = Client(edit connection, interrupt)
+  farewell = tasks.cancel_on_wake(interrupt, () => converse(edit client)) catch error {
     match error {
       Cutoff(reason) => Farewell.goodbye(reason.name)
       listener.EndReason(reason) => Farewell.ended(reason)
     }
   }
 
-  channel.close(farewell, edit connection)
+  client.close(farewell, edit connection)
 }
 
-fn converse(edit channel: Channel, interrupt: tasks.Notify) -> Farewell {
-  var client = Client(interrupt), was_prompt = false
+fn converse(edit client: Client) -> Farewell {
+  var was_prompt = false
   loop {
     // All the ACKs that have arrived are answered before more notices are sent.
-    if not (replace(edit was_prompt, false) and channel.has_input()) {
-      client.send_news(edit channel)
-    }
+    if not (replace(edit was_prompt, false) and client.has_input()) { client.send_news() }
 
-    input = next_input(edit channel, client) else continue
+    input = client.next_input() else continue
     command = match input {
       :command(command) => command
       :malformed(reason) => {
-        channel.reply("ERR syntax {reason}")
+        client.reply("ERR syntax {reason}")
         continue
       }
 
@@ -74,9 +70,9 @@ fn converse(edit channel: Channel, interrupt: tasks.Notify) -> Farewell {
     // The clock may have moved while the line was arriving, and a reply comes after all earlier
     // news. But if ACKs waited for that, a steady backlog would end up as too many unacknowledged.
     was_prompt = command is :acknowledge(name, number) and client.has_sent(name, number)
-    if not was_prompt { client.catch_up(edit channel) }
+    if not was_prompt { client.catch_up() }
 
-    reply = run(command, edit client, edit channel) catch error {
+    reply = run(command, edit client) catch error {
       match error {
         Refusal(refusal) => "ERR {describe_refusal(refusal)}"
         SubscriptionError(reason) => "ERR {reason.name.replace("_", "-")}"
@@ -87,34 +83,15 @@ fn converse(edit channel: Channel, interrupt: tasks.Notify) -> Farewell {
       }
     }
 
-    channel.reply(reply)
+    client.reply(reply)
 
     // Even an ACK's reply comes after the news of the connection's own CLOCK.
-    if command is :move_clock(_) { client.catch_up(edit channel) }
+    if command is :move_clock(_) { client.catch_up() }
   }
-}
-
-// Returns none if the client has to be sent news first.
-fn next_input(edit channel: Channel, client: Client) -> Input? {
-  if not channel.inbox.is_empty() {
-    if not tasks.yield_now() { client.give_up() }
-    return channel.inbox.first()
-  }
-
-  channel.mark_idle()
-  if not client.is_active() {
-    channel.read()
-  } else if client.has_kept_news() {
-    channel.read_ahead()
-  } else {
-    channel.read_or(() => client.has_news())
-  }
-
-  channel.inbox.first()
 }
 
 // Returns the reply.
-fn run(command: Command, edit client: Client, edit channel: Channel) -> Text {
+fn run(command: Command, edit client: Client) -> Text {
   number = match command {
     :publish(scan) => {
       has_memory = room.has_spare_memory()
@@ -123,23 +100,23 @@ fn run(command: Command, edit client: Client, edit channel: Channel) -> Text {
     :move_clock(time) => {
       has_memory = room.has_spare_memory()
       began = shared_state.change(SharedFeed, (state, _) => state.move_clock(time, has_memory))
-      release_events(edit channel)
-      make_room(began, edit channel)
+      release_events(edit client)
+      make_room(began, edit client)
       time
     }
     :subscribe(request) => client.subscribe(request)
-    :keep(request) => client.keep(request, edit channel)
+    :keep(request) => client.keep(request)
     :list_kept => return "OK{Kept.names().map(name => " {name}").join("")}"
     :resume(name, acknowledged) => {
-      client.resume(name, acknowledged, edit channel)
+      client.resume(name, acknowledged)
       acknowledged
     }
     :acknowledge(name, acknowledged) => {
-      channel.inbox.acknowledge(name, acknowledged)
+      client.acknowledge(name, acknowledged)
       acknowledged
     }
-    :set_limit(name, limit) => client.set_limit(name, limit, edit channel)
-    :unsubscribe(name) => client.unsubscribe(name, edit channel)
+    :set_limit(name, limit) => client.set_limit(name, limit)
+    :unsubscribe(name) => client.unsubscribe(name)
     :sync => client.clock
   }
 
@@ -148,9 +125,9 @@ fn run(command: Command, edit client: Client, edit channel: Channel) -> Text {
 
 // A large move of the clock takes seconds, so other connections get turns during it. It goes on
 // even if this one is canceled, because the subscribers are waiting for it.
-fn release_events(edit channel: Channel) {
+fn release_events(edit client: Client) {
   loop {
-    channel.read_ahead()
+    client.read_ahead()
     count = if room.has_spare_memory() { release_batch_size } else { small_batch_size }
     if shared_state.change(SharedFeed, (state, tx) => state.release(edit tx, count)) { return }
     _ = tasks.yield_now()
@@ -159,10 +136,10 @@ fn release_events(edit channel: Channel) {
 
 // If memory is still short once the move has freed all that it can, a subscriber may have to give
 // way.
-fn make_room(began: Mark, edit channel: Channel) {
+fn make_room(began: Mark, edit client: Client) {
   wanted = shared_state.read(SharedFeed, state => state.room_wanted(began))
   if room.has_spare_memory(wanted) { return }
-  free_unneeded_events(edit channel)
+  free_unneeded_events(edit client)
 
   // A connection leaves in its own time, so only a kept subscription can be followed by another.
   // Many of those may share their events, and then nothing comes free until the last has gone.
@@ -178,18 +155,18 @@ fn make_room(began: Mark, edit channel: Channel) {
     if largest is some(id) and stored.has(id) {
       Kept.end(id, :memory)
       keeper.wait_until_gone(id)
-      free_unneeded_events(edit channel)
+      free_unneeded_events(edit client)
     } else {
-      return free_unneeded_events(edit channel)
+      return free_unneeded_events(edit client)
     }
   }
 }
 
 // Subscribers read on during a release, so this asks again after each. A change's removed rows are
 // only freed by the next change, so that last call is needed before memory is measured, too.
-fn free_unneeded_events(edit channel: Channel) {
+fn free_unneeded_events(edit client: Client) {
   while shared_state.change(SharedFeed, (state, _) => state.trim_log()) {
-    release_events(edit channel)
+    release_events(edit client)
   }
 }
 
