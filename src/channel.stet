@@ -13,7 +13,7 @@ import ./registry { Attachment }
 
 pub type Channel {
   link: Link,
-  inbox: Inbox = Inbox(),
+  pub readonly inbox: Inbox = Inbox(),
   pub readonly attachments: Attachments = Attachments(),
   reads_ahead: Bool = false,
 }
@@ -54,11 +54,6 @@ fn parse(line: [u8]) -> Input {
 
 pub fn Channel.mark_idle(edit self) { @link.mark_idle() }
 
-// What has to be answered next, if it's been read.
-pub fn Channel.first_input(self) -> Input? { @inbox.first() }
-
-pub fn Channel.has_input_waiting(self) -> Bool { not @inbox.is_empty() }
-
 // Waits for a line, but only until the connection has been silent for too long.
 pub fn Channel.read(edit self) {
   @inbox.add(parse(@link.read_line()) catch reason { :ended(reason) })
@@ -88,12 +83,6 @@ pub fn Channel.read_ahead(edit self) {
 
 fn Channel.can_read_ahead(self) -> Bool {
   @reads_ahead and @inbox.has_room(() => @attachments.unanswered())
-}
-
-// Whether there's anything to answer, without waiting.
-pub fn Channel.has_input(edit self) -> Bool {
-  if @inbox.is_empty() { @read_ahead() }
-  not @inbox.is_empty()
 }
 
 // Waits for the same news, however many lines come first. Returns false if the task is canceled.

@@ -5,23 +5,17 @@ import server/listener { Connection, EndReason }
 import ./attachments { Attachments }
 import ./channel { Channel }
 import ./feed { Cutoff }
-import ./keeper
 import ./inbox { Input }
+import ./keeper
 import ./link { Farewell }
-import ./protocol { Request }
+import ./protocol { Command, Request }
 import ./registry { Attachment, Job, Kept }
 import ./rota
 import ./subscriber { Subscriber, SubscriptionError, current_mark }
 
 const max_subscriptions = 32
 
-pub type Client {
-  ordinary: Subscriber,
-  channel: Channel,
-
-  // The client has been sent everything that happened before this time.
-  pub readonly clock: Int = 0,
-}
+pub type Client { ordinary: Subscriber, channel: Channel }
 
 // The client has the connection until `close` gives it back.
 pub fn Client.new(edit connection: Connection, interrupt: tasks.Notify) -> Client {
@@ -35,12 +29,9 @@ pub fn Client.close(take self, farewell: Farewell, edit connection: Connection) 
 
 // ## Input and replies
 
-// Returns none if the client has to be sent news first.
-pub fn Client.next_input(edit self) -> Input? {
-  if @channel.has_input_waiting() {
-    if not tasks.yield_now() { @give_up() }
-    return @channel.first_input()
-  }
+// Returns when there's either input to answer or news to send.
+pub fn Client.wait_for_input(edit self) {
+  if not @channel.inbox.is_empty() { return @let_others_run() }
 
   @channel.mark_idle()
   if not @ordinary.is_active() and @channel.attachments.is_empty() {
@@ -50,11 +41,26 @@ pub fn Client.next_input(edit self) -> Input? {
   } else {
     @channel.read_until_news(_ => @ordinary.has_news())
   }
-
-  @channel.first_input()
 }
 
-pub fn Client.has_input(edit self) -> Bool { @channel.has_input() }
+// The same, but it doesn't wait for the client.
+pub fn Client.check_for_input(edit self) {
+  if @channel.inbox.is_empty() { @channel.read_ahead() }
+  if not @channel.inbox.is_empty() { @let_others_run() }
+}
+
+fn Client.let_others_run(self) {
+  if not tasks.yield_now() { @give_up() }
+}
+
+// What has to be answered next. It stays the first until `reply` is called.
+pub fn Client.first_input(self) -> Input? { @channel.inbox.first() }
+
+// Returns the first input if it's an ACK that can be answered without sending any news.
+pub fn Client.prompt_ack(self) -> Command? {
+  (name, number) = try @channel.inbox.first_ack()
+  if @channel.attachments.has_sent(name, number) { :acknowledge(name, number) } else { none }
+}
 
 // Call this during long work, so that the client's ACKs don't wait for it.
 pub fn Client.read_ahead(edit self) { @channel.read_ahead() }
@@ -62,6 +68,8 @@ pub fn Client.read_ahead(edit self) { @channel.read_ahead() }
 pub fn Client.reply(edit self, line: Str) { @channel.reply(line) }
 
 // ## Commands
+// The clock may have moved while a line was arriving, and a reply comes after all earlier news. So
+// each of these catches up.
 
 // Why the connection can't take another subscription with this name, if it can't.
 fn Client.objection_to(self, name: Str) -> SubscriptionError? {
@@ -75,12 +83,15 @@ fn Client.objection_to(self, name: Str) -> SubscriptionError? {
 
 // This and `keep` return the time from which the subscription sees events.
 pub fn Client.subscribe(edit self, request: Request) -> Int {
+  @catch_up()
   if @objection_to(request.name) is some(error) { fail error }
   @ordinary.subscribe(request.name, request.pattern, request.limit)
   @ordinary.clock
 }
 
 pub fn Client.keep(edit self, request: Request) -> Int {
+  @catch_up()
+
   // A keeper only ever waits for news, so that's all it takes to interrupt one.
   (reader, clock) = subscriber.add_reader(feed.news)
   attachment = Kept.keep(Job { id: reader.id, clock, request }, @objection_to(request.name))
@@ -90,14 +101,21 @@ pub fn Client.keep(edit self, request: Request) -> Int {
 }
 
 pub fn Client.resume(edit self, name: Str, number: Int) {
+  @catch_up()
   objection = if @channel.attachments.has(name) { none } else { @objection_to(name) }
   @channel.attach(name, Kept.resume(name, number, objection), number)
 }
 
-pub fn Client.acknowledge(edit self, name: Str, number: Int) { @channel.acknowledge(name, number) }
+// If an ACK of what's been sent waited for the news, a steady backlog would end up as too many
+// unacknowledged.
+pub fn Client.acknowledge(edit self, name: Str, number: Int) {
+  if not @channel.attachments.has_sent(name, number) { @catch_up() }
+  @channel.acknowledge(name, number)
+}
 
 // Returns the time from which the new limit applies.
 pub fn Client.set_limit(edit self, name: Str, limit: Size) -> Int {
+  @catch_up()
   if @channel.attachments.get(name) is some(attachment) {
     return @set_kept_limit(name, attachment, limit)
   }
@@ -120,20 +138,22 @@ fn Client.set_kept_limit(edit self, name: Str, attachment: Attachment, limit: Si
   }
 
   // It has ended, or has been resumed elsewhere.
-  @catch_up()
+  time = @sync()
   if not @channel.attachments.has(name) { fail SubscriptionError.unknown_name }
-  @clock
-}
-
-// Call this, and then `catch_up`, before `unsubscribe`.
-pub fn Client.begin_unsubscribing(self, name: Str) {
-  if @channel.attachments.get(name) is some(attachment) {
-    Kept.begin_leaving(attachment, current_mark().clock)
-  }
+  time
 }
 
 // Returns how many partial matches ended with the subscription.
 pub fn Client.unsubscribe(edit self, name: Str) -> Size {
+  // A keeper carries on while the news is sent, so this first settles which of its notices are news
+  // and which are still to be counted.
+  if @channel.attachments.get(name) is some(leaving) {
+    Kept.begin_leaving(leaving, current_mark().clock)
+  }
+
+  @catch_up()
+
+  // Another connection may have resumed it meanwhile.
   attachment = @channel.attachments.get(name) else return @ordinary.unsubscribe(name)
   count = Kept.remove(attachment)
   @channel.forget(name)
@@ -141,13 +161,19 @@ pub fn Client.unsubscribe(edit self, name: Str) -> Size {
   count
 }
 
+// Sends everything that has happened up to the feed's present clock, and returns that time.
+pub fn Client.sync(edit self) -> Int {
+  time = current_mark().clock
+  @send_news()
+  @send_owed(time)
+  time
+}
+
 // ## Sending
 
-pub fn Client.has_kept_news(self) -> Bool { @channel.attachments.has_news() }
+pub fn Client.catch_up(edit self) { _ = @sync() }
 
-pub fn Client.has_sent(self, name: Str, number: Int) -> Bool {
-  @channel.attachments.has_sent(name, number)
-}
+pub fn Client.has_kept_news(self) -> Bool { @channel.attachments.has_news() }
 
 // Catches the ordinary subscriptions up, and then sends stored notices for one turn at most.
 pub fn Client.send_news(edit self) {
@@ -160,14 +186,6 @@ pub fn Client.send_news(edit self) {
     @channel.send_stored()
     if not @has_kept_news() or Clock.monotonic() >= turn_ends { return }
   }
-}
-
-// Sends everything that has happened up to the feed's present clock.
-pub fn Client.catch_up(edit self) {
-  time = current_mark().clock
-  @send_news()
-  @send_owed(time)
-  @clock = time
 }
 
 // Sends whatever is left from before this time.

@@ -58,6 +58,10 @@ pub fn Inbox.first(self) -> Input? {
   }
 }
 
+pub fn Inbox.first_ack(self) -> (Str, Int)? {
+  if @items.first() is some(:acks(run)) { (run.name[..], run.first) } else { none }
+}
+
 pub fn Inbox.remove_first(edit self) {
   if edit @items[0] is :acks(run) and run.first < run.last {
     run.first += 1

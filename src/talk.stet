@@ -5,6 +5,7 @@ import tasks
 import server/listener
 import ./census
 import ./client { Client }
+import ./events { Scan }
 import ./feed { Cutoff, Mark, Refusal, SharedFeed }
 import ./keeper
 import ./link { Farewell }
@@ -14,6 +15,7 @@ import ./protocol { Command }
 import ./registry { Kept }
 import ./room
 import ./subscriber { SubscriptionError }
+import ./syntax { Seconds }
 
 const release_batch_size = 128
 
@@ -43,70 +45,53 @@ pub fn handle_connection(edit connection: listener.Connection) {
 }
 
 fn converse(edit client: Client) -> Farewell {
-  var was_prompt = false
   loop {
-    // All the ACKs that have arrived are answered before more notices are sent.
-    if not (replace(edit was_prompt, false) and client.has_input()) { client.send_news() }
-
-    input = client.next_input() else continue
-    command = match input {
-      :command(command) => command
-      :malformed(reason) => {
-        client.reply("ERR syntax {reason}")
-        continue
-      }
+    client.send_news()
+    client.wait_for_input()
+    answer_prompt_acks(edit client)
+    match client.first_input() else continue {
+      :command(command) => answer(command, edit client)
+      :malformed(reason) => client.reply("ERR syntax {reason}")
 
       // This closes the connection, since the client may be speaking some other protocol.
       :not_a_command => return :goodbye("not-a-command")
-      :ended(reason) => {
-        // A client that has closed its sending side still gets all the stored notices.
-        if reason is :closed and client.has_kept_news() { continue }
-        return :ended(reason)
-      }
+
+      // A client that has closed its sending side still gets all the stored notices.
+      :ended(:closed) if client.has_kept_news() => {}
+      :ended(reason) => return :ended(reason)
     }
-
-    if command is :unsubscribe(name) { client.begin_unsubscribing(name) }
-
-    // The clock may have moved while the line was arriving, and a reply comes after all earlier
-    // news. But if ACKs waited for that, a steady backlog would end up as too many unacknowledged.
-    was_prompt = command is :acknowledge(name, number) and client.has_sent(name, number)
-    if not was_prompt { client.catch_up() }
-
-    reply = run(command, edit client) catch error {
-      match error {
-        Refusal(refusal) => "ERR {describe_refusal(refusal)}"
-        SubscriptionError(reason) => "ERR {reason.name.replace("_", "-")}"
-        BadNumber(bad) => "ERR number {bad.acknowledged}"
-        LimitTooLow(low) => "ERR too-low {low.partial_count}"
-        Cutoff(reason) => fail reason
-        listener.EndReason(reason) => fail reason
-      }
-    }
-
-    client.reply(reply)
-
-    // Even an ACK's reply comes after the news of the connection's own CLOCK.
-    if command is :move_clock(_) { client.catch_up() }
   }
 }
 
-// Returns the reply.
-fn run(command: Command, edit client: Client) -> Text {
+// All the ACKs that have arrived are answered before more notices are sent.
+fn answer_prompt_acks(edit client: Client) {
+  while client.prompt_ack() is some(ack) {
+    answer(ack, edit client)
+    client.check_for_input()
+  }
+}
+
+fn answer(command: Command, edit client: Client) {
+  run(command, edit client) catch error {
+    client.reply(match error {
+      Refusal(refusal) => refusal_text(refusal)
+      SubscriptionError(reason) => "ERR {reason.name.replace("_", "-")}"
+      BadNumber(bad) => "ERR number {bad.acknowledged}"
+      LimitTooLow(low) => "ERR too-low {low.partial_count}"
+      Cutoff(reason) => fail reason
+      listener.EndReason(reason) => fail reason
+    })
+  }
+}
+
+// Carries out the command and replies, or else fails with the reason to refuse it.
+fn run(command: Command, edit client: Client) {
   number = match command {
-    :publish(scan) => {
-      has_memory = room.has_spare_memory()
-      shared_state.change(SharedFeed, (state, _) => state.publish(scan, has_memory))
-    }
-    :move_clock(time) => {
-      has_memory = room.has_spare_memory()
-      began = shared_state.change(SharedFeed, (state, _) => state.move_clock(time, has_memory))
-      release_events(edit client)
-      make_room(began, edit client)
-      time
-    }
+    :publish(scan) => publish(scan, edit client)
+    :move_clock(time) => return answer_clock(time, edit client)
     :subscribe(request) => client.subscribe(request)
     :keep(request) => client.keep(request)
-    :list_kept => return "OK{Kept.names().map(name => " {name}").join("")}"
+    :list_kept => return answer_kept(edit client)
     :resume(name, acknowledged) => {
       client.resume(name, acknowledged)
       acknowledged
@@ -117,10 +102,39 @@ fn run(command: Command, edit client: Client) -> Text {
     }
     :set_limit(name, limit) => client.set_limit(name, limit)
     :unsubscribe(name) => client.unsubscribe(name)
-    :sync => client.clock
+    :sync => client.sync()
   }
 
-  "OK {number}"
+  client.reply("OK {number}")
+}
+
+// Returns the event's id.
+fn publish(scan: Frozen<Scan>, edit client: Client) -> Int {
+  client.catch_up()
+  has_memory = room.has_spare_memory()
+  shared_state.change(SharedFeed, (state, _) => state.publish(scan, has_memory))
+}
+
+fn answer_kept(edit client: Client) {
+  client.catch_up()
+  client.reply("OK{Kept.names().map(name => " {name}").join("")}")
+}
+
+// The news that the move makes comes before any later reply, even an ACK's.
+fn answer_clock(time: Seconds, edit client: Client) {
+  client.catch_up()
+  reply = move_clock(time, edit client) catch Refusal(refusal) { refusal_text(refusal) }
+  client.reply(reply)
+  client.catch_up()
+}
+
+// Returns the reply.
+fn move_clock(time: Seconds, edit client: Client) -> Text {
+  has_memory = room.has_spare_memory()
+  began = shared_state.change(SharedFeed, (state, _) => state.move_clock(time, has_memory))
+  release_events(edit client)
+  make_room(began, edit client)
+  "OK {time}"
 }
 
 // A large move of the clock takes seconds, so other connections get turns during it. It goes on
@@ -170,11 +184,11 @@ fn free_unneeded_events(edit client: Client) {
   }
 }
 
-fn describe_refusal(refusal: Refusal) -> Text {
+fn refusal_text(refusal: Refusal) -> Text {
   match refusal {
-    :late(clock) => "late {clock}"
-    :ahead(clock) => "ahead {clock}"
-    :full => "full"
+    :late(clock) => "ERR late {clock}"
+    :ahead(clock) => "ERR ahead {clock}"
+    :full => "ERR full"
   }
 }
 
