@@ -16,6 +16,7 @@ pub type Channel {
   pub readonly inbox: Inbox = Inbox(),
   pub readonly attachments: Attachments = Attachments(),
   reads_ahead: Bool = false,
+  notices: Text = "",  // of the ordinary subscriptions, which are collected into larger writes
 }
 
 pub fn Channel.new(edit connection: Connection) -> Channel {
@@ -108,7 +109,7 @@ pub fn Channel.reply(edit self, line: Str) {
 }
 
 // The text is only held back while there's more to answer.
-fn Channel.send(edit self, text: Str) {
+fn Channel.send(edit self, take text: Text) {
   @link.add(text)
   has_more = if @reads_ahead { not @inbox.is_empty() } else { @link.can_read_at_once() }
   if @link.is_full() or not has_more { @exchange() }
@@ -125,13 +126,13 @@ pub fn Channel.exchange(edit self) {
 }
 
 pub Channel is Outlet {
-  fn add(edit self, name: Str, notice: Notice, edit unsent: Text) -> Bool {
-    unsent.add(protocol.notice_text(name, notice))
-    unsent.size >= max_unsent_size
+  fn add(edit self, name: Str, notice: Notice) -> Bool {
+    @notices.add(protocol.notice_text(name, notice))
+    @notices.size >= max_unsent_size
   }
 
-  fn deliver(edit self, unsent: Str) {
-    if not unsent.is_empty() { @send(unsent) }
+  fn make_room(edit self) {
+    if not @notices.is_empty() { @send(replace(edit @notices, "")) }
   }
 
   fn end_turn(edit self) { @exchange() }

@@ -72,38 +72,17 @@ fn change_limit(edit matching: Subscriber, name: Str, limit: Size) -> LimitAnswe
 }
 
 Keeper is Outlet {
-  fn add(edit self, _name: Str, notice: Notice, edit _unsent: Text) -> Bool {
+  fn add(edit self, _name: Str, notice: Notice) -> Bool {
     Kept.add(@id, notice)
-    is_overdrawn()
+    room.is_overdrawn()
   }
 
-  fn deliver(edit self, _unsent: Str) {
-    while Kept.is_matching(@id) and is_overdrawn() {
-      end_largest()
-
-      // Its keeper needs a turn to free its partial matches.
-      if tasks.sleep(0s) is not :woke { fail EndReason.aborted }
-    }
-
+  fn make_room(edit self) {
+    room.give_way_for_overdraft(@id)
     if not Kept.is_matching(@id) { fail EndReason.closed }
   }
 
   fn end_turn(edit self) { feed.news.wake_all() }
 
   fn is_open(self) -> Bool { Kept.is_matching(@id) }
-}
-
-// One move of the clock can make more notices than fit, so this can't wait for the next.
-fn is_overdrawn() -> Bool {
-  overdraft = Kept.measure_overdraft(room.has_spare_memory())
-  room.max_overdraft() is some(most) and overdraft > most
-}
-
-fn end_largest() {
-  stored = Kept.stored_sizes()
-  largest = shared_state.read(
-    SharedFeed,
-    state => copy stored.keys().max_by(id => stored[id] + state.partials_size(id)),
-  )
-  Kept.end(largest else panic("the caller is one"), :memory)
 }

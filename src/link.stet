@@ -74,7 +74,9 @@ pub fn Link.can_read_at_once(self) -> Bool {
 // ## Writing
 
 // Nothing is written until `write_some` is called.
-pub fn Link.add(edit self, text: Str) { @unsent.add(text) }
+pub fn Link.add(edit self, take text: Text) {
+  if @unsent.is_empty() { @unsent = text } else { @unsent.add(text) }
+}
 
 pub fn Link.is_full(self) -> Bool { @unsent.size >= max_unsent_size }
 

@@ -11,6 +11,7 @@ import ./feed { SharedFeed }
 import ./keeper
 import ./matcher { Matcher }
 import ./registry { Kept, Registry }
+import ./room { Overdraft, OverdraftMeter }
 import ./rota { Rota, Shifts }
 import ./subscriber { Subscriber }
 import ./talk
@@ -29,7 +30,11 @@ data Options is cli.Cli {
 // The exit code is 2 for a bad option, and 1 for any other failure.
 fn main() {
   Options { listen: address } = cli.read<Options>("broker")
-  with SharedFeed = feed.new(), Kept = Registry(), Shifts = Rota(), Census = Shares() {
+  with SharedFeed = feed.new(),
+      Kept = Registry(),
+      Shifts = Rota(),
+      Census = Shares(),
+      Overdraft = OverdraftMeter() {
     has_listened = listener.serve(
       address.host,
       address.port,

@@ -23,7 +23,6 @@ pub shared port Kept = Registry {
   take_job,
   is_matching,
   add,
-  measure_overdraft,
   reach,
   end,
   is_attached,
@@ -89,9 +88,6 @@ pub type Registry {
 
   // These aren't in the rows, since an answer is still owed after a RESUME or an UNSUBSCRIBE.
   limit_changes: Map<Attachment, LimitChange> = Map(),
-
-  // the least that `overhead` has been since memory became short, or none if it isn't
-  least_while_short: Int? = none,
 }
   claim @rows.size <= 100
   claim every id, row in @rows {
@@ -249,20 +245,6 @@ fn Registry.is_matching(self, id: ReaderId) -> Bool {
 fn Registry.add(edit self, id: ReaderId, take notice: Notice) {
   edit row = @rows.get(id) else return
   row.outbox.add(notice)
-}
-
-// Returns how many bytes the outboxes have added since memory became short. That leaves out their
-// events, which were in memory already.
-fn Registry.measure_overdraft(edit self, has_memory: Bool) -> Int {
-  if has_memory {
-    @least_while_short = none
-    return 0
-  }
-
-  overhead = @overhead()
-  least = min(overhead, @least_while_short else overhead)
-  @least_while_short = least
-  overhead - least
 }
 
 // Says that all the notices from before this time have been added.

@@ -194,7 +194,7 @@ pub fn Subscriber.catch_up(edit self, edit outlet: any Outlet) {
       each.expire(mark.clock, edit @kept, edit output, edit outlet)
     }
 
-    output.send(edit @kept, edit outlet)
+    output.make_room(edit @kept, edit outlet)
   }
 
   @clock = mark.clock
@@ -281,27 +281,25 @@ fn Subscription.expire(
   }
 }
 
-// Collects notices into larger writes.
+// Passes notices to the outlet, and keeps track of the turn.
 type Output {
   reader: ReaderId,
-  unsent: Text = "",
   turn_ends: MonotonicTime,
   batches_done: Size = 0,  // in this turn
 }
 
-fn Output.add(edit self, name: Str, notice: Notice, edit kept: Tally, edit outlet: any Outlet) {
-  if outlet.add(name, notice, edit @unsent) { @send(edit kept, edit outlet) }
+fn Output.add(self, name: Str, notice: Notice, edit kept: Tally, edit outlet: any Outlet) {
+  if outlet.add(name, notice) { @make_room(edit kept, edit outlet) }
 }
 
-fn Output.send(edit self, edit kept: Tally, edit outlet: any Outlet) {
+fn Output.make_room(self, edit kept: Tally, edit outlet: any Outlet) {
   report(@reader, edit kept)
-  outlet.deliver(@unsent)
-  @unsent.clear()
+  outlet.make_room()
 }
 
 fn Output.pause_if_due(edit self, edit kept: Tally, edit outlet: any Outlet) {
   if Clock.monotonic() < @turn_ends { return }
-  @send(edit kept, edit outlet)
+  @make_room(edit kept, edit outlet)
   outlet.end_turn()
 
   // One that gets through its events quickly has longer turns, so it can keep up in any crowd.

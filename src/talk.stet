@@ -3,11 +3,9 @@ import net
 import shared_state
 import tasks
 import server/listener
-import ./census
 import ./client { Client }
 import ./events { Scan }
-import ./feed { Cutoff, Mark, Refusal, SharedFeed }
-import ./keeper
+import ./feed { Cutoff, Refusal, SharedFeed }
 import ./link { Farewell }
 import ./matcher { LimitTooLow }
 import ./outbox { BadNumber }
@@ -133,7 +131,7 @@ fn move_clock(time: Seconds, edit client: Client) -> Text {
   has_memory = room.has_spare_memory()
   began = shared_state.change(SharedFeed, (state, _) => state.move_clock(time, has_memory))
   release_events(edit client)
-  make_room(began, edit client)
+  room.give_way_after_move(began, () => release_events(edit client))
   "OK {time}"
 }
 
@@ -145,42 +143,6 @@ fn release_events(edit client: Client) {
     count = if room.has_spare_memory() { release_batch_size } else { small_batch_size }
     if shared_state.change(SharedFeed, (state, tx) => state.release(edit tx, count)) { return }
     _ = tasks.yield_now()
-  }
-}
-
-// If memory is still short once the move has freed all that it can, a subscriber may have to give
-// way.
-fn make_room(began: Mark, edit client: Client) {
-  wanted = shared_state.read(SharedFeed, state => state.room_wanted(began))
-  if room.has_spare_memory(wanted) { return }
-  free_unneeded_events(edit client)
-
-  // A connection leaves in its own time, so only a kept subscription can be followed by another.
-  // Many of those may share their events, and then nothing comes free until the last has gone.
-  while not room.has_spare_memory(wanted) {
-    stored = Kept.stored_sizes()
-    (first_unread, held) =
-      shared_state.read(SharedFeed, state => (state.first_unread(began), state.held_size(began)))
-    matched = census.size_before(first_unread, enough: held)
-    largest = shared_state.change(
-      SharedFeed,
-      (state, tx) => state.dismiss_largest(edit tx, began, stored, matched),
-    )
-    if largest is some(id) and stored.has(id) {
-      Kept.end(id, :memory)
-      keeper.wait_until_gone(id)
-      free_unneeded_events(edit client)
-    } else {
-      return free_unneeded_events(edit client)
-    }
-  }
-}
-
-// Subscribers read on during a release, so this asks again after each. A change's removed rows are
-// only freed by the next change, so that last call is needed before memory is measured, too.
-fn free_unneeded_events(edit client: Client) {
-  while shared_state.change(SharedFeed, (state, _) => state.trim_log()) {
-    release_events(edit client)
   }
 }
 
