@@ -22,34 +22,34 @@ pub fn size_before(end: Turn, enough: Int) -> Int {
   overhead + Census.sample_count(end, Kept.samples_before(end)) * bytes_per_sample
 }
 
-pub shared port Census = Shares { set_overhead, set_sample, forget, overhead, sample_count }
+pub shared port Census = Holdings { set_overhead, set_sample, forget, overhead, sample_count }
 
-pub type Shares { by_reader: Map<ReaderId, Share> = Map() }
+pub type Holdings { by_reader: Map<ReaderId, Holding> = Map() }
 
 // What a reader's partial matches take apart from their events, and the samples among those.
-type Share { overhead: Int = 0, samples: Set<Turn> = Set(), peak: Peak = Peak() }
+type Holding { overhead: Int = 0, samples: Set<Turn> = Set(), peak: Peak = Peak() }
 
-pub fn Shares.new() -> Shares { Shares {} }
+pub fn Holdings.new() -> Holdings { Holdings {} }
 
-fn Shares.set_overhead(edit self, reader: ReaderId, overhead: Int) {
-  @by_reader.get_or_insert(reader, Share {}).overhead = overhead
+fn Holdings.set_overhead(edit self, reader: ReaderId, overhead: Int) {
+  @by_reader.get_or_insert(reader, Holding {}).overhead = overhead
 }
 
 // They come one at a time. To pass a Map, a caller would need as much memory to be free as it has.
-fn Shares.set_sample(edit self, reader: ReaderId, turn: Turn, is_kept: Bool) {
-  edit share = @by_reader.get_or_insert(reader, Share {})
-  if is_kept { share.samples.add(turn) } else { share.samples.swap_remove(turn) }
-  if share.peak.has_passed(share.samples.size) { share.samples.shrink_to_fit() }
+fn Holdings.set_sample(edit self, reader: ReaderId, turn: Turn, is_in_use: Bool) {
+  edit holding = @by_reader.get_or_insert(reader, Holding {})
+  if is_in_use { holding.samples.add(turn) } else { holding.samples.swap_remove(turn) }
+  if holding.peak.has_passed(holding.samples.size) { holding.samples.shrink_to_fit() }
 }
 
-fn Shares.forget(edit self, reader: ReaderId) { @by_reader.swap_remove(reader) }
+fn Holdings.forget(edit self, reader: ReaderId) { @by_reader.swap_remove(reader) }
 
-fn Shares.overhead(self) -> Int { @by_reader.map((_, share) => share.overhead).sum() }
+fn Holdings.overhead(self) -> Int { @by_reader.map((_, holding) => holding.overhead).sum() }
 
 // Counts the samples that are either in a partial match or among these ids.
-fn Shares.sample_count(self, end: Turn, take ids: Set<Int>) -> Size {
-  for _, share in @by_reader {
-    for turn in share.samples {
+fn Holdings.sample_count(self, end: Turn, take ids: Set<Int>) -> Size {
+  for _, holding in @by_reader {
+    for turn in holding.samples {
       if turn < end { ids.add(turn.1) }
     }
   }

@@ -288,6 +288,7 @@ spec fn Feed.leaves_enough(self, first: Int, id: ReaderId, oldest: Int) -> Bool 
 }
 
 // ## Making room
+// room.stet says when these are called.
 
 // The size of the events that were held for the move that began from this mark. It includes those
 // that came during the move, and any that an overlapping move had begun to release.
@@ -317,19 +318,19 @@ pub fn Feed.first_unread(self, began: Mark) -> Turn {
 
 // Dismisses and returns the reader who keeps the most, unless the scanners have filled the memory.
 // `stored` has the size of each kept subscription's notices, which can outlast its reader.
-// `matched` is the size of everyone's partial matches and notices, with their events up to
+// `census_size` is the size of everyone's partial matches and notices, with their events up to
 // `first_unread`.
 pub fn Feed.dismiss_largest(
   edit self,
   edit tx: Tx,
   began: Mark,
   stored: Map<ReaderId, Int>,
-  matched: Int,
+  census_size: Int,
 ) -> ReaderId? {
   // The events that one reader hasn't read include those of any that's further on.
   spec held = size_of(old @accepted) - began.size
-  spec keep_too_much = held <= matched
-    or any id: ReaderId { held <= matched + (old self).unread_by(id, began) }
+  spec keep_too_much = held <= census_size
+    or any id: ReaderId { held <= census_size + (old self).unread_by(id, began) }
 
   // **Who gives way.** Together they keep no less than the held events, and it keeps the most.
   claim if result is some(id) {
@@ -361,7 +362,7 @@ pub fn Feed.dismiss_largest(
     return none
   }
 
-  if @held_size(began) > matched + @most_unread(began) { return none }
+  if @held_size(began) > census_size + @most_unread(began) { return none }
 
   (id, _) = try @largest_reader(began, stored)
   if @readers.has(id) { @readers.at_to_edit(id).is_dismissed = true }
@@ -377,7 +378,7 @@ fn has_any_leaving(readers: Table<ReaderId, Reader>) -> Bool {
 
 // Returns the reader who keeps the most, and how much, or none if nobody keeps anything.
 fn Feed.largest_reader(self, mark: Mark, stored: Map<ReaderId, Int>) -> (ReaderId, Int)? {
-  claim if result is some((id, kept)) { kept > 0 and kept == @share_of(id, mark, stored) }
+  claim if result is some((id, size)) { size > 0 and size == @share_of(id, mark, stored) }
   claim every id: ReaderId { @share_of(id, mark, stored) <= (result?.1 else 0) }
 
   var largest: (ReaderId, Int)? = none
@@ -385,8 +386,8 @@ fn Feed.largest_reader(self, mark: Mark, stored: Map<ReaderId, Int>) -> (ReaderI
   for at, id in ids {
     invariant every each in ids[..at] { @share_of(each, mark, stored) <= (largest?.1 else 0) }
 
-    kept = @partials_size(id) + @unread_size(id, mark) + (stored.get(id) else 0)
-    if kept > (largest?.1 else 0) { largest = (id, kept) }
+    size = @partials_size(id) + @unread_size(id, mark) + (stored.get(id) else 0)
+    if size > (largest?.1 else 0) { largest = (id, size) }
   }
 
   largest

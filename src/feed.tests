@@ -126,7 +126,7 @@ fn Feed.move_when_short(edit self) -> List<ReaderId> {
   var tx = Tx.for_test()
   began = @mark
   @move_to(@clock + 1)
-  _ = @dismiss_largest(edit tx, began, Map(), matched: 0)
+  _ = @dismiss_largest(edit tx, began, Map(), census_size: 0)
   while @trim_log() { _ = @release(edit tx, 2) }
 
   @readers.keys_where((_, reader) => reader.is_dismissed)
@@ -158,7 +158,7 @@ test "a reader stays if it keeps less than the held events, or nothing" {
 }
 
 test "unread events count once, and together with everyone's partial matches and notices" {
-  (matched, is_dismissed) = each((1, false), (2, true))
+  (census_events, is_dismissed) = each((1, false), (2, true))
   var feed = Feed {}, tx = Tx.for_test()
   readers = List.filled_by(3, _ => feed.join())
   feed.publish_now(4)
@@ -168,7 +168,7 @@ test "unread events count once, and together with everyone's partial matches and
   feed.publish_now(5)
   _ = feed.trim_log()
   expect feed.first_unread(feed.mark) == (0, 2)
-  largest = feed.dismiss_largest(edit tx, feed.mark, Map(), matched * scan_at(0).size)
+  largest = feed.dismiss_largest(edit tx, feed.mark, Map(), census_events * scan_at(0).size)
   expect largest == if is_dismissed { readers[0] } else { none }
 }
 
@@ -207,14 +207,14 @@ test "a reader's partial matches and unread events count together" {
 
 test "stored notices count with partial matches, and even once their reader has left" {
   var feed = Feed {}, tx = Tx.for_test()
-  (kept, other) = (feed.join(), feed.join())
-  feed.set_partials_size(kept, 20)
+  (keeper, other) = (feed.join(), feed.join())
+  feed.set_partials_size(keeper, 20)
   feed.set_partials_size(other, 30)
 
   (has_left, size, largest) =
-    each((false, 9, other), (false, 11, kept), (true, 29, other), (true, 31, kept))
-  if has_left { feed.remove_reader(kept) }
-  expect feed.dismiss_largest(edit tx, feed.mark, Map.of_pairs([(kept, size)]), matched: 0)
+    each((false, 9, other), (false, 11, keeper), (true, 29, other), (true, 31, keeper))
+  if has_left { feed.remove_reader(keeper) }
+  expect feed.dismiss_largest(edit tx, feed.mark, Map.of_pairs([(keeper, size)]), census_size: 0)
     == largest
 }
 

@@ -6,7 +6,7 @@ import cli
 import net
 import tasks
 import server/listener
-import ./census { Census, Shares }
+import ./census { Census, Holdings }
 import ./feed { SharedFeed }
 import ./keeper
 import ./matcher { Matcher }
@@ -33,7 +33,7 @@ fn main() {
   with SharedFeed = feed.new(),
       Kept = Registry(),
       Shifts = Rota(),
-      Census = Shares(),
+      Census = Holdings(),
       Overdraft = OverdraftMeter() {
     has_listened = listener.serve(
       address.host,

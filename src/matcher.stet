@@ -143,7 +143,7 @@ spec fn has_met(
 }
 
 // Offers the event to its parcel's partial matches, oldest first, and then lets it start another.
-pub fn Matcher.observe(edit self, event: Frozen<Event>, edit kept: Tally) -> List<Notice> {
+pub fn Matcher.observe(edit self, event: Frozen<Event>, edit tally: Tally) -> List<Notice> {
   claim @reported == old @reported + result.flat_map(notice => numbers_in(notice))
   claim every notice in result {
     is_whole_match(notice, old @pattern) or notice is :abandoned(_, _)
@@ -197,8 +197,8 @@ pub fn Matcher.observe(edit self, event: Frozen<Event>, edit kept: Tally) -> Lis
 
   claim result.count(notice => notice is :abandoned(_, _)) == @abandoned - old @abandoned
 
-  var notices = @advance_all(event, edit kept)
-  if @start(event, edit kept) is some(notice) { notices.push(notice) }
+  var notices = @advance_all(event, edit tally)
+  if @start(event, edit tally) is some(notice) { notices.push(notice) }
   notices
 }
 
@@ -208,7 +208,7 @@ spec fn completes(before: Map<Int, Trail>, event: Frozen<Event>, notice: Notice)
     and follows(before.get(number), event, trail)
 }
 
-fn Matcher.advance_all(edit self, event: Frozen<Event>, edit kept: Tally) -> List<Notice> {
+fn Matcher.advance_all(edit self, event: Frozen<Event>, edit tally: Tally) -> List<Notice> {
   claim @reported == old @reported + result.flat_map(notice => numbers_in(notice))
   claim every notice in result { is_whole_match(notice, old @pattern) }
   claim every number, trail in old @partials.trails {
@@ -254,7 +254,7 @@ fn Matcher.advance_all(edit self, event: Frozen<Event>, edit kept: Tally) -> Lis
 
     prove not numbers[..at].has(number)
     prove identical(@partials.trails.get(number), (old @partials.trails).get(number))
-    if @partials.offer(number, event, edit kept) is some(trail) {
+    if @partials.offer(number, event, edit tally) is some(trail) {
       prove completes(old @partials.trails, event, :matched(number, trail))
       @reported = proof_only(@reported + [number])
       notices.push(:matched(number, trail))
@@ -273,7 +273,7 @@ fn oldest_first(numbers: Set<Int>) -> List<Int> {
   numbers.keys().sorted()
 }
 
-fn Matcher.start(edit self, event: Frozen<Event>, edit kept: Tally) -> Notice? {
+fn Matcher.start(edit self, event: Frozen<Event>, edit tally: Tally) -> Notice? {
   trail = try trails.start(@pattern, event)
   number = @next_number
   @next_number += 1
@@ -289,7 +289,7 @@ fn Matcher.start(edit self, event: Frozen<Event>, edit kept: Tally) -> Notice? {
   }
 
   @by_parcel.get_or_insert(trail.parcel(), Set()).add(number)
-  @partials.add(number, trail, edit kept)
+  @partials.add(number, trail, edit tally)
   none
 }
 
@@ -303,7 +303,7 @@ spec fn lacks_only_missing_step(trail: Trail) -> Bool {
 }
 
 // Ends the partial match with the earliest deadline, or returns none if that isn't before `now`.
-pub fn Matcher.expire_next(edit self, now: Int, edit kept: Tally) -> Expiry? {
+pub fn Matcher.expire_next(edit self, now: Int, edit tally: Tally) -> Expiry? {
   // **Not early.** A step is missing only after its deadline, and only if all the others happened.
   claim if result is some(:reported(notice)) {
     notice is :missing(number, trail)
@@ -341,7 +341,7 @@ pub fn Matcher.expire_next(edit self, now: Int, edit kept: Tally) -> Expiry? {
   claim @abandoned == old @abandoned
 
   @give_back_room()
-  (number, trail) = try @partials.pop_overdue(now, edit kept)
+  (number, trail) = try @partials.pop_overdue(now, edit tally)
   unlist(edit @by_parcel, trail.parcel(), number)
   if not trail.awaits_missing_step() { return :dropped }
 

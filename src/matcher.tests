@@ -5,18 +5,18 @@ fn matcher_for(pattern: Str, limit: Size = 100) -> Matcher {
 }
 
 // A line is an event, or just a time to move the clock to. An event's id is its line's number.
-fn Matcher.play(edit self, lines: [Str], edit kept: Tally) -> List<Notice> {
+fn Matcher.play(edit self, lines: [Str], edit tally: Tally) -> List<Notice> {
   var notices = List<Notice>()
   for index, line in lines {
     words = line.words().list()
     time = words[0].to_int() else panic("no time")
-    while @expire_next(time, edit kept) is some(expiry) {
+    while @expire_next(time, edit tally) is some(expiry) {
       if expiry is :reported(notice) { notices.push(notice) }
     }
 
     if words.size > 1 {
       event = Frozen.of(Event { id: index + 1, scan: Frozen.of(events.parse_scan(words)) })
-      notices.append(@observe(event, edit kept))
+      notices.append(@observe(event, edit tally))
     }
   }
 
@@ -35,8 +35,8 @@ fn Notice.summary(self) -> Text {
 fn ids(trail: Trail) -> Text { trail.events.map(event => "{event.id}").join(" ") }
 
 fn found(pattern: Str, lines: [Str], limit: Size = 100) -> List<Text> {
-  var matcher = matcher_for(pattern, limit), kept = Tally()
-  matcher.play(lines, edit kept).map(notice => notice.summary())
+  var matcher = matcher_for(pattern, limit), tally = Tally()
+  matcher.play(lines, edit tally).map(notice => notice.summary())
 }
 
 const trip = "loaded THEN unloaded WITHIN 10s"
@@ -68,8 +68,8 @@ test "an event can end one match and start the next, but isn't two steps of one"
 }
 
 test "nothing is kept for a parcel once its partial matches have ended" {
-  var matcher = matcher_for(trip), kept = Tally()
-  _ = matcher.play(["1 P1 loaded", "2 P2 loaded", "3 P2 loaded", "4 P1 unloaded", "14"], edit kept)
+  var matcher = matcher_for(trip), tally = Tally()
+  _ = matcher.play(["1 P1 loaded", "2 P2 loaded", "3 P2 loaded", "4 P1 unloaded", "14"], edit tally)
   expect matcher.partial_count() == 0 and matcher.by_parcel.is_empty()
 }
 
@@ -188,15 +188,15 @@ test "a tally has just the partial matches that remain, and each of their events
     lines.push("{time} P{Int(each.is_first_parcel)} {each.kind.name} note={"x".repeat(at + 1)}")
   }
 
-  var kept = Tally(), partial_count = 0, sizes = Map<Int, Int>()
+  var tally = Tally(), partial_count = 0, sizes = Map<Int, Int>()
   for pattern in ["a THEN b WITHIN 3s UNLESS x THEN c WITHIN 2s", "a THEN NO c WITHIN 1s", "b"] {
     var matcher = matcher_for(pattern, limit: 3)
-    _ = matcher.play(lines.map(line => line[..]), edit kept)
+    _ = matcher.play(lines.map(line => line[..]), edit tally)
     partial_count += matcher.partial_count()
     for _, trail in matcher.partials.trails {
       for event in trail.events { sizes[event.id] = event.scan.size }
     }
 
-    expect kept.size == 300 * partial_count + sizes.values().sum()
+    expect tally.size == 300 * partial_count + sizes.values().sum()
   }
 }

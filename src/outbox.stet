@@ -116,7 +116,7 @@ pub fn Outbox.add(edit self, take notice: Notice) {
   @size += entry.size()
   @history = proof_only(@history + [entry])
   @stored.push_back(entry)
-  _ = @peak.has_passed(@stored.size)
+  @peak.note(@stored.size)  // One ACK can free them all.
 }
 
 pub fn Outbox.end(edit self, reason: Ending) {

@@ -1,5 +1,5 @@
 // One subscription's partial matches, by number and in order of deadline. Each change to them goes
-// in the connection's tally.
+// in the subscriber's tally.
 import sorted { SortedMap }
 import ./events { Event }
 import ./tally { Tally }
@@ -22,13 +22,13 @@ pub fn Partials.new() -> Partials { Partials {} }
 
 pub fn Partials.shrink_to_fit(edit self) { @trails.shrink_to_fit() }
 
-pub fn Partials.add(edit self, number: Int, take trail: Trail, edit kept: Tally) {
+pub fn Partials.add(edit self, number: Int, take trail: Trail, edit tally: Tally) {
   proved require not @trails.has(number) and not trail.is_complete()
   claim identical(@trails.get(number), some(old trail))
   claim keeps_others(number, old self, self) and @trails.size == old @trails.size + 1
 
   _ = @by_deadline.put((trail.deadline(), number), ())
-  kept.add_partial(trail)
+  tally.add_partial(trail)
   @trails[number] = trail
 }
 
@@ -39,7 +39,7 @@ spec fn keeps_others(number: Int, before: Partials, after: Partials) -> Bool {
 }
 
 // Offers the event to one partial match, and returns its trail if that completes it.
-pub fn Partials.offer(edit self, number: Int, event: Frozen<Event>, edit kept: Tally) -> Trail? {
+pub fn Partials.offer(edit self, number: Int, event: Frozen<Event>, edit tally: Tally) -> Trail? {
   proved require @trails.has(number)
   spec before = (old @trails)[number]
   claim match effect_of(before, event) {
@@ -58,7 +58,7 @@ pub fn Partials.offer(edit self, number: Int, event: Frozen<Event>, edit kept: T
   deadline = trail.deadline()
   effect = trail.offer(event)
   if effect is :ignored { return none }
-  if effect is :advanced { kept.add_event(event) }
+  if effect is :advanced { tally.add_event(event) }
 
   _ = @by_deadline.remove((deadline, number))
   if effect is :advanced and not trail.is_complete() {
@@ -66,13 +66,13 @@ pub fn Partials.offer(edit self, number: Int, event: Frozen<Event>, edit kept: T
     return none
   }
 
-  kept.remove_partial(trail)
+  tally.remove_partial(trail)
   ended = @trails.swap_remove(number)
   if effect is :advanced { ended } else { none }
 }
 
 // Removes the partial match with the earliest deadline, if that's before `now`.
-pub fn Partials.pop_overdue(edit self, now: Int, edit kept: Tally) -> (Int, Trail)? {
+pub fn Partials.pop_overdue(edit self, now: Int, edit tally: Tally) -> (Int, Trail)? {
   claim if result is some((number, trail)) {
     identical((old @trails).get(number), some(trail))
       and deadline_of(trail) < now
@@ -88,6 +88,6 @@ pub fn Partials.pop_overdue(edit self, now: Int, edit kept: Tally) -> (Int, Trai
   if deadline >= now { return none }
   _ = @by_deadline.remove((deadline, number))
   ended = @trails.swap_remove(number) else panic("the index has only partial matches")
-  kept.remove_partial(ended)
+  tally.remove_partial(ended)
   (number, ended)
 }

@@ -71,10 +71,10 @@ pub fn give_way_after_move(began: Mark, release: fn()) {
 fn dismiss_largest(began: Mark, stored: Map<ReaderId, Int>) -> ReaderId? {
   (first_unread, held) =
     shared_state.read(SharedFeed, state => (state.first_unread(began), state.held_size(began)))
-  matched = census.size_before(first_unread, enough: held)
+  census_size = census.size_before(first_unread, enough: held)
   shared_state.change(
     SharedFeed,
-    (state, tx) => state.dismiss_largest(edit tx, began, stored, matched),
+    (state, tx) => state.dismiss_largest(edit tx, began, stored, census_size),
   )
 }
 

@@ -39,9 +39,9 @@ fn is_dismissed(id: ReaderId) -> Bool {
 
 // Do this before any wait, so that the feed knows the present size whenever the clock moves. It
 // fails if the reader has been dismissed.
-fn report(id: ReaderId, edit kept: Tally) {
-  kept.update_census(id)
-  shared_state.change(SharedFeed, (state, _) => state.set_partials_size(id, kept.size))
+fn report(id: ReaderId, edit tally: Tally) {
+  tally.update_census(id)
+  shared_state.change(SharedFeed, (state, _) => state.set_partials_size(id, tally.size))
 }
 
 type Subscription { name: Text, timeline: Timeline }
@@ -50,7 +50,7 @@ pub type Subscriber {
   interrupt: tasks.Notify,
   reader: Reader? = none,  // There's one while there are subscriptions.
   subscriptions: List<Subscription> = [],
-  kept: Tally = Tally(),
+  tally: Tally = Tally(),
 
   // The client has been sent everything that happened before this time.
   pub readonly clock: Int = 0,
@@ -127,10 +127,10 @@ pub fn Subscriber.set_limit(edit self, name: Str, limit: Size) -> Int {
 // Returns how many partial matches ended with the subscription.
 pub fn Subscriber.unsubscribe(edit self, name: Str) -> Size {
   ended = @subscriptions.remove(@index_of(name))
-  for _, trail in ended.timeline.matcher.partials.trails { @kept.remove_partial(trail) }
+  for _, trail in ended.timeline.matcher.partials.trails { @tally.remove_partial(trail) }
 
   if @subscriptions.is_empty() { @reader = none }
-  if @reader?.id is some(reader) { report(reader, edit @kept) } else { @kept = Tally() }
+  if @reader?.id is some(reader) { report(reader, edit @tally) } else { @tally = Tally() }
   ended.timeline.matcher.partial_count()
 }
 
@@ -183,7 +183,7 @@ pub fn Subscriber.catch_up(edit self, edit outlet: any Outlet) {
       invariant has_offered_turn()
 
       batch = next_batch(reader, mark)
-      observe_all(edit @subscriptions, batch, edit @kept, edit output, edit outlet)
+      observe_all(edit @subscriptions, batch, edit @tally, edit output, edit outlet)
       if batch.size < batch_size { break }
       output.batches_done += 1
     }
@@ -191,10 +191,10 @@ pub fn Subscriber.catch_up(edit self, edit outlet: any Outlet) {
     for at, edit each in @subscriptions {
       invariant every done in @subscriptions[..at] { done.timeline.has_none_overdue(mark.clock) }
 
-      each.expire(mark.clock, edit @kept, edit output, edit outlet)
+      each.expire(mark.clock, edit @tally, edit output, edit outlet)
     }
 
-    output.make_room(edit @kept, edit outlet)
+    output.make_room(edit @tally, edit outlet)
   }
 
   @clock = mark.clock
@@ -233,7 +233,7 @@ fn next_batch(reader: ReaderId, mark: Mark) -> List<Frozen<Event>> {
 fn observe_all(
   edit subscriptions: List<Subscription>,
   batch: [Frozen<Event>],
-  edit kept: Tally,
+  edit tally: Tally,
   edit output: Output,
   edit outlet: any Outlet,
 ) {
@@ -244,40 +244,40 @@ fn observe_all(
   claim if succeeds { have_seen(batch, old subscriptions, subscriptions) }
 
   for event in batch {
-    for edit each in subscriptions { each.observe(event, edit kept, edit output, edit outlet) }
+    for edit each in subscriptions { each.observe(event, edit tally, edit output, edit outlet) }
   }
 }
 
 fn Subscription.observe(
   edit self,
   event: Frozen<Event>,
-  edit kept: Tally,
+  edit tally: Tally,
   edit output: Output,
   edit outlet: any Outlet,
 ) {
   claim if succeeds { identical(@timeline.seen, old @timeline.seen + [event]) }
 
-  @expire(event.scan.time, edit kept, edit output, edit outlet)
-  for notice in @timeline.observe(event, edit kept) {
-    output.add(@name, notice, edit kept, edit outlet)
+  @expire(event.scan.time, edit tally, edit output, edit outlet)
+  for notice in @timeline.observe(event, edit tally) {
+    output.add(@name, notice, edit tally, edit outlet)
   }
 
-  output.pause_if_due(edit kept, edit outlet)
+  output.pause_if_due(edit tally, edit outlet)
 }
 
 fn Subscription.expire(
   edit self,
   now: Int,
-  edit kept: Tally,
+  edit tally: Tally,
   edit output: Output,
   edit outlet: any Outlet,
 ) {
   claim identical(@timeline.seen, old @timeline.seen)
   claim if succeeds { @timeline.has_none_overdue(now) }
 
-  while @timeline.expire_next(now, edit kept) is some(expiry) {
-    if expiry is :reported(notice) { output.add(@name, notice, edit kept, edit outlet) }
-    output.pause_if_due(edit kept, edit outlet)
+  while @timeline.expire_next(now, edit tally) is some(expiry) {
+    if expiry is :reported(notice) { output.add(@name, notice, edit tally, edit outlet) }
+    output.pause_if_due(edit tally, edit outlet)
   }
 }
 
@@ -288,18 +288,18 @@ type Output {
   batches_done: Size = 0,  // in this turn
 }
 
-fn Output.add(self, name: Str, notice: Notice, edit kept: Tally, edit outlet: any Outlet) {
-  if outlet.add(name, notice) { @make_room(edit kept, edit outlet) }
+fn Output.add(self, name: Str, notice: Notice, edit tally: Tally, edit outlet: any Outlet) {
+  if outlet.add(name, notice) { @make_room(edit tally, edit outlet) }
 }
 
-fn Output.make_room(self, edit kept: Tally, edit outlet: any Outlet) {
-  report(@reader, edit kept)
+fn Output.make_room(self, edit tally: Tally, edit outlet: any Outlet) {
+  report(@reader, edit tally)
   outlet.make_room()
 }
 
-fn Output.pause_if_due(edit self, edit kept: Tally, edit outlet: any Outlet) {
+fn Output.pause_if_due(edit self, edit tally: Tally, edit outlet: any Outlet) {
   if Clock.monotonic() < @turn_ends { return }
-  @make_room(edit kept, edit outlet)
+  @make_room(edit tally, edit outlet)
   outlet.end_turn()
 
   // One that gets through its events quickly has longer turns, so it can keep up in any crowd.

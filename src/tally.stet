@@ -1,5 +1,5 @@
-// Roughly how much memory a connection's partial matches keep. They share their events, so one
-// that's in several of them counts once.
+// Roughly how much memory the partial matches of one subscriber keep, whether that's a connection
+// or a keeper. They share their events, so one that's in several of them counts once.
 import ./census { Census }
 import ./events { Event }
 import ./feed { ReaderId }
@@ -14,7 +14,7 @@ pub type Tally {
   use_counts: Map<Int, Int> = Map(),  // by the event's id
   peak: Peak = Peak(),
   partial_count: Int = 0,
-  changed_samples: Map<Turn, Bool> = Map(),  // whether each is kept now
+  changed_samples: Map<Turn, Bool> = Map(),  // whether each is in use now
 }
 
 pub fn Tally.new() -> Tally { Tally {} }
@@ -53,7 +53,7 @@ pub fn Tally.remove_partial(edit self, trail: Trail) {
 
 pub fn Tally.update_census(edit self, reader: ReaderId) {
   Census.set_overhead(reader, @partial_count * partial_overhead)
-  for turn, is_kept in replace(edit @changed_samples, Map()) {
-    Census.set_sample(reader, turn, is_kept)
+  for turn, is_in_use in replace(edit @changed_samples, Map()) {
+    Census.set_sample(reader, turn, is_in_use)
   }
 }

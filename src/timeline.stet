@@ -62,7 +62,7 @@ pub spec fn Timeline.has_none_overdue(self, now: Int) -> Bool {
 }
 
 // Call `expire_next` with the event's time first, so that nothing overdue is taking up room.
-pub fn Timeline.observe(edit self, event: Frozen<Event>, edit kept: Tally) -> List<Notice> {
+pub fn Timeline.observe(edit self, event: Frozen<Event>, edit tally: Tally) -> List<Notice> {
   require @passed < event.turn()
   proved require @has_none_overdue(event.scan.time)
   claim Matcher.observe.calls.size == 1
@@ -77,7 +77,7 @@ pub fn Timeline.observe(edit self, event: Frozen<Event>, edit kept: Tally) -> Li
 
   spec before = @matcher.partials.trails
   spec seen = @seen
-  notices = @matcher.observe(event, edit kept)
+  notices = @matcher.observe(event, edit tally)
   prove every number, trail in @matcher.partials.trails { is_true_to(trail, seen + [event]) } by {
     stays_true(before.get(number), event, trail, seen)
   }
@@ -88,7 +88,7 @@ pub fn Timeline.observe(edit self, event: Frozen<Event>, edit kept: Tally) -> Li
 }
 
 // Says that every event from before `now` has been observed.
-pub fn Timeline.expire_next(edit self, now: Int, edit kept: Tally) -> Expiry? {
+pub fn Timeline.expire_next(edit self, now: Int, edit tally: Tally) -> Expiry? {
   claim Matcher.expire_next.calls.size == 1
   claim any Matcher.expire_next(_, given, _) returned expiry {
     given == now and identical(expiry, result)
@@ -104,7 +104,7 @@ pub fn Timeline.expire_next(edit self, now: Int, edit kept: Tally) -> Expiry? {
   claim if result is none { @has_none_overdue(now) }
 
   if @passed.0 < now { @passed = (now, 0) }
-  @matcher.expire_next(now, edit kept)
+  @matcher.expire_next(now, edit tally)
 }
 
 proof fn stays_true(before: Trail?, event: Frozen<Event>, after: Trail, seen: [Frozen<Event>]) {

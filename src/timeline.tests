@@ -9,11 +9,11 @@ fn event_at(time: Int, id: Int) -> Frozen<Event> {
 // The time is 5, and event 2 has been seen then.
 fn matches_for(event: Frozen<Event>) -> Int {
   tasks.isolated(() => {
-    var timeline = Timeline(pattern_parser.parse(["loaded"]), 1), kept = Tally()
-    _ = timeline.expire_next(5, edit kept)
-    _ = timeline.observe(event_at(5, 2), edit kept)
-    _ = timeline.expire_next(4, edit kept)
-    timeline.observe(event, edit kept).size
+    var timeline = Timeline(pattern_parser.parse(["loaded"]), 1), tally = Tally()
+    _ = timeline.expire_next(5, edit tally)
+    _ = timeline.observe(event_at(5, 2), edit tally)
+    _ = timeline.expire_next(4, edit tally)
+    timeline.observe(event, edit tally).size
   })
 }
 
