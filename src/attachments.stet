@@ -45,8 +45,11 @@ pub fn Attachments.remove(edit self, name: Str) { @by_name.swap_remove(name) }
 
 // ## Sending
 
+// That one has been resumed elsewhere is news too.
 pub fn Attachments.has_news(self) -> Bool {
-  @by_name.any((_, each) => not each.is_detached and Kept.has_news(each.attachment))
+  @by_name.any(
+    (_, each) => not each.is_detached and (Kept.sent(each.attachment)?.has_more else true)
+  )
 }
 
 // Whether there may still be anything to send from before this time.
@@ -61,7 +64,7 @@ pub fn Attachments.has_sent(self, name: Str, number: Int) -> Bool {
 // Returns about one write's worth of a subscription's news, which then counts as sent.
 pub fn Attachments.next_batch(edit self, name: Str) -> Text {
   edit progress = @by_name[name]
-  if not Kept.is_attached(progress.attachment) {
+  if Kept.sent(progress.attachment) is none {
     progress.is_detached = true
     return "DETACHED {name}\n"
   }

@@ -7,6 +7,7 @@ import ./channel { Channel }
 import ./feed { Cutoff }
 import ./inbox { Input }
 import ./keeper
+import ./limit_changes { LimitChanges }
 import ./link { Farewell }
 import ./protocol { Command, Request }
 import ./registry { Attachment, Job, Kept }
@@ -126,12 +127,10 @@ pub fn Client.set_limit(edit self, name: Str, limit: Size) -> Int {
 }
 
 fn Client.set_kept_limit(edit self, name: Str, attachment: Attachment, limit: Size) -> Int {
-  request = Kept.ask_limit(attachment, limit)
-  while Kept.is_limit_pending(request) {
-    @wait_for_keepers(_ => not Kept.is_limit_pending(request))
-  }
+  request = LimitChanges.ask(attachment, limit)
+  while request.is_pending() { @wait_for_keepers(_ => not request.is_pending()) }
 
-  if Kept.limit_answer(request) is some(answer) {
+  if request.answer() is some(answer) {
     @send_owed(answer.clock)
     if answer.refusal is some(refusal) { fail refusal }
     return answer.clock

@@ -4,9 +4,10 @@ import shared_state
 import tasks
 import server/listener { EndReason }
 import ./feed { Cutoff, ReaderId, SharedFeed }
+import ./limit_changes { LimitAnswer, LimitChanges }
 import ./matcher { LimitTooLow, Notice }
 import ./outlets { Outlet }
-import ./registry { Job, Kept, LimitAnswer }
+import ./registry { Job, Kept }
 import ./room
 import ./subscriber { Subscriber, SubscriptionError }
 
@@ -49,13 +50,15 @@ fn run(job: Job) {
 fn Keeper.follow(edit self, edit matching: Subscriber, name: Str) {
   loop {
     _ = feed.news.wait_until(
-      () => matching.has_news() or Kept.wanted_limit(@id) is not none or not Kept.is_matching(@id)
+      () => matching.has_news()
+        or limit_changes.wanted(@id) is not none
+        or not Kept.is_matching(@id)
     )
     if tasks.is_canceled() or not Kept.is_matching(@id) { return }
     matching.catch_up(edit self)
     Kept.reach(@id, matching.clock, matching.partial_count())
-    if Kept.wanted_limit(@id) is some((asker, limit)) {
-      Kept.answer_limit(asker, change_limit(edit matching, name, limit))
+    if limit_changes.wanted(@id) is some((asker, limit)) {
+      LimitChanges.answer(asker, change_limit(edit matching, name, limit))
     }
   }
 }

@@ -9,6 +9,7 @@ import server/listener
 import ./census { Census, Holdings }
 import ./feed { SharedFeed }
 import ./keeper
+import ./limit_changes { LimitBoard, LimitChanges }
 import ./matcher { Matcher }
 import ./registry { Kept, Registry }
 import ./room { Overdraft, OverdraftMeter }
@@ -32,6 +33,7 @@ fn main() {
   Options { listen: address } = cli.read<Options>("broker")
   with SharedFeed = feed.new(),
       Kept = Registry(),
+      LimitChanges = LimitBoard(),
       Shifts = Rota(),
       Census = Holdings(),
       Overdraft = OverdraftMeter() {

@@ -1,7 +1,8 @@
 // The kept subscriptions. A keeper adds each one's notices to its outbox, and the connection that
 // it's attached to sends them on. Neither waits for the other.
 import ./feed { ReaderId }
-import ./matcher { LimitTooLow, Notice }
+import ./leaving { Leaving, Totals }
+import ./matcher { Notice }
 import ./outbox { BadNumber, Ending, Entry, Outbox }
 import ./protocol { Request }
 import ./subscriber { SubscriptionError }
@@ -10,32 +11,30 @@ import ./turns { Turn }
 const max_kept = 100
 
 pub shared port Kept = Registry {
-  count,
+  // for connections
   names,
   keep,
   resume,
   acknowledge,
   begin_leaving,
   remove,
-  stored_sizes,
-  overhead,
-  samples_before,
+  sent,
+  owes,
+  send_next,
+
+  // for keepers
   take_job,
   is_matching,
+  latest_attachment,
   add,
   reach,
   end,
-  is_attached,
-  sent,
-  has_news,
-  owes,
-  send_next,
-  ask_limit,
-  wanted_limit,
-  answer_limit,
-  is_limit_pending,
-  limit_answer,
-  forget_limit,
+
+  // for measuring memory
+  count,
+  stored_sizes,
+  overhead,
+  samples_before,
 }
 
 // What a keeper is to match. A kept subscription is known by the id of its reader in the feed.
@@ -49,45 +48,23 @@ type Row {
   name: Text,
   outbox: Outbox = Outbox(),
   resume_count: Int = 0,
-  clock: Int,                  // The outbox has had all the notices from before this time.
-  totals: Totals = Totals {},  // at that time
-  leaving: Leaving? = none,
+  totals: Totals,  // The outbox has had all the notices from before their time.
+  leaving: Leaving = :staying,
 }
 
-// Each partial match so far has either ended, with any notice up to this number, or is counted.
-type Totals { last_number: Int = 0, partial_count: Size = 0 }
-
-// An UNSUBSCRIBE takes the first totals that the keeper has at this time or later, and then no
-// later notice is sent. The keeper carries on, in case the subscription is resumed instead.
-type Leaving = awaiting(time: Int) | settled(Totals)
-
-// Returns none until just the notices that go with the count have been sent.
-fn Row.final_count(self) -> Size? {
-  :settled(totals) = try @leaving else return none
-  if @outbox.position == totals.last_number { totals.partial_count } else { none }
-}
+fn Row.final_count(self) -> Size? { @leaving.final_count(@outbox.position) }
 
 fn Row.next_entry(self) -> read Frozen<Entry>? {
   if @final_count() is none { @outbox.next_entry() } else { none }
 }
 
 fn Row.settle(edit self) {
-  if @leaving is some(:awaiting(time)) and @clock >= time and @outbox.ending is none {
-    @leaving = :settled(@totals)
-  }
+  if @outbox.ending is none { @leaving.settle(@totals) }
 }
-
-// The new limit applies from this time, unless it was refused then.
-pub data LimitAnswer { clock: Int, refusal: LimitTooLow? = none }
-
-type LimitChange = asked(limit: Size) | answered(LimitAnswer)
 
 pub type Registry {
   rows: Map<ReaderId, Row> = Map(),
   jobs: Deque<Job> = Deque(),  // that no keeper has taken yet
-
-  // These aren't in the rows, since an answer is still owed after a RESUME or an UNSUBSCRIBE.
-  limit_changes: Map<Attachment, LimitChange> = Map(),
 }
   claim @rows.size <= 100
   claim every id, row in @rows {
@@ -110,7 +87,7 @@ pub type Registry {
     }
   }
 
-  // Only these methods touch a stored notice or its number, so a change of limit doesn't.
+  // Only these methods touch a stored notice or its number.
   claim every method except [keep, resume, acknowledge, remove, add, end, send_next] {
     every id, before in old @rows {
       @rows.get(id) is some(after) and identical(after.outbox, before.outbox)
@@ -118,10 +95,6 @@ pub type Registry {
   }
 
 pub fn Registry.new() -> Registry { Registry {} }
-
-fn Registry.count(self) -> Size { @rows.size }
-
-fn Registry.names(self) -> List<Text> { @rows.map((_, row) => copy row.name).sorted() }
 
 fn Registry.id_of(self, name: Str) -> ReaderId? {
   claim every id: ReaderId {
@@ -134,6 +107,14 @@ fn Registry.id_of(self, name: Str) -> ReaderId? {
 
   none
 }
+
+fn Registry.is_attached(self, attachment: Attachment) -> Bool {
+  @rows.get(attachment.id)?.resume_count == attachment.resume_count
+}
+
+// ## For connections
+
+fn Registry.names(self) -> List<Text> { @rows.map((_, row) => copy row.name).sorted() }
 
 // `objection` is the connection's own reason to refuse a subscription of that name, if it has one.
 fn Registry.keep(edit self, take job: Job, objection: SubscriptionError?) -> Attachment
@@ -154,7 +135,7 @@ fn Registry.keep(edit self, take job: Job, objection: SubscriptionError?) -> Att
   if @rows.size >= max_kept { fail SubscriptionError.too_many }
 
   id = job.id
-  @rows[id] = Row { name: job.request.name, clock: job.clock }
+  @rows[id] = Row { name: job.request.name, totals: Totals { clock: job.clock } }
   @jobs.push_back(job)
   feed.news.wake_all()
   Attachment { id, resume_count: 0 }
@@ -179,7 +160,7 @@ fn Registry.resume(edit self, name: Str, number: Int, objection: SubscriptionErr
   edit row = @rows[id]
   row.outbox.rewind(number)
   row.resume_count += 1
-  row.leaving = none
+  row.leaving = :staying
   feed.news.wake_all()
   Attachment { id, resume_count: row.resume_count }
 }
@@ -217,6 +198,77 @@ fn Registry.remove(edit self, attachment: Attachment) -> Size fails Subscription
   row.final_count() else 0
 }
 
+pub data Sent {
+  here: Int,       // the number of the last notice that was sent since the latest RESUME
+  ever: Int,       // and of the last that was ever sent
+  has_more: Bool,  // that can be sent now
+}
+
+// Returns none if the subscription has been resumed elsewhere.
+fn Registry.sent(self, attachment: Attachment) -> Sent? {
+  if not @is_attached(attachment) { return none }
+  row = @rows[attachment.id]
+  has_more = row.next_entry() is not none
+  Sent { here: row.outbox.position, ever: row.outbox.ever_sent, has_more }
+}
+
+// Whether there may still be anything to send from before this time.
+fn Registry.owes(self, attachment: Attachment, time: Int) -> Bool {
+  if not @is_attached(attachment) { return true }
+  row = @rows[attachment.id]
+  entry = row.next_entry() else return row.outbox.ending is none and row.totals.clock < time
+  match entry.value {
+    :notice(notice) => notice.time() < time or row.leaving is not :staying
+    :ended(_) => true
+  }
+}
+
+fn Registry.send_next(edit self, attachment: Attachment) -> (Int, Frozen<Entry>)? {
+  claim if not (old self).is_attached(attachment) { result is none and identical(self, old self) }
+
+  if not @is_attached(attachment) or @rows[attachment.id].next_entry() is none { return none }
+  @rows[attachment.id].outbox.send_next()
+}
+
+// ## For keepers
+
+fn Registry.take_job(edit self) -> Job? { @jobs.pop_front() }
+
+fn Registry.is_matching(self, id: ReaderId) -> Bool {
+  @rows.get(id) is some(row) and row.outbox.ending is none
+}
+
+fn Registry.latest_attachment(self, id: ReaderId) -> Attachment? {
+  claim if result is some(latest) { latest.id == id and @is_attached(latest) }
+
+  Attachment { id, resume_count: (try @rows.get(id)).resume_count }
+}
+
+// The keeper wakes the connection when its turn ends.
+fn Registry.add(edit self, id: ReaderId, take notice: Notice) {
+  edit row = @rows.get(id) else return
+  row.outbox.add(notice)
+}
+
+// Says that all the notices from before this time have been added.
+fn Registry.reach(edit self, id: ReaderId, clock: Int, partial_count: Size) {
+  edit row = @rows.get(id) else return
+  row.totals = Totals { clock, last_number: row.outbox.last_number(), partial_count }
+  row.settle()
+  feed.news.wake_all()
+}
+
+// Does nothing unless the reader is a kept subscription's.
+fn Registry.end(edit self, id: ReaderId, reason: Ending) {
+  edit row = @rows.get(id) else return
+  row.outbox.end(reason)
+  feed.news.wake_all()
+}
+
+// ## For measuring memory
+
+fn Registry.count(self) -> Size { @rows.size }
+
 fn Registry.stored_sizes(self) -> Map<ReaderId, Int> {
   Map.of_pairs(@rows.map((id, row) => (id, row.outbox.size)))
 }
@@ -232,113 +284,3 @@ fn Registry.samples_before(self, end: Turn) -> Set<Int> {
 
   ids
 }
-
-// ## For keepers
-
-fn Registry.take_job(edit self) -> Job? { @jobs.pop_front() }
-
-fn Registry.is_matching(self, id: ReaderId) -> Bool {
-  @rows.get(id) is some(row) and row.outbox.ending is none
-}
-
-// The keeper wakes the connection when its turn ends.
-fn Registry.add(edit self, id: ReaderId, take notice: Notice) {
-  edit row = @rows.get(id) else return
-  row.outbox.add(notice)
-}
-
-// Says that all the notices from before this time have been added.
-fn Registry.reach(edit self, id: ReaderId, clock: Int, partial_count: Size) {
-  edit row = @rows.get(id) else return
-  row.clock = clock
-  row.totals = Totals { last_number: row.outbox.last_number(), partial_count }
-  row.settle()
-  feed.news.wake_all()
-}
-
-// Does nothing unless the reader is a kept subscription's.
-fn Registry.end(edit self, id: ReaderId, reason: Ending) {
-  edit row = @rows.get(id) else return
-  row.outbox.end(reason)
-  feed.news.wake_all()
-}
-
-// ## For connections
-
-fn Registry.is_attached(self, attachment: Attachment) -> Bool {
-  @rows.get(attachment.id)?.resume_count == attachment.resume_count
-}
-
-// The numbers of the last notice that was sent since the latest RESUME, and of the last ever sent.
-pub data Sent { here: Int, ever: Int }
-
-fn Registry.sent(self, attachment: Attachment) -> Sent? {
-  if not @is_attached(attachment) { return none }
-  row = @rows[attachment.id]
-  Sent { here: row.outbox.position, ever: row.outbox.ever_sent }
-}
-
-// Whether there's anything to send now, which may be that it's been detached.
-fn Registry.has_news(self, attachment: Attachment) -> Bool {
-  not @is_attached(attachment) or @rows[attachment.id].next_entry() is not none
-}
-
-// Whether there may still be anything to send from before this time.
-fn Registry.owes(self, attachment: Attachment, time: Int) -> Bool {
-  if not @is_attached(attachment) { return true }
-  row = @rows[attachment.id]
-  entry = row.next_entry() else return row.outbox.ending is none and row.clock < time
-  match entry.value {
-    :notice(notice) => notice.time() < time or row.leaving is not none
-    :ended(_) => true
-  }
-}
-
-fn Registry.send_next(edit self, attachment: Attachment) -> (Int, Frozen<Entry>)? {
-  claim if not (old self).is_attached(attachment) { result is none and identical(self, old self) }
-
-  if not @is_attached(attachment) or @rows[attachment.id].next_entry() is none { return none }
-  @rows[attachment.id].outbox.send_next()
-}
-
-// ## Changing a limit
-// A keeper may be partway through a move of the clock. So a connection asks for the change, and the
-// keeper makes it once it has finished, and answers with the time that it has reached.
-
-// However the connection ends, its request is forgotten.
-pub unique type LimitRequest { attachment: Attachment } cleanup Kept.forget_limit(attachment)
-
-fn Registry.ask_limit(edit self, attachment: Attachment, limit: Size) -> LimitRequest {
-  @limit_changes[attachment] = :asked(limit)
-  feed.news.wake_all()
-  LimitRequest { attachment }
-}
-
-// Returns who is waiting for this keeper, and for what limit.
-fn Registry.wanted_limit(self, id: ReaderId) -> (Attachment, Size)? {
-  claim if result is some((asker, limit)) {
-    asker.id == id and @is_attached(asker) and @limit_changes.get(asker) == LimitChange.asked(limit)
-  }
-
-  latest = Attachment { id, resume_count: (try @rows.get(id)).resume_count }
-  :asked(limit) = try @limit_changes.get(latest) else return none
-  (latest, limit)
-}
-
-fn Registry.answer_limit(edit self, asker: Attachment, answer: LimitAnswer) {
-  @limit_changes[asker] = :answered(answer)
-  feed.news.wake_all()
-}
-
-// No answer comes once the subscription has ended, or has been resumed elsewhere.
-fn Registry.is_limit_pending(self, request: LimitRequest) -> Bool {
-  @limit_answer(request) is none
-    and @is_attached(request.attachment)
-    and @is_matching(request.attachment.id)
-}
-
-fn Registry.limit_answer(self, request: LimitRequest) -> LimitAnswer? {
-  if @limit_changes.get(request.attachment) is some(:answered(answer)) { answer } else { none }
-}
-
-fn Registry.forget_limit(edit self, asker: Attachment) { @limit_changes.swap_remove(asker) }
