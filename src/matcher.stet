@@ -24,6 +24,15 @@ pub fn Notice.time(self) -> Int {
   }
 }
 
+pub fn Notice.each_event(self, visit: fn(Event)) {
+  match self {
+    :matched(_, trail) | :missing(_, trail) => {
+      for event in trail.events { visit(event) }
+    }
+    :abandoned(_, event) => visit(event)
+  }
+}
+
 // What becomes of a partial match once its deadline has passed.
 pub type Expiry = reported(Notice) | dropped
 

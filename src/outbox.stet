@@ -1,6 +1,5 @@
 // A kept subscription's numbered notices, from when they're due until they're acknowledged.
 import ./census
-import ./events { Event }
 import ./matcher { Notice }
 import ./peak { Peak }
 import ./turns { Turn }
@@ -69,29 +68,20 @@ pub fn Outbox.last_number(self) -> Int { @freed + @stored.size }
 
 // A notice counts all of its events, even those that another has too.
 fn Entry.size(self) -> Int {
-  match self {
-    :notice(:matched(_, trail)) | :notice(:missing(_, trail)) =>
-      entry_overhead + trail.events.sum(event => event.scan.size)
-    :notice(:abandoned(_, event)) => entry_overhead + event.scan.size
-    :ended(_) => 0
-  }
+  :notice(notice) = self else return 0
+  var size = entry_overhead
+  notice.each_event(event => { size += event.scan.size })
+  size
 }
 
 // Adds the ids of the census's samples that are in stored notices, and come before `end`.
 pub fn Outbox.add_samples(self, end: Turn, edit ids: Set<Int>) {
   for entry in @stored {
-    match entry.value {
-      :notice(:matched(_, trail)) | :notice(:missing(_, trail)) => {
-        for event in trail.events { add_sample(event, end, edit ids) }
-      }
-      :notice(:abandoned(_, event)) => add_sample(event, end, edit ids)
-      :ended(_) => {}
-    }
+    :notice(notice) = entry.value else continue
+    notice.each_event(event => {
+      if census.is_sample(event) and event.turn() < end { ids.add(event.id) }
+    })
   }
-}
-
-fn add_sample(event: Event, end: Turn, edit ids: Set<Int>) {
-  if census.is_sample(event) and event.turn() < end { ids.add(event.id) }
 }
 
 // ## Storing
