@@ -1,6 +1,6 @@
 // A client reads and acknowledges a large backlog, while another of its commands awaits its reply.
 import server/listener { Connection }
-import ./broker { ask, next_line }
+import ./broker { ask, next_line, send_now }
 
 const limit = 1000
 const per_move = 200
@@ -16,11 +16,7 @@ fn store_notices(edit feed: Connection, clock: Int) -> Int {
 }
 
 fn load(edit feed: Connection, time: Int, first_id: Int, count: Int) {
-  for first in first_id..first_id + count by per_move {
-    feed.send(List.filled_by(per_move, i => "EVENT {time} P{first + i} loaded\n").join(""))
-    for id in first..first + per_move { broker.expect_line(edit feed, "OK {id}") }
-  }
-
+  broker.publish(edit feed, first_id, count, id => "{time} P{id} loaded")
   ask(edit feed, "CLOCK {time + 1}", "OK {time + 1}")
 }
 
@@ -42,11 +38,6 @@ fn Received.read_next(edit self, edit team: Connection) -> Bool {
   }
 
   true
-}
-
-fn send_now(edit team: Connection, line: Str) {
-  team.send("{line}\n")
-  team.flush()
 }
 
 fn check_steady_feed(edit feed: Connection, edit team: Connection, command: Str) {

@@ -3,7 +3,7 @@
 import net
 import tasks
 import server/listener { Connection }
-import ./broker { ask, expect_line, next_unnumbered_line }
+import ./broker { ask, expect_line, next_unnumbered_line, send_now, slow_pattern, slow_start }
 
 const lost = "loaded THEN NO unloaded WITHIN 2h"
 
@@ -23,11 +23,7 @@ fn raise_after_first_notice(edit team: Connection) -> Int {
     line = next_unnumbered_line(edit team)
     if line == "OK {time}" { return time }
     if line != "ABANDONED lost {time - 1} {time} {time} P{time} loaded" { panic("got {line}") }
-    if time == 2 {
-      team.send("LIMIT lost 100000\n")
-      team.flush()
-    }
-
+    if time == 2 { send_now(edit team, "LIMIT lost 100000") }
     time += 1
   }
 }
@@ -50,7 +46,6 @@ fn check_most_partials(edit feed: Connection, edit team: Connection, verb: Str) 
 
 // ## While a keeper is partway through a move
 
-const start = "a" + List.filled_by(31, i => " f{i.zero_pad(2)}=1").join("")
 const slow_count = 3000  // how many events keep the keeper busy for a second or two
 
 fn expect_abandoned(edit team: Connection, number: Int, event: Str) {
@@ -61,12 +56,12 @@ fn expect_abandoned(edit team: Connection, number: Int, event: Str) {
 // Returns while the LIMIT is waiting for the keeper, which has 100 partial matches and room for one
 // more. It's busy with `count` events at time 1, and then Q and R each try to start one.
 fn ask_while_busy(edit feed: Connection, edit team: Connection, limit: Int, count: Int) {
-  ask(edit team, "KEEP slow LIMIT 101 a k=$k THEN b{" k!=$k".repeat(159)} k=$k WITHIN 1d", "OK 0")
+  ask(edit team, "KEEP slow LIMIT 101 {slow_pattern}", "OK 0")
   broker.publish(
     edit feed,
     1,
     slow_count,
-    id => "0 P {if id <= 101 { start[..] } else { "b" }} k={id}",
+    id => "0 P {if id <= 101 { slow_start[..] } else { "b" }} k={id}",
   )
 
   first = slow_count + 1
@@ -74,19 +69,18 @@ fn ask_while_busy(edit feed: Connection, edit team: Connection, limit: Int, coun
     edit feed,
     first,
     count,
-    id => "1 P {if id == first { start[..] } else { "b" }} k={id}",
+    id => "1 P {if id == first { slow_start[..] } else { "b" }} k={id}",
   )
   for at, parcel in ["Q", "R"] {
     ask(edit feed, "EVENT 1 {parcel} a k=1", "OK {first + count + at}")
   }
 
   ask(edit feed, "CLOCK 1", "OK 1")
-  expect_abandoned(edit team, 1, "101 0 P {start} k=101")
-  team.send("LIMIT slow {limit}\n")
-  team.flush()
+  expect_abandoned(edit team, 1, "101 0 P {slow_start} k=101")
+  send_now(edit team, "LIMIT slow {limit}")
   ask(edit feed, "SYNC", "OK 1")  // The LIMIT is read meanwhile.
   ask(edit feed, "CLOCK 2", "OK 2")
-  expect_abandoned(edit team, 2, "{first} 1 P {start} k={first}")
+  expect_abandoned(edit team, 2, "{first} 1 P {slow_start} k={first}")
 }
 
 const r_id = 2 * slow_count + 2
@@ -104,8 +98,7 @@ fn check_resumed_meanwhile(edit feed: Connection, edit team: Connection) {
   var other = broker.connect(edit sockets)
 
   // This doesn't wait for the LIMIT.
-  team.send("ACK slow 2\n")
-  team.flush()
+  send_now(edit team, "ACK slow 2")
   ask(edit other, "SYNC", "OK 2")
   ask(edit other, "RESUME slow 1", "ERR number 2")
 

@@ -2,24 +2,18 @@
 // a connection, or read during a shutdown.
 import net
 import tasks
-import server/listener { Connection, EndReason }
+import server/listener { Connection }
 import ./broker { ask, expect_line, largest_scan }
 
 const count = 20_000
-
-fn expect_closed(edit connection: Connection) {
-  line = broker.next_line(edit connection) catch EndReason.closed { return }
-  panic("expected the end, and got {line}")
-}
 
 fn check_half_close(edit feed: Connection, edit team: Connection) {
   broker.keep_and_leave(["all loaded"])
   broker.publish(edit feed, 1, count, id => "1 P{id} loaded")
   ask(edit feed, "CLOCK 2", "OK 2")
-  wait_for_matching()
+  broker.wait_for_matching("all", 2)
 
-  team.send("RESUME all 0\n")
-  team.flush()
+  broker.send_now(edit team, "RESUME all 0")
   Net.shutdown(team.socket)
   expect_line(edit team, "OK 0")
   for id in 1..=count {
@@ -28,15 +22,8 @@ fn check_half_close(edit feed: Connection, edit team: Connection) {
     }
   }
 
-  expect_closed(edit team)
+  broker.expect_closed(edit team)
   ask(edit feed, "RESUME all {count}", "OK {count}")
-}
-
-fn wait_for_matching() {
-  var sockets = List<net.Conn>()
-  var visitor = broker.connect(edit sockets)
-  ask(edit visitor, "RESUME all 0\nSYNC", "OK 0")
-  while broker.next_line(edit visitor) != "OK 2" {}
 }
 
 fn read_through_shutdown(edit team: Connection) {

@@ -1,10 +1,9 @@
 // When memory is short, a subscriber who filled it gives way, and one who didn't stays.
 import net
-import server/listener { Connection, EndReason }
-import ./broker { ask, events_per_move, expect_line, next_line }
+import server/listener { Connection }
+import ./broker { ask, events_per_move, expect_closed, expect_line, next_line, padding }
 
 const subscribe_to_lost = "SUBSCRIBE lost loaded THEN NO unloaded WITHIN 2h"
-const padding = "note={"x".repeat(900)}"
 
 fn loading(number: Int) -> Text { "P{number} loaded {padding}" }
 
@@ -65,11 +64,6 @@ fn check_unread_events(edit feed: Connection, edit team: Connection) {
   }
 
   expect_closed(edit team)
-}
-
-fn expect_closed(edit connection: Connection) {
-  line = next_line(edit connection) catch EndReason.closed { return }
-  panic("expected the end, and got {line}")
 }
 
 fn check_held_events(edit feed: Connection, edit team: Connection) {

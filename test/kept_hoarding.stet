@@ -1,11 +1,9 @@
 // No kept subscription can keep the scanners refused while the clock goes on moving, even among as
 // many like it as the server allows.
-import net
 import server/listener { Connection }
-import ./broker { ask, expect_line }
+import ./broker { ask, expect_line, padding }
 
 const hoarder_count = 99
-const padding = "note={"x".repeat(900)}"
 
 // The modest subscription has one partial match, which it must still have at the end.
 fn with_hoarders<E>(memory: Setting, pattern: Str, check: fn(edit Connection) fails E) {
@@ -26,30 +24,18 @@ fn loading(number: Int) -> Text { "P{number} loaded number={number} {padding}" }
 fn check_one_large_move(edit feed: Connection) {
   broker.publish(edit feed, 1, 25_000, id => "0 {loading(id - 1)}")
   ask(edit feed, "CLOCK 1", "OK 1")
-  for i in 0..hoarder_count { wait_for_matching("s{i}") }
+  for i in 0..hoarder_count { broker.wait_for_matching("s{i}", 1) }
 
   for time in 2..=5 { ask(edit feed, "CLOCK {time}", "OK {time}") }
 
   ask(edit feed, "EVENT 5 Q weighed", "OK 25001")
 }
 
-fn wait_for_matching(name: Str) {
-  var sockets = List<net.Conn>()
-  var team = broker.connect(edit sockets)
-  ask(edit team, "RESUME {name} 0\nSYNC", "OK 0")
-  while broker.next_line(edit team) != "OK 1" {}
-}
-
 // The scanner keeps the memory full while all the keepers are at work. It's refused, and not reset.
 fn check_full_process(edit feed: Connection) {
   _ = broker.fill(edit feed, 1, id => "0 {loading(id - 1)}")
   ask(edit feed, "CLOCK 1", "OK 1")
-  for first in 0..30_000 by broker.batch_size {
-    feed.send(
-      List.filled_by(broker.batch_size, i => "EVENT 1 Q{first + i} weighed {padding}\n").join("")
-    )
-    for _ in 0..broker.batch_size { _ = broker.next_line(edit feed) }
-  }
+  _ = broker.offer(edit feed, 0, 30_000, number => "1 Q{number} weighed {padding}")
 }
 
 // Making room takes far less than a move for each of them.

@@ -2,10 +2,9 @@
 // and matching that falls behind.
 import net
 import server/listener { Connection }
-import ./broker { ask, expect_line, next_line }
+import ./broker { ask, expect_line, padding, slow_pattern, slow_start }
 
 const max_unacked = 500_000
-const padding = "note={"x".repeat(900)}"
 
 // The clock moves a second after every `per_move` events.
 fn publish_and_move(
@@ -74,21 +73,18 @@ fn check_broken_connections(edit feed: Connection, edit stalled: Connection) {
   }
 }
 
-// A scan is tried against 100 partial matches, and 160 conditions for each, which takes many times
-// as long as publishing it.
 fn check_behind(edit feed: Connection, edit team: Connection) {
-  ask(edit team, "KEEP slow a k=$k THEN b{" k!=$k".repeat(159)} k=$k WITHIN 1d", "OK 0")
+  ask(edit team, "KEEP slow {slow_pattern}", "OK 0")
   ask(edit team, "SUBSCRIBE mine damaged", "OK 0")
-  start = "a" + List.filled_by(31, i => " f{i.zero_pad(2)}=1").join("")
   broker.publish(
     edit feed,
     1,
     250_000,
-    id => "0 P {if id <= 101 { start[..] } else { "b" }} k={id}",
+    id => "0 P {if id <= 101 { slow_start[..] } else { "b" }} k={id}",
   )
   ask(edit feed, "CLOCK 1", "OK 1")
   expect_line(edit team, "NOTICE slow 1")
-  expect_line(edit team, "ABANDONED slow 1 101 0 P {start} k=101")
+  expect_line(edit team, "ABANDONED slow 1 101 0 P {slow_start} k=101")
 
   // This has to wait for the slow one, which mustn't leave the other behind too.
   team.send("SYNC\n")

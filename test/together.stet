@@ -2,26 +2,11 @@
 // counts once.
 import net
 import server/listener { Connection }
-import ./broker { ask, batch_size }
-
-const padding = "note={"x".repeat(900)}"
+import ./broker { ask, padding }
 
 // Returns how many of the events were accepted.
-fn offer(edit feed: Connection, count: Int, scan: fn(Int) -> Text) -> Int {
-  var accepted = 0
-  for first in 0..count by batch_size {
-    feed.send(List.filled_by(batch_size, i => "EVENT {scan(first + i)} {padding}\n").join(""))
-    for _ in 0..batch_size {
-      reply = broker.next_line(edit feed)
-      if reply.starts_with("OK ") {
-        accepted += 1
-      } else if reply != "ERR full" {
-        panic("got {reply}")
-      }
-    }
-  }
-
-  accepted
+fn offer_padded(edit feed: Connection, count: Int, scan: fn(Int) -> Text) -> Int {
+  broker.offer(edit feed, 0, count, i => "{scan(i)} {padding}").count(id => id is not none)
 }
 
 // Each depot's subscriber keeps less than the events that are dated ahead.
@@ -43,7 +28,7 @@ fn check_depots(edit feed: Connection, edit modest: Connection, are_kept: Bool) 
   ask(edit feed, "EVENT 1 Q damaged", "OK 3001")
   var accepted = 0
   for time in 1..=200 {
-    accepted += offer(edit feed, 1000, i => "{time} P{time}.{i} loaded depot={i % 20}")
+    accepted += offer_padded(edit feed, 1000, i => "{time} P{time}.{i} loaded depot={i % 20}")
     ask(edit feed, "CLOCK {time + 1}", "OK {time + 1}")
   }
 
@@ -61,7 +46,7 @@ fn check_shared_events(edit feed: Connection, verb: Str) {
 
   broker.publish(edit feed, 1, 3000, id => "0 P{id} loaded {padding}")
   move_and_sync(edit feed, edit teams, 1)
-  accepted = offer(edit feed, 60_000, i => "1 W{i} weighed")
+  accepted = offer_padded(edit feed, 60_000, i => "1 W{i} weighed")
   if accepted >= 30_000 { panic("{accepted} events were accepted") }
   for time in 2..=3 { move_and_sync(edit feed, edit teams, time) }
 

@@ -3,12 +3,7 @@
 import random
 import tasks
 import server/listener { Connection }
-import ./broker { ask }
-
-fn begin_unsubscribing(edit team: Connection) {
-  team.send("UNSUBSCRIBE s\n")
-  team.flush()
-}
+import ./broker { ask, send_now }
 
 // Returns how many matches came before the reply, and the count in it.
 fn read_outcome(edit team: Connection) -> (Int, Int) {
@@ -27,7 +22,7 @@ fn check_most_partials(edit feed: Connection, edit team: Connection) {
   broker.publish(edit feed, 1, 100_000, id => "{if id <= 10 { 1 } else { 2 }} P{id} loaded")
   for time in [3, 7202] { ask(edit feed, "CLOCK {time}", "OK {time}") }
 
-  begin_unsubscribing(edit team)
+  send_now(edit team, "UNSUBSCRIBE s")
   ask(edit feed, "CLOCK 7203", "OK 7203")
   (matches, count) = read_outcome(edit team)
   if matches < 10 or matches + count != 100_000 { panic("{matches} matches, and then OK {count}") }
@@ -63,7 +58,7 @@ fn check_random_feed(seed: Int, edit feed: Connection, edit team: Connection) {
   (asked_at, end) = (1 + rng.below(4), 4 + delay)
   for time in 1..=end {
     ask(edit feed, "CLOCK {time}", "OK {time}")
-    if time == asked_at { begin_unsubscribing(edit team) }
+    if time == asked_at { send_now(edit team, "UNSUBSCRIBE s") }
     _ = tasks.sleep(1ms * rng.below(3))
   }
 
