@@ -2,6 +2,7 @@
 import server/listener { Connection }
 import ./broker { ask, next_line, send_now }
 
+const memory: Setting = "2G"  // The backlog has to fit, and this limits the ACKs that may wait.
 const limit = 1000
 const per_move = 200
 const notices_per_move = 4500  // that the client reads
@@ -95,10 +96,10 @@ fn check_ack_for_each(edit feed: Connection, edit team: Connection) {
 fn main() {
   for command in ["RESUME other 0", "SYNC", "KEPT", "LIMIT lost 100000"] {
     broker.with_memory(
-      "2G",
+      memory,
       (edit feed, edit team) => check_steady_feed(edit feed, edit team, command),
     )
   }
 
-  broker.with_memory("2G", check_ack_for_each)
+  broker.with_memory(memory, check_ack_for_each)
 }

@@ -39,13 +39,26 @@ pub fn stop(server: exec.Child) {
   if exec.stop(server, :term, 10s) is not :exited(0) { panic("the server didn't stop cleanly") }
 }
 
-// Runs the check on a new server that has this much memory, with two connections to it.
+// Runs the check on a new server, with two connections to it. The server may use all of the
+// machine's memory.
+pub fn with_server<T, E>(check: fn(edit Connection, edit Connection) -> T fails E) -> T {
+  run_check(start(), check)
+}
+
+// The same, for a check that depends on how much memory the server has.
 pub fn with_memory<E>(limit: Setting, check: fn(edit Connection, edit Connection) fails E) {
-  server = start([exec.EnvVar { name: "STET_MEMORY", value: limit }])
+  run_check(start([exec.EnvVar { name: "STET_MEMORY", value: limit }]), check)
+}
+
+fn run_check<T, E>(
+  take server: exec.Child,
+  check: fn(edit Connection, edit Connection) -> T fails E,
+) -> T {
   var sockets = List<net.Conn>()
   var feed = connect(edit sockets), team = connect(edit sockets)
-  check(edit feed, edit team)
+  result = check(edit feed, edit team)
   stop(server)
+  result
 }
 
 // ## Lines

@@ -125,20 +125,14 @@ fn check_ended_meanwhile(edit feed: Connection, edit team: Connection) {
 
 fn main() {
   for verb in ["SUBSCRIBE", "KEEP"] {
-    broker.with_memory("2G", (edit _feed, edit team) => check_race(edit team, verb))
-    broker.with_memory(
-      "2G",
-      (edit feed, edit team) => check_most_partials(edit feed, edit team, verb),
-    )
+    broker.with_server((edit _feed, edit team) => check_race(edit team, verb))
+    broker.with_server((edit feed, edit team) => check_most_partials(edit feed, edit team, verb))
   }
 
   for (limit, reply) in [(200, "OK 2"), (100, "ERR too-low 101")] {
-    broker.with_memory(
-      "2G",
-      (edit feed, edit team) => check_busy(edit feed, edit team, limit, reply),
-    )
+    broker.with_server((edit feed, edit team) => check_busy(edit feed, edit team, limit, reply))
   }
 
-  broker.with_memory("2G", check_resumed_meanwhile)
-  broker.with_memory("2G", check_ended_meanwhile)
+  broker.with_server(check_resumed_meanwhile)
+  broker.with_server(check_ended_meanwhile)
 }

@@ -48,6 +48,6 @@ fn check_shutdown() {
 }
 
 fn main() {
-  broker.with_memory("2G", check_half_close)
+  broker.with_server(check_half_close)
   check_shutdown()
 }

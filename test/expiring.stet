@@ -1,5 +1,4 @@
 // One move of the clock ends a great many partial matches, and none of them makes a notice.
-import net
 import server/listener { Connection }
 import ./broker { ask, expect_line }
 
@@ -30,10 +29,4 @@ fn check_others_get_turns(edit feed: Connection, edit team: Connection) {
   for i in 0..max_subscriptions { ask(edit team, "UNSUBSCRIBE s{i}", "OK 0") }
 }
 
-fn main() {
-  server = broker.start()
-  var sockets = List<net.Conn>()
-  var feed = broker.connect(edit sockets), team = broker.connect(edit sockets)
-  check_others_get_turns(edit feed, edit team)
-  broker.stop(server)
-}
+fn main() { broker.with_server(check_others_get_turns) }

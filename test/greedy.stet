@@ -1,5 +1,4 @@
 // Takes one connection past its 2 GiB of memory. It's reset, and the others carry on.
-import exec
 import net
 import server/listener { Connection, EndReason }
 import ./broker { ask, batch_size, expect_line }
@@ -26,12 +25,9 @@ fn load_until_reset(edit feed: Connection, edit greedy: Connection) -> Int {
   panic("the connection was never reset")
 }
 
-fn main() {
-  // All the partial matches would fit in the process, so only the connection's cap can end it.
-  server = broker.start([exec.EnvVar { name: "STET_MEMORY", value: "8G" }])
+fn check_cap(edit feed: Connection, edit modest: Connection) {
   var sockets = List<net.Conn>()
-  var feed = broker.connect(edit sockets)
-  var greedy = broker.connect(edit sockets), modest = broker.connect(edit sockets)
+  var greedy = broker.connect(edit sockets)
   ask(edit modest, "SUBSCRIBE lost loaded THEN NO unloaded WITHIN 7d", "OK 0")
   for i in 0..32 {
     ask(edit greedy, "SUBSCRIBE s{i} loaded THEN NO unloaded WITHIN 7d", "OK 0")
@@ -50,5 +46,7 @@ fn main() {
 
   // That leaves all but the first batch, including the one that ended the other connection.
   ask(edit modest, "UNSUBSCRIBE lost", "OK {loaded}")
-  broker.stop(server)
 }
+
+// All the partial matches would fit in the process, so only the connection's cap can end it.
+fn main() { broker.with_memory("8G", check_cap) }

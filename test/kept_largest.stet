@@ -4,6 +4,7 @@ import net
 import server/listener { Connection }
 import ./broker { ask, expect_line, padding, slow_pattern, slow_start }
 
+const memory: Setting = "2G"  // The stored notices have to fit.
 const max_unacked = 500_000
 
 // The clock moves a second after every `per_move` events.
@@ -100,11 +101,11 @@ fn check_behind(edit feed: Connection, edit team: Connection) {
 fn main() {
   for extra in [0, 5] {
     broker.with_memory(
-      "2G",
+      memory,
       (edit feed, edit team) => check_most_notices(edit feed, edit team, extra),
     )
   }
 
-  broker.with_memory("2G", check_broken_connections)
-  broker.with_memory("2G", check_behind)
+  broker.with_memory(memory, check_broken_connections)
+  broker.with_server(check_behind)
 }

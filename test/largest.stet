@@ -35,11 +35,9 @@ fn check_cut_off(edit stalled: Connection) {
   panic("the stalled subscriber wasn't cut off")
 }
 
-fn main() {
-  server = broker.start()
+fn check_largest(edit feed: Connection, edit team: Connection) {
   var sockets = List<net.Conn>()
-  var feed = broker.connect(edit sockets)
-  var team = broker.connect(edit sockets), stalled = broker.connect(edit sockets)
+  var stalled = broker.connect(edit sockets)
   ask(edit team, "SUBSCRIBE lost loaded THEN NO unloaded WITHIN 1m", "OK 0")
   ask(edit stalled, "SUBSCRIBE all loaded", "OK 0")
 
@@ -52,6 +50,6 @@ fn main() {
   ask(edit feed, "CLOCK 81", "OK 81")
   ask(edit feed, "CLOCK 82", "OK 82")
   check_cut_off(edit stalled)
-
-  broker.stop(server)
 }
+
+fn main() { broker.with_server(check_largest) }

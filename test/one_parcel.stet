@@ -1,6 +1,6 @@
 // Partial matches expire about as quickly when as many as possible share each parcel id as when
 // each has its own.
-import net
+import server/listener { Connection }
 import ./broker { ask }
 
 const max_partials = 100_000
@@ -12,11 +12,16 @@ const pattern = "loaded truck=$t THEN departed truck=$t WITHIN 1m THEN unloaded 
 
 fn crowded_parcel(id: Int) -> Text { "NOREAD{id % crowd_count}" }
 
-// A crowd's partial matches expire in the order of their trucks, since those depart in turn.
 fn time_to_expire(parcel: fn(Int) -> Text, truck: fn(Int) -> Int) -> Duration {
-  server = broker.start()
-  var sockets = List<net.Conn>()
-  var client = broker.connect(edit sockets)
+  broker.with_server((edit client, edit _other) => load_and_expire(edit client, parcel, truck))
+}
+
+// A crowd's partial matches expire in the order of their trucks, since those depart in turn.
+fn load_and_expire(
+  edit client: Connection,
+  parcel: fn(Int) -> Text,
+  truck: fn(Int) -> Int,
+) -> Duration {
   for i in 0..subscription_count { ask(edit client, "SUBSCRIBE s{i} {pattern}", "OK 0") }
 
   broker.publish(
@@ -45,7 +50,6 @@ fn time_to_expire(parcel: fn(Int) -> Text, truck: fn(Int) -> Int) -> Duration {
 
   for i in 0..subscription_count { ask(edit client, "UNSUBSCRIBE s{i}", "OK 0") }
 
-  broker.stop(server)
   elapsed
 }
 

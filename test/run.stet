@@ -1,31 +1,17 @@
 // A short check of the built server on real sockets: a hundred scanners publish, and then it stops.
-// The program's path is in PROGRAM, and a free port is in PORT.
-import exec
 import net
-import settings
-import unix
+import server/listener { Connection }
+import ./broker
 
 fn main() {
-  program = Env.get("PROGRAM") else panic("PROGRAM isn't set")
-  port = settings.port("PORT") else panic("PORT isn't set")
-  command = exec.any_program(program, ["--listen", "127.0.0.1:{port}"])
-  :started(server) = exec.start(command, exec.Start { output: :pipe, error: :inherit })
-    else panic("the server didn't start")
-  if Exec.stream(server, :output)?.next() is none { panic("the server didn't start") }
-
-  var clients = List<net.Conn>(), ids = List<Int>()
-  for _ in 0..100 { clients.push(net.connect("127.0.0.1", port)) }
-  for i, client in clients { client.add("EVENT 5 P{i} loaded\n".bytes) }
-  for client in clients {
-    reply = (client.next() else []).utf8_lossy()
-    ids.push(reply.trim().trim_prefix("OK ").to_int() else panic("no id"))
+  server = broker.start()
+  var sockets = List<net.Conn>(), clients = List<Connection>(), ids = List<Int>()
+  for _ in 0..100 { clients.push(broker.connect(edit sockets)) }
+  for i, edit client in clients { broker.send_now(edit client, "EVENT 5 P{i} loaded") }
+  for edit client in clients {
+    ids.push(broker.next_line(edit client).trim_prefix("OK ").to_int() else panic("no id"))
   }
 
   if ids.sorted() != List.filled_by(100, i => i + 1) { panic("wrong ids") }
-
-  // On Windows, :term is a kill.
-  stopped = exec.stop(server, :term, 10s)
-  if stopped is not :exited(0) and Process.system() is not :windows {
-    panic("the server didn't stop cleanly")
-  }
+  broker.stop(server)
 }

@@ -1,6 +1,6 @@
 // A scanner reports every unreadable label as NOREAD, and none of those scans ends another's
 // partial match.
-import net
+import server/listener { Connection }
 import ./broker { ask, expect_line }
 
 const scan_count = 50_000
@@ -8,10 +8,7 @@ const max_per_parcel = 100
 
 fn scan(id: Int) -> Text { "10 NOREAD arrived depot={id}" }
 
-fn main() {
-  server = broker.start()
-  var sockets = List<net.Conn>()
-  var client = broker.connect(edit sockets)
+fn check_unreadable(edit client: Connection) {
   ask(edit client, "SUBSCRIBE loop arrived depot=$d THEN arrived depot=$d WITHIN 7d", "OK 0")
   broker.publish(edit client, 1, scan_count, scan)
 
@@ -27,5 +24,8 @@ fn main() {
   if elapsed > 5s { panic("it took {elapsed}") }
 
   ask(edit client, "UNSUBSCRIBE loop", "OK {max_per_parcel}")
-  broker.stop(server)
+}
+
+fn main() {
+  broker.with_server((edit client, edit _other) => check_unreadable(edit client))
 }

@@ -73,11 +73,8 @@ fn check_random_feed(seed: Int, edit feed: Connection, edit team: Connection) {
 
 fn main() {
   for seed in 0..20 {
-    broker.with_memory(
-      "2G",
-      (edit feed, edit team) => check_random_feed(seed, edit feed, edit team),
-    )
+    broker.with_server((edit feed, edit team) => check_random_feed(seed, edit feed, edit team))
   }
 
-  for _ in 0..5 { broker.with_memory("2G", check_most_partials) }
+  for _ in 0..5 { broker.with_server(check_most_partials) }
 }
