@@ -189,7 +189,7 @@ pub fn Model.sync(edit self, connection: Str) -> (Text, Text) {
 // Ends the connection's subscriptions, which shows how many partial matches each had.
 pub fn Model.leave(edit self, connection: Str) -> (Text, Text) {
   var lines = "", replies = @take_news(connection)
-  for name in ["r", "s", "t"] {
+  for name in ["k", "l", "r", "s", "t"] {
     lines.add("UNSUBSCRIBE {name}\n")
     replies.add("{@unsubscribe(connection, name)}\n")
   }
