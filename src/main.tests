@@ -19,6 +19,17 @@ fn send(connection: Str, text: Str) -> Text {
 
 fn receive(connection: Str) -> Text { send(connection, "") }
 
+// Asks for the parcels that aren't unloaded within two hours of being loaded.
+fn lost_command(verb: Str = "SUBSCRIBE", limit: Int? = none) -> Text {
+  limit_words = if limit is some(count) { "LIMIT {count} " } else { "" }
+  "{verb} lost {limit_words}loaded THEN NO unloaded WITHIN 2h\n"
+}
+
+// Sends that while the clock is 0.
+fn begin_lost(connection: Str, verb: Str = "SUBSCRIBE", limit: Int? = none) {
+  expect send(connection, lost_command(verb, limit)) == "OK 0\n"
+}
+
 test "each event gets an id, and a repeat gets the same one" {
   with_server(() => {
     expect send("a", "EVENT 5 P1 loaded a=1 b=2\nEVENT 5 P2 loaded\r\n") == "OK 1\nOK 2\n"
@@ -231,33 +242,32 @@ test "a step never reconsiders" {
 
 // ## Missing steps
 
-const subscribe_to_lost = "SUBSCRIBE lost loaded THEN NO unloaded WITHIN 1m\n"
-const p1_is_lost = "MATCH lost P1 2\nSEEN 1 10 P1 loaded\nMISSING unloaded 70\n"
+const p1_is_lost = "MATCH lost P1 2\nSEEN 1 10 P1 loaded\nMISSING unloaded 7210\n"
 
 test "a step goes missing by the feed's clock, and is reported once" {
   with_server(() => {
-    _ = send("team", subscribe_to_lost)
-    _ = send("feed", "EVENT 10 P1 loaded\nEVENT 10 P2 loaded\nEVENT 10 P1 loaded\nCLOCK 70\n")
-    wait(2m)
-    expect send("team", "SYNC\n") == "OK 70\n"
+    begin_lost("team")
+    _ = send("feed", "EVENT 10 P1 loaded\nEVENT 10 P2 loaded\nEVENT 10 P1 loaded\nCLOCK 7210\n")
+    wait(4h)
+    expect send("team", "SYNC\n") == "OK 7210\n"
 
-    expect send("dock", "EVENT 70 P2 unloaded\nCLOCK 71\n") == "OK 3\nOK 71\n"
+    expect send("dock", "EVENT 7210 P2 unloaded\nCLOCK 7211\n") == "OK 3\nOK 7211\n"
     expect receive("team") == p1_is_lost
-    expect send("team", "CLOCK 71\nCLOCK 9999\nSYNC\n") == "OK 71\nOK 9999\nOK 9999\n"
+    expect send("team", "CLOCK 7211\nCLOCK 9999\nSYNC\n") == "OK 7211\nOK 9999\nOK 9999\n"
   })
 }
 
 test "when a scan races with the clock, its parcel is lost exactly if the scan was refused" {
   with_server(() => {
-    for team in ["a", "b"] { _ = send(team, subscribe_to_lost) }
+    for team in ["a", "b"] { begin_lost(team) }
 
     _ = send("feed", "EVENT 10 P1 loaded\n")
-    lines = ["EVENT 70 P1 unloaded\n", "CLOCK 71\n", "CLOCK 71\n", "EVENT 10 P1 loaded\n"]
+    lines = ["EVENT 7210 P1 unloaded\n", "CLOCK 7211\n", "CLOCK 7211\n", "EVENT 10 P1 loaded\n"]
     replies = simulate(only: [], () => tasks.map_index(4, i => send("scanner-{i}", lines[i])))
 
-    expect replies[0] == "OK 2\n" or replies[0] == "ERR late 71\n"
+    expect replies[0] == "OK 2\n" or replies[0] == "ERR late 7211\n"
     news = if replies[0] == "OK 2\n" { "" } else { p1_is_lost }
-    for team in ["a", "b"] { expect send(team, "SYNC\n") == "{news}OK 71\n" }
+    for team in ["a", "b"] { expect send(team, "SYNC\n") == "{news}OK 7211\n" }
   })
 }
 
@@ -282,7 +292,7 @@ test "no time is too far ahead while the clock is 0, and a repeat of it still ge
 
 test "a CLOCK with a digit too many loses no parcel" {
   with_server(() => {
-    _ = send("a", "CLOCK 1800000000\nSUBSCRIBE lost loaded THEN NO unloaded WITHIN 2h\n")
+    _ = send("a", "CLOCK 1800000000\n{lost_command()}")
     expect send("a", "EVENT 1800000000 P1 loaded\nCLOCK 18000000000\n")
       == "OK 1\nERR ahead 1800000000\n"
     expect send("a", "EVENT 1800000600 P1 unloaded\nCLOCK 1800008000\nSYNC\n")
@@ -294,9 +304,9 @@ test "a CLOCK with a digit too many loses no parcel" {
 
 test "a subscriber at its limit is told of each one that's abandoned, and others are unaffected" {
   with_server(() => {
-    _ = send("small", "SUBSCRIBE lost LIMIT 1 loaded THEN NO unloaded WITHIN 1m\n")
-    _ = send("large", subscribe_to_lost)
-    _ = send("feed", "EVENT 10 P1 loaded\nEVENT 20 P2 loaded\nEVENT 30 P3 loaded\nCLOCK 71\n")
+    begin_lost("small", limit: 1)
+    begin_lost("large")
+    _ = send("feed", "EVENT 10 P1 loaded\nEVENT 20 P2 loaded\nEVENT 30 P3 loaded\nCLOCK 7211\n")
     expect receive("small")
       == "ABANDONED lost 1 2 20 P2 loaded\nABANDONED lost 2 3 30 P3 loaded\n{p1_is_lost}"
     expect send("large", "UNSUBSCRIBE lost\n") == "{p1_is_lost}OK 2\n"
@@ -417,20 +427,20 @@ fn every_fiftieth(from: Int, to: Int) -> Text {
 
 test "a subscriber who stops reading holds up nobody, and later gets every match" {
   with_server(() => {
-    for team in ["stalled", "reading"] { _ = send(team, subscribe_to_lost) }
+    for team in ["stalled", "reading"] { begin_lost(team) }
 
     // There are more events than one batch holds, and more news than a socket does.
     var lines = "", news = ""
     for id in 1..=2500 {
       lines.add("EVENT 10 P{id} loaded\n")
-      news.add("MATCH lost P{id} 2\nSEEN {id} 10 P{id} loaded\nMISSING unloaded 70\n")
+      news.add("MATCH lost P{id} 2\nSEEN {id} 10 P{id} loaded\nMISSING unloaded 7210\n")
     }
 
-    expect send("feed", "{lines}CLOCK 71\n").ends_with("OK 2500\nOK 71\n")
+    expect send("feed", "{lines}CLOCK 7211\n").ends_with("OK 2500\nOK 7211\n")
     expect receive("reading") == news
-    expect send("feed", "EVENT 80 Q loaded\nCLOCK 141\n") == "OK 2501\nOK 141\n"
+    expect send("feed", "EVENT 7220 Q loaded\nCLOCK 14421\n") == "OK 2501\nOK 14421\n"
 
-    more = "MATCH lost Q 2\nSEEN 2501 80 Q loaded\nMISSING unloaded 140\n"
+    more = "MATCH lost Q 2\nSEEN 2501 7220 Q loaded\nMISSING unloaded 14420\n"
     expect receive("reading") == more
     expect receive("stalled") == news + more
   })
@@ -527,7 +537,8 @@ test "a subscriber who gives way for its unread events gets whole matches, and t
   })
 }
 
-fn subscribe_to_keep(connection: Str, kind: Str, name: Str = "s") {
+// The subscription has a partial match for each event of this kind, for two hours.
+fn await_unloading(connection: Str, kind: Str, name: Str = "s") {
   expect send(connection, "SUBSCRIBE {name} {kind} THEN NO unloaded WITHIN 2h\n") == "OK 0\n"
 }
 
@@ -543,9 +554,9 @@ fn run_short_after(kinds: [Str]) {
 
 test "the connection that keeps the most gives way, and a shared event counts once" {
   with_server(() => {
-    for name in ["r", "s", "t", "u"] { subscribe_to_keep("small", "weighed", name) }
+    for name in ["r", "s", "t", "u"] { await_unloading("small", "weighed", name) }
 
-    subscribe_to_keep("large", "loaded")
+    await_unloading("large", "loaded")
     run_short_after(["weighed", "loaded", "loaded"])
     expect send("feed", "CLOCK 0\nCLOCK 9999999\n") == "ERR late 1\nERR ahead 1\n"
     expect receive("large") == ""
@@ -560,9 +571,9 @@ test "the connection that keeps the most gives way, and a shared event counts on
 
 test "a subscription that has ended doesn't count, and a CLOCK can end its own connection" {
   with_server(() => {
-    subscribe_to_keep("a", "damaged")
-    subscribe_to_keep("a", "loaded", "t")
-    subscribe_to_keep("b", "weighed")
+    await_unloading("a", "damaged")
+    await_unloading("a", "loaded", "t")
+    await_unloading("b", "weighed")
     run_short_after(["weighed", "loaded", "loaded"])
     expect send("a", "UNSUBSCRIBE t\n") == "OK 2\n"
     expect send("b", "CLOCK 2\nSYNC\n") == "OK 2\nBYE memory\n"
@@ -573,8 +584,8 @@ test "a subscription that has ended doesn't count, and a CLOCK can end its own c
 test "a subscriber who is stuck in a write is reset by the next CLOCK, before another is ended" {
   (lines, news) = loadings(2500, time: 0)
   with_server(() => {
-    subscribe_to_keep("stalled", "loaded")
-    subscribe_to_keep("small", "weighed")
+    await_unloading("stalled", "loaded")
+    await_unloading("small", "weighed")
     _ = send("stalled", "SUBSCRIBE all loaded\n")
     _ = send("feed", lines)
     run_short_after(["weighed"])
@@ -591,8 +602,8 @@ test "a subscriber who is stuck in a write is reset by the next CLOCK, before an
 
 test "a subscriber is told why it gave way, however many CLOCKs come at once" {
   with_server(() => {
-    subscribe_to_keep("large", "loaded")
-    subscribe_to_keep("empty", "damaged")
+    await_unloading("large", "loaded")
+    await_unloading("empty", "damaged")
     run_short_after(["loaded"])
     replies = simulate(only: [], () => tasks.map_index(3, i => send("{i}", "CLOCK 2\nCLOCK 2\n")))
     expect replies.all(reply => reply == "OK 2\nOK 2\n")
@@ -603,18 +614,16 @@ test "a subscriber is told why it gave way, however many CLOCKs come at once" {
 
 // ## Kept subscriptions
 
-const keep_lost = "KEEP lost loaded THEN NO unloaded WITHIN 2h\n"
-
 test "a kept subscription's notices are numbered, and come before a later reply" {
   with_server(() => {
     _ = send("feed", "EVENT 1 P1 loaded\nEVENT 2 P2 loaded\nEVENT 3 P3 loaded\nCLOCK 2\n")
-    expect send("a", "KEEP all loaded\n{keep_lost}CLOCK 3\nSYNC\n")
+    expect send("a", "KEEP all loaded\n{lost_command("KEEP")}CLOCK 3\nSYNC\n")
       == "OK 2\nOK 2\nOK 3\nNOTICE all 1\nMATCH all P2 1\nSEEN 2 2 P2 loaded\nOK 3\n"
 
     wait(5m)
     _ = send("clock", "CLOCK 4\n")
     expect receive("a") == "NOTICE all 2\nMATCH all P3 1\nSEEN 3 3 P3 loaded\n"
-    expect send("a", "UNSUBSCRIBE lost\nKEPT\n{keep_lost}") == "OK 2\nOK all\nOK 4\n"
+    expect send("a", "UNSUBSCRIBE lost\nKEPT\n{lost_command("KEEP")}") == "OK 2\nOK all\nOK 4\n"
 
     since = checkpoint()
     send_sigterm()
@@ -655,7 +664,7 @@ test "a kept subscription goes on matching while nobody is attached" {
   first = "NOTICE lost 1\nMATCH lost P1 2\nSEEN 1 10 P1 loaded\nMISSING unloaded 7210\n"
   second = "NOTICE lost 2\nMATCH lost P3 2\nSEEN 4 50 P3 loaded\nMISSING unloaded 7250\n"
   with_server(() => {
-    expect send("a", keep_lost) == "OK 0\n"
+    begin_lost("a", "KEEP")
     _ = send("feed", "EVENT 10 P1 loaded\nEVENT 20 P2 loaded\nCLOCK 30\n")
     close("a")
     _ = send("feed", "EVENT 40 P2 unloaded\nEVENT 50 P3 loaded\nCLOCK 8000\n")
@@ -690,7 +699,7 @@ test "the latest RESUME wins, and the old connection's other subscriptions carry
 
 test "the total of abandoned partial matches goes on across connections" {
   with_server(() => {
-    _ = send("a", "KEEP lost LIMIT 1 loaded THEN NO unloaded WITHIN 2h\n")
+    begin_lost("a", "KEEP", limit: 1)
     _ = send("feed", "EVENT 1 P1 loaded\nEVENT 2 P2 loaded\nCLOCK 3\n")
     expect receive("a") == "NOTICE lost 1\nABANDONED lost 1 2 2 P2 loaded\n"
     close("a")
@@ -726,7 +735,7 @@ test "a refused RESUME detaches nobody, and gets the first reason that applies" 
 
 test "a connection that's left with no subscription is closed for silence" {
   with_server(() => {
-    _ = send("a", keep_lost)
+    begin_lost("a", "KEEP")
     _ = send("b", "RESUME lost 0\n")
     wait(61s)
     expect receive("a") == "DETACHED lost\nBYE idle\n" and receive("b") == ""
@@ -811,8 +820,8 @@ test "the broker agrees with the model when kept subscriptions move among connec
 
 test "a kept subscription and its connection give way separately, the largest first" {
   with_server(() => {
-    _ = send("a", "KEEP hurt damaged\n{keep_lost}KEEP empty sorted\n")
-    subscribe_to_keep("a", "weighed")
+    _ = send("a", "KEEP hurt damaged\n{lost_command("KEEP")}KEEP empty sorted\n")
+    await_unloading("a", "weighed")
     run_short_after(["damaged", "damaged", "damaged", "loaded", "loaded", "weighed"])
     expect receive("a").count("NOTICE hurt") == 3
 
@@ -828,8 +837,8 @@ test "a kept subscription and its connection give way separately, the largest fi
 
 test "what's been acknowledged or unsubscribed doesn't count toward giving way" {
   with_server(() => {
-    _ = send("a", "KEEP all loaded\n{keep_lost}")
-    subscribe_to_keep("b", "weighed")
+    _ = send("a", "KEEP all loaded\n{lost_command("KEEP")}")
+    await_unloading("b", "weighed")
     run_short_after(["loaded", "loaded", "weighed"])
     _ = receive("a")
     expect send("a", "ACK all 2\nUNSUBSCRIBE lost\nCLOCK 2\n") == "OK 2\nOK 2\nOK 2\n"
@@ -1047,7 +1056,7 @@ test "a connection that reads none of its stored notices for a minute is reset" 
 test "a waiting UNSUBSCRIBE sends no match that it counts, and costs nothing if it's overtaken" {
   is_overtaken = each(false, true)
   with_server(() => {
-    _ = send("team", keep_lost)
+    begin_lost("team", "KEEP")
     stall_after_forty("KEEP")
 
     // The second write reads just enough for the first to have its turn.
@@ -1067,17 +1076,12 @@ test "a waiting UNSUBSCRIBE sends no match that it counts, and costs nothing if 
 
 // ## Changing a limit
 
-fn begin_lost(connection: Str, limit: Int, verb: Str = "SUBSCRIBE") {
-  expect send(connection, "{verb} lost LIMIT {limit} loaded THEN NO unloaded WITHIN 2h\n")
-    == "OK 0\n"
-}
-
 const load_two = "EVENT 1 P1 loaded\nEVENT 2 P2 loaded\nCLOCK 3\n"
 const p2_is_abandoned = "ABANDONED lost 1 2 2 P2 loaded\n"
 
 test "a subscription has its partial matches and its total under a new limit" {
   with_server(() => {
-    begin_lost("a", 1)
+    begin_lost("a", limit: 1)
     _ = send("feed", load_two)
     expect send("a", "LIMIT lost 2\n") == "{p2_is_abandoned}OK 3\n"
     _ = send("feed", "EVENT 3 P3 loaded\nEVENT 4 P4 loaded\nCLOCK 8000\n")
@@ -1096,7 +1100,7 @@ test "a subscription has its partial matches and its total under a new limit" {
 
 test "a new limit covers the events that are held, and no other connection's subscription" {
   with_server(() => {
-    for team in ["a", "b"] { begin_lost(team, 1) }
+    for team in ["a", "b"] { begin_lost(team, limit: 1) }
 
     _ = send("feed", "EVENT 1 P1 loaded\nEVENT 5 P2 loaded\nCLOCK 5\n")
     expect send("a", "LIMIT lost 100000\nLIMIT lost 100000\n") == "OK 5\nOK 5\n"
@@ -1108,7 +1112,7 @@ test "a new limit covers the events that are held, and no other connection's sub
 
 test "a limit can be lowered, and a partial match that ends makes room under it" {
   with_server(() => {
-    _ = send("a", "SUBSCRIBE lost loaded THEN NO unloaded WITHIN 2h\n")
+    begin_lost("a")
     _ = send("feed", "EVENT 1 P1 loaded\nCLOCK 2\n")
     expect send("a", "LIMIT lost 2\n") == "OK 2\n"
     _ = send("feed", "EVENT 2 P2 loaded\nEVENT 3 P3 loaded\nEVENT 4 P1 unloaded\n")
@@ -1119,7 +1123,7 @@ test "a limit can be lowered, and a partial match that ends makes room under it"
 
 test "a limit is refused while there are more partial matches than that" {
   with_server(() => {
-    begin_lost("a", 5, each("SUBSCRIBE", "KEEP"))
+    begin_lost("a", each("SUBSCRIBE", "KEEP"), limit: 5)
     _ = send("feed", load_two)
     expect send("a", "LIMIT lost 1\n") == "ERR too-low 2\n"
     _ = send("feed", "EVENT 3 P3 loaded\nEVENT 4 P1 unloaded\nCLOCK 4\n")
@@ -1131,7 +1135,7 @@ test "a limit is refused while there are more partial matches than that" {
 
 test "a refused LIMIT changes nothing, and gets the first reason that applies" {
   with_server(() => {
-    begin_lost("a", 1)
+    begin_lost("a", limit: 1)
     for words in ["", " lost", " lost 2 3"] {
       expect send("a", "LIMIT{words}\n") == "ERR syntax LIMIT takes a name and a limit\n"
     }
@@ -1149,7 +1153,7 @@ test "a refused LIMIT changes nothing, and gets the first reason that applies" {
 
 test "a higher limit leaves the most for one parcel as it was" {
   with_server(() => {
-    begin_lost("a", 50)
+    begin_lost("a", limit: 50)
     expect send("a", "LIMIT lost 500\n") == "OK 0\n"
     _ = send("feed", List.filled_by(101, i => "EVENT {i + 1} P1 loaded\n").join("") + "CLOCK 102\n")
     expect send("a", "UNSUBSCRIBE lost\n") == "ABANDONED lost 1 101 101 P1 loaded\nOK 100\n"
@@ -1158,7 +1162,7 @@ test "a higher limit leaves the most for one parcel as it was" {
 
 test "a kept subscription has its stored notices and its new limit wherever it's resumed" {
   with_server(() => {
-    begin_lost("a", 1, "KEEP")
+    begin_lost("a", "KEEP", limit: 1)
     _ = send("feed", load_two)
     expect send("b", "LIMIT lost 9\n") == "ERR unknown-name\n"
     expect send("a", "LIMIT lost 2\n") == "NOTICE lost 1\n{p2_is_abandoned}OK 3\n"
@@ -1177,7 +1181,7 @@ test "a kept subscription has its stored notices and its new limit wherever it's
 
 test "a kept subscription that has ended takes any limit, and stays ended" {
   with_server(() => {
-    _ = send("a", keep_lost)
+    begin_lost("a", "KEEP")
     run_short_after(["loaded", "loaded"])
     _ = send("feed", "CLOCK 2\n")
     runtime.simulate_memory_shortage(false)
@@ -1209,7 +1213,7 @@ test "a limit that races with the clock applies from just the time in its reply"
   set_time_limit(120s)
   verb = each("SUBSCRIBE", "KEEP")
   with_server(() => {
-    begin_lost("0", 1, verb)
+    begin_lost("0", verb, limit: 1)
     lines = ["LIMIT lost 100000\n", steady_loadings(12)]
     replies = simulate(only: [], () => tasks.map_index(2, i => send("{i}", lines[i])))
     received = replies[0] + send("0", "SYNC\n")
@@ -1221,7 +1225,7 @@ test "a limit that races with the clock applies from just the time in its reply"
 test "a limit that races with a RESUME changes exactly if its reply says so" {
   set_time_limit(120s)
   with_server(() => {
-    begin_lost("0", 1, "KEEP")
+    begin_lost("0", "KEEP", limit: 1)
     _ = send("1", "SYNC\n")
     lines = ["LIMIT lost 2\n", "RESUME lost 0\n"]
     replies = simulate(only: [], () => tasks.map_index(2, i => send("{i}", lines[i])))
