@@ -1,13 +1,15 @@
 # Shipment sequence subscriptions
-A broker where subscribers ask for sequences of shipment events, including an expected step that never happens in time. Scanners publish over TCP, the broker tracks partial matches for each parcel on a clock that the feed advances, and each match comes with the events that prove it.
+This is a broker that tells a logistics team about parcels that were loaded and never unloaded, or that came back to the same depot. Scanners send it events over TCP, and subscribers describe the sequences that they want to hear of, which can end with a step that doesn't happen in time. Each match comes with the events that prove it.
+
+## Running it
+Build the broker, and start it:
 
     stet build
     tmp/main --listen 127.0.0.1:7000
 
 It keeps everything in memory, so nothing survives a restart. It has no sign-in, so listen only where the clients are trusted: anyone who can connect may publish, subscribe, move the clock, or resume and remove anyone's kept subscription.
 
-## An example
-This asks for parcels that were loaded and never unloaded, and for those that came back to a depot. One connection plays both subscriber and scanner here, in bash:
+Then run this in bash, in another terminal. It subscribes to lost parcels and to those that come back, and publishes three events, each with its time in seconds. Nothing is matched until `CLOCK` says that those times have passed.
 
     exec 3<>/dev/tcp/127.0.0.1/7000
     cat >&3 <<'END'
@@ -28,6 +30,21 @@ After an `OK` for each of the six commands, it prints:
     MATCH lost P1 2
     SEEN 1 100 P1 loaded truck=7
     MISSING unloaded 7300
+
+P2 arrived at oslo twice, and P1 wasn't unloaded by its deadline of 7300. These subscriptions end with their connection, but one that's made with `KEEP` in place of `SUBSCRIBE` stores its notices until you come back.
+
+## Before you copy `loop`
+That pattern is too simple for a real feed, in two ways. In a simulated week with 3% of scans doubled, it named 2,727 parcels falsely, and missed 1,908 of 4,817 returns at its limit.
+
+- **A double scan looks like a return.** Two scans of one arrival, seconds apart, are a match. Ask for a step between them, as in `arrived depot=$d THEN loaded WITHIN 1d THEN arrived depot=$d WITHIN 7d`.
+- **A delivered parcel takes up room until its deadline.** Each arrival starts a partial match that waits for seven days. A subscription can have 100,000 at most, and at its limit new ones are abandoned. Add `UNLESS delivered` after each `WITHIN`, so that a delivery frees the room.
+
+## How far to trust it
+The matching is proved for every pattern. A match never mixes parcels, a step is reported missing only after its deadline, no match is reported twice, and abandoned partial matches are counted exactly. It's also proved that the feed loses no event that it accepted, and releases each once, in order of time.
+
+Reading commands, writing replies and notices, resuming after a disconnection, recovering from a shortage of memory and staying prompt under load are only tested. [What's proved](#whats-proved) and the two sections after it have the full lists.
+
+That's all that you need to begin. The rest of this page is for reference.
 
 ## Commands
 A command is a line of words, in UTF-8, and gets one line in reply. Times are whole seconds, such as Unix times. Kinds, fields, variables and subscriptions are named with `a-z 0-9 _ - .`, and a parcel or a value is any word.
@@ -205,7 +222,7 @@ A connection whose own partial matches use up the process's memory may instead b
 
 **The server** has at most 100 kept subscriptions, and no two share a name. `UNSUBSCRIBE` removes one with its notices, and no other.
 
-The proofs don't cover the way from a command's line to the feed, a subscription or its store, or the way from a notice to the store or the socket. They don't limit time or memory, or rule out a panic. A panic would end one connection, or one kept subscription as if for memory, or the whole server if it came while the stored notices, the rota or the census were being changed. They assume the claims of Stet's libraries.
+The proofs don't cover the way from a command's line to the feed, a subscription or its store, or the way from a notice to the store or the socket. They don't limit time or memory, or rule out a panic. A panic would end one connection, or one kept subscription as if for memory, or the whole server if it came while shared state other than the feed, such as the stored notices, was being changed. They assume the claims of Stet's libraries.
 
 ## What's checked as it runs
 The feed and a connection are proved separately, since other connections act between one's calls to the feed. Two checks join them, and a failure of either would end the connection or the kept subscription:
@@ -226,12 +243,17 @@ The feed and a connection are proved separately, since other connections act bet
 - That only a subscriber who is too far behind is sent `BYE behind`, and that the scanners, the clock and a modest subscriber are served promptly while others are busy or have stopped reading.
 - The limits on sizes and memory, timeouts and shutdown.
 
-The tests compare the whole server with a plain model, on random patterns with up to two variables. There, several connections each have several subscriptions, which begin, change their limits and end while events are held, and kept ones move among connections that close. Other tests race scanners and subscribers against the clock. Scripts run the built program with the most events and partial matches that it allows, until it's short of memory, and with a connection that goes over its cap, which takes 2.3 GB. Others expire millions of partial matches at once, time those that share a parcel id, and fill a small server with random subscribers who never read. Kept subscriptions are run with the most notices, with connections that stall and break, and 100 at a time in a small server. Limits are changed while the clock moves, and while a kept subscription is partway through a move. A steady feed is timed beside crowds of up to 200 busy subscribers, a backlog of 489,000 notices is acknowledged behind other commands, and `UNSUBSCRIBE` races with the clock.
+The tests in src/scenes run the whole server on a simulated network. They race scanners and subscribers against the clock, and compare the server with a plain model on random patterns with up to two variables. The scripts in test/ run the built program at its limits, short of memory, and beside crowds of up to 200 busy subscribers. One of them takes 2.3 GB. To run everything:
+
+    stet prove --thorough
+    stet test --thorough --scripts
 
 ## The code
-- **main** starts the listener, **talk** runs each connection, **client** has its subscriptions, and **protocol** reads commands and writes notices. Its **link** does the reading and writing, and what it has read waits in an **inbox**.
+- **main** starts the listener, **talk** answers each connection's commands, and **protocol** reads commands and writes notices.
+- A **client** owns all of one connection's state. Its **channel** has the **link** to the socket, an **inbox** of commands that await replies, and its **attachments** to kept subscriptions.
 - **feed** is shared by all: the clock, the **held** events with the order of their **turns**, and a log of those that the clock has passed.
-- **subscriber** reads that log in its owner's task, and passes notices to one of the **outlets**. Each subscription has a **timeline**, which keeps events in order for its **matcher**. That has its **partials**, each of which is a trail, in **trails**. A **tally** measures what a connection's partial matches keep, and **peak** says when to give back their room.
-- The **registry** has the kept subscriptions. Each has a **keeper**, which is a task with a subscriber of its own, and an **outbox** of notices. A connection leaves its request for a new limit in the registry, for the keeper to answer. **room** says when memory is short, and the **census** what everyone keeps together.
+- **subscriber** reads that log in its owner's task, and passes notices to one of the **outlets**. Each subscription has a **timeline**, which keeps events in order for its **matcher**. That has its **partials**, each of which is a trail, in **trails**. A **tally** measures what a subscriber's partial matches keep, and **peak** says when to give back their room.
+- The **registry** has the kept subscriptions. Each has a **keeper**, which is a task with a subscriber of its own, and an **outbox** of notices. A `LIMIT` waits for the keeper through **limit_changes**, and an `UNSUBSCRIBE` through **leaving**.
+- **room** says when memory is short and who gives way, and the **census** estimates what everyone keeps together.
 - The **rota** shares out the subscribers' turns.
 - **events**, **patterns**, **pattern_parser** and **syntax** have the data and how it's written.
