@@ -103,9 +103,10 @@ pub fn Channel.wait_for_news(
 // ## Writing
 
 // Answers the first input in the inbox.
-pub fn Channel.reply(edit self, line: Str) {
+pub fn Channel.reply(edit self, take line: Text) {
   @inbox.remove_first()
-  @send("{line}\n")
+  line.push('\n')
+  @send(line)
 }
 
 // The text is only held back while there's more to answer.

@@ -9,7 +9,7 @@ import ./inbox { Input }
 import ./keeper
 import ./limit_changes { LimitChanges }
 import ./link { Farewell }
-import ./protocol { Command, Request }
+import ./protocol { Request }
 import ./registry { Attachment, Job, Kept }
 import ./rota
 import ./subscriber { Subscriber, SubscriptionError, current_mark }
@@ -57,16 +57,19 @@ fn Client.let_others_run(self) {
 // What has to be answered next. It stays the first until `reply` is called.
 pub fn Client.first_input(self) -> Input? { @channel.inbox.first() }
 
-// Returns the first input if it's an ACK that can be answered without sending any news.
-pub fn Client.prompt_ack(self) -> Command? {
+// Carries out the first input if it's an ACK of what's been sent, and returns its number. If those
+// waited for the news, a steady backlog would end up as too many unacknowledged.
+pub fn Client.acknowledge_promptly(edit self) -> Int? {
   (name, number) = try @channel.inbox.first_ack()
-  if @channel.attachments.has_sent(name, number) { :acknowledge(name, number) } else { none }
+  if not @channel.attachments.has_sent(name, number) { return none }
+  @channel.acknowledge(name, number)
+  number
 }
 
 // Call this during long work, so that the client's ACKs don't wait for it.
 pub fn Client.read_ahead(edit self) { @channel.read_ahead() }
 
-pub fn Client.reply(edit self, line: Str) { @channel.reply(line) }
+pub fn Client.reply(edit self, take line: Text) { @channel.reply(line) }
 
 // ## Commands
 // The clock may have moved while a line was arriving, and a reply comes after all earlier news. So
@@ -107,10 +110,8 @@ pub fn Client.resume(edit self, name: Str, number: Int) {
   @channel.attach(name, Kept.resume(name, number, objection), number)
 }
 
-// If an ACK of what's been sent waited for the news, a steady backlog would end up as too many
-// unacknowledged.
 pub fn Client.acknowledge(edit self, name: Str, number: Int) {
-  if not @channel.attachments.has_sent(name, number) { @catch_up() }
+  @catch_up()
   @channel.acknowledge(name, number)
 }
 

@@ -58,8 +58,8 @@ pub fn Inbox.first(self) -> Input? {
   }
 }
 
-pub fn Inbox.first_ack(self) -> (Str, Int)? {
-  if @items.first() is some(:acks(run)) { (run.name[..], run.first) } else { none }
+pub fn Inbox.first_ack(self) -> (Text, Int)? {
+  if @items.first() is some(:acks(run)) { (run.name, run.first) } else { none }
 }
 
 pub fn Inbox.remove_first(edit self) {

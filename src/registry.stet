@@ -206,8 +206,8 @@ pub data Sent {
 
 // Returns none if the subscription has been resumed elsewhere.
 fn Registry.sent(self, attachment: Attachment) -> Sent? {
-  if not @is_attached(attachment) { return none }
-  row = @rows[attachment.id]
+  row = try @rows.get(attachment.id)
+  if row.resume_count != attachment.resume_count { return none }
   has_more = row.next_entry() is not none
   Sent { here: row.outbox.position, ever: row.outbox.ever_sent, has_more }
 }

@@ -63,8 +63,18 @@ fn converse(edit client: Client) -> Farewell {
 
 // All the ACKs that have arrived are answered before more notices are sent.
 fn answer_prompt_acks(edit client: Client) {
-  while client.prompt_ack() is some(ack) {
-    answer(ack, edit client)
+  loop {
+    reply = {
+      number = client.acknowledge_promptly() else return
+      "OK {number}"
+    } catch error {
+      match error {
+        BadNumber(bad) => bad_number_text(bad)
+        SubscriptionError(_) => panic("it was found to be attached")
+      }
+    }
+
+    client.reply(reply)
     client.check_for_input()
   }
 }
@@ -74,7 +84,7 @@ fn answer(command: Command, edit client: Client) {
     client.reply(match error {
       Refusal(refusal) => refusal_text(refusal)
       SubscriptionError(reason) => "ERR {reason.name.replace("_", "-")}"
-      BadNumber(bad) => "ERR number {bad.acknowledged}"
+      BadNumber(bad) => bad_number_text(bad)
       LimitTooLow(low) => "ERR too-low {low.partial_count}"
       Cutoff(reason) => fail reason
       listener.EndReason(reason) => fail reason
@@ -145,6 +155,8 @@ fn release_events(edit client: Client) {
     _ = tasks.yield_now()
   }
 }
+
+fn bad_number_text(bad: BadNumber) -> Text { "ERR number {bad.acknowledged}" }
 
 fn refusal_text(refusal: Refusal) -> Text {
   match refusal {
