@@ -20,11 +20,15 @@ pub const slow_start = "a" + List.filled_by(31, i => " f{i.zero_pad(2)}=1").join
 
 // ## The server
 
-fn port() -> net.Port { settings.port("PORT") else panic("PORT isn't set") }
+// Servers that run at the same time each need an offset of their own.
+fn port(offset: Int) -> net.Port {
+  first = settings.port("PORT") else panic("PORT isn't set")
+  net.Port.of(first.number() + offset) else panic("PORT is too high")
+}
 
-pub fn start(variables: List<exec.EnvVar> = []) -> exec.Child {
+pub fn start(variables: List<exec.EnvVar> = [], port_offset: Int = 0) -> exec.Child {
   program = Env.get("PROGRAM") else panic("PROGRAM isn't set")
-  command = exec.any_program(program, ["--listen", "127.0.0.1:{port()}"])
+  command = exec.any_program(program, ["--listen", "127.0.0.1:{port(port_offset)}"])
   :started(server) = exec.start(command, exec.Start {
     output: :pipe,
     error: :inherit,
@@ -64,8 +68,8 @@ fn run_check<T, E>(
 // ## Lines
 
 // The connection stays open for as long as its socket is in `sockets`.
-pub fn connect(edit sockets: List<net.Conn>) -> Connection {
-  sockets.push(net.connect("127.0.0.1", port()))
+pub fn connect(edit sockets: List<net.Conn>, port_offset: Int = 0) -> Connection {
+  sockets.push(net.connect("127.0.0.1", port(port_offset)))
   listener.wrap_outgoing(sockets[sockets.size - 1].id(), 60s)
 }
 
