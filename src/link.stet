@@ -18,6 +18,7 @@ pub type Farewell = goodbye(reason: Text) | ended(EndReason)
 
 pub type Link {
   connection: Connection,
+  max_stall: Duration,  // how long output may wait for a client that reads nothing
   has_peer_closed: Bool = false,
   unsent: Text = "",
   written: Size = 0,                      // how much of `unsent` the socket has taken
@@ -26,9 +27,9 @@ pub type Link {
 
 // An outlet has to own what it writes to. So this takes the connection, and leaves a stand-in until
 // `close` gives it back.
-pub fn Link.new(edit connection: Connection) -> Link {
+pub fn Link.new(edit connection: Connection, max_stall: Duration = write_timeout) -> Link {
   stand_in = listener.wrap_outgoing(connection.socket, forever)
-  Link { connection: replace(edit connection, stand_in) }
+  Link { connection: replace(edit connection, stand_in), max_stall }
 }
 
 pub fn Link.close(take self, farewell: Farewell, edit connection: Connection) {
@@ -97,7 +98,7 @@ pub fn Link.write_some(edit self) -> Bool {
 // Returns when the socket may have room, or with `or_read`, sooner if input arrives.
 pub fn Link.wait_to_write(edit self, or_read: Bool) {
   (socket, now) = (@connection.socket, Clock.monotonic())
-  deadline = @write_deadline else (now + write_timeout)
+  deadline = @write_deadline else (now + @max_stall)
   @write_deadline = deadline
   if deadline <= now or not tasks.may_wait() { fail EndReason.aborted }
 

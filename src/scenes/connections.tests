@@ -114,6 +114,20 @@ test "a connection that reads none of its stored notices for a minute is reset" 
   })
 }
 
+test "short pauses don't add up, however long a subscriber has had nothing to read" {
+  (verb, gap) = (each("SUBSCRIBE", "KEEP"), each(0s, 5m))
+  with_server(() => {
+    _ = send("team", "{verb} all loaded\n")
+    for time in 1..=3 {
+      _ = send("feed{time}", "{loadings(2500, time).0}CLOCK {time + 1}\n")
+      wait(55s)
+      reply = send("team", "SYNC\n")
+      expect reply.count("MATCH") == 2500 and reply.ends_with("OK {time + 1}\n")
+      wait(gap)
+    }
+  })
+}
+
 test "a shutdown doesn't wait for an idle client" {
   with_server(() => {
     expect send("a", "EVENT 5 P1 loaded\n") == "OK 1\n"
