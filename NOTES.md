@@ -1,5 +1,9 @@
 # Notes
 
+## Open questions
+- **Is it right that a very slow reader is reset?** The server only learns of reading when the client's system makes room, which on loopback is after each 110 to 130 KB. Until then, a slow reader looks just like a hung one. So resetting a hung one after a minute also resets one that reads less than about 2,000 bytes a second. The minute was put first.
+- **Should output that fits in the systems' buffers count as waiting?** It doesn't, so a hung subscriber with less than about 400 KB unread stays connected until more is due.
+
 ## Rules that must always hold
 1. The events sent with a match prove it: they're all of one parcel, they fit my steps in order and in time, their fields agree, and nothing that I forbade came between them.
 2. I'm told that a step is missing only after its deadline has passed.
@@ -13,6 +17,8 @@
 10. A new limit applies from exactly the time in the reply, for a kept subscription as for an ordinary one, and never costs me a partial match or a stored notice that I already have.
 11. Asking for something else while I read and acknowledge a backlog never costs me my subscription or my connection, with two exceptions. A second `RESUME` of the same name waits for the stored notices, and the `ACK`s behind it wait too. So do `ACK`s that are behind more than 128 other commands. Near 500,000 stored notices, either can end the subscription as `unacked`.
 12. When I unsubscribe, each partial match is either reported or counted, exactly once.
+13. If I read nothing for a minute while output is waiting, my connection is reset then, whatever subscriptions I have and whatever I send.
+14. A shorter pause, or reading slowly but steadily, doesn't get me reset, so long as my system reports some reading in each minute.
 
 ## Other rules
 ### Events and patterns
@@ -28,7 +34,8 @@
 - A blank line, an unknown verb, invalid UTF-8, a control character (even a tab) or a mark that sets the direction of text closes the connection.
 - A connection with no subscriptions is closed after a minute of silence, so that may directly follow a `DETACHED`. Any connection is closed if it stops for a minute partway through a line.
 - A connection that closes its sending side is closed, once it has been sent the stored notices of its kept subscriptions.
-- A connection that reads nothing for a minute while output is waiting, or goes over its memory limit, is reset with no `BYE`. A reset may cut its last notice short.
+- A connection that has stopped reading, or goes over its memory limit, is reset with no `BYE`. A reset may cut its last notice short.
+- The minute for reading begins once the systems' buffers are full, and the reset comes four or five seconds after it ends, since reading is reported late.
 
 ### Kept subscriptions
 - A notice counts as sent once the server begins to write it, even if it never arrives.

@@ -164,6 +164,7 @@ The subscription carries on with its partial matches, its total of abandoned one
 | A line, an event, a pattern | 1,024 bytes, 32 fields, 16 steps |
 | A connection | 32 subscriptions, with the kept ones that are attached. Its ordinary ones have 2 GiB of memory, not counting the events in their partial matches |
 | Commands other than `ACK` that can await replies without holding up an `ACK` | 128. Any more are read as those are answered |
+| How long a client may read nothing while output is waiting | A minute. It's reset a few seconds later, whatever it sends. Its system reports reading in steps of 100 KB or more, so read at least a few KB a second |
 | Kept subscriptions | 100, each with 500,000 unacknowledged notices |
 
 On one core it took about 130,000 events a second with one subscription. Holding 250,000 of the longest events took 0.8 GB, and storing 500,000 notices of them took 1.7 GB.
@@ -241,12 +242,14 @@ The feed and a connection are proved separately, since other connections act bet
 - That a kept subscription gives just the notices that an unbroken ordinary one would, across disconnections. That includes `DETACHED`, `SYNC`, the order of refusals and each reason for `ENDED`.
 - That no subscribers or kept subscriptions, alone or together, can keep the scanners refused: noticing that memory is short, the sizes of events, partial matches and notices, counting a shared event once, which kept subscription gives way without waiting for a `CLOCK`, and that the chosen one ends and its memory is freed.
 - That only a subscriber who is too far behind is sent `BYE behind`, and that the scanners, the clock and a modest subscriber are served promptly while others are busy or have stopped reading.
+- That a client that stops reading is reset after a minute, and one that pauses or reads slowly isn't.
 - The limits on sizes and memory, timeouts and shutdown.
 
-The tests in src/scenes run the whole server on a simulated network. They race scanners and subscribers against the clock, and compare the server with a plain model on random patterns with up to two variables. The scripts in test/ run the built program at its limits, short of memory, and beside crowds of up to 200 busy subscribers. One of them takes 2.3 GB. To run everything:
+The tests in src/scenes run the whole server on a simulated network. They race scanners and subscribers against the clock, and compare the server with a plain model on random patterns with up to two variables. The scripts in test/ run the built program at its limits, short of memory, and beside crowds of up to 200 busy subscribers. One of them takes 2.3 GB. Another tries clients that stop reading on real sockets, with a shorter limit, and the script in slow/ waits out the real minute. To run everything:
 
     stet prove --thorough
     stet test --thorough --scripts
+    stet build && PROGRAM=tmp/main PORT=7100 stet run slow/not_reading.stet
 
 ## The code
 - **main** starts the listener, **talk** answers each connection's commands, and **protocol** reads commands and writes notices.

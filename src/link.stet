@@ -10,24 +10,36 @@ import ./protocol { max_line_size }
 pub const idle_timeout = 60s
 pub const write_timeout = 60s
 
+// A client's system reports its reading late, and in steps, so it's given a little longer.
+const reading_allowance = 4s
+
+// Nothing wakes a waiting task until much has been read, so it looks for itself this often.
+const progress_interval = 1s
+
 // How much text is collected for one write.
 pub const max_unsent_size = 16 << 10
 
 // Either the broker gives its reason in a BYE, or the listener is told why the connection ended.
 pub type Farewell = goodbye(reason: Text) | ended(EndReason)
 
+// How many bytes the client's system had taken when the socket was last full, and since when.
+type Progress { delivered: Int, since: MonotonicTime }
+
 pub type Link {
   connection: Connection,
   max_stall: Duration,  // how long output may wait for a client that reads nothing
   has_peer_closed: Bool = false,
   unsent: Text = "",
-  written: Size = 0,                      // how much of `unsent` the socket has taken
-  write_deadline: MonotonicTime? = none,  // There's one while the socket is full.
+  written: Size = 0,  // how much of `unsent` the socket has taken
+  progress: Progress? = none,
 }
 
 // An outlet has to own what it writes to. So this takes the connection, and leaves a stand-in until
 // `close` gives it back.
-pub fn Link.new(edit connection: Connection, max_stall: Duration = write_timeout) -> Link {
+pub fn Link.new(
+  edit connection: Connection,
+  max_stall: Duration = write_timeout + reading_allowance,
+) -> Link {
   stand_in = listener.wrap_outgoing(connection.socket, forever)
   Link { connection: replace(edit connection, stand_in), max_stall }
 }
@@ -87,7 +99,6 @@ pub fn Link.write_some(edit self) -> Bool {
   :sent(count) =
     Net.write_some(@connection.socket, @unsent.bytes[@written..]) else fail EndReason.aborted
   @written += count
-  if count > 0 { @write_deadline = none }
   if @written < @unsent.size { return false }
 
   @unsent = ""
@@ -95,13 +106,25 @@ pub fn Link.write_some(edit self) -> Bool {
   true
 }
 
-// Returns when the socket may have room, or with `or_read`, sooner if input arrives.
+// Returns when it's worth trying to write again, or with `or_read`, sooner if input arrives. It
+// fails if the client has stopped reading.
 pub fn Link.wait_to_write(edit self, or_read: Bool) {
-  (socket, now) = (@connection.socket, Clock.monotonic())
-  deadline = @write_deadline else (now + @max_stall)
-  @write_deadline = deadline
-  if deadline <= now or not tasks.may_wait() { fail EndReason.aborted }
+  time_left = @max_stall - @time_stalled()
+  if time_left <= 0s or not tasks.may_wait() { fail EndReason.aborted }
 
+  socket = @connection.socket
   to_read: List<net.ConnId> = if or_read { [socket] } else { [] }
-  _ = tasks.limit_waits(deadline - now, () => Net.wait_for_any(to_read, [socket]))
+  timeout = min(time_left, progress_interval)
+  _ = tasks.limit_waits(timeout, () => Net.wait_for_any(to_read, [socket]))
+}
+
+// How long the client's system has taken nothing. That a write succeeds is no sign of reading,
+// since a full socket can gain room by itself.
+fn Link.time_stalled(edit self) -> Duration {
+  (socket, now) = (@connection.socket, Clock.monotonic())
+  delivered = Net.bytes_written(socket) - Net.unacked_bytes(socket)
+  if @progress is some(last) and last.delivered == delivered { return now - last.since }
+
+  @progress = Progress { delivered, since: now }
+  0s
 }

@@ -96,7 +96,7 @@ test "a connection that's left with no subscription is closed for silence" {
 }
 
 test "a subscriber that reads none of its matches for a minute is reset" {
-  (pause, is_reset) = each((55s, false), (65s, true))
+  (pause, is_reset) = each((55s, false), (62s, false), (65s, true))
   with_server(() => {
     _ = send("team", "SUBSCRIBE all loaded\n")
     _ = send("feed", "{loadings(2500).0}CLOCK 11\n")
@@ -106,7 +106,7 @@ test "a subscriber that reads none of its matches for a minute is reset" {
 }
 
 test "a connection that reads none of its stored notices for a minute is reset" {
-  (pause, is_reset) = each((55s, false), (65s, true))
+  (pause, is_reset) = each((55s, false), (62s, false), (65s, true))
   with_server(() => {
     stall_after_forty("KEEP")
     wait(pause)
